@@ -1,0 +1,82 @@
+// A town's streets, and how they're laid out.
+import random { Rng }
+import ./grid { Blocks, Corner, Heading, Pose, Side, width }
+
+// How many of the full grid's 84 blocks of street are built over. The gaps are what make "the
+// second street on the left" differ from "the second corner".
+const built_over = 17
+
+pub type Town {
+  // Whether a street leaves each corner in each direction, by x, y and heading.
+  exits: [[[Bool; 4]; width]; width] = [[[false; 4]; width]; width],
+}
+
+// Returns a town with every street that the grid has room for.
+pub fn Town.full() -> Town {
+  var town = Town {}
+  for corner in grid.all_corners() {
+    for heading in Heading.all { town.set_street(Pose { corner, heading }, true) }
+  }
+
+  town
+}
+
+pub fn Town.generate(edit rng: Rng) -> Town {
+  var town = Town.full(), removed = 0
+  var streets = grid.all_corners().flat_map(corner => {
+    [Pose { corner, heading: :east }, Pose { corner, heading: :south }]
+  })
+
+  rng.shuffle(edit streets)
+  for street in streets {
+    if removed == built_over { break }
+    if not town.has_street(street) { continue }
+    town.set_street(street, false)
+    if town.is_well_formed() { removed += 1 } else { town.set_street(street, true) }
+  }
+
+  town
+}
+
+// Opens or closes the block in front of `pose`, from both ends. No street leaves the grid.
+pub fn Town.set_street(edit self, pose: Pose, is_open: Bool) {
+  far_end = pose.advanced(1) else return
+  for end in [pose, far_end.reversed()] {
+    @exits[end.corner.x][end.corner.y][Int(end.heading)] = is_open
+  }
+}
+
+pub fn Town.has_street(self, pose: Pose) -> Bool {
+  @exits[pose.corner.x][pose.corner.y][Int(pose.heading)]
+}
+
+pub fn Town.has_street_on(self, pose: Pose, side: Side) -> Bool { @has_street(pose.turned(side)) }
+
+// Walks straight ahead. Returns none if the street ends first.
+pub fn Town.ahead(self, from: Pose, blocks: Blocks) -> Pose? {
+  is_open = every block in 0..blocks { from.advanced(block) is some(pose) and @has_street(pose) }
+  if is_open { from.advanced(blocks) } else { none }
+}
+
+// Two streets have to meet at every corner, or a student couldn't see it to count it.
+fn Town.is_well_formed(self) -> Bool {
+  corners_show = grid.all_corners().all(corner => [Heading.north, Heading.east].all(heading => {
+    Side.all.any(side => @has_street_on(Pose { corner, heading }, side))
+  }))
+
+  corners_show and @is_connected()
+}
+
+fn Town.is_connected(self) -> Bool {
+  var waiting: List<Corner> = [Corner { x: 0, y: 0 }]
+  var reached = Set.of(waiting)
+  while waiting.pop() is some(corner) {
+    for heading in Heading.all {
+      if @ahead(Pose { corner, heading }, 1) is some(next) and reached.add(next.corner) {
+        waiting.push(next.corner)
+      }
+    }
+  }
+
+  reached.size == width * width
+}
