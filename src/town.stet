@@ -1,6 +1,7 @@
-// A town's streets, and how they're laid out.
+// A town's streets and landmarks, and how they're laid out.
 import random { Rng }
 import ./grid { Blocks, Corner, Heading, Pose, Side, width }
+import ./words { Landmark }
 
 // How many of the full grid's 84 blocks of street are built over. The gaps are what make "the
 // second street on the left" differ from "the second corner".
@@ -9,6 +10,7 @@ const built_over = 17
 pub type Town {
   // Whether a street leaves each corner in each direction, by x, y and heading.
   exits: [[[Bool; 4]; width]; width] = [[[false; 4]; width]; width],
+  landmarks: Map<Corner, Landmark> = Map(),
 }
 
 // Returns a town with every street that the grid has room for.
@@ -45,6 +47,12 @@ pub fn Town.set_street(edit self, pose: Pose, is_open: Bool) {
     @exits[end.corner.x][end.corner.y][Int(end.heading)] = is_open
   }
 }
+
+pub fn Town.set_landmark(edit self, corner: Corner, landmark: Landmark) {
+  @landmarks[corner] = landmark
+}
+
+pub fn Town.landmark_at(self, corner: Corner) -> read Landmark? { @landmarks.get(corner) }
 
 pub fn Town.has_street(self, pose: Pose) -> Bool {
   @exits[pose.corner.x][pose.corner.y][Int(pose.heading)]

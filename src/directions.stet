@@ -1,0 +1,202 @@
+// What directions mean, apart from any language: where they lead, and by which streets.
+import ./grid { Blocks, Corner, Pose, Side, width }
+import ./town { Town }
+import ./words { Landmark, Ordinal, Word }
+
+// One sentence of directions. Each part that it has is done in this order:
+//
+// 1. Go straight on to the landmark.
+// 2. Go straight on, counting the streets on `side`, or with no side, the corners. The corner where
+//    the count begins isn't counted.
+// 3. Turn into the street on `side`.
+pub data Step { landmark: Landmark? = none, ordinal: Ordinal? = none, side: Side? = none }
+
+pub fn Step.words(self) -> List<Word> {
+  var found = List<Word>()
+  if @landmark is some(landmark) { found.push(:landmark(landmark)) }
+  if @ordinal is some(ordinal) { found.push(:ordinal(ordinal)) }
+  if @side is some(side) { found.push(:side(side)) }
+  found
+}
+
+// The walk that one step asks for: straight on for some blocks, and then perhaps a turn.
+pub data Leg { from: Pose, blocks: Blocks, to: Pose }
+
+// Whether `leg` is a way to obey `step`, counting from the corner that's `start` blocks on. This
+// doesn't prefer a nearer landmark to a farther one, so a step may have several readings.
+pub spec fn is_reading(town: Town, step: Step, start: Blocks, leg: Leg) -> Bool {
+  origin = town.ahead(leg.from, start) else return false
+  end = town.ahead(leg.from, leg.blocks) else return false
+  starts_right = match step.landmark {
+    some(landmark) => town.landmark_at(origin.corner) == landmark
+    none => start == 0
+  }
+
+  counts_right = match step.ordinal {
+    some(ordinal) => is_counted(town, leg.from, step.side, leg.blocks)
+      and counted(town, leg.from, step.side, start, leg.blocks) == ordinal.count
+    none => leg.blocks == start
+  }
+
+  ends_right = match step.side {
+    some(side) => leg.to == end.turned(side) and town.has_street(leg.to)
+    none => leg.to == end
+  }
+
+  starts_right and counts_right and ends_right
+}
+
+// Whether the corner that's `blocks` ahead can be reached, and has a street on `side`, if any.
+spec fn is_counted(town: Town, from: Pose, side: Side?, blocks: Int) -> Bool {
+  if not 0 <= blocks < width { return false }
+  pose = town.ahead(from, blocks) else return false
+  if side is some(wanted) { town.has_street(pose.turned(wanted)) } else { true }
+}
+
+spec fn counted(town: Town, from: Pose, side: Side?, after: Int, through: Int) -> Int {
+  range_list(after + 1, through + 1).count(blocks => is_counted(town, from, side, blocks))
+}
+
+pub spec fn obeys(town: Town, step: Step, leg: Leg) -> Bool {
+  any start in 0..width { is_reading(town, step, start, leg) }
+}
+
+// Whether `leg` obeys `step`, and no other leg from the same pose does.
+pub spec fn is_only_leg(town: Town, step: Step, leg: Leg) -> Bool {
+  obeys(town, step, leg) and every other: Leg {
+    if other.from == leg.from and obeys(town, step, other) { other == leg }
+  }
+}
+
+// Returns none if the step can't be obeyed, or names a landmark that the street has twice.
+pub fn follow_step(town: Town, from: Pose, step: Step) -> Leg? {
+  claim if result is some(leg) { leg.from == from and is_only_leg(town, step, leg) }
+
+  start = if step.landmark is some(landmark) { try find_landmark(town, from, landmark) } else { 0 }
+  blocks = match step.ordinal {
+    some(ordinal) => try count_off(town, from, step.side, start, ordinal)
+    none => start
+  }
+
+  end = try town.ahead(from, blocks)
+  side = step.side else return Leg { from, blocks, to: end }
+  if town.has_street_on(end, side) { Leg { from, blocks, to: end.turned(side) } } else { none }
+}
+
+spec fn is_ahead(town: Town, from: Pose, landmark: Landmark, blocks: Blocks) -> Bool {
+  town.ahead(from, blocks) is some(pose) and town.landmark_at(pose.corner) == landmark
+}
+
+fn find_landmark(town: Town, from: Pose, landmark: Landmark) -> Blocks? {
+  claim if result is some(only) {
+    every blocks in 0..width { is_ahead(town, from, landmark, blocks) == (blocks == only) }
+  }
+
+  var found: Blocks? = none
+  for blocks in 0..width {
+    if town.ahead(from, blocks) is some(pose) and town.landmark_at(pose.corner) == landmark {
+      if found is not none { return none }
+      found = blocks
+    }
+  }
+
+  found
+}
+
+fn count_off(town: Town, from: Pose, side: Side?, start: Blocks, ordinal: Ordinal) -> Blocks? {
+  claim if result is some(only) {
+    every blocks in 0..width {
+      (blocks == only)
+        == (is_counted(town, from, side, blocks)
+          and counted(town, from, side, start, blocks) == ordinal.count)
+    }
+  }
+
+  var count = 0
+  for blocks in start + 1..width {
+    invariant count == counted(town, from, side, start, blocks - 1) and count < ordinal.count
+
+    pose = try town.ahead(from, blocks)
+    if side is some(wanted) and not town.has_street_on(pose, wanted) { continue }
+    count += 1
+    if count == ordinal.count { return blocks }
+  }
+
+  none
+}
+
+// The legs that a whole set of directions asks for, one for each step.
+pub data Way { start: Pose, legs: List<Leg> }
+
+// Where the walker is once she has done `count` legs.
+pub spec fn pose_after(way: Way, count: Int) -> Pose {
+  if 0 < count <= way.legs.size { way.legs[count - 1].to } else { way.start }
+}
+
+pub fn Way.end(self) -> Pose {
+  claim result == pose_after(self, @legs.size)
+
+  @legs.last()?.to else @start
+}
+
+// The corners that the way passes, in order, from the one after its start to its end.
+pub fn Way.route(self) -> List<Corner> {
+  var corners = List<Corner>()
+  for leg in @legs {
+    for blocks in 1..=leg.blocks {
+      pose = leg.from.advanced(blocks) else panic("a leg stays in the town")
+      corners.push(pose.corner)
+    }
+  }
+
+  corners
+}
+
+pub spec fn is_way(town: Town, steps: [Step], way: Way) -> Bool {
+  way.legs.size == steps.size and every at, leg in way.legs {
+    leg.from == pose_after(way, at) and obeys(town, steps[at], leg)
+  }
+}
+
+// Whether `way` obeys the steps, and no other way from the same pose does.
+pub spec fn is_only_way(town: Town, steps: [Step], way: Way) -> Bool {
+  is_way(town, steps, way) and every other: Way {
+    if other.start == way.start and is_way(town, steps, other) { other == way }
+  }
+}
+
+// Returns none if one of the steps can't be followed.
+pub fn follow(town: Town, start: Pose, steps: [Step]) -> Way? {
+  claim if result is some(way) { way.start == start and is_only_way(town, steps, way) }
+
+  var way = Way { start, legs: [] }
+  for done, step in steps {
+    invariant way.start == start and way.legs.size == done
+    invariant every at, leg in way.legs {
+      leg.from == pose_after(way, at) and is_only_leg(town, steps[at], leg)
+    }
+
+    way.legs.push(try follow_step(town, way.end(), step))
+  }
+
+  prove every other: Way {
+    if other.start == start and is_way(town, steps, other) { other == way }
+  } by {
+    ways_agree(town, steps, way, other, steps.size)
+  }
+
+  way
+}
+
+// If no step leaves a choice, two ways that begin together stay together.
+proof fn ways_agree(town: Town, steps: [Step], way: Way, other: Way, count: Int) {
+  require is_way(town, steps, way), is_way(town, steps, other), other.start == way.start
+  require every at, leg in way.legs { is_only_leg(town, steps[at], leg) }
+  require 0 <= count <= steps.size
+  claim every at in 0..count { other.legs[at] == way.legs[at] }
+
+  if count > 0 {
+    ways_agree(town, steps, way, other, count - 1)
+    prove other.legs[count - 1].from == way.legs[count - 1].from
+  }
+}
