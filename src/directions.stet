@@ -1,7 +1,7 @@
 // What directions mean, apart from any language: where they lead, and by which streets.
 import ./grid { Blocks, Corner, Pose, Side, width }
 import ./town { Town }
-import ./words { Landmark, Ordinal, Word }
+import ./words { Kind, Landmark, Ordinal, Word }
 
 // One sentence of directions. Each part that it has is done in this order:
 //
@@ -11,13 +11,15 @@ import ./words { Landmark, Ordinal, Word }
 // 3. Turn into the street on `side`.
 pub data Step { landmark: Landmark? = none, ordinal: Ordinal? = none, side: Side? = none }
 
-pub fn Step.words(self) -> List<Word> {
-  var found = List<Word>()
-  if @landmark is some(landmark) { found.push(:landmark(landmark)) }
-  if @ordinal is some(ordinal) { found.push(:ordinal(ordinal)) }
-  if @side is some(side) { found.push(:side(side)) }
-  found
+pub fn Step.word(self, kind: Kind) -> Word? {
+  match kind {
+    :side => :side(try @side)
+    :ordinal => :ordinal(try @ordinal)
+    :landmark => :landmark(try @landmark)
+  }
 }
+
+pub fn Step.words(self) -> List<Word> { Kind.all.filter_map(kind => @word(kind)) }
 
 // The walk that one step asks for: straight on for some blocks, and then perhaps a turn.
 pub data Leg { from: Pose, blocks: Blocks, to: Pose }

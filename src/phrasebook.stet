@@ -1,0 +1,102 @@
+// The teacher's words and phrases, and how they put a step of directions into a sentence.
+part phrasebook_file
+
+import random { Rng }
+import unicode
+import ./directions { Step }
+import ./grid { Side }
+import ./phrase { Blank, Phrase, Piece }
+import ./words { Kind, Landmark, Ordinal, Word }
+
+// What a phrase says, with its name in the teacher's file and the blanks that it has.
+pub table Pattern    | key: Str                      | landmark: Bool | ordinal: Bool | side: Bool {
+  turn               | "turn"                        | false          | false         | true
+  turn_at            | "turn at landmark"            | true           | false         | true
+  take_street        | "take street"                 | false          | true          | true
+  take_street_after  | "take street after landmark"  | true           | true          | true
+  go_to_corner       | "go to corner"                | false          | true          | false
+  go_to_landmark     | "go to landmark"              | true           | false         | false
+  go_to_corner_after | "go to corner after landmark" | true           | true          | false
+}
+
+pub fn Pattern.has(self, kind: Kind) -> Bool {
+  match kind {
+    :side => @side
+    :ordinal => @ordinal
+    :landmark => @landmark
+  }
+}
+
+fn Pattern.fits(self, step: Step) -> Bool {
+  Kind.all.all(kind => @has(kind) == (step.word(kind) is not none))
+}
+
+pub type Phrasebook {
+  // The forms of each word, such as "el banco", "al banco" and "del banco".
+  forms: Map<Word, List<Text>>,
+  phrases: Map<Pattern, List<Phrase>>,
+}
+
+pub fn Phrasebook.landmarks(self) -> List<Landmark> {
+  @forms.filter_map((word, _) => if word is :landmark(label) { label } else { none })
+}
+
+pub fn Phrasebook.patterns(self) -> List<Pattern> { @phrases.keys() }
+
+// The word's first form, which stands for it outside a sentence.
+pub fn Phrasebook.spelling(self, word: Word) -> Text { @forms[word][0] }
+
+// A stretch of a sentence. If it fills a blank, `word` says with what.
+pub data Span { text: Text, word: Word? }
+
+pub data Sentence { spans: List<Span> }
+
+// Whether `sentence` is `phrase`, with the step's words in its blanks and nothing else changed.
+spec fn is_filled(book: Phrasebook, phrase: Phrase, step: Step, sentence: Sentence) -> Bool {
+  sentence.spans.size == phrase.pieces.size
+    and every at, span in sentence.spans { stands_for(book, phrase.pieces[at], step, span) }
+}
+
+spec fn stands_for(book: Phrasebook, piece: Piece, step: Step, span: Span) -> Bool {
+  blank = piece.blank else return span.text == piece.written and span.word is none
+  word = span.word else return false
+  forms = book.forms.get(word) else return false
+  is_wanted = match word {
+    :side(side) => blank.kind == :side and step.side == side
+    :ordinal(ordinal) => blank.kind == :ordinal and step.ordinal == ordinal
+    :landmark(label) => blank.kind == :landmark and step.landmark == label
+  }
+
+  is_wanted and forms.get(blank.form) == span.text
+}
+
+// Whether `sentence` is one of the teacher's phrases for this kind of step, filled in.
+pub spec fn says(book: Phrasebook, step: Step, sentence: Sentence) -> Bool {
+  any pattern, phrases in book.phrases {
+    pattern.landmark == (step.landmark is not none)
+      and pattern.ordinal == (step.ordinal is not none)
+      and pattern.side == (step.side is not none)
+      and any phrase in phrases { is_filled(book, phrase, step, sentence) }
+  }
+}
+
+// The step has to use only the patterns and landmarks that the book has.
+pub fn Phrasebook.say(self, step: Step, edit rng: Rng) -> Sentence {
+  claim says(self, step, result)
+
+  pattern = Pattern.all.first_where(each => each.fits(step)) else panic("a step has a word")
+  wordings = @phrases[pattern]
+  @fill(wordings[rng.below(wordings.size)], step)
+}
+
+fn Phrasebook.fill(self, phrase: Phrase, step: Step) -> Sentence {
+  claim is_filled(self, phrase, step, result)
+
+  spans = phrase.pieces.map(piece => {
+    blank = piece.blank else return Span { text: piece.written, word: none }
+    word = step.word(blank.kind) else panic("a phrase has only its pattern's blanks")
+    Span { text: @forms[word][blank.form], word }
+  })
+
+  Sentence { spans }
+}

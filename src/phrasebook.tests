@@ -1,0 +1,102 @@
+// The least that a file can have. The next line is line 9.
+const least = """
+  left = links
+  right = rechts
+  first = erste
+  second = zweite
+  third = dritte
+  fourth = vierte
+  turn = Nach \{side}!
+  go to corner = Die \{ordinal} Ecke.
+
+  """
+
+fn said(file: [u8], step: Step, seed: Int = 0) -> Text {
+  var rng = random.new(seed)
+  Phrasebook.parse(file).say(step, edit rng).spans.map(span => span.text).join("")
+}
+
+fn complaint(file: [u8]) -> Text {
+  _ = Phrasebook.parse(file) catch mistake { return mistake.message() }
+  "none"
+}
+
+test "the sample has every pattern, and each of a pattern's wordings is used" {
+  book = Phrasebook.parse(sample)
+  expect book.patterns().size == Pattern.all.size and book.landmarks().size == 10
+
+  step = Step { landmark: "bank", ordinal: :second, side: :left }
+  var wordings = Set<Text>()
+  for seed in 0..20 { wordings.add(said(sample, step, seed)) }
+  expect wordings == Set.of([
+    "Tome la segunda a la izquierda después del banco.",
+    "Pase el banco y luego tome la segunda a la izquierda.",
+  ])
+}
+
+test "spacing, case and punctuation are the teacher's" {
+  file = least
+    + `landmark inn = das {Gast}haus # 1`
+    + "\n"
+    + `go to landmark = {landmark}  = |#? {landmark}`
+  expect said(file, Step { landmark: "inn" }) == `das {Gast}haus # 1  = |#? das {Gast}haus # 1`
+}
+
+test "a file from a Windows editor is read" {
+  expect said("\u{feff}" + least.replace("\n", "\r\n"), Step { side: :left }) == "Nach links!"
+}
+
+test "a mistake is reported with its line" {
+  (line, message) = each(
+    ("left links", "expected a name, an = and then the words"),
+    ("fifth = fünfte", `"fifth" isn't the name of a word or a phrase`),
+    ("landmark  = x", `"landmark" isn't the name of a word or a phrase`),
+    ("left = linke", `"left" is already given`),
+    ("landmark inn = a | | b", "a word, or one of its forms, is empty"),
+    ("landmark inn = a | Links", `this is spelled like the word for "left"`),
+    ("landmark inn = a\x1b[2J", "the character U+001B can't be shown"),
+    (`turn = Nach {side`, "a brace has no partner"),
+    (`turn = Nach {Seite}`, `{Seite} isn't a blank`),
+    (`turn = {side} {ordinal}`, `"turn" needs just these blanks: {side}`),
+    (`take street = {side}`, `"take street" needs just these blanks: {side} {ordinal}`),
+    (`turn = {side:2}`, `the word for "left" has no form 2`),
+  )
+
+  expect complaint(least + line) == "line 9: {message}"
+}
+
+test "two landmarks can't look alike, on the map or in a sentence" {
+  expect complaint(least + "landmark inn = a\nlandmark Inn = b")
+    == `line 10: "Inn" is already given`
+  expect complaint(least + "landmark inn = caf\u{e9}\nlandmark bar = cafe\u{301}")
+    == `line 10: this is spelled like the word for "inn"`
+}
+
+test "a file in an old encoding is refused" {
+  expect complaint(concat([least, "landmark inn = caf", [0xe9]])) == "line 9: this isn't UTF-8 text"
+}
+
+test "every line of the least file is needed" {
+  line = least.lines()[each(0..8)]
+  expect complaint(least) == "none"
+  expect complaint(least.replace(line, "")) == "there's no line for \"{line.cut('=').0.trim()}\""
+}
+
+test "a damaged sample is refused, or can still say everything" (at: u16, cut: u8, added: Text) {
+  from = at % sample.size
+  file = concat([sample[..from], added, sample[min(from + cut, sample.size)..]])
+  book = Phrasebook.parse(file) catch _ { return }
+  var rng = random.new(at)
+  for pattern in book.patterns() {
+    for label in book.landmarks() {
+      step = Step {
+        landmark: if pattern.landmark { label } else { none },
+        ordinal: if pattern.ordinal { rng.choice(Ordinal.all) } else { none },
+        side: if pattern.side { rng.choice(Side.all) } else { none },
+      }
+
+      used = book.say(step, edit rng).spans.filter_map(span => span.word)
+      expect Set.of(used) == Set.of(step.words())
+    }
+  }
+}

@@ -1,0 +1,154 @@
+// Reads the teacher's file. Whatever could make a sentence unclear, or impossible to say, is
+// refused here, so that the teacher hears of it and not the student.
+part of phrasebook
+
+pub const sample: [u8] = embed "spanish.txt"
+
+// `line` counts from 1, and is none if the mistake is something that the file lacks.
+pub data Mistake { line: Int?, problem: Problem }
+
+pub type Problem =
+  | not_utf8
+  | unprintable(Char)
+  | no_equals_sign
+  | unknown_name(Text)
+  | empty_word
+  | repeated(Text)
+  | spelled_like(Word)
+  | unmatched_brace
+  | unknown_blank(Text)
+  | wrong_blanks(Pattern)
+  | lacks_form(Word, Blank)
+  | missing(Text)
+
+pub fn Mistake.message(self) -> Text {
+  reason = match @problem {
+    :not_utf8 => "this isn't UTF-8 text"
+    :unprintable(char) => "the character U+{Int(char).hex(4).upper_ascii()} can't be shown"
+    :no_equals_sign => "expected a name, an = and then the words"
+    :unknown_name(name) => "\"{name}\" isn't the name of a word or a phrase"
+    :empty_word => "a word, or one of its forms, is empty"
+    :repeated(name) => "\"{name}\" is already given"
+    :spelled_like(word) => "this is spelled like the word for \"{word.meaning()}\""
+    :unmatched_brace => "a brace has no partner"
+    :unknown_blank(blank) => "{blank} isn't a blank"
+    :wrong_blanks(pattern) => "\"{pattern.key}\" needs just these blanks: {blank_list(pattern)}"
+    :lacks_form(word, blank) => "the word for \"{word.meaning()}\" has no form {blank.form + 1}"
+    :missing(name) => "there's no line for \"{name}\""
+  }
+
+  if @line is some(number) { "line {number}: {reason}" } else { reason }
+}
+
+fn blank_list(pattern: Pattern) -> Text {
+  Kind.all.filter(kind => pattern.has(kind)).map(kind => "\{{kind.name}}").join(" ")
+}
+
+// With these two, a passerby can describe any route.
+const required_patterns = [Pattern.turn, Pattern.go_to_corner]
+
+fn required_words() -> List<Word> {
+  Side.all.map(side => Word.side(side)) + Ordinal.all.map(ordinal => Word.ordinal(ordinal))
+}
+
+// A phrasebook that's partly read.
+type Draft {
+  book: Phrasebook = Phrasebook { forms: Map(), phrases: Map() },
+  labels: Set<Text> = Set(),             // by `name_key`
+  spellings: Map<Text, Word> = Map(),    // by `name_key`
+  first_lines: Map<Blank, Int> = Map(),  // where each blank is first used
+}
+
+pub fn Phrasebook.parse(file: [u8]) -> Phrasebook {
+  var draft = Draft {}, number = 0
+  for line in (file.strip_prefix("\u{feff}") else file).split('\n') {
+    number += 1
+    draft.add_line(line, number) catch problem { fail Mistake { line: number, problem } }
+  }
+
+  draft.check_complete()
+  draft.book
+}
+
+fn Draft.add_line(edit self, bytes: [u8], number: Int) {
+  line = unicode.trim(bytes.utf8() else fail Problem.not_utf8)
+  if line.is_empty() or line.starts_with("#") { return }
+  (before, some(after)) = line.cut('=') else fail Problem.no_equals_sign
+  name = printable(before)
+  if Pattern.all.first_where(pattern => pattern.key == name) is some(pattern) {
+    @add_phrase(pattern, printable(after), number)
+  } else {
+    @add_word(word_named(name) else fail Problem.unknown_name(name), after)
+  }
+}
+
+// Trims the text, and refuses it if a terminal couldn't show it as it's written.
+fn printable(text: Str) -> Str {
+  trimmed = unicode.trim(text)
+  for char in trimmed.chars {
+    if char.is_unsafe_to_print() { fail Problem.unprintable(char) }
+  }
+
+  trimmed
+}
+
+fn word_named(name: Str) -> Word? {
+  if name.strip_prefix("landmark ") is some(label) { return :landmark(unicode.trim(label)) }
+  required_words().first_where(word => word.meaning() == name)
+}
+
+fn Draft.add_word(edit self, word: Word, written: Str) {
+  is_new = if word is :landmark(label) {
+    @labels.add(unicode.name_key(label))
+  } else {
+    not @book.forms.has(word)
+  }
+
+  if not is_new { fail Problem.repeated(word.meaning()) }
+  for part in written.split('|') {
+    form = printable(part)
+    if form.is_empty() { fail Problem.empty_word }
+    owner = @spellings.get_or_insert(unicode.name_key(form), word)
+    if owner != word { fail Problem.spelled_like(owner) }
+    @book.forms.get_or_insert(word, []).push(form)
+  }
+}
+
+fn Draft.add_phrase(edit self, pattern: Pattern, written: Str, number: Int) {
+  parsed = Phrase.parse(written) catch e {
+    fail match e {
+      :unmatched_brace => Problem.unmatched_brace
+      :unknown_blank(blank) => Problem.unknown_blank(blank)
+    }
+  }
+
+  blanks = parsed.blanks()
+  if Kind.all.any(kind => pattern.has(kind) != blanks.any(blank => blank.kind == kind)) {
+    fail Problem.wrong_blanks(pattern)
+  }
+
+  for blank in blanks { _ = @first_lines.get_or_insert(blank, number) }
+  @book.phrases.get_or_insert(pattern, []).push(parsed)
+}
+
+fn Draft.check_complete(self) {
+  for word in required_words() {
+    if not @book.forms.has(word) {
+      fail Mistake { line: none, problem: :missing(word.meaning()) }
+    }
+  }
+
+  for pattern in required_patterns {
+    if not @book.phrases.has(pattern) {
+      fail Mistake { line: none, problem: :missing(pattern.key) }
+    }
+  }
+
+  for blank, line in @first_lines {
+    for word, forms in @book.forms {
+      if word.kind() == blank.kind and blank.form >= forms.size {
+        fail Mistake { line, problem: :lacks_form(word, blank) }
+      }
+    }
+  }
+}
