@@ -61,7 +61,7 @@ test "a route goes block by block along streets, to the way's end" (
   moves: List<(Ordinal?, Side?)>,
 ) {
   var rng = random.new(seed), steps = List<Step>()
-  town = Town.generate(edit rng)
+  town = Town.generate([], edit rng)
   for (ordinal, side) in moves {
     steps.push(Step { ordinal, side })
     if follow(town, from, steps) is none { _ = steps.pop() }

@@ -1,13 +1,14 @@
 // A student's visit to one town. This module knows nothing about the screen.
 import random
 import ./grid { Corner, Pose, Side }
+import ./phrasebook { Phrasebook }
 import ./town { Town }
 
 pub type Game { pub readonly town: Town, pub readonly pose: Pose }
 
-pub fn Game.new(seed: Int) -> Game {
+pub fn Game.new(book: Phrasebook, seed: Int) -> Game {
   var rng = random.new(seed)
-  town = Town.generate(edit rng)
+  town = Town.generate(book.landmarks(), edit rng)
   Game { town, pose: Pose { corner: Corner { x: 3, y: 5 }, heading: :north } }
 }
 

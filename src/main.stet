@@ -1,20 +1,24 @@
-// bakery
+// bakery [FILE]
 //
 // Runs the drill on the terminal until the student quits.
 import cli
 import io
 import screen_io { ScreenIo }
+import system
 import terminal
 import extra/term_ui as ui
 import ./game { Game }
+import ./phrasebook { Phrasebook }
 import ./view
 
 // A language drill: follow passersby's directions through an invented town.
 data Options {
-  seed: Int?,  // build the same town each time
+  file: cli.File?,  // the teacher's phrase file, in place of the Spanish sample
+  sample: Bool,     // print the sample, to start a phrase file from
+  seed: Int?,       // build the same town each time
 }
 
-Options is cli.Cli { seed as "--seed N" }
+Options is cli.Cli { file as "FILE", seed as "--seed N" }
 
 // How long the program has to finish after a signal such as SIGTERM.
 const time_to_stop = 5s
@@ -32,9 +36,28 @@ fn run_on_screen(edit game: Game) -> ui.Ending {
   ending
 }
 
+fn load(file: cli.File?) -> Phrasebook {
+  named = file else return Phrasebook.parse(phrasebook.sample)
+  Phrasebook.parse(io.read(named.path()))
+}
+
 fn main() -> u8 {
   options = cli.read<Options>("bakery") catch e { return cli.report(e) }
-  var game = Game.new(options.seed else Random.below(Int.max_value()))
+  if options.sample {
+    io.write_stdout(phrasebook.sample) catch e { return io.report(1, "bakery: {e}") }
+    return 0
+  }
+
+  book = load(options.file) catch e {
+    return match e {
+      io.Error(reason) => io.report(1, "bakery: {reason}")
+      phrasebook.Mistake(mistake) => {
+        io.report(1, "bakery: in the phrase file, {system.unquoted_line(mistake.message())}")
+      }
+    }
+  }
+
+  var game = Game.new(book, options.seed else Random.below(Int.max_value()))
   ending = run_on_screen(edit game) catch e {
     return io.report(1, "bakery: can't use the terminal: {e}")
   }

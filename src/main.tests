@@ -1,9 +1,10 @@
 // These tests run the real main on a fake terminal. Time is simulated, so waiting takes no time.
 import sockets { FakeSignals }
-import system { FakeEnv, FakeLog, FakeStdin, FakeStdout }
+import system { FakeDisk, FakeEnv, FakeLog, FakeStdin, FakeStdout }
 import unix { FakeTerminal }
 
 with Env = FakeEnv.new(),
+  Fs, Disk = FakeDisk.new(),
   Log = FakeLog.new(),
   Signals = FakeSignals.new(),
   Stdin = FakeStdin { input: [], stays_open: true },
@@ -35,4 +36,30 @@ test "the terminal is put back after SIGTERM" {
 test "it says so if there's no terminal" {
   Terminal.attached = false
   expect main() == 1 and Log.lines.any(line => line.contains("can't use the terminal"))
+}
+
+test "the printed sample, once edited, gives the town its landmarks" {
+  run_as_written()
+  Env.arguments = ["--sample"]
+  expect main() == 0 and Stdout.out == phrasebook.sample
+
+  Fs.files["class.txt"] = concat([Stdout.out.replace("landmark b", "landmark B")])
+  Env.arguments = ["class.txt", "--seed", "1"]
+  Stdin.after(1s, "q")
+  expect main() == 0 and Stdout.out.contains("Bakery")
+}
+
+test "a mistake in the file is reported before the screen is taken" {
+  run_as_written()
+  Env.arguments = ["class.txt"]
+  Fs.files["class.txt"] = concat(["# French\nleft: gauche"])
+  expect main() == 1 and Stdout.out.is_empty()
+  expect Log.lines
+    == ["bakery: in the phrase file, line 2: expected a name, an = and then the words"]
+}
+
+test "a missing file isn't replaced by the sample" {
+  run_as_written()
+  Env.arguments = ["class.txt"]
+  expect main() == 1 and Log.lines == [`bakery: "class.txt": no such file or folder`]
 }

@@ -6,6 +6,7 @@ import ./town { Town }
 
 const street_style = Style { color: :numbered(245) }
 const house_style = Style { color: :numbered(95) }
+const landmark_style = Style { color: :cyan, bold: true }
 const student_style = Style { color: :yellow, bold: true, reverse: true }
 
 // Says where on the frame each corner goes.
@@ -18,15 +19,21 @@ type Camera {
 }
 
 // Puts the student near the bottom, since directions are about what's in front of her.
-fn Camera.behind(student: Pose, frame: Frame) -> Camera {
+fn Camera.behind(student: Pose, town: Town, frame: Frame) -> Camera {
   block_rows = (frame.rows / width).clamp(2, 4)
   Camera {
     focus: student,
     column: frame.columns / 2,
     row: frame.rows - 1 - max(block_rows, frame.rows / 4),
-    block_columns: (frame.columns / width).clamp(11, 18),
+    block_columns: block_columns(town, frame),
     block_rows,
   }
+}
+
+// A block is long enough for its street to show between two labels, even if the town then scrolls.
+fn block_columns(town: Town, frame: Frame) -> Int {
+  widest = town.landmark_labels().map(label => tui.display_width(label)).max() else 0
+  max((frame.columns / width).clamp(8, 18), widest + 3)
 }
 
 fn Camera.cell(self, corner: Corner) -> (Int, Int) {
@@ -49,9 +56,16 @@ table junction(up: Bool, right: Bool, down: Bool, left: Bool) -> Str {
 }
 
 pub fn draw(edit frame: Frame, town: Town, student: Pose) {
-  camera = Camera.behind(student, frame)
+  camera = Camera.behind(student, town, frame)
   for corner in grid.all_corners() { draw_corner(edit frame, camera, town, corner) }
-  put_centered(edit frame, camera, student.corner, " ▲ ", student_style)
+  for corner in grid.all_corners() {
+    if town.landmark_at(corner) is some(label) {
+      put_centered(edit frame, camera, corner, label, landmark_style)
+    }
+  }
+
+  marker = if town.landmark_at(student.corner) is some(label) { "▲{label}" } else { "▲" }
+  put_centered(edit frame, camera, student.corner, marker, student_style)
 }
 
 // Draws a corner, the streets that run right and down from it, and the houses between them.
@@ -60,8 +74,16 @@ fn draw_corner(edit frame: Frame, camera: Camera, town: Town, corner: Corner) {
   (right, down, left) = (up.turned(:right), up.reversed(), up.turned(:left))
   (column, row) = camera.cell(corner)
   if right.advanced(1) is not none and down.advanced(1) is not none {
-    for below in 1..camera.block_rows {
-      frame.put(column + 2, row + below, "░".repeat(camera.block_columns - 3), house_style)
+    houses = "░".repeat(camera.block_columns - 3)
+    for below in 1..camera.block_rows { frame.put(column + 2, row + below, houses, house_style) }
+
+    // Where a street is built over, the houses on its two sides join.
+    if not town.has_street(right) and up.advanced(1) is not none {
+      frame.put(column + 2, row, houses, house_style)
+    }
+
+    if not town.has_street(down) and left.advanced(1) is not none {
+      for below in 1..camera.block_rows { frame.put(column - 1, row + below, "░░░", house_style) }
     }
   }
 

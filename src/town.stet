@@ -7,6 +7,10 @@ import ./words { Landmark }
 // second street on the left" differ from "the second corner".
 const built_over = 17
 
+// A town has this many of the teacher's landmarks at most, and two of each. With only one, a
+// student could make for the last landmark that's named, and skip the rest of the directions.
+const max_landmarks = 10
+
 pub type Town {
   // Whether a street leaves each corner in each direction, by x, y and heading.
   exits: [[[Bool; 4]; width]; width] = [[[false; 4]; width]; width],
@@ -23,7 +27,7 @@ pub fn Town.full() -> Town {
   town
 }
 
-pub fn Town.generate(edit rng: Rng) -> Town {
+pub fn Town.generate(landmarks: [Landmark], edit rng: Rng) -> Town {
   var town = Town.full(), removed = 0
   var streets = grid.all_corners().flat_map(corner => {
     [Pose { corner, heading: :east }, Pose { corner, heading: :south }]
@@ -37,7 +41,20 @@ pub fn Town.generate(edit rng: Rng) -> Town {
     if town.is_well_formed() { removed += 1 } else { town.set_street(street, true) }
   }
 
+  for landmark in rng.sample(landmarks, min(landmarks.size, max_landmarks)) {
+    town.add_pair(landmark, edit rng)
+  }
+
   town
+}
+
+// The two are never in line, so that no street has both.
+fn Town.add_pair(edit self, landmark: Landmark, edit rng: Rng) {
+  free = grid.all_corners().filter(corner => not @landmarks.has(corner))
+  first = rng.choice(free) else panic("most corners are free")
+  apart = free.filter(corner => corner.x != first.x and corner.y != first.y)
+  @set_landmark(first, landmark)
+  @set_landmark(rng.choice(apart) else panic("most corners are free"), landmark)
 }
 
 // Opens or closes the block in front of `pose`, from both ends. No street leaves the grid.
@@ -53,6 +70,9 @@ pub fn Town.set_landmark(edit self, corner: Corner, landmark: Landmark) {
 }
 
 pub fn Town.landmark_at(self, corner: Corner) -> read Landmark? { @landmarks.get(corner) }
+
+// Each landmark that the town has, once.
+pub fn Town.landmark_labels(self) -> List<Landmark> { Set.of(@landmarks.values()).keys() }
 
 pub fn Town.has_street(self, pose: Pose) -> Bool {
   @exits[pose.corner.x][pose.corner.y][Int(pose.heading)]

@@ -1,6 +1,6 @@
-fn generated(seed: u32) -> Town {
+fn generated(seed: u32, landmarks: Size = 0) -> Town {
   var rng = random.new(seed)
-  Town.generate(edit rng)
+  Town.generate(List.filled_by(landmarks, at => "shop {at}"), edit rng)
 }
 
 test "a walk stops where the street does" {
@@ -33,5 +33,14 @@ test "every town is well formed, with streets that run both ways" (seed: u32) {
       far_end = pose.advanced(1)
       expect town.has_street(pose) == (far_end is some(end) and town.has_street(end.reversed()))
     }
+  }
+}
+
+test "a town has two each of up to ten landmarks, never in line" (seed: u32, offered: u8) {
+  town = generated(seed, offered)
+  expect town.landmark_labels().size == min(offered, 10)
+  for label in town.landmark_labels() {
+    sites = grid.all_corners().filter(corner => town.landmark_at(corner) == label)
+    expect sites is [a, b] and a.x != b.x and a.y != b.y
   }
 }

@@ -1,8 +1,11 @@
 // A Session runs the view with no terminal.
+import ./phrasebook { Phrasebook }
 
 const up = "\x1b[A"
 const right = "\x1b[C"
 const left = "\x1b[D"
+
+fn sample_game(seed: Int) -> Game { Game.new(Phrasebook.parse(phrasebook.sample), seed) }
 
 // Types the keys, and returns the text on the screen.
 fn press(edit game: Game, keys: Str) -> Text {
@@ -12,13 +15,13 @@ fn press(edit game: Game, keys: Str) -> Text {
 }
 
 test "the screen shows the student and the keys" {
-  var game = Game.new(1)
+  var game = sample_game(1)
   screen = press(edit game, "")
   expect screen.contains("▲") and screen.contains("quit")
 }
 
 test "the arrows turn and walk" {
-  var game = Game.new(1)
+  var game = sample_game(1)
   start = game.pose
   _ = press(edit game, left)
   expect game.pose == start.turned(:left)
