@@ -1,0 +1,112 @@
+// Thinks up directions, using only the patterns that the teacher gave phrases for.
+import random { Rng }
+import ./directions { Step }
+import ./grid { Corner, Pose, Side, width }
+import ./phrasebook { Pattern }
+import ./town { Town }
+import ./words { Landmark, Ordinal }
+
+// Where a listener has got to, partway through some directions.
+data Progress { pose: Pose, has_just_turned: Bool = false }
+
+// A step that could come next, and where it leaves the listener.
+data Option { pattern: Pattern, step: Step, after: Progress }
+
+// A listener who stands beside a street on her left could take it as "the first left", or not. So
+// nobody counts from such a corner, unless she has just turned there, out of that very street.
+fn is_clear(town: Town, at: Progress, step: Step) -> Bool {
+  side = step.side else return true
+  if step.landmark is not none { return true }
+  if step.ordinal is none { return not at.has_just_turned }
+  at.has_just_turned or not town.has_street_on(at.pose, side)
+}
+
+fn landmarks_ahead(town: Town, from: Pose) -> List<Landmark> {
+  var found = List<Landmark>()
+  for blocks in 1..width {
+    pose = town.ahead(from, blocks) else break
+    if town.landmark_at(pose.corner) is some(landmark) { found.push(landmark) }
+  }
+
+  found
+}
+
+// The ways to fill a blank, or just none if the pattern doesn't have that blank.
+fn fillings<T: Copy>(has_blank: Bool, choices: [T]) -> List<T?> {
+  if has_blank { choices.map(choice => some(choice)) } else { [none] }
+}
+
+fn options(town: Town, patterns: [Pattern], at: Progress) -> List<Option> {
+  landmarks = landmarks_ahead(town, at.pose)
+  var found = List<Option>()
+  for pattern in patterns {
+    for landmark in fillings(pattern.landmark, landmarks) {
+      for ordinal in fillings(pattern.ordinal, Ordinal.all) {
+        for side in fillings(pattern.side, Side.all) {
+          step = Step { landmark, ordinal, side }
+          if is_clear(town, at, step) and directions.follow_step(town, at.pose, step) is some(leg) {
+            after = Progress { pose: leg.to, has_just_turned: pattern.side }
+            found.push(Option { pattern, step, after })
+          }
+        }
+      }
+    }
+  }
+
+  found
+}
+
+// Returns `length` random steps, or none if they ran into a corner. Each step but the last turns,
+// or leads up to a turn, and the last walks to a door.
+pub fn wander(
+  town: Town,
+  patterns: [Pattern],
+  from: Pose,
+  length: Int,
+  edit rng: Rng,
+) -> List<Step>? {
+  var steps = List<Step>(), at = Progress { pose: from }
+  for remaining in reverse 0..length {
+    must_turn = not steps.is_empty() and not at.has_just_turned
+    allowed = patterns.filter(pattern => match remaining {
+      0 => not pattern.side
+      _ if must_turn => pattern == :turn
+      1 => pattern.side
+      else => true
+    })
+
+    // Choosing the pattern first keeps those with many fillings from crowding out the rest.
+    possible = options(town, allowed, at)
+    chosen = try rng.choice(Set.of(possible.map(option => option.pattern)).keys())
+    option = try rng.choice(possible.filter(each => each.pattern == chosen))
+    steps.push(option.step)
+    at = option.after
+  }
+
+  steps
+}
+
+// Returns directions to `door` in as few steps as possible. The last one walks up to it.
+pub fn shortest(
+  town: Town,
+  patterns: [Pattern],
+  from: Pose,
+  door: Corner,
+  edit rng: Rng,
+) -> List<Step> {
+  start = Progress { pose: from }
+  var seen = Set.of([start]), waiting = Deque<(Progress, List<Step>)>()
+  waiting.push_back((start, []))
+  while waiting.pop_front() is some((at, steps)) {
+    var possible = options(town, patterns, at)
+    rng.shuffle(edit possible)
+    for option in possible {
+      if not seen.add(option.after) { continue }
+      longer = steps + [option.step]
+      if option.after.pose.corner == door and not option.after.has_just_turned { return longer }
+      waiting.push_back((option.after, longer))
+    }
+  }
+
+  panic("a town is connected and has no dead ends, so turns and corners lead everywhere")
+}

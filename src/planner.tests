@@ -1,0 +1,58 @@
+const fewest_patterns = [Pattern.turn, Pattern.go_to_corner]
+
+type Length = Int where 2 <= it <= 4
+
+fn generated(edit rng: Rng) -> Town { Town.generate(["a", "b", "c", "d", "e", "f"], edit rng) }
+
+// Checks what a listener would notice, and returns where the steps lead.
+fn destination(town: Town, from: Pose, steps: [Step]) -> Corner {
+  way = directions.follow(town, from, steps) else panic("these steps can't be followed")
+  expect steps.last() is some(last) and last.side is none
+  for at, step in steps {
+    leg = way.legs[at]
+    follows_turn = at > 0 and steps[at - 1].side is not none
+    if step is Step { landmark: none, ordinal: some(_), side: some(side) } {
+      expect follows_turn or not town.has_street_on(leg.from, side)
+    }
+
+    expect leg.blocks > 0 or (step.words().size == 1 and step.side is not none and not follows_turn)
+  }
+
+  way.end().corner
+}
+
+test "nobody says \"the first left\" to a student who's standing beside one" {
+  pose = Pose { corner: Corner { x: 0, y: 3 }, heading: :north }
+  var town = Town.full()
+  counts = options(town, [:take_street], Progress { pose })
+  expect counts.is_empty()
+
+  town.set_street(pose.turned(:right), false)
+  expect options(town, [:take_street], Progress { pose }).size == 3
+}
+
+test "random directions can be followed, and have a turn" (seed: u32, from: Pose, length: Length) {
+  var rng = random.new(seed)
+  town = generated(edit rng)
+  steps = wander(town, Pattern.all, from, length, edit rng) else return
+  _ = destination(town, from, steps)
+  expect steps.size == length and steps.any(step => step.side is not none)
+}
+
+test "there are directions to any door" (seed: u32, from: Pose, door: Corner, is_brief: Bool) {
+  var rng = random.new(seed)
+  town = generated(edit rng)
+  steps = shortest(town, if is_brief { fewest_patterns } else { Pattern.all }, from, door, edit rng)
+  expect destination(town, from, steps) == door
+  if is_brief {
+    expect steps.all(step => step.words().size == 1 and step.landmark is none)
+  }
+}
+
+test "the shortest directions use a landmark to cross the town" {
+  var rng = random.new(0), town = Town.full()
+  town.set_landmark(Corner { x: 0, y: 0 }, "inn")
+  from = Pose { corner: Corner { x: 0, y: 6 }, heading: :north }
+  expect shortest(town, Pattern.all, from, Corner { x: 2, y: 0 }, edit rng)
+    == [Step { landmark: "inn", side: :right }, Step { ordinal: :second }]
+}
