@@ -1,18 +1,118 @@
 // A student's visit to one town. This module knows nothing about the screen.
-import random
+import random { Rng }
+import ./errand { Errand }
 import ./grid { Corner, Pose, Side }
+import ./lesson
 import ./phrasebook { Phrasebook }
+import ./planner
+import ./reply { Reply }
 import ./town { Town }
 
-pub type Game { pub readonly town: Town, pub readonly pose: Pose }
+// The latest directions, and where she has been since: one pose for each block that she walked.
+pub data Attempt { speaker: Text, reply: Reply, trail: List<Pose> = [] }
 
-pub fn Game.new(book: Phrasebook, seed: Int) -> Game {
+pub fn Attempt.route(self) -> List<Corner> { @trail.map(pose => pose.corner) }
+
+pub type Verdict = delivered | wrong_door
+
+pub type Game {
+  pub readonly book: Phrasebook,
+  pub readonly town: Town,
+  pub readonly pose: Pose,
+  pub readonly errand: Errand,
+  pub readonly attempt: Attempt? = none,  // This is none until she asks the way.
+  pub readonly verdict: Verdict? = none,  // This is none until she knocks.
+  pub readonly finished: Size = 0,
+  pub readonly delivered: Size = 0,
+  rng: Rng,
+}
+  // The directions that she holds are in the teacher's words, and lead to exactly one place.
+  claim if @attempt is some(held) { reply.is_sound(@town, @book, held.reply) }
+
+  // Her recorded route ends where she stands.
+  claim if @attempt is some(held) {
+    (held.trail.last() else held.reply.way.start).corner == @pose.corner
+  }
+
+pub fn Game.new(take book: Phrasebook, seed: Int) -> Game {
   var rng = random.new(seed)
   town = Town.generate(book.landmarks(), edit rng)
-  Game { town, pose: Pose { corner: Corner { x: 3, y: 5 }, heading: :north } }
+  errand = Errand.generate(town, edit rng)
+
+  // She begins beside a passerby, so that the first thing to do is to ask.
+  pose = Pose { corner: errand.passersby[0].corner, heading: :north }
+  Game { book, town, pose, errand, rng }
 }
 
-pub fn Game.turn(edit self, side: Side) { @pose = @pose.turned(side) }
+pub fn Game.turn(edit self, side: Side) {
+  if @verdict is none { @pose = @pose.turned(side) }
+}
 
 // Walks to the next corner, if there's a street ahead.
-pub fn Game.walk(edit self) { @pose = @town.ahead(@pose, 1) else return }
+pub fn Game.walk(edit self) {
+  if @verdict is not none { return }
+  @pose = @town.ahead(@pose, 1) else return
+  if edit @attempt is some(held) { held.trail.push(@pose) }
+}
+
+// Takes back the last block of her route. With none left, she faces as she did when she asked.
+pub fn Game.step_back(edit self) {
+  if @verdict is not none { return }
+  edit held = @attempt else return
+  start = held.reply.way.start
+  heading = (held.trail.pop() else start).heading
+  @pose = Pose { corner: (held.trail.last() else start).corner, heading }
+}
+
+pub fn Game.can_ask(self) -> Bool {
+  @verdict is none and @errand.passerby_at(@pose.corner) is not none
+}
+
+pub fn Game.ask(edit self) {
+  // Directions start from where she stands and faces.
+  claim @pose == old @pose
+  claim if (old self).can_ask() {
+    @attempt is some(held) and held.reply.way.start == @pose and held.trail.is_empty()
+  }
+
+  // Everyone that she asks sends her to the same door.
+  claim if old @attempt is some(before) { @attempt?.reply.door() == before.reply.door() }
+
+  if @verdict is not none { return }
+  passerby = @errand.passerby_at(@pose.corner) else return
+  patterns = @book.patterns()
+
+  // The door isn't on the map, so it can wait to be chosen until the first directions are.
+  door = @attempt.map(held => held.reply.door())
+  steps = match door {
+    some(corner) => planner.shortest(@town, patterns, @pose, corner, edit @rng)
+    none => {
+      occupied = @errand.passersby.map(person => person.corner)
+      lesson.choose(@town, patterns, @pose, occupied, @delivered, edit @rng)
+    }
+  }
+
+  answer = Reply.new(@town, @book, @pose, steps, edit @rng)
+  if door is not none and answer.door() != door { panic("the planner's steps lead to the door") }
+  @attempt = Attempt { speaker: passerby.description, reply: answer }
+}
+
+// No door is at a passerby's corner, so a knock before she has moved can only be a slip.
+pub fn Game.can_knock(self) -> Bool {
+  @verdict is none and @attempt is some(held) and not held.trail.is_empty()
+}
+
+pub fn Game.knock(edit self) {
+  if not @can_knock() { return }
+  held = @attempt else return
+  is_right = @pose.corner == held.reply.door()
+  @verdict = if is_right { :delivered } else { :wrong_door }
+  @finished += 1
+  if is_right { @delivered += 1 }
+}
+
+pub fn Game.next_errand(edit self) {
+  if @verdict is none { return }
+  @errand = Errand.generate(@town, edit @rng)
+  (@attempt, @verdict) = (none, none)
+}

@@ -9,7 +9,7 @@ const built_over = 17
 
 // A town has this many of the teacher's landmarks at most, and two of each. With only one, a
 // student could make for the last landmark that's named, and skip the rest of the directions.
-const max_landmarks = 10
+pub const max_landmarks = 10
 
 pub type Town {
   // Whether a street leaves each corner in each direction, by x, y and heading.

@@ -1,11 +1,9 @@
 // A Session runs the view with no terminal.
-import ./phrasebook { Phrasebook }
+import ./students { sample_game }
 
 const up = "\x1b[A"
 const right = "\x1b[C"
 const left = "\x1b[D"
-
-fn sample_game(seed: Int) -> Game { Game.new(Phrasebook.parse(phrasebook.sample), seed) }
 
 // Types the keys, and returns the text on the screen.
 fn press(edit game: Game, keys: Str) -> Text {

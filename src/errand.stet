@@ -1,0 +1,62 @@
+// The people of the town, and what they need carried.
+import random { Rng }
+import ./grid { Corner, width }
+import ./town { Town, max_landmarks }
+
+const passerby_count = 5
+
+const parcels: List<Text> = [
+  "a birthday cake", "a mended violin", "a jar of honey", "a lost kitten", "a love letter",
+  "a borrowed ladder", "a basket of plums", "a spare key", "a pot of soup", "an overdue book",
+  "a left boot",
+]
+
+const recipients: List<Text> = [
+  "Marta", "Yusuf", "Ingrid", "Kofi", "Mei", "Pavel", "Noor", "Theo", "Lucia",
+]
+
+const descriptions: List<Text> = [
+  "A woman with a dog",
+  "A postman",
+  "A boy on a bicycle",
+  "An old man with a cane",
+  "A street sweeper",
+  "A girl with a cello",
+  "A nun in a hurry",
+  "A painter on her break",
+  "A man selling balloons",
+]
+
+pub data Passerby { corner: Corner, description: Text }
+
+pub data Errand { parcel: Text, recipient: Text, passersby: List<Passerby> }
+
+pub fn Errand.generate(town: Town, edit rng: Rng) -> Errand {
+  // At the edge of town, a turn can often go only one way, and so tests nothing.
+  var corners = grid.all_corners().filter(corner => {
+    0 < corner.x < width - 1 and 0 < corner.y < width - 1 and town.landmark_at(corner) is none
+  })
+
+  rng.shuffle(edit corners)
+  people = rng.sample(descriptions, passerby_count)
+  Errand {
+    parcel: parcels[rng.below(parcels.size)],
+    recipient: recipients[rng.below(recipients.size)],
+    passersby: List.filled_by(passerby_count, at => Passerby {
+      corner: corners[at],
+      description: people[at],
+    }),
+  }
+}
+
+pub fn Errand.passerby_at(self, corner: Corner) -> read Passerby? {
+  @passersby.first_where(person => person.corner == corner)
+}
+
+test "there's room for every passerby, even if the landmarks fill the middle of town" {
+  var rng = random.new(0), town = Town.full()
+  inner = grid.all_corners().filter(corner => 1 <= corner.x <= 5 and 1 <= corner.y <= 5)
+  for corner in inner[..2 * max_landmarks] { town.set_landmark(corner, "inn") }
+  corners = Errand.generate(town, edit rng).passersby.map(person => person.corner)
+  expect Set.of(corners) == Set.of(inner.last_items(passerby_count))
+}

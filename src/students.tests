@@ -1,0 +1,46 @@
+// Helpers that play the game as a student would, by turning and walking.
+import ./game { Attempt, Game }
+import ./grid { Corner, Heading, Pose }
+import ./phrasebook { Phrasebook }
+
+pub fn sample_game(seed: Int) -> Game { Game.new(Phrasebook.parse(phrasebook.sample), seed) }
+
+pub fn attempt_of(game: Game) -> Attempt { game.attempt else panic("she hasn't asked") }
+
+pub fn walk_route(edit game: Game, route: [Corner]) {
+  for corner in route {
+    for _ in 0..3 {
+      if game.pose.advanced(1)?.corner != corner { game.turn(:right) }
+    }
+
+    game.walk()
+    expect game.pose.corner == corner
+  }
+}
+
+// Walks to the nearest passerby, and asks.
+pub fn ask_the_way(edit game: Game) {
+  var routes = Map<Corner, List<Corner>>(), waiting = Deque<Corner>()
+  routes[game.pose.corner] = []
+  waiting.push_back(game.pose.corner)
+  while waiting.pop_front() is some(corner) {
+    route = copy routes[corner]
+    if game.errand.passerby_at(corner) is not none {
+      walk_route(edit game, route)
+      return game.ask()
+    }
+
+    for heading in Heading.all {
+      next = (game.town.ahead(Pose { corner, heading }, 1) else continue).corner
+      if routes.has(next) { continue }
+      routes[next] = route + [next]
+      waiting.push_back(next)
+    }
+  }
+
+  panic("she can't reach anyone")
+}
+
+pub fn follow_directions(edit game: Game) {
+  walk_route(edit game, attempt_of(game).reply.way.route())
+}
