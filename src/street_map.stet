@@ -1,6 +1,7 @@
 // Draws the town. The map turns with the student, so that her left is the screen's left, and a
 // wrong turn comes from a word and not from reading the map upside down.
 import extra/tui { Frame, Style }
+import ./game { Attempt, Game }
 import ./grid { Corner, Pose, width }
 import ./town { Town }
 
@@ -8,6 +9,15 @@ const street_style = Style { color: :numbered(245) }
 const house_style = Style { color: :numbered(95) }
 const landmark_style = Style { color: :cyan, bold: true }
 const student_style = Style { color: :yellow, bold: true, reverse: true }
+const passerby_style = Style { color: :magenta, bold: true }
+const door_style = Style { color: :green, bold: true, reverse: true }
+const wrong_style = Style { color: :red, bold: true, reverse: true }
+
+// The two routes have their own lines, so that they can be told apart without color.
+type Pen { across: Text, upright: Text, style: Style }
+
+const trail_pen = Pen { across: "━", upright: "┃", style: Style { color: :yellow } }
+const right_way_pen = Pen { across: "═", upright: "║", style: Style { color: :green } }
 
 // Says where on the frame each corner goes.
 type Camera {
@@ -24,10 +34,31 @@ fn Camera.behind(student: Pose, town: Town, frame: Frame) -> Camera {
   Camera {
     focus: student,
     column: frame.columns / 2,
-    row: frame.rows - 1 - max(block_rows, frame.rows / 4),
+    row: frame.rows - 1 - max(block_rows, frame.rows - 1 - (width - 1) * block_rows),
     block_columns: block_columns(town, frame),
     block_rows,
   }
+}
+
+// Centers the whole town if it fits, and otherwise the `route` that's taken from `start`.
+fn Camera.above(start: Pose, route: [Corner], town: Town, frame: Frame) -> Camera {
+  scale = Camera { ..Camera.behind(start, town, frame), column: 0, row: 0 }
+  town_cells = grid.all_corners().map(corner => scale.cell(corner))
+  route_cells = route.map(corner => scale.cell(corner))
+  cells_across = if width * scale.block_columns <= frame.columns { town_cells } else { route_cells }
+  cells_down = if (width - 1) * scale.block_rows < frame.rows { town_cells } else { route_cells }
+  Camera {
+    ..scale,
+    column: frame.columns / 2 - middle(cells_across.map(cell => cell.0)),
+    row: frame.rows / 2 - middle(cells_down.map(cell => cell.1)),
+  }
+}
+
+// The middle of the smallest range that holds the offsets and the start, which is at 0.
+fn middle(offsets: [Int]) -> Int {
+  var low = 0, high = 0
+  for offset in offsets { (low, high) = (min(low, offset), max(high, offset)) }
+  (low + high) / 2
 }
 
 // A block is long enough for its street to show between two labels, even if the town then scrolls.
@@ -55,17 +86,75 @@ table junction(up: Bool, right: Bool, down: Bool, left: Bool) -> Str {
   false | _     | false | _     => "─"
 }
 
-pub fn draw(edit frame: Frame, town: Town, student: Pose) {
-  camera = Camera.behind(student, town, frame)
-  for corner in grid.all_corners() { draw_corner(edit frame, camera, town, corner) }
-  for corner in grid.all_corners() {
-    if town.landmark_at(corner) is some(label) {
-      put_centered(edit frame, camera, corner, label, landmark_style)
-    }
+// What she sees as she walks: the passersby, and her own trail since she last asked.
+pub fn draw_walk(edit frame: Frame, game: Game) {
+  camera = Camera.behind(game.pose, game.town, frame)
+  draw_streets(edit frame, camera, game.town)
+  if game.attempt is some(attempt) {
+    draw_route(edit frame, camera, attempt.reply.way.start.corner, attempt.route(), trail_pen)
   }
 
-  marker = if town.landmark_at(student.corner) is some(label) { "▲{label}" } else { "▲" }
-  put_centered(edit frame, camera, student.corner, marker, student_style)
+  draw_landmarks(edit frame, camera, game.town)
+  for person in game.errand.passersby {
+    put_centered(edit frame, camera, person.corner, " ☺ ", passerby_style)
+  }
+
+  marker = if game.can_ask() { "▲☺" } else { "▲" }
+  draw_marker(edit frame, camera, game.town, game.pose.corner, marker, student_style)
+}
+
+// Her route beside the right one, turned the way that she faced when she asked.
+pub fn draw_review(edit frame: Frame, town: Town, attempt: Attempt) {
+  start = attempt.reply.way.start
+  (walked, right_way) = (attempt.route(), attempt.reply.way.route())
+  camera = Camera.above(start, walked + right_way, town, frame)
+  draw_streets(edit frame, camera, town)
+  draw_route(edit frame, camera, start.corner, right_way, right_way_pen)
+  draw_route(edit frame, camera, start.corner, walked, trail_pen)
+  draw_landmarks(edit frame, camera, town)
+  draw_marker(edit frame, camera, town, start.corner, "▲", student_style)
+  if walked.last() is some(end) { draw_marker(edit frame, camera, town, end, "✗", wrong_style) }
+  draw_marker(edit frame, camera, town, attempt.reply.door(), "⌂", door_style)
+}
+
+fn draw_streets(edit frame: Frame, camera: Camera, town: Town) {
+  for corner in grid.all_corners() { draw_corner(edit frame, camera, town, corner) }
+}
+
+fn draw_landmarks(edit frame: Frame, camera: Camera, town: Town) {
+  for corner in grid.all_corners() {
+    label = town.landmark_at(corner) else continue
+    put_centered(edit frame, camera, corner, label, landmark_style)
+  }
+}
+
+// A marker never hides a landmark's label, which the directions may name.
+fn draw_marker(
+  edit frame: Frame,
+  camera: Camera,
+  town: Town,
+  corner: Corner,
+  marker: Str,
+  style: Style,
+) {
+  text = if town.landmark_at(corner) is some(label) { "{marker}{label}" } else { " {marker} " }
+  put_centered(edit frame, camera, corner, text, style)
+}
+
+fn draw_route(edit frame: Frame, camera: Camera, start: Corner, route: [Corner], pen: Pen) {
+  var from = camera.cell(start)
+  for corner in route {
+    to = camera.cell(corner)
+    for column in min(from.0, to.0) + 1..max(from.0, to.0) {
+      frame.put(column, to.1, pen.across, pen.style)
+    }
+
+    for row in min(from.1, to.1) + 1..max(from.1, to.1) {
+      frame.put(to.0, row, pen.upright, pen.style)
+    }
+
+    from = to
+  }
 }
 
 // Draws a corner, the streets that run right and down from it, and the houses between them.
@@ -73,12 +162,13 @@ fn draw_corner(edit frame: Frame, camera: Camera, town: Town, corner: Corner) {
   up = Pose { corner, heading: camera.focus.heading }
   (right, down, left) = (up.turned(:right), up.reversed(), up.turned(:left))
   (column, row) = camera.cell(corner)
-  if right.advanced(1) is not none and down.advanced(1) is not none {
+  if right.advanced(1) is some(next) and down.advanced(1) is not none {
     houses = "░".repeat(camera.block_columns - 3)
     for below in 1..camera.block_rows { frame.put(column + 2, row + below, houses, house_style) }
 
-    // Where a street is built over, the houses on its two sides join.
-    if not town.has_street(right) and up.advanced(1) is not none {
+    // Where a street is built over, the houses on its two sides join, unless that crowds a label.
+    is_labeled = [corner, next.corner].any(end => town.landmark_at(end) is not none)
+    if not town.has_street(right) and up.advanced(1) is not none and not is_labeled {
       frame.put(column + 2, row, houses, house_style)
     }
 

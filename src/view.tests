@@ -1,13 +1,17 @@
 // A Session runs the view with no terminal.
-import ./students { sample_game }
+import ./grid { Side }
+import ./phrasebook { Phrasebook }
+import ./students { ask_the_way, attempt_of, follow_directions, sample_game }
 
 const up = "\x1b[A"
+const down = "\x1b[B"
 const right = "\x1b[C"
 const left = "\x1b[D"
+const page_down = "\x1b[6~"
 
 // Types the keys, and returns the text on the screen.
-fn press(edit game: Game, keys: Str) -> Text {
-  var session = ui.Session.new((80, 24))
+fn press(edit game: Game, keys: Str, size: (Int, Int) = (80, 24)) -> Text {
+  var session = ui.Session.new(size)
   session.send_keys(keys)
   session.render((edit provider) => with ui.View = edit provider { show(edit game) }).text()
 }
@@ -18,11 +22,82 @@ test "the screen shows the student and the keys" {
   expect screen.contains("▲") and screen.contains("quit")
 }
 
-test "the arrows turn and walk" {
-  var game = sample_game(1)
+test "the arrows turn, walk and step back" {
+  var game = sample_game(3)
   start = game.pose
-  _ = press(edit game, left)
+  _ = press(edit game, "a{left}")
   expect game.pose == start.turned(:left)
-  _ = press(edit game, "{right}{up}")
-  expect game.pose == start.advanced(1)
+  expect press(edit game, "{right}{up}").contains("┃") and game.pose == start.advanced(1)
+  expect not press(edit game, down).contains("┃") and game.pose == start
+}
+
+test "what's on her right is on the screen's right, whichever way she faces" {
+  var game = sample_game(each(0..10))
+  screen = press(edit game, left.repeat(each(0..4)), (160, 40))
+  row = screen.lines().first_where(line => line.contains("▲")) else panic("she isn't drawn")
+  (on_left, some(on_right)) = row.cut_text("▲") else panic("she isn't drawn")
+  for (side, drawn) in [(Side.left, on_left), (Side.right, on_right)] {
+    next = game.pose.turned(side).advanced(1) else panic("passersby keep away from the edge")
+    if game.town.landmark_at(next.corner) is some(label) { expect drawn.contains(label) }
+    beside = if side == :left { drawn.trim_end().ends_with("─") } else { drawn.starts_with("☺ ─") }
+    expect beside == game.town.has_street_on(game.pose, side)
+  }
+}
+
+test "the door is hidden until she knocks" {
+  var game = sample_game(3)
+  expect not press(edit game, "a{up}").contains("⌂")
+  screen = press(edit game, "\r")
+  expect screen.contains("A stranger answers") and screen.contains("✗") and screen.count("⌂") == 2
+  expect press(edit game, "\r").contains("Delivered 0 of 1")
+}
+
+test "every sentence of the sample is on the screen, whole" (seed: u8) {
+  var game = sample_game(seed)
+  for _ in 0..7 {
+    ask_the_way(edit game)
+    asked = press(edit game, "")
+    follow_directions(edit game)
+    knocked = press(edit game, "\r")
+    expect knocked.contains("opens the door") and not knocked.contains("✗")
+    for sentence in attempt_of(game).reply.sentences {
+      text = sentence.spans.map(span => span.text).join("")
+      expect asked.contains("│ {text} ") and knocked.contains("│ {text} ")
+    }
+
+    _ = press(edit game, "\r")
+  }
+}
+
+// Every reply from this book ends with `phrase`.
+fn game_with(phrase: Str) -> Game {
+  words = "left = L\nright = R\nfirst = 1\nsecond = 2\nthird = 3\nfourth = 4\n"
+  Game.new(Phrasebook.parse("{words}turn = \{side}\ngo to corner = \{ordinal}{phrase}"), 1)
+}
+
+test "other scripts and odd spacing reach the screen unchanged" {
+  phrase = each(
+    "つ目の角まで行ってください。",
+    "e  rue\u{a0}!",
+    " मोड़ पर जाइए",
+    " cafe\u{301}",
+    " می\u{200c}روید",
+  )
+  var game = game_with(phrase)
+  expect press(edit game, "a").contains(phrase)
+}
+
+test "a phrase that's too long for the screen can be scrolled to its end" {
+  var game = game_with("{" und weiter".repeat(200)} Ende")
+  screen = press(edit game, "a")
+  expect screen.contains("PgDn") and not screen.contains("Ende")
+  expect press(edit game, page_down.repeat(5)).contains("Ende")
+}
+
+test "any keys can be pressed on a screen of any size" (choices: List<u8>, columns: u8, rows: u8) {
+  keys = [up, up, down, left, right, "a", "\r", page_down]
+  var game = sample_game(choices.size)
+  for choice in choices.first_items(20) {
+    _ = press(edit game, keys[choice % keys.size], (columns, rows / 4))
+  }
 }
