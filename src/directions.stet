@@ -21,6 +21,9 @@ pub fn Step.word(self, kind: Kind) -> Word? {
 
 pub fn Step.words(self) -> List<Word> { Kind.all.filter_map(kind => @word(kind)) }
 
+// Each word that the steps have, once.
+pub fn words_of(steps: [Step]) -> List<Word> { Set.of(steps.flat_map(step => step.words())).keys() }
+
 // The walk that one step asks for: straight on for some blocks, and then perhaps a turn.
 pub data Leg { from: Pose, blocks: Blocks, to: Pose }
 
@@ -141,11 +144,29 @@ pub fn Way.end(self) -> Pose {
   @legs.last()?.to else @start
 }
 
-// The corners that the way passes, in order, from the one after its start to its end.
+// Whether `route` lists the corners that the way passes, from the one after its start to its end.
+pub spec fn passes(way: Way, route: [Corner]) -> Bool {
+  points(route) == way.legs.flat_map(leg => points_along(leg, leg.blocks))
+}
+
+spec fn points(corners: [Corner]) -> [(Int, Int)] { corners.map(corner => (corner.x, corner.y)) }
+
+spec fn points_along(leg: Leg, blocks: Int) -> [(Int, Int)] {
+  Pose { corner, heading } = leg.from
+  range_list(1, blocks + 1).map(far => (corner.x + heading.dx * far, corner.y + heading.dy * far))
+}
+
 pub fn Way.route(self) -> List<Corner> {
+  claim passes(self, result)
+
   var corners = List<Corner>()
-  for leg in @legs {
-    for blocks in 1..=leg.blocks {
+  for done, leg in @legs {
+    invariant points(corners) == @legs[..done].flat_map(each => points_along(each, each.blocks))
+
+    spec before = points(corners)
+    for blocks in 1..leg.blocks + 1 {
+      invariant points(corners) == before + points_along(leg, blocks - 1)
+
       pose = leg.from.advanced(blocks) else panic("a leg stays in the town")
       corners.push(pose.corner)
     }

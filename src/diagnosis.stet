@@ -1,0 +1,165 @@
+// Works out which misread words would explain a student's route.
+import ./directions { Step, Way }
+import ./grid { Corner, Pose, Side }
+import ./town { Town }
+import ./words { Kind, Ordinal, Word }
+
+// One mix-up: `word` was read as `taken_for`, in some or all of the steps that have it. If it's
+// mutual, `taken_for` was also read as `word`. `as_read` is the directions as they were understood.
+pub data Misreading { word: Word, taken_for: Word, is_mutual: Bool, as_read: List<Step> }
+
+// Whether the two sets of directions differ in just the words that `misreading` names.
+pub spec fn is_misreading(steps: [Step], misreading: Misreading) -> Bool {
+  Misreading { word, taken_for, is_mutual, as_read } = misreading
+  word != taken_for
+    and as_read.size == steps.size
+    and (any at, step in steps { is_taken_for(step, as_read[at], word, taken_for) })
+    and is_mutual == (any at, step in steps { is_taken_for(step, as_read[at], taken_for, word) })
+    and every at, step in steps {
+      as_read[at] == step
+        or is_taken_for(step, as_read[at], word, taken_for)
+        or is_taken_for(step, as_read[at], taken_for, word)
+    }
+}
+
+// Whether `read` is `given`, with `other` in place of `word` and nothing else changed.
+spec fn is_taken_for(given: Step, read: Step, word: Word, other: Word) -> Bool {
+  same_side = given.side == read.side
+  same_ordinal = given.ordinal == read.ordinal
+  same_landmark = given.landmark == read.landmark
+  match (word, other) {
+    (:side(a), :side(b)) => given.side == a and read.side == b and same_ordinal and same_landmark
+    (:ordinal(a), :ordinal(b)) =>
+      given.ordinal == a and read.ordinal == b and same_side and same_landmark
+    (:landmark(a), :landmark(b)) =>
+      given.landmark == a and read.landmark == b and same_side and same_ordinal
+    else => false
+  }
+}
+
+// Returns none if the step doesn't have `word`.
+fn replaced(step: Step, word: Word, other: Word) -> Step? {
+  claim every read: Step { (result == read) == is_taken_for(step, read, word, other) }
+
+  match (word, other) {
+    (:side(a), :side(b)) if step.side == a => Step { ..step, side: b }
+    (:ordinal(a), :ordinal(b)) if step.ordinal == a => Step { ..step, ordinal: b }
+    (:landmark(a), :landmark(b)) if step.landmark == a => Step { ..step, landmark: b }
+    else => none
+  }
+}
+
+// Every way to read the steps, for someone who can't tell the two words apart.
+fn readings(steps: [Step], word: Word, other: Word) -> List<List<Step>> {
+  claim every reading in result { is_confused(steps, reading, word, other) }
+
+  var found: List<List<Step>> = [copy steps]
+  for at, step in steps {
+    invariant every reading in found { is_confused(steps, reading, word, other) }
+
+    swapped = replaced(step, word, other) else replaced(step, other, word) else continue
+    for earlier in 0..found.size {
+      invariant every reading in found { is_confused(steps, reading, word, other) }
+
+      var reading = found[earlier]
+      reading[at] = swapped
+      found.push(reading)
+    }
+  }
+
+  found
+}
+
+spec fn is_confused(steps: [Step], reading: [Step], word: Word, other: Word) -> Bool {
+  reading.size == steps.size and every at, step in steps {
+    reading[at] == step
+      or is_taken_for(step, reading[at], word, other)
+      or is_taken_for(step, reading[at], other, word)
+  }
+}
+
+// She can only mistake a landmark for one that the town has.
+fn vocabulary(town: Town, kind: Kind) -> List<Word> {
+  match kind {
+    :side => Side.all.map(side => Word.side(side))
+    :ordinal => Ordinal.all.map(ordinal => Word.ordinal(ordinal))
+    :landmark => town.landmark_labels().map(label => Word.landmark(label))
+  }
+}
+
+// Every misreading of the steps, once each, whether or not it can be walked.
+pub fn misreadings(town: Town, steps: [Step]) -> List<Misreading> {
+  claim every each in result { is_misreading(steps, each) }
+
+  var found = List<Misreading>()
+  for word in directions.words_of(steps) {
+    invariant every each in found { is_misreading(steps, each) }
+
+    for other in vocabulary(town, word.kind()) {
+      invariant every each in found { is_misreading(steps, each) }
+
+      if other == word { continue }
+      for as_read in readings(steps, word, other) {
+        invariant every each in found { is_misreading(steps, each) }
+
+        is_misread = any at, step in steps { replaced(step, word, other) == as_read[at] }
+        is_mutual = any at, step in steps { replaced(step, other, word) == as_read[at] }
+
+        // A mutual one comes up again under its other word.
+        if is_misread and not (is_mutual and found.any(each => each.as_read == as_read)) {
+          found.push(Misreading { word, taken_for: other, is_mutual, as_read })
+        }
+      }
+    }
+  }
+
+  found
+}
+
+pub type Verdict =
+  | followed                   // She walked just the route that she was told.
+  | detoured                   // She reached the door some other way.
+  | misread(List<Misreading>)  // Any one of these gives her route.
+  | unexplained
+
+pub fn Verdict.is_delivered(self) -> Bool { self is :followed | :detoured }
+
+// Whether someone who misread the steps this way would walk just this route, corner for corner.
+pub spec fn explains(
+  town: Town,
+  start: Pose,
+  steps: [Step],
+  route: [Corner],
+  misreading: Misreading,
+) -> Bool {
+  is_misreading(steps, misreading) and any way: Way {
+    way.start == start
+      and directions.is_only_way(town, misreading.as_read, way)
+      and directions.passes(way, route)
+  }
+}
+
+// `way` is where the steps really lead, and `route` is the corners that she passed instead.
+pub fn judge(town: Town, steps: [Step], way: Way, route: [Corner]) -> Verdict {
+  // A word is blamed only if misreading it reproduces her route.
+  claim if result is :misread(blamed) {
+    not blamed.is_empty() and every each in blamed { explains(town, way.start, steps, route, each) }
+  }
+
+  // At the right door she's never told that she's wrong, and at any other she always is.
+  claim result.is_delivered() == ((route.last() else way.start.corner) == way.end().corner)
+
+  if (route.last() else way.start.corner) == way.end().corner {
+    return if route == way.route() { :followed } else { :detoured }
+  }
+
+  var blamed = List<Misreading>()
+  for misreading in misreadings(town, steps) {
+    invariant every each in blamed { explains(town, way.start, steps, route, each) }
+
+    walked = directions.follow(town, way.start, misreading.as_read) else continue
+    if walked.route() == route { blamed.push(misreading) }
+  }
+
+  if blamed.is_empty() { :unexplained } else { :misread(blamed) }
+}
