@@ -1,5 +1,6 @@
 // A student's visit to one town. This module knows nothing about the screen.
 import random { Rng }
+import ./diagnosis { Verdict }
 import ./errand { Errand }
 import ./grid { Corner, Pose, Side }
 import ./lesson
@@ -12,8 +13,6 @@ import ./town { Town }
 pub data Attempt { speaker: Text, reply: Reply, trail: List<Pose> = [] }
 
 pub fn Attempt.route(self) -> List<Corner> { @trail.map(pose => pose.corner) }
-
-pub type Verdict = delivered | wrong_door
 
 pub type Game {
   pub readonly book: Phrasebook,
@@ -32,6 +31,18 @@ pub type Game {
   // Her recorded route ends where she stands.
   claim if @attempt is some(held) {
     (held.trail.last() else held.reply.way.start).corner == @pose.corner
+  }
+
+  // She has delivered if, and only if, she stands at the door that the directions lead to.
+  claim if @verdict is some(verdict) {
+    @attempt is some(held) and verdict.is_delivered() == (@pose.corner == held.reply.door())
+  }
+
+  // Each misreading that's blamed reproduces the route that she walked with those directions.
+  claim if @verdict is some(:misread(blamed)) and @attempt is some(held) {
+    every each in blamed {
+      diagnosis.explains(@town, held.reply.way.start, held.reply.steps, held.route(), each)
+    }
   }
 
 pub fn Game.new(take book: Phrasebook, seed: Int) -> Game {
@@ -103,12 +114,12 @@ pub fn Game.can_knock(self) -> Bool {
 }
 
 pub fn Game.knock(edit self) {
-  if not @can_knock() { return }
-  held = @attempt else return
-  is_right = @pose.corner == held.reply.door()
-  @verdict = if is_right { :delivered } else { :wrong_door }
-  @finished += 1
-  if is_right { @delivered += 1 }
+  if @can_knock() and @attempt is some(held) {
+    verdict = diagnosis.judge(@town, held.reply.steps, held.reply.way, held.route())
+    @finished += 1
+    if verdict.is_delivered() { @delivered += 1 }
+    @verdict = verdict
+  }
 }
 
 pub fn Game.next_errand(edit self) {

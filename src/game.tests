@@ -7,7 +7,7 @@ test "a student who follows the directions delivers, and they get longer" {
     lengths.push(attempt_of(game).reply.steps.size)
     follow_directions(edit game)
     game.knock()
-    expect game.verdict == :delivered
+    expect game.verdict == :followed
     game.next_errand()
   }
 
@@ -65,5 +65,5 @@ test "whatever she does, the directions that she holds bring her to the door" (
   ask_the_way(edit game)
   follow_directions(edit game)
   game.knock()
-  expect game.verdict == :delivered
+  expect game.verdict == :followed
 }

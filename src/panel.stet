@@ -1,20 +1,26 @@
 // The words below the map: how to play, a passerby's reply, or how the errand went.
 import extra/tui { Run, Style }
-import ./game { Attempt, Game, Verdict }
+import ./diagnosis { Misreading, Verdict }
+import ./directions { Step }
+import ./game { Game }
+import ./phrasebook { Phrasebook, Sentence }
+import ./reply { Reply }
+import ./words { Word }
 
 // Each paragraph starts on a new row, and wraps.
 pub data Panel { title: Text, paragraphs: List<List<Run>> }
 
-const good_style = Style { color: :green, bold: true }
-const bad_style = Style { color: :red, bold: true }
+const praise_style = Style { color: :green, bold: true }
+const finding_style = Style { color: :yellow }
+const blamed_style = Style { color: :red, bold: true, underline: true }
+const gloss_style = Style { dim: true }
 
-fn plain(text: Str) -> List<Run> { [Run { text }] }
+fn line(text: Str, style: Style = Style {}) -> List<Run> { [Run { text, style }] }
 
 pub fn describe(game: Game) -> Panel {
   attempt = game.attempt else return Panel { title: "Which way?", paragraphs: how_to_play(game) }
-  said = sentences(attempt)
-  verdict = game.verdict else return Panel { title: "{attempt.speaker} says", paragraphs: said }
-  Panel { title: "You knock", paragraphs: [outcome(game, verdict)] + said }
+  if game.verdict is some(verdict) { return review(game, attempt.reply, verdict) }
+  Panel { title: "{attempt.speaker} says", paragraphs: sentences(attempt.reply) }
 }
 
 fn how_to_play(game: Game) -> List<List<Run>> {
@@ -25,22 +31,78 @@ fn how_to_play(game: Game) -> List<List<Run>> {
   }
 
   [
-    plain("{game.errand.recipient}'s door isn't on the map. {advice}"),
-    plain("Directions start from where you stand and face. Knock where they end."),
-    plain("Counting begins at the next corner, or the next one after a landmark."),
+    line("{game.errand.recipient}'s door isn't on the map. {advice}"),
+    line("Directions start from where you stand and face. Knock where they end."),
+    line("Counting begins at the next corner, or the next one after a landmark."),
   ]
 }
 
-fn sentences(attempt: Attempt) -> List<List<Run>> {
-  attempt.reply.sentences.map(sentence => sentence.spans.map(span => Run { text: span.text }))
+fn review(game: Game, reply: Reply, verdict: Verdict) -> Panel {
+  name = game.errand.recipient
+  paragraphs = match verdict {
+    :followed => [line("“Thank you!” You followed every word.", praise_style)] + sentences(reply)
+    :detoured =>
+      [line("“Thank you!” You came by another way than this one:", praise_style)] + glossed(reply)
+    :misread(blamed) => findings(game.book, blamed) + sentences(reply, blamed)
+    :unexplained => [line("No single mix-up fits your route. Here's what was said:", finding_style)]
+      + glossed(reply)
+  }
+
+  title = if verdict.is_delivered() {
+    "{name} opens the door"
+  } else {
+    "A stranger answers. {name} lives at ⌂"
+  }
+
+  Panel { title, paragraphs }
 }
 
-fn outcome(game: Game, verdict: Verdict) -> List<Run> {
-  (name, parcel) = (game.errand.recipient, game.errand.parcel)
-  match verdict {
-    :delivered => [
-      Run { text: "{name} opens the door, and thanks you for {parcel}!", style: good_style },
-    ]
-    :wrong_door => [Run { text: "A stranger answers. {name} lives at ⌂.", style: bad_style }]
+fn findings(book: Phrasebook, blamed: [Misreading]) -> List<List<Run>> {
+  List.filled_by(blamed.size, at => {
+    opening = if at == 0 { "Your route fits" } else { "Or it fits" }
+    line("{opening} {mix_up(book, blamed[at])}.", finding_style)
+  })
+}
+
+fn mix_up(book: Phrasebook, misreading: Misreading) -> Text {
+  (word, other) = (misreading.word, misreading.taken_for)
+  if misreading.is_mutual {
+    return "swapping {defined(book, word)} and {defined(book, other)}"
+  }
+
+  "reading “{book.spelling(word)}” as {other.meaning()}. It means {word.meaning()}"
+}
+
+fn defined(book: Phrasebook, word: Word) -> Text { "“{book.spelling(word)}” ({word.meaning()})" }
+
+// The reply, with a word marked wherever one of the misreadings changes it.
+fn sentences(reply: Reply, blamed: [Misreading] = []) -> List<List<Run>> {
+  List.filled_by(reply.sentences.size, at => runs(reply.sentences[at], word => {
+    blamed.any(each => each.as_read[at].word(word.kind()) != word)
+  }))
+}
+
+fn runs(sentence: Sentence, is_blamed: fn(Word) -> Bool) -> List<Run> {
+  sentence.spans.map(span => {
+    style = if span.word is some(word) and is_blamed(word) { blamed_style } else { Style {} }
+    Run { text: span.text, style }
+  })
+}
+
+// The reply, with what each sentence means.
+fn glossed(reply: Reply) -> List<List<Run>> {
+  var paragraphs = sentences(reply)
+  for at, step in reply.steps { paragraphs[at] += line("  ({gloss(step)})", gloss_style) }
+  paragraphs
+}
+
+fn gloss(step: Step) -> Text {
+  target = step.side?.name else "corner"
+  match (step.ordinal, step.landmark) {
+    (some(ordinal), some(landmark)) => "{ordinal.name} {target} after the {landmark}"
+    (some(ordinal), none) => "{ordinal.name} {target}"
+    (none, some(landmark)) if step.side is none => "on to the {landmark}"
+    (none, some(landmark)) => "{target} at the {landmark}"
+    (none, none) => "{target} here"
   }
 }

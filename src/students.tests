@@ -1,4 +1,5 @@
 // Helpers that play the game as a student would, by turning and walking.
+import ./directions { Step }
 import ./game { Attempt, Game }
 import ./grid { Corner, Heading, Pose }
 import ./phrasebook { Phrasebook }
@@ -43,4 +44,12 @@ pub fn ask_the_way(edit game: Game) {
 
 pub fn follow_directions(edit game: Game) {
   walk_route(edit game, attempt_of(game).reply.way.route())
+}
+
+// Follows the directions as she understands them. Returns false, without moving, if she can't.
+pub fn walk_as_read(edit game: Game, understand: fn(Step) -> Step) -> Bool {
+  as_read = attempt_of(game).reply.steps.map(step => understand(step))
+  way = directions.follow(game.town, game.pose, as_read) else return false
+  walk_route(edit game, way.route())
+  true
 }

@@ -79,7 +79,7 @@ fn show_keys(game: Game, is_cut_off: Bool) {
     (not is_walking, "Enter", "next errand"),
     (true, "q", "quit"),
     (not is_walking, "━━", "your route"),
-    (game.verdict == :wrong_door, "══", "the way"),
+    (not is_walking and game.verdict != :followed, "══", "the way"),
   ]
 
   var runs = List<Run>()

@@ -1,0 +1,54 @@
+import ./grid { Side }
+import ./students { sample_game, walk_as_read }
+
+fn text_of(paragraph: [Run]) -> Text { paragraph.map(run => run.text).join("") }
+
+test "each pattern has a gloss" {
+  expect gloss(Step { landmark: "bakery", ordinal: :second, side: :left })
+    == "second left after the bakery"
+  expect gloss(Step { landmark: "bank", ordinal: :first }) == "first corner after the bank"
+  expect gloss(Step { ordinal: :third, side: :right }) == "third right"
+  expect gloss(Step { ordinal: :fourth }) == "fourth corner"
+  expect gloss(Step { landmark: "bank", side: :right }) == "right at the bank"
+  expect gloss(Step { landmark: "bank" }) == "on to the bank"
+  expect gloss(Step { side: :left }) == "left here"
+}
+
+test "each mix-up is put in words" {
+  blamed = [
+    Misreading {
+      word: :landmark("bookshop"),
+      taken_for: :landmark("library"),
+      is_mutual: false,
+      as_read: [],
+    },
+    Misreading { word: :side(:left), taken_for: :side(:right), is_mutual: true, as_read: [] },
+  ]
+
+  expect findings(sample_game(0).book, blamed).map(each => text_of(each)) == [
+    "Your route fits reading “la librería” as library. It means bookshop.",
+    "Or it fits swapping “izquierda” (left) and “derecha” (right).",
+  ]
+}
+
+test "the review names and marks the word that she misread, and no other" {
+  var reviews = 0
+  for seed in 0..20 {
+    var game = sample_game(seed)
+    game.ask()
+    if not walk_as_read(edit game, step => Step { ..step, side: step.side.map(_ => Side.right) }) {
+      continue
+    }
+
+    game.knock()
+    if game.delivered == 1 { continue }
+
+    paragraphs = describe(game).paragraphs
+    marked = paragraphs.flat_map(each => each.filter(run => run.style == blamed_style))
+    expect text_of(paragraphs[0]) == "Your route fits reading “izquierda” as right. It means left."
+    expect text_of(marked) == "izquierda"
+    reviews += 1
+  }
+
+  expect reviews > 0
+}
