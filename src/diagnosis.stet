@@ -158,6 +158,9 @@ pub fn judge(town: Town, steps: [Step], way: Way, route: [Corner]) -> Verdict {
     invariant every each in blamed { explains(town, way.start, steps, route, each) }
 
     walked = directions.follow(town, way.start, misreading.as_read) else continue
+
+    // "Walk to the bank", misread as the landmark that she's already at, is just stopping short.
+    if walked.legs.any(leg => leg.to == leg.from) { continue }
     if walked.route() == route { blamed.push(misreading) }
   }
 

@@ -77,6 +77,10 @@ test "nothing is blamed for stopping short, or for two mistakes at once" {
   expect verdict_on(after_bakery, each("", "NNN", "NNE")) == "unexplained"
 }
 
+test "giving up at one landmark isn't mistaking the next for it" {
+  expect verdict_on([Step { landmark: "bakery" }, Step { landmark: "bank" }], "N") == "unexplained"
+}
+
 test "nothing is blamed at the right door, even if a misreading gives her route" {
   expect verdict_on(after_bakery, "WNNN") == "detoured"
 
@@ -109,6 +113,7 @@ test "any single slip that can be walked is found" (seed: u32, from: Pose, is_lo
       as_read = steps[..at] + [slip] + steps[at + 1..]
       walked = directions.follow(town, from, as_read) else continue
       if walked.end().corner == way.end().corner { continue }
+      if walked.legs.any(leg => leg.blocks == 0 and leg.to.heading == leg.from.heading) { continue }
       verdict = judge(town, steps, way, walked.route())
       expect verdict is :misread(blamed) and blamed.count(each => each.as_read == as_read) == 1
     }

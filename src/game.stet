@@ -4,6 +4,7 @@ import ./diagnosis { Verdict }
 import ./errand { Errand }
 import ./grid { Corner, Pose, Side }
 import ./lesson
+import ./notebook { Notebook }
 import ./phrasebook { Phrasebook }
 import ./planner
 import ./reply { Reply }
@@ -21,6 +22,7 @@ pub type Game {
   pub readonly errand: Errand,
   pub readonly attempt: Attempt? = none,  // This is none until she asks the way.
   pub readonly verdict: Verdict? = none,  // This is none until she knocks.
+  pub readonly notebook: Notebook,
   pub readonly finished: Size = 0,
   pub readonly delivered: Size = 0,
   rng: Rng,
@@ -52,7 +54,7 @@ pub fn Game.new(take book: Phrasebook, seed: Int) -> Game {
 
   // She begins beside a passerby, so that the first thing to do is to ask.
   pose = Pose { corner: errand.passersby[0].corner, heading: :north }
-  Game { book, town, pose, errand, rng }
+  Game { book, town, pose, errand, notebook: Notebook.new(), rng }
 }
 
 pub fn Game.turn(edit self, side: Side) {
@@ -116,6 +118,7 @@ pub fn Game.can_knock(self) -> Bool {
 pub fn Game.knock(edit self) {
   if @can_knock() and @attempt is some(held) {
     verdict = diagnosis.judge(@town, held.reply.steps, held.reply.way, held.route())
+    @notebook.record(held.reply.steps, verdict)
     @finished += 1
     if verdict.is_delivered() { @delivered += 1 }
     @verdict = verdict

@@ -8,6 +8,7 @@ import system
 import terminal
 import extra/term_ui as ui
 import ./game { Game }
+import ./panel
 import ./phrasebook { Phrasebook }
 import ./view
 
@@ -62,6 +63,10 @@ fn main() -> u8 {
   var game = Game.new(book, options.seed else Random.below(Int.max_value()))
   ending = run_on_screen(edit game) catch e {
     return io.report(1, "bakery: can't use the terminal: {e}")
+  }
+
+  if game.finished > 0 {
+    for line in panel.summary(game) { Console.print(line) }
   }
 
   match ending {

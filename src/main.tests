@@ -63,3 +63,10 @@ test "a missing file isn't replaced by the sample" {
   Env.arguments = ["class.txt"]
   expect main() == 1 and Log.lines == [`bakery: "class.txt": no such file or folder`]
 }
+
+test "the score is printed once the screen is put back" {
+  run_as_written()
+  Env.arguments = ["--seed", "3"]
+  Stdin.after(1s, "a\x1b[A\rq")
+  expect main() == 0 and Stdout.out.ends_with("You delivered 0 of 1.\n")
+}

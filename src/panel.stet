@@ -30,11 +30,29 @@ fn how_to_play(game: Game) -> List<List<Run>> {
     "Walk to a passerby ☺ and ask the way."
   }
 
-  [
+  var paragraphs: List<List<Run>> = [
     line("{game.errand.recipient}'s door isn't on the map. {advice}"),
     line("Directions start from where you stand and face. Knock where they end."),
     line("Counting begins at the next corner, or the next one after a landmark."),
   ]
+
+  doubted = game.notebook.doubted().map(word => game.book.spelling(word))
+  if not doubted.is_empty() {
+    paragraphs.push(line("Watch for: {doubted.join(", ")}", finding_style))
+  }
+
+  paragraphs
+}
+
+// What's left on the terminal after she quits, for her or her teacher to read.
+pub fn summary(game: Game) -> List<Text> {
+  var lines: List<Text> = ["You delivered {game.delivered} of {game.finished}."]
+  for word in game.notebook.doubted() {
+    other = game.notebook.entries[word].taken_for
+    lines.push("Practice {defined(game.book, word)}, which you may have read as {other.meaning()}.")
+  }
+
+  lines
 }
 
 fn review(game: Game, reply: Reply, verdict: Verdict) -> Panel {

@@ -47,6 +47,11 @@ test "the review names and marks the word that she misread, and no other" {
     marked = paragraphs.flat_map(each => each.filter(run => run.style == blamed_style))
     expect text_of(paragraphs[0]) == "Your route fits reading “izquierda” as right. It means left."
     expect text_of(marked) == "izquierda"
+    expect summary(game)
+      == ["You delivered 0 of 1.", "Practice “izquierda” (left), which you may have read as right."]
+
+    game.next_errand()
+    expect text_of(describe(game).paragraphs[3]) == "Watch for: izquierda"
     reviews += 1
   }
 
