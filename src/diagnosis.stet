@@ -116,6 +116,14 @@ pub fn misreadings(town: Town, steps: [Step]) -> List<Misreading> {
   found
 }
 
+// Where the misreading would take her, or none if she'd see that it can't be right.
+pub fn Misreading.walk(self, town: Town, start: Pose) -> Way? {
+  way = try directions.follow(town, start, @as_read)
+
+  // "Walk to the bank", misread as the landmark that she's already at, is just stopping short.
+  if way.legs.any(leg => leg.to == leg.from) { none } else { way }
+}
+
 pub type Verdict =
   | followed                   // She walked just the route that she was told.
   | detoured                   // She reached the door some other way.
@@ -157,10 +165,7 @@ pub fn judge(town: Town, steps: [Step], way: Way, route: [Corner]) -> Verdict {
   for misreading in misreadings(town, steps) {
     invariant every each in blamed { explains(town, way.start, steps, route, each) }
 
-    walked = directions.follow(town, way.start, misreading.as_read) else continue
-
-    // "Walk to the bank", misread as the landmark that she's already at, is just stopping short.
-    if walked.legs.any(leg => leg.to == leg.from) { continue }
+    walked = misreading.walk(town, way.start) else continue
     if walked.route() == route { blamed.push(misreading) }
   }
 

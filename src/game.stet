@@ -100,8 +100,14 @@ pub fn Game.ask(edit self) {
   steps = match door {
     some(corner) => planner.shortest(@town, patterns, @pose, corner, edit @rng)
     none => {
-      occupied = @errand.passersby.map(person => person.corner)
-      lesson.choose(@town, patterns, @pose, occupied, @delivered, edit @rng)
+      request = lesson.Request {
+        from: @pose,
+        length: lesson.length_after(@delivered),
+        patterns,
+        occupied: @errand.passersby.map(person => person.corner),
+      }
+
+      lesson.choose(@town, request, @notebook, edit @rng)
     }
   }
 

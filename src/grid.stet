@@ -8,7 +8,10 @@ pub type Coordinate = Int where 0 <= it < width
 // A distance along one street, from corner to corner.
 pub type Blocks = Int where 0 <= it < width
 
-pub type Side = left | right
+pub table Side | opposite: Side {
+  left         | :right
+  right        | :left
+}
 
 pub table Heading | dx: Int | dy: Int | on_left: Heading | on_right: Heading {
   north           | 0       | -1      | :west            | :east

@@ -1,47 +1,109 @@
-// Chooses the directions that begin an errand, and with them its door.
+// Chooses the directions that begin an errand, and with them its door. Of many random sets, it
+// picks the one that best tests the words that are in doubt.
 import random { Rng }
-import ./directions { Step }
+import ./diagnosis { Misreading }
+import ./directions { Step, Way }
 import ./grid { Corner, Pose }
+import ./notebook { Notebook }
 import ./phrasebook { Pattern }
 import ./planner
 import ./town { Town }
 
 const tries = 200
+const max_length = 4
+
+// What a set of directions scores. A word in doubt counts for far more than the rest.
+const points_for_doubted_word = 60  // for each degree of doubt
+const points_for_same_trap = 30     // for each degree too, if she could make her last mistake again
+const points_for_mirror = 12        // if someone who swaps left and right could walk it
+const points_for_featured_pattern = 8
+const points_for_new_word = 1   // for each word that she has met, so that the last few get a turn
+const points_for_open_word = 2  // if it could be misread without her noticing
+const points_for_block = 1
+const points_by_chance = 6  // at most
 
 // Directions get longer as the student delivers more.
-table length_after(delivered: Size) -> Int {
+pub table length_after(delivered: Size) -> Int {
   0..=1 => 2
   2..=5 => 3
-  else  => 4
+  else  => max_length
 }
 
-// The directions never end at one of the `occupied` corners, which have to include `from`.
-pub fn choose(
-  town: Town,
-  patterns: [Pattern],
-  from: Pose,
-  occupied: [Corner],
-  delivered: Size,
-  edit rng: Rng,
-) -> List<Step> {
-  for _ in 0..tries {
-    steps = planner.wander(town, patterns, from, length_after(delivered), edit rng) else continue
-    if is_sensible(town, from, steps, occupied) { return steps }
+// `occupied` has the corners where there can't be a door, which have to include `from`'s.
+pub data Request { from: Pose, length: Int, patterns: List<Pattern>, occupied: List<Corner> }
+
+pub fn choose(town: Town, request: Request, notebook: Notebook, edit rng: Rng) -> List<Step> {
+  // A landmark that's in doubt may be farther away than the usual directions reach.
+  all_doubt = notebook.doubted().sum(word => notebook.doubt(word))
+  var best: List<Step>? = none, best_doubt = -1
+  for length in request.length..=max(request.length, max_length) {
+    steps = best_of_length(town, request, length, notebook, edit rng) else continue
+    doubt = directions.words_of(steps).sum(word => notebook.doubt(word))
+    if doubt > best_doubt { (best, best_doubt) = (steps, doubt) }
+    if best_doubt == all_doubt { break }
   }
 
-  free = grid.all_corners().filter(corner => not occupied.has(corner))
-  planner.shortest(
-    town,
-    patterns,
-    from,
-    rng.choice(free) else panic("most corners are free"),
-    edit rng,
-  )
+  if best is some(steps) { return steps }
+
+  // In a cramped spot, with few patterns, there may be nothing of the right length.
+  free = grid.all_corners().filter(corner => not request.occupied.has(corner))
+  door = rng.choice(free) else panic("most corners are free")
+  planner.shortest(town, request.patterns, request.from, door, edit rng)
 }
 
-// Nobody would give directions that pass the same corner twice.
-fn is_sensible(town: Town, from: Pose, steps: [Step], occupied: [Corner]) -> Bool {
-  way = directions.follow(town, from, steps) else return false
-  corners = way.route() + [from.corner]
-  Set.of(corners).size == corners.size and not occupied.has(way.end().corner)
+fn best_of_length(
+  town: Town,
+  request: Request,
+  length: Int,
+  notebook: Notebook,
+  edit rng: Rng,
+) -> List<Step>? {
+  (from, patterns) = (request.from, request.patterns)
+  wanted: List<Text> =
+    notebook.doubted().filter_map(word => if word is :landmark(label) { label } else { none })
+
+  // Each errand favors one pattern, or the same few would always score best.
+  featured = patterns[rng.below(patterns.size)]
+  var scored = List<(Int, List<Step>)>()
+  for _ in 0..tries {
+    steps = planner.wander(town, patterns, from, length, edit rng, wanted) else continue
+    way = directions.follow(town, from, steps) else panic("the planner's steps can be followed")
+    if crosses_itself(way.route() + [from.corner]) { continue }
+    if request.occupied.has(way.end().corner) { continue }
+
+    var points = score(town, steps, way, notebook) + rng.below(points_by_chance)
+    if steps.any(step => featured.fits(step)) { points += points_for_featured_pattern }
+    scored.push((points, steps))
+  }
+
+  (try scored.max_by(each => each.0)).1
+}
+
+fn crosses_itself(corners: [Corner]) -> Bool { Set.of(corners).size < corners.size }
+
+// The misreadings that would take her to a wrong door. Any other runs into a wall, where she'd
+// guess again, and her route would then say nothing about the word.
+fn traps(town: Town, steps: [Step], way: Way) -> List<Misreading> {
+  diagnosis.misreadings(town, steps).filter(misreading => {
+    misreading.walk(town, way.start) is some(wrong) and wrong.end().corner != way.end().corner
+  })
+}
+
+fn score(town: Town, steps: [Step], way: Way, notebook: Notebook) -> Int {
+  open_traps = traps(town, steps, way)
+  var points = points_for_block * way.route().size
+  for word in directions.words_of(steps) {
+    if not notebook.met.has(word) { points += points_for_new_word * notebook.met.size }
+    if open_traps.any(trap => trap.word == word) { points += points_for_open_word }
+
+    entry = notebook.entries.get(word) else continue
+    points += entry.doubt * points_for_doubted_word
+    if open_traps.any(trap => trap.word == word and trap.taken_for == entry.taken_for) {
+      points += entry.doubt * points_for_same_trap
+    }
+  }
+
+  mirrored = steps.map(step => Step { ..step, side: step.side.map(side => side.opposite) })
+  if open_traps.any(trap => trap.as_read == mirrored) { points += points_for_mirror }
+  points
 }

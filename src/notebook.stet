@@ -13,9 +13,12 @@ pub type Doubt = Int where 0 <= it <= max_doubt
 
 pub data Entry { taken_for: Word, doubt: Doubt }
 
-pub type Notebook { pub readonly entries: Map<Word, Entry> }
+pub type Notebook {
+  pub readonly entries: Map<Word, Entry>,
+  pub readonly met: Set<Word>,  // every word of every errand so far
+}
 
-pub fn Notebook.new() -> Notebook { Notebook { entries: Map() } }
+pub fn Notebook.new() -> Notebook { Notebook { entries: Map(), met: Set() } }
 
 pub fn Notebook.doubt(self, word: Word) -> Doubt { @entries.get(word)?.doubt else 0 }
 
@@ -38,8 +41,10 @@ pub fn Notebook.record(edit self, steps: [Step], verdict: Verdict) {
     }
   }
 
+  used = directions.words_of(steps)
+  @met.extend(used)
   match verdict {
-    :followed => @credit(directions.words_of(steps))
+    :followed => @credit(used)
     :misread(blamed) => @blame(blamed)
     :detoured | :unexplained => {}  // Her route says nothing about any one word.
   }

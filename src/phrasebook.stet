@@ -27,7 +27,7 @@ pub fn Pattern.has(self, kind: Kind) -> Bool {
   }
 }
 
-fn Pattern.fits(self, step: Step) -> Bool {
+pub fn Pattern.fits(self, step: Step) -> Bool {
   Kind.all.all(kind => @has(kind) == (step.word(kind) is not none))
 }
 

@@ -57,13 +57,15 @@ fn options(town: Town, patterns: [Pattern], at: Progress) -> List<Option> {
 }
 
 // Returns `length` random steps, or none if they ran into a corner. Each step but the last turns,
-// or leads up to a turn, and the last walks to a door.
+// or leads up to a turn, and the last walks to a door. Any of the `wanted` landmarks that comes in
+// sight is named, since chance alone seldom finds a particular one.
 pub fn wander(
   town: Town,
   patterns: [Pattern],
   from: Pose,
   length: Int,
   edit rng: Rng,
+  wanted: [Landmark] = [],
 ) -> List<Step>? {
   var steps = List<Step>(), at = Progress { pose: from }
   for remaining in reverse 0..length {
@@ -75,8 +77,16 @@ pub fn wander(
       else => true
     })
 
+    var possible = options(town, allowed, at)
+    preferred = possible.filter(option => {
+      option.step.landmark is some(landmark)
+        and wanted.has(landmark)
+        and steps.all(earlier => earlier.landmark != landmark)
+    })
+
+    if not preferred.is_empty() { possible = preferred }
+
     // Choosing the pattern first keeps those with many fillings from crowding out the rest.
-    possible = options(town, allowed, at)
     chosen = try rng.choice(Set.of(possible.map(option => option.pattern)).keys())
     option = try rng.choice(possible.filter(each => each.pattern == chosen))
     steps.push(option.step)

@@ -4,8 +4,9 @@ import ./grid { Blocks, Corner, Heading, Pose, Side, width }
 import ./words { Landmark }
 
 // How many of the full grid's 84 blocks of street are built over. The gaps are what make "the
-// second street on the left" differ from "the second corner".
-const built_over = 17
+// second street on the left" differ from "the second corner". With more of them, a wrong turn would
+// too often be impossible, and mix-ups would go unseen.
+const built_over = 12
 
 // A town has this many of the teacher's landmarks at most, and two of each. With only one, a
 // student could make for the last landmark that's named, and skip the rest of the directions.
