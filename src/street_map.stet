@@ -7,6 +7,7 @@ import ./town { Town }
 
 const street_style = Style { color: :numbered(245) }
 const house_style = Style { color: :numbered(95) }
+const field_style = Style { color: :numbered(65) }
 const landmark_style = Style { color: :cyan, bold: true }
 const student_style = Style { color: :yellow, bold: true, reverse: true }
 const passerby_style = Style { color: :magenta, bold: true }
@@ -28,13 +29,17 @@ type Camera {
   block_rows: Int,
 }
 
-// Puts the student near the bottom, since directions are about what's in front of her.
+// Keeps the student in the middle column. If the town is too tall for the frame, she's near the
+// bottom, since directions are about what's in front of her.
 fn Camera.behind(student: Pose, town: Town, frame: Frame) -> Camera {
   block_rows = (frame.rows / width).clamp(2, 4)
+  top_margin = max((frame.rows - 1 - (width - 1) * block_rows) / 2, 0)
+  blocks_ahead =
+    grid.all_corners().count(corner => student.offset_of(corner) is (0, ahead) and ahead > 0)
   Camera {
     focus: student,
     column: frame.columns / 2,
-    row: frame.rows - 1 - max(block_rows, frame.rows - 1 - (width - 1) * block_rows),
+    row: min(top_margin + blocks_ahead * block_rows, frame.rows - 2),
     block_columns: block_columns(town, frame),
     block_rows,
   }
@@ -118,7 +123,28 @@ pub fn draw_review(edit frame: Frame, town: Town, attempt: Attempt) {
 }
 
 fn draw_streets(edit frame: Frame, camera: Camera, town: Town) {
+  draw_fields(edit frame, camera)
   for corner in grid.all_corners() { draw_corner(edit frame, camera, town, corner) }
+}
+
+// Scatters trees and grass around the town. They're placed from its corner, so they move with it.
+fn draw_fields(edit frame: Frame, camera: Camera) {
+  one = camera.cell(Corner { x: 0, y: 0 })
+  opposite = camera.cell(Corner { x: width - 1, y: width - 1 })
+  margin = camera.block_columns / 2 + 1
+  (left, right) = (min(one.0, opposite.0) - margin, max(one.0, opposite.0) + margin)
+  (top, bottom) = (min(one.1, opposite.1) - 1, max(one.1, opposite.1) + 1)
+  for row in 0..frame.rows {
+    for column in 0..frame.columns {
+      if left <= column <= right and top <= row <= bottom { continue }
+      (x, y) = (column - left, row - top)
+      match (x * 7 + y * y * 13 + x * y * 3).floor_mod(61) {
+        0 => frame.put(column, row, "♣", field_style)
+        1 | 30 => frame.put(column, row, "\"", field_style)
+        else => {}
+      }
+    }
+  }
 }
 
 fn draw_landmarks(edit frame: Frame, camera: Camera, town: Town) {

@@ -101,3 +101,17 @@ test "any keys can be pressed on a screen of any size" (choices: List<u8>, colum
     _ = press(edit game, keys[choice % keys.size], (columns, rows / 4))
   }
 }
+
+test "on the usual screen, the whole street ahead is in sight" {
+  var game = sample_game(each(0..10))
+  _ = press(edit game, "{left.repeat(each(0..4))}{up.repeat(6)}{left}{left}")
+  screen = press(edit game, "")
+  row = screen.lines().find_where(line => line.contains("▲")) else panic("she isn't drawn")
+  for blocks in 1..grid.width {
+    pose = game.town.ahead(game.pose, blocks) else break
+    expect row - 2 * blocks > 0
+    if game.town.landmark_at(pose.corner) is some(label) {
+      expect screen.lines()[row - 2 * blocks].contains(label)
+    }
+  }
+}
