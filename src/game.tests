@@ -1,3 +1,4 @@
+import ./phrasebook { Pattern }
 import ./students { ask_the_way, attempt_of, follow_directions, sample_game }
 
 test "a student who follows the directions delivers, and they get longer" {
@@ -66,4 +67,41 @@ test "whatever she does, the directions that she holds bring her to the door" (
   follow_directions(edit game)
   game.knock()
   expect game.verdict == :followed
+}
+
+// The sample, with only some of its optional phrases and landmarks.
+fn thinned_sample(dropped: [Pattern], landmarks: Int) -> Phrasebook {
+  optional = dropped.filter(pattern => pattern is not :turn | :go_to_corner)
+  var file = "", seen = 0
+  for line in phrasebook.sample.utf8_lossy().lines() {
+    if line.starts_with("landmark ") {
+      seen += 1
+      if seen > landmarks { continue }
+    }
+
+    if not optional.any(pattern => line.starts_with("{pattern.key} =")) { file.add("{line}\n") }
+  }
+
+  Phrasebook.parse(file)
+}
+
+test "errands can be run with any part of a phrase file" (
+  seed: u32,
+  dropped: List<Pattern>,
+  landmarks: u8,
+) {
+  set_time_limit(120s)
+  var game = Game.new(thinned_sample(dropped, landmarks % 11), seed)
+  for errand in 0..3 {
+    ask_the_way(edit game)
+    if errand == 1 {
+      game.turn(:left)
+      game.ask()
+    }
+
+    follow_directions(edit game)
+    game.knock()
+    expect game.verdict == :followed
+    game.next_errand()
+  }
 }

@@ -70,3 +70,16 @@ test "the score is printed once the screen is put back" {
   Stdin.after(1s, "a\x1b[A\rq")
   expect main() == 0 and Stdout.out.ends_with("You delivered 0 of 1.\n")
 }
+
+test "a wrong turn is explained on the screen, and again at the end" {
+  run_as_written()
+  Env.arguments = ["--seed", "7"]
+  (up, left) = ("\x1b[A", "\x1b[D")
+  Stdin.after(1s, "a")
+  Stdin.after(2s, "{up}{up}{left}{up}{up}{up}\r")
+  Stdin.after(3s, "q")
+  expect main() == 0
+  expect Stdout.out.contains("Al llegar a la librería, gire a la derecha.")
+  expect Stdout.out.contains("Your route fits reading “derecha” as left. It means right.")
+  expect Stdout.out.ends_with("Practice “derecha” (right), which you may have read as left.\n")
+}

@@ -1,7 +1,8 @@
 // Types into the built program, PROGRAM, on a terminal of its own, and checks what it draws.
 //
-// Keep this to starting, a key or two and quitting. Test whole screens with a ui.Session.
+// This is kept to one errand. Whole screens are tested in src/view.tests.
 import exec
+import io
 import net
 import settings
 import tasks
@@ -15,8 +16,8 @@ fn wait_for(terminal: net.Conn, edit screen: tui.Pane, text: Str) {
   }
 }
 
-fn main() {
-  program = settings.program("PROGRAM") else panic("PROGRAM isn't set")
+// Starts the command, asks the way and waits for `reply`, and then walks off, knocks and quits.
+fn run_errand(command: exec.Command, reply: Str) {
   options = exec.Start {
     input: :terminal,
     output: :terminal,
@@ -25,14 +26,43 @@ fn main() {
     input_permit: exec.any_input(),
   }
 
-  // To pass arguments, write "{program} ARG" in place of `program`.
-  :started(child) = exec.start(program, options) else panic("it didn't start")
+  :started(child) = exec.start(command, options) else panic("it didn't start")
   terminal = Exec.stream(child, :input) else panic("it has no terminal")
   var screen = tui.Pane.new(80, 24, 0)
-  wait_for(terminal, edit screen, "▲")
-  terminal.add("q".bytes)
+  wait_for(terminal, edit screen, "Press a to ask")
+
+  // Every corner has a street that runs ahead or behind, so these keys walk at least a block.
+  walk = "\x1b[A\x1b[D\x1b[D\x1b[A"
+  turns: List<(Str, Str)> = [
+    ("a", reply),
+    (walk, "Enter knock"),
+    ("\r", "next errand"),
+    ("q", "You delivered"),
+  ]
+  for (keys, text) in turns {
+    terminal.add(keys.bytes)
+    wait_for(terminal, edit screen, text)
+  }
 
   // Read to the end, since it can't end while the terminal's buffer is full.
   while tasks.limit_waits(10s, () => terminal.next()) is not none {}
   if not exec.wait_for_end(child) is :exited(0) { panic("it didn't end cleanly") }
+}
+
+// A file that's far larger than any teacher would write.
+fn huge_file() -> Text {
+  var file = "left = L\nright = R\nfirst = 1\nsecond = 2\nthird = 3\nfourth = 4\n"
+  for number in 0..50_000 {
+    file.add("landmark p{number} = Platz {number}\nturn = Nach \{side}, {number}.\n")
+    file.add("go to corner = Bitte \{ordinal}, {number}.\ngo to landmark = Bitte \{landmark}.\n")
+  }
+
+  file
+}
+
+fn main() {
+  program = settings.program("PROGRAM") else panic("PROGRAM isn't set")
+  io.save("huge.txt", huge_file())
+  run_errand(program, "says")
+  run_errand("{program} huge.txt", "Bitte")
 }
