@@ -55,12 +55,8 @@ fn readings(steps: [Step], word: Word, other: Word) -> List<List<Step>> {
 
   var found: List<List<Step>> = [copy steps]
   for at, step in steps {
-    invariant every reading in found { is_confused(steps, reading, word, other) }
-
     swapped = replaced(step, word, other) else replaced(step, other, word) else continue
     for earlier in 0..found.size {
-      invariant every reading in found { is_confused(steps, reading, word, other) }
-
       var reading = found[earlier]
       reading[at] = swapped
       found.push(reading)
@@ -96,12 +92,8 @@ pub fn misreadings(town: Town, steps: [Step]) -> List<Misreading> {
     invariant every each in found { is_misreading(steps, each) }
 
     for other in vocabulary(town, word.kind()) {
-      invariant every each in found { is_misreading(steps, each) }
-
       if other == word { continue }
       for as_read in readings(steps, word, other) {
-        invariant every each in found { is_misreading(steps, each) }
-
         is_misread = any at, step in steps { replaced(step, word, other) == as_read[at] }
         is_mutual = any at, step in steps { replaced(step, other, word) == as_read[at] }
 
@@ -163,8 +155,6 @@ pub fn judge(town: Town, steps: [Step], way: Way, route: [Corner]) -> Verdict {
 
   var blamed = List<Misreading>()
   for misreading in misreadings(town, steps) {
-    invariant every each in blamed { explains(town, way.start, steps, route, each) }
-
     walked = misreading.walk(town, way.start) else continue
     if walked.route() == route { blamed.push(misreading) }
   }

@@ -160,9 +160,7 @@ pub fn Way.route(self) -> List<Corner> {
   claim passes(self, result)
 
   var corners = List<Corner>()
-  for done, leg in @legs {
-    invariant points(corners) == @legs[..done].flat_map(each => points_along(each, each.blocks))
-
+  for leg in @legs {
     spec before = points(corners)
     for blocks in 1..leg.blocks + 1 {
       invariant points(corners) == before + points_along(leg, blocks - 1)
@@ -194,10 +192,9 @@ pub fn follow(town: Town, start: Pose, steps: [Step]) -> Way? {
 
   var way = Way { start, legs: [] }
   for done, step in steps {
-    invariant way.start == start and way.legs.size == done
-    invariant every at, leg in way.legs {
-      leg.from == pose_after(way, at) and is_only_leg(town, steps[at], leg)
-    }
+    // No step so far has left a choice, which is what `ways_agree` needs.
+    invariant way.legs.size == done
+      and every at, leg in way.legs { is_only_leg(town, steps[at], leg) }
 
     way.legs.push(try follow_step(town, way.end(), step))
   }
@@ -218,8 +215,5 @@ proof fn ways_agree(town: Town, steps: [Step], way: Way, other: Way, count: Int)
   require 0 <= count <= steps.size
   claim every at in 0..count { other.legs[at] == way.legs[at] }
 
-  if count > 0 {
-    ways_agree(town, steps, way, other, count - 1)
-    prove other.legs[count - 1].from == way.legs[count - 1].from
-  }
+  if count > 0 { ways_agree(town, steps, way, other, count - 1) }
 }

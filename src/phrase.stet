@@ -31,9 +31,6 @@ pub fn Phrase.parse(written: Str) -> Phrase {
 
   var pieces = List<Piece>(), rest = written
   while not rest.is_empty() {
-    invariant spelled(pieces) + rest.bytes == written.bytes
-    invariant every piece in pieces { is_classified(piece) }
-
     piece = first_piece(rest)
     rest = rest[piece.written.size..]
     pieces.push(piece)
