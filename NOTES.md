@@ -15,3 +15,23 @@
 4. If I reach the right door, I'm never told that I misunderstood.
 5. The words that I mix up come up more often, until I get them right.
 6. I'm never stranded: I can walk to every corner, and every passerby can tell me the way.
+
+## Other rules
+- Counting starts at the next corner, or at the next one after a landmark. Streets are counted on
+  the named side only. A bend counts as a corner, and as a street on the side that it bends to.
+- Nobody begins a count of streets while she stands beside one, unless she has just turned there.
+- A town has two each of up to ten of the file's landmarks, never on the same line.
+- Her route is every block since she last asked, less those that she took back. Turning round and
+  walking back doesn't take a block back.
+- Asking again gives the shortest directions to the same door, and the walk before isn't judged.
+- She can't knock before she has walked a block. One knock ends the errand, right or wrong.
+- A misreading is one word taken for another of its kind, or two taken for each other, in some or
+  all of the sentences. It has to be walkable to its end, with no sentence that does nothing.
+- If several misreadings give her route, all are shown. If none does, the sentences are glossed.
+- A blamed word is drilled until she has followed it in three errands, or two if the blame was
+  shared. That adds up to six at most. Reaching the door by another route counts for no word.
+- Directions have two sentences at first, three after two deliveries and four after six. They may
+  be longer sooner, to reach a word that's in doubt.
+- A phrase file is refused if two words are spelled alike, or two labels are, ignoring case. So is
+  one with a control character or a text-direction mark, which the screen couldn't show as written.
+  A phrase can't contain a brace that isn't part of a blank. Spaces around a phrase are dropped.
