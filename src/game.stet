@@ -15,6 +15,23 @@ pub data Attempt { speaker: Text, reply: Reply, trail: List<Pose> = [] }
 
 pub fn Attempt.route(self) -> List<Corner> { @trail.map(pose => pose.corner) }
 
+// Where she was once she had walked that many blocks of the trail.
+spec fn corner_after(attempt: Attempt, blocks: Int) -> Corner {
+  if 0 < blocks <= attempt.trail.size {
+    attempt.trail[blocks - 1].corner
+  } else {
+    attempt.reply.way.start.corner
+  }
+}
+
+// Whether `after` has the directions of `before`, and `trail` as its trail.
+spec fn has_trail(after: Attempt?, before: Attempt, trail: [Pose]) -> Bool {
+  after is some(held)
+    and held.speaker == before.speaker
+    and held.reply == before.reply
+    and held.trail == trail
+}
+
 pub type Game {
   pub readonly book: Phrasebook,
   pub readonly town: Town,
@@ -34,6 +51,17 @@ pub type Game {
   claim if @attempt is some(held) {
     (held.trail.last() else held.reply.way.start).corner == @pose.corner
   }
+
+  // It begins where she asked, and goes from each corner to the next along a street.
+  claim if @attempt is some(held) {
+    every at, pose in held.trail {
+      @town.ahead(Pose { corner: corner_after(held, at), heading: pose.heading }, 1) == pose
+    }
+  }
+
+  // Nothing but walking and stepping back takes her to another corner, or changes the record.
+  claim every method except [walk, step_back] { @pose.corner == old @pose.corner }
+  claim every method except [walk, step_back, ask, next_errand] { @attempt == old @attempt }
 
   // She has delivered if, and only if, she stands at the door that the directions lead to.
   claim if @verdict is some(verdict) {
@@ -58,11 +86,23 @@ pub fn Game.new(take book: Phrasebook, seed: Int) -> Game {
 }
 
 pub fn Game.turn(edit self, side: Side) {
+  claim @pose == if old @verdict is none { (old @pose).turned(side) } else { old @pose }
+
   if @verdict is none { @pose = @pose.turned(side) }
 }
 
 // Walks to the next corner, if there's a street ahead.
 pub fn Game.walk(edit self) {
+  // The block that she walks is added to her route, and nothing else is.
+  claim if old @verdict is none and @town.ahead(old @pose, 1) is some(next) {
+    @pose == next and match old @attempt {
+      some(before) => has_trail(@attempt, before, before.trail + [next])
+      none => @attempt is none
+    }
+  } else {
+    identical(self, old self)
+  }
+
   if @verdict is not none { return }
   @pose = @town.ahead(@pose, 1) else return
   if edit @attempt is some(held) { held.trail.push(@pose) }
@@ -70,6 +110,14 @@ pub fn Game.walk(edit self) {
 
 // Takes back the last block of her route. With none left, she faces as she did when she asked.
 pub fn Game.step_back(edit self) {
+  // Her route loses its last block and no other, and she's left facing along that block.
+  claim if old @verdict is none and old @attempt is some(before) {
+    has_trail(@attempt, before, before.trail[..max(before.trail.size - 1, 0)])
+      and @pose.heading == (before.trail.last() else before.reply.way.start).heading
+  } else {
+    identical(self, old self)
+  }
+
   if @verdict is not none { return }
   edit held = @attempt else return
   start = held.reply.way.start
@@ -86,6 +134,8 @@ pub fn Game.ask(edit self) {
   claim @pose == old @pose
   claim if (old self).can_ask() {
     @attempt is some(held) and held.reply.way.start == @pose and held.trail.is_empty()
+  } else {
+    identical(self, old self)
   }
 
   // Everyone that she asks sends her to the same door.
@@ -132,6 +182,9 @@ pub fn Game.knock(edit self) {
 }
 
 pub fn Game.next_errand(edit self) {
+  // Her route is dropped only once it has been judged.
+  claim if old @verdict is none { identical(self, old self) } else { @attempt is none }
+
   if @verdict is none { return }
   @errand = Errand.generate(@town, edit @rng)
   (@attempt, @verdict) = (none, none)

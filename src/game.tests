@@ -39,6 +39,21 @@ test "stepping back takes back the whole route, and at last the first turn" {
   expect game.pose == start and attempt_of(game).trail.is_empty()
 }
 
+test "a step back takes back one block, and walking back takes back none" {
+  var game = sample_game(3)
+  game.ask()
+  start = game.pose.corner
+  game.walk()
+  next = game.pose.corner
+  game.turn(:left)
+  game.turn(:left)
+  game.walk()
+  expect attempt_of(game).route() == [next, start]
+
+  game.step_back()
+  expect attempt_of(game).route() == [next] and game.pose.corner == next
+}
+
 type Action = walk | turn(Side) | step_back | ask | find_passerby | knock | next_errand
 
 test "whatever she does, the directions that she holds bring her to the door" (

@@ -87,6 +87,13 @@ pub fn Town.ahead(self, from: Pose, blocks: Blocks) -> Pose? {
   if is_open { from.advanced(blocks) } else { none }
 }
 
+// One block on is the neighboring corner that she faces, and it takes a street to get there.
+pub proof fn a_block_skips_no_corner(town: Town, from: Pose) {
+  claim if town.ahead(from, 1) is some(to) {
+    town.has_street(from) and to.heading == from.heading and from.offset_of(to.corner) == (0, 1)
+  }
+}
+
 // Two streets have to meet at every corner, or a student couldn't see it to count it.
 fn Town.is_well_formed(self) -> Bool {
   corners_show = grid.all_corners().all(corner => [Heading.north, Heading.east].all(heading => {
