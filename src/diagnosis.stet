@@ -141,6 +141,11 @@ pub spec fn explains(
 
 // `way` is where the steps really lead, and `route` is the corners that she passed instead.
 pub fn judge(town: Town, steps: [Step], way: Way, route: [Corner]) -> Verdict {
+  proved require directions.is_way(town, steps, way)
+
+  // She's told that she followed every word if, and only if, she walked just that way.
+  claim (result is :followed) == directions.passes(way, route)
+
   // A word is blamed only if misreading it reproduces her route.
   claim if result is :misread(blamed) {
     not blamed.is_empty() and every each in blamed { explains(town, way.start, steps, route, each) }
@@ -149,6 +154,7 @@ pub fn judge(town: Town, steps: [Step], way: Way, route: [Corner]) -> Verdict {
   // At the right door she's never told that she's wrong, and at any other she always is.
   claim result.is_delivered() == ((route.last() else way.start.corner) == way.end().corner)
 
+  proof directions.ends_at_the_door(town, steps, way, route)
   if (route.last() else way.start.corner) == way.end().corner {
     return if route == way.route() { :followed } else { :detoured }
   }

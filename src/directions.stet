@@ -158,6 +158,9 @@ spec fn points_along(leg: Leg, blocks: Int) -> [(Int, Int)] {
 
 pub fn Way.route(self) -> List<Corner> {
   claim passes(self, result)
+  claim every other: List<Corner> {
+    if passes(self, other) { other == result }
+  }
 
   var corners = List<Corner>()
   for leg in @legs {
@@ -216,4 +219,25 @@ proof fn ways_agree(town: Town, steps: [Step], way: Way, other: Way, count: Int)
   claim every at in 0..count { other.legs[at] == way.legs[at] }
 
   if count > 0 { ways_agree(town, steps, way, other, count - 1) }
+}
+
+// A route that passes the way's corners ends where the way does.
+pub proof fn ends_at_the_door(town: Town, steps: [Step], way: Way, route: [Corner]) {
+  require is_way(town, steps, way)
+  claim if passes(way, route) {
+    (route.last() else way.start.corner) == pose_after(way, way.legs.size).corner
+  }
+
+  legs_end_there(town, steps, way, way.legs.size)
+  prove way.legs[..way.legs.size] == way.legs
+}
+
+proof fn legs_end_there(town: Town, steps: [Step], way: Way, count: Int) {
+  require is_way(town, steps, way), 0 <= count <= way.legs.size
+
+  spec passed = way.legs[..count].flat_map(leg => points_along(leg, leg.blocks))
+  spec end = pose_after(way, count).corner
+  claim (passed.last() else (way.start.corner.x, way.start.corner.y)) == (end.x, end.y)
+
+  if count > 0 { legs_end_there(town, steps, way, count - 1) }
 }

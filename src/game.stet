@@ -1,6 +1,7 @@
 // A student's visit to one town. This module knows nothing about the screen.
 import random { Rng }
 import ./diagnosis { Verdict }
+import ./directions
 import ./errand { Errand }
 import ./grid { Corner, Pose, Side }
 import ./lesson
@@ -66,6 +67,11 @@ pub type Game {
   // She has delivered if, and only if, she stands at the door that the directions lead to.
   claim if @verdict is some(verdict) {
     @attempt is some(held) and verdict.is_delivered() == (@pose.corner == held.reply.door())
+  }
+
+  // She has followed every word if, and only if, her route is the one that she was told.
+  claim if @verdict is some(verdict) and @attempt is some(held) {
+    (verdict is :followed) == directions.passes(held.reply.way, held.route())
   }
 
   // Each misreading that's blamed reproduces the route that she walked with those directions.
