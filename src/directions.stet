@@ -1,6 +1,6 @@
 // What directions mean, apart from any language: where they lead, and by which streets.
 import ./grid { Blocks, Corner, Pose, Side, width }
-import ./town { Town }
+import ./town { Town, keeps_landmarks_apart }
 import ./words { Kind, Landmark, Ordinal, Word }
 
 // One sentence of directions. Each part that it has is done in this order:
@@ -76,6 +76,9 @@ pub spec fn is_only_leg(town: Town, step: Step, leg: Leg) -> Bool {
 // Returns none if the step can't be obeyed, or names a landmark that the street has twice.
 pub fn follow_step(town: Town, from: Pose, step: Step) -> Leg? {
   claim if result is some(leg) { leg.from == from and is_only_leg(town, step, leg) }
+  claim if keeps_landmarks_apart(town) and result is none {
+    every leg: Leg { not (leg.from == from and obeys(town, step, leg)) }
+  }
 
   start = if step.landmark is some(landmark) { try find_landmark(town, from, landmark) } else { 0 }
   blocks = match step.ordinal {
@@ -97,6 +100,10 @@ fn find_landmark(town: Town, from: Pose, landmark: Landmark) -> Blocks? {
     every blocks in 0..width { is_ahead(town, from, landmark, blocks) == (blocks == only) }
   }
 
+  claim if keeps_landmarks_apart(town) and result is none {
+    every blocks in 0..width { not is_ahead(town, from, landmark, blocks) }
+  }
+
   var found: Blocks? = none
   for blocks in 0..width {
     if town.ahead(from, blocks) is some(pose) and town.landmark_at(pose.corner) == landmark {
@@ -114,6 +121,13 @@ fn count_off(town: Town, from: Pose, side: Side?, start: Blocks, ordinal: Ordina
       (blocks == only)
         == (is_counted(town, from, side, blocks)
           and counted(town, from, side, start, blocks) == ordinal.count)
+    }
+  }
+
+  claim if result is none {
+    every blocks in 0..width {
+      not (is_counted(town, from, side, blocks)
+        and counted(town, from, side, start, blocks) == ordinal.count)
     }
   }
 
@@ -192,12 +206,21 @@ pub spec fn is_only_way(town: Town, steps: [Step], way: Way) -> Bool {
 // Returns none if one of the steps can't be followed.
 pub fn follow(town: Town, start: Pose, steps: [Step]) -> Way? {
   claim if result is some(way) { way.start == start and is_only_way(town, steps, way) }
+  claim if keeps_landmarks_apart(town) and result is none {
+    every way: Way { not (way.start == start and is_way(town, steps, way)) }
+  }
 
   var way = Way { start, legs: [] }
   for done, step in steps {
     // No step so far has left a choice, which is what `ways_agree` needs.
     invariant way.legs.size == done
       and every at, leg in way.legs { is_only_leg(town, steps[at], leg) }
+
+    prove every other: Way {
+      if other.start == start and is_way(town, steps, other) { other.legs[done].from == way.end() }
+    } by {
+      ways_agree(town, steps, way, other, done)
+    }
 
     way.legs.push(try follow_step(town, way.end(), step))
   }
@@ -213,9 +236,12 @@ pub fn follow(town: Town, start: Pose, steps: [Step]) -> Way? {
 
 // If no step leaves a choice, two ways that begin together stay together.
 proof fn ways_agree(town: Town, steps: [Step], way: Way, other: Way, count: Int) {
-  require is_way(town, steps, way), is_way(town, steps, other), other.start == way.start
-  require every at, leg in way.legs { is_only_leg(town, steps[at], leg) }
-  require 0 <= count <= steps.size
+  require 0 <= count <= way.legs.size <= steps.size
+  require is_way(town, steps, other), other.start == way.start
+  require every at, leg in way.legs {
+    leg.from == pose_after(way, at) and is_only_leg(town, steps[at], leg)
+  }
+
   claim every at in 0..count { other.legs[at] == way.legs[at] }
 
   if count > 0 { ways_agree(town, steps, way, other, count - 1) }

@@ -45,6 +45,9 @@ pub type Game {
   pub readonly delivered: Size = 0,
   rng: Rng,
 }
+  // No street has the same landmark twice.
+  claim town.keeps_landmarks_apart(@town)
+
   // The directions that she holds are in the teacher's words, and lead to exactly one place.
   claim if @attempt is some(held) { reply.is_sound(@town, @book, held.reply) }
 

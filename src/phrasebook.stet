@@ -38,6 +38,8 @@ pub type Phrasebook {
 }
 
 pub fn Phrasebook.landmarks(self) -> List<Landmark> {
+  claim result.all_distinct(label => label)
+
   @forms.filter_map((word, _) => if word is :landmark(label) { label } else { none })
 }
 

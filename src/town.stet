@@ -28,7 +28,23 @@ pub fn Town.full() -> Town {
   town
 }
 
+// Whether no landmark is on the same line twice.
+pub spec fn keeps_landmarks_apart(town: Town) -> Bool {
+  every one: Corner {
+    every other: Corner {
+      if one != other
+          and town.landmark_at(one) is some(label)
+          and town.landmark_at(other) == label {
+        one.x != other.x and one.y != other.y
+      }
+    }
+  }
+}
+
 pub fn Town.generate(landmarks: [Landmark], edit rng: Rng) -> Town {
+  proved require landmarks.all_distinct(label => label)
+  claim keeps_landmarks_apart(result)
+
   var town = Town.full(), removed = 0
   var streets = grid.all_corners().flat_map(corner => {
     [Pose { corner, heading: :east }, Pose { corner, heading: :south }]
@@ -42,7 +58,11 @@ pub fn Town.generate(landmarks: [Landmark], edit rng: Rng) -> Town {
     if town.is_well_formed() { removed += 1 } else { town.set_street(street, true) }
   }
 
-  for landmark in rng.sample(landmarks, min(landmarks.size, max_landmarks)) {
+  chosen = rng.sample(landmarks, min(landmarks.size, max_landmarks))
+  for done, landmark in chosen {
+    invariant keeps_landmarks_apart(town)
+    invariant every _, label in town.landmarks { chosen[..done].has(label) }
+
     town.add_pair(landmark, edit rng)
   }
 
@@ -51,6 +71,12 @@ pub fn Town.generate(landmarks: [Landmark], edit rng: Rng) -> Town {
 
 // The two are never in line, so that no street has both.
 fn Town.add_pair(edit self, landmark: Landmark, edit rng: Rng) {
+  proved require keeps_landmarks_apart(self), every _, label in @landmarks { label != landmark }
+  claim keeps_landmarks_apart(self)
+  claim every corner, label in @landmarks {
+    label == landmark or (old @landmarks).get(corner) == label
+  }
+
   free = grid.all_corners().filter(corner => not @landmarks.has(corner))
   first = rng.choice(free) else panic("most corners are free")
   apart = free.filter(corner => corner.x != first.x and corner.y != first.y)
