@@ -19,10 +19,27 @@ pub fn Step.word(self, kind: Kind) -> Word? {
   }
 }
 
-pub fn Step.words(self) -> List<Word> { Kind.all.filter_map(kind => @word(kind)) }
+pub spec fn has_word(step: Step, word: Word) -> Bool {
+  match word {
+    :side(side) => step.side == side
+    :ordinal(ordinal) => step.ordinal == ordinal
+    :landmark(label) => step.landmark == label
+  }
+}
+
+pub fn Step.words(self) -> List<Word> {
+  claim every word: Word { result.has(word) == has_word(self, word) }
+
+  Kind.all.filter_map(kind => @word(kind))
+}
 
 // Each word that the steps have, once.
-pub fn words_of(steps: [Step]) -> List<Word> { Set.of(steps.flat_map(step => step.words())).keys() }
+pub fn words_of(steps: [Step]) -> List<Word> {
+  claim every word: Word { result.has(word) == steps.any(step => has_word(step, word)) }
+  claim result.all_distinct(word => word)
+
+  Set.of(steps.flat_map(step => step.words())).keys()
+}
 
 // The walk that one step asks for: straight on for some blocks, and then perhaps a turn.
 pub data Leg { from: Pose, blocks: Blocks, to: Pose }
@@ -225,6 +242,7 @@ pub fn follow(town: Town, start: Pose, steps: [Step]) -> Way? {
     way.legs.push(try follow_step(town, way.end(), step))
   }
 
+  // Any other way would have had to part from this one at some step.
   prove every other: Way {
     if other.start == start and is_way(town, steps, other) { other == way }
   } by {
@@ -255,7 +273,6 @@ pub proof fn ends_at_the_door(town: Town, steps: [Step], way: Way, route: [Corne
   }
 
   legs_end_there(town, steps, way, way.legs.size)
-  prove way.legs[..way.legs.size] == way.legs
 }
 
 proof fn legs_end_there(town: Town, steps: [Step], way: Way, count: Int) {

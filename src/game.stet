@@ -84,6 +84,17 @@ pub type Game {
     }
   }
 
+  // At a wrong door, each misreading that reproduces it is blamed.
+  claim if @verdict is some(verdict) and not verdict.is_delivered() and @attempt is some(held) {
+    diagnosis.overlooks_nothing(
+      @town,
+      held.reply.way.start,
+      held.reply.steps,
+      held.route(),
+      verdict,
+    )
+  }
+
 pub fn Game.new(take book: Phrasebook, seed: Int) -> Game {
   var rng = random.new(seed)
   town = Town.generate(book.landmarks(), edit rng)

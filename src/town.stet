@@ -60,7 +60,6 @@ pub fn Town.generate(landmarks: [Landmark], edit rng: Rng) -> Town {
 
   chosen = rng.sample(landmarks, min(landmarks.size, max_landmarks))
   for done, landmark in chosen {
-    invariant keeps_landmarks_apart(town)
     invariant every _, label in town.landmarks { chosen[..done].has(label) }
 
     town.add_pair(landmark, edit rng)
@@ -99,7 +98,13 @@ pub fn Town.set_landmark(edit self, corner: Corner, landmark: Landmark) {
 pub fn Town.landmark_at(self, corner: Corner) -> read Landmark? { @landmarks.get(corner) }
 
 // Each landmark that the town has, once.
-pub fn Town.landmark_labels(self) -> List<Landmark> { Set.of(@landmarks.values()).keys() }
+pub fn Town.landmark_labels(self) -> List<Landmark> {
+  claim every corner: Corner {
+    if @landmark_at(corner) is some(label) { result.has(label) }
+  }
+
+  Set.of(@landmarks.values()).keys()
+}
 
 pub fn Town.has_street(self, pose: Pose) -> Bool {
   @exits[pose.corner.x][pose.corner.y][Int(pose.heading)]
