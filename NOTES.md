@@ -29,7 +29,9 @@
   all of the sentences. It has to be walkable to its end, with no sentence that does nothing.
 - If several misreadings give her route, all are shown. If none does, the sentences are glossed.
 - A blamed word is drilled until she has followed it in three errands, or two if the blame was
-  shared. That adds up to six at most. Reaching the door by another route counts for no word.
+  shared with a misreading that doesn't name it. A knock blames a word once, however many
+  misreadings name it. That adds up to six at most. Reaching the door by another route counts for
+  no word.
 - Directions have two sentences at first, three after two deliveries and four after six. They may
   be longer sooner, to reach a word that's in doubt.
 - A phrase file is refused if two words are spelled alike, or two labels are, ignoring case. So is

@@ -7,7 +7,7 @@ import ./words { Word }
 // ceiling, so that a word that she has finally learned doesn't crowd out the others for long.
 const max_doubt = 6
 const doubt_if_alone = 3
-const doubt_if_shared = 2  // when another mix-up would explain the same route
+const doubt_if_shared = 2  // when a mix-up of other words would explain the same route
 
 pub type Doubt = Int where 0 <= it <= max_doubt
 
@@ -58,22 +58,32 @@ fn Notebook.credit(edit self, understood: [Word]) {
   }
 }
 
+// Several misreadings may name one word, which is still blamed only once.
 fn Notebook.blame(edit self, blamed: [Misreading]) {
-  added = if blamed.size == 1 { doubt_if_alone } else { doubt_if_shared }
-  for done, misreading in blamed {
-    invariant every word: Word {
-      if blamed[..done].any(each => blames(each, word)) {
-        @doubt(word) > 0
-      } else {
-        @doubt(word) == (old self).doubt(word)
-      }
+  claim every word: Word {
+    if blamed.any(each => blames(each, word)) {
+      @doubt(word) > 0
+    } else {
+      @doubt(word) == (old self).doubt(word)
     }
+  }
 
-    @raise(misreading.word, misreading.taken_for, added)
-    if misreading.is_mutual { @raise(misreading.taken_for, misreading.word, added) }
+  for word, taken_for in mixed_up(blamed) {
+    is_alone = blamed.all(each => each.word == word or (each.is_mutual and each.taken_for == word))
+    added = if is_alone { doubt_if_alone } else { doubt_if_shared }
+    @entries[word] = Entry { taken_for, doubt: min(@doubt(word) + added, max_doubt) }
   }
 }
 
-fn Notebook.raise(edit self, word: Word, taken_for: Word, added: Doubt) {
-  @entries[word] = Entry { taken_for, doubt: min(@doubt(word) + added, max_doubt) }
+// Each word that the misreadings name, and what the last of them took it for.
+fn mixed_up(blamed: [Misreading]) -> Map<Word, Word> {
+  claim every word: Word { result.has(word) == blamed.any(each => blames(each, word)) }
+
+  var taken_for = Map<Word, Word>()
+  for misreading in blamed {
+    taken_for[misreading.word] = misreading.taken_for
+    if misreading.is_mutual { taken_for[misreading.taken_for] = misreading.word }
+  }
+
+  taken_for
 }

@@ -34,3 +34,12 @@ test "doubt stops growing" {
   for _ in 0..10 { notebook.record([], :misread([mix_up(left, right)])) }
   expect notebook.doubt(left) == 6
 }
+
+// This happens in play, as when a landmark gives her route if it's read as either of two others.
+test "a word that two misreadings name is blamed once" {
+  var notebook = Notebook.new(), shared = Notebook.new()
+  either = [mix_up(second, :ordinal(:third)), mix_up(second, :ordinal(:fourth))]
+  notebook.record([], :misread(either))
+  shared.record([], :misread([either[0], either[1], mix_up(left, right)]))
+  expect notebook.doubt(second) == 3 and shared.doubt(second) == 2 and shared.doubt(left) == 2
+}
