@@ -245,8 +245,6 @@ pub fn follow(town: Town, start: Pose, steps: [Step]) -> Way? {
   // Any other way would have had to part from this one at some step.
   prove every other: Way {
     if other.start == start and is_way(town, steps, other) { other == way }
-  } by {
-    ways_agree(town, steps, way, other, steps.size)
   }
 
   way

@@ -5,7 +5,7 @@ import ./directions
 import ./errand { Errand }
 import ./grid { Corner, Pose, Side }
 import ./lesson
-import ./notebook { Notebook }
+import ./notebook { Notebook, is_recorded }
 import ./phrasebook { Phrasebook }
 import ./planner
 import ./reply { Reply }
@@ -95,7 +95,25 @@ pub type Game {
     )
   }
 
+  // The notebook and the score change only when she's given a verdict, and as that verdict says.
+  claim every method {
+    if old @verdict is none and @verdict is some(verdict) and @attempt is some(held) {
+      is_recorded(old @notebook, @notebook, held.reply.steps, verdict)
+        and @finished == old @finished + 1
+        and @delivered == old @delivered + Int(verdict.is_delivered())
+    } else {
+      identical(@notebook, old @notebook)
+        and @finished == old @finished
+        and @delivered == old @delivered
+    }
+  }
+
+  // A verdict stands until the next errand.
+  claim every method except [next_errand] { old @verdict is none or @verdict == old @verdict }
+
 pub fn Game.new(take book: Phrasebook, seed: Int) -> Game {
+  claim result.notebook.entries.is_empty() and result.finished == 0 and result.delivered == 0
+
   var rng = random.new(seed)
   town = Town.generate(book.landmarks(), edit rng)
   errand = Errand.generate(town, edit rng)
@@ -192,6 +210,13 @@ pub fn Game.can_knock(self) -> Bool {
 }
 
 pub fn Game.knock(edit self) {
+  // Once she has walked a block, a knock is always answered.
+  claim if @attempt is some(held) and held.trail.size > 0 {
+    @verdict is not none
+  } else {
+    identical(self, old self)
+  }
+
   if @can_knock() and @attempt is some(held) {
     verdict = diagnosis.judge(@town, held.reply.steps, held.reply.way, held.route())
     @notebook.record(held.reply.steps, verdict)

@@ -24,6 +24,8 @@ pub fn Notebook.doubt(self, word: Word) -> Doubt { @entries.get(word)?.doubt els
 
 // The words that are still in doubt, the worst first.
 pub fn Notebook.doubted(self) -> List<Word> {
+  claim every word: Word { result.has(word) == (@doubt(word) > 0) }
+
   @entries.keys().filter(word => @doubt(word) > 0).sorted_by(word => -@doubt(word))
 }
 
@@ -31,13 +33,58 @@ spec fn blames(misreading: Misreading, word: Word) -> Bool {
   misreading.word == word or (misreading.is_mutual and misreading.taken_for == word)
 }
 
+spec fn mixes_up(misreading: Misreading, word: Word, other: Word) -> Bool {
+  (misreading.word == word and misreading.taken_for == other)
+    or (misreading.is_mutual and misreading.taken_for == word and misreading.word == other)
+}
+
+// A word's doubt after a knock. The numbers are those of NOTES.md, and not the constants above.
+spec fn doubt_after(doubt: Int, word: Word, steps: [Step], verdict: Verdict) -> Int {
+  match verdict {
+    :followed if steps.any(step => directions.has_word(step, word)) => max(doubt - 1, 0)
+    :misread(blamed) if blamed.any(each => blames(each, word)) =>
+      min(doubt + if blamed.all(each => blames(each, word)) { 3 } else { 2 }, 6)
+    else => doubt
+  }
+}
+
+// Whether `after` is `before` with this one errand taken into account.
+pub spec fn is_recorded(
+  before: Notebook,
+  after: Notebook,
+  steps: [Step],
+  verdict: Verdict,
+) -> Bool {
+  every word: Word {
+    noted = after.entries.get(word)?.taken_for
+    is_noted = if verdict is :misread(blamed) and blamed.any(each => blames(each, word)) {
+      noted is some(other) and blamed.any(each => mixes_up(each, word, other))
+    } else {
+      noted == before.entries.get(word)?.taken_for
+    }
+
+    is_noted and after.doubt(word) == doubt_after(before.doubt(word), word, steps, verdict)
+  }
+}
+
 pub fn Notebook.record(edit self, steps: [Step], verdict: Verdict) {
+  claim is_recorded(old self, self, steps, verdict)
+
   // A word that's blamed is in doubt afterward, and no other word's doubt grows.
   claim every word: Word {
     if verdict is :misread(blamed) and blamed.any(each => blames(each, word)) {
       @doubt(word) > 0
     } else {
       @doubt(word) <= (old self).doubt(word)
+    }
+  }
+
+  // Doubt falls only when she follows directions that have the word, and then only by one.
+  claim every word: Word {
+    if @doubt(word) < (old self).doubt(word) {
+      verdict is :followed
+        and steps.any(step => directions.has_word(step, word))
+        and @doubt(word) == (old self).doubt(word) - 1
     }
   }
 
@@ -51,24 +98,38 @@ pub fn Notebook.record(edit self, steps: [Step], verdict: Verdict) {
 }
 
 fn Notebook.credit(edit self, understood: [Word]) {
-  for word in understood {
-    invariant every other: Word { @doubt(other) <= (old self).doubt(other) }
+  proved require understood.all_distinct(word => word)
+  claim every word: Word { is_credited(old self, self, word, understood.has(word)) }
+
+  for done, word in understood {
+    invariant every other: Word {
+      is_credited(old self, self, other, understood[..done].has(other))
+    }
 
     if edit @entries.get(word) is some(entry) and entry.doubt > 0 { entry.doubt -= 1 }
   }
 }
 
+spec fn is_credited(before: Notebook, after: Notebook, word: Word, is_used: Bool) -> Bool {
+  after.doubt(word) == max(before.doubt(word) - Int(is_used), 0)
+    and after.entries.get(word)?.taken_for == before.entries.get(word)?.taken_for
+}
+
 // Several misreadings may name one word, which is still blamed only once.
 fn Notebook.blame(edit self, blamed: [Misreading]) {
-  claim every word: Word {
-    if blamed.any(each => blames(each, word)) {
-      @doubt(word) > 0
-    } else {
-      @doubt(word) == (old self).doubt(word)
-    }
-  }
+  claim is_recorded(old self, self, [], :misread(blamed))
 
-  for word, taken_for in mixed_up(blamed) {
+  mix_ups = mixed_up(blamed)
+  for word, taken_for in mix_ups {
+    invariant every other: Word {
+      if mix_ups.has(other) and not _rest.has(other) {
+        @entries.get(other)?.taken_for == mix_ups.get(other)
+          and @doubt(other) == doubt_after((old self).doubt(other), other, [], :misread(blamed))
+      } else {
+        @entries.get(other) == (old @entries).get(other)
+      }
+    }
+
     is_alone = blamed.all(each => each.word == word or (each.is_mutual and each.taken_for == word))
     added = if is_alone { doubt_if_alone } else { doubt_if_shared }
     @entries[word] = Entry { taken_for, doubt: min(@doubt(word) + added, max_doubt) }
@@ -78,6 +139,7 @@ fn Notebook.blame(edit self, blamed: [Misreading]) {
 // Each word that the misreadings name, and what the last of them took it for.
 fn mixed_up(blamed: [Misreading]) -> Map<Word, Word> {
   claim every word: Word { result.has(word) == blamed.any(each => blames(each, word)) }
+  claim every word, other in result { blamed.any(each => mixes_up(each, word, other)) }
 
   var taken_for = Map<Word, Word>()
   for misreading in blamed {
