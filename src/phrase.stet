@@ -11,17 +11,25 @@ pub type Phrase { pub readonly written: Text, pub readonly pieces: List<Piece> }
   // Splitting a phrase loses nothing, adds nothing and changes nothing.
   claim spelled(@pieces) == @written.bytes
 
-  // Only what's in braces is a blank, and everything in braces is one.
+  // Only what's in braces is a blank, and everything in braces is the blank that it names.
   claim every piece in @pieces { is_classified(piece) }
 
 spec fn spelled(pieces: [Piece]) -> [u8] { pieces.flat_map(piece => piece.written.bytes) }
 
 spec fn is_classified(piece: Piece) -> Bool {
-  if piece.blank is none {
-    not piece.written.has('{') and not piece.written.has('}')
-  } else {
-    piece.written.starts_with("\{") and piece.written.ends_with("}")
-  }
+  written = piece.written.bytes
+  blank = piece.blank else return not written.has('{') and not written.has('}')
+  written.size >= 2
+    and written[0] == '{'
+    and written[written.size - 1] == '}'
+    and is_name_of(blank, written[1..written.size - 1])
+}
+
+// Whether `name` is the blank's kind, followed by its form's number, which is 1 if it's left out.
+spec fn is_name_of(blank: Blank, name: [u8]) -> Bool {
+  (kind, number) = name.cut(':')
+  kind == blank.kind.name.bytes
+    and blank.form + 1 == if number is some(digits) { value_of_digits(digits, 10) } else { 1 }
 }
 
 pub type PhraseError = unmatched_brace | unknown_blank(Text)
@@ -53,6 +61,8 @@ fn first_piece(text: Str) -> Piece {
 
 // Reads "landmark", or "landmark:2" for a landmark's second form.
 fn blank_named(name: Str) -> Blank? {
+  claim if result is some(blank) { is_name_of(blank, name) }
+
   (kind, number) = name.cut(':')
   form = if number is some(digits) { try Size.of(try digits.parse_digits(10)) } else { 1 }
   Blank { kind: try Kind.from_name(kind), form: try Size.of(form - 1) }
