@@ -48,6 +48,9 @@ pub type Game {
   // No street has the same landmark twice.
   claim town.keeps_landmarks_apart(@town)
 
+  // The phrasebook and the town never change.
+  claim every method { identical(@book, old @book) and identical(@town, old @town) }
+
   // The directions that she holds are in the teacher's words, and lead to exactly one place.
   claim if @attempt is some(held) { reply.is_sound(@town, @book, held.reply) }
 
@@ -112,6 +115,7 @@ pub type Game {
   claim every method except [next_errand] { old @verdict is none or @verdict == old @verdict }
 
 pub fn Game.new(take book: Phrasebook, seed: Int) -> Game {
+  claim identical(result.book, book)
   claim result.notebook.entries.is_empty() and result.finished == 0 and result.delivered == 0
 
   var rng = random.new(seed)

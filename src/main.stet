@@ -40,11 +40,23 @@ fn run_on_screen(edit game: Game) -> ui.Ending {
 }
 
 fn load(file: cli.File?) -> Phrasebook {
+  claim if succeeds {
+    match file {
+      some(named) => any io.read(path, _) returned contents {
+        path == named.path() and phrasebook.is_read_from(result, contents)
+      }
+      none => phrasebook.is_read_from(result, phrasebook.sample)
+    }
+  }
+
   named = file else return Phrasebook.parse(phrasebook.sample)
   Phrasebook.parse(io.read(named.path()))
 }
 
 fn main() -> u8 {
+  // The game is played with the phrasebook that was read.
+  claim before Game.new(book, _) { last load returned loaded and identical(book, loaded) }
+
   options = cli.read<Options>("bakery") catch e { return cli.report(e) }
   if options.sample {
     io.write_stdout(phrasebook.sample) catch e { return io.report(1, "bakery: {e}") }

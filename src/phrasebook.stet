@@ -1,5 +1,5 @@
 // The teacher's words and phrases, and how they put a step of directions into a sentence.
-part phrasebook_file
+part phrasebook_file, phrasebook_meaning
 
 import random { Rng }
 import unicode
@@ -46,7 +46,11 @@ pub fn Phrasebook.landmarks(self) -> List<Landmark> {
 pub fn Phrasebook.patterns(self) -> List<Pattern> { @phrases.keys() }
 
 // The word's first form, which stands for it outside a sentence.
-pub fn Phrasebook.spelling(self, word: Word) -> Text { @forms[word][0] }
+pub fn Phrasebook.spelling(self, word: Word) -> Text {
+  claim forms_in(@forms, word).first() == result.bytes
+
+  @forms[word][0]
+}
 
 // A stretch of a sentence. If it fills a blank, `word` says with what.
 pub data Span { text: Text, word: Word? }

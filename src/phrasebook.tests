@@ -42,6 +42,14 @@ test "spacing, case and punctuation are the teacher's" {
   expect said(file, Step { landmark: "inn" }) == `das {Gast}haus # 1  = |#? das {Gast}haus # 1`
 }
 
+test "forms count from the left, and a landmark's label isn't a phrase's name" {
+  file = least
+    + "landmark turn = eins | zwei | drei\n"
+    + `go to landmark = {landmark:3} {landmark} {landmark:2}`
+  expect said(file, Step { landmark: "turn" }) == "drei eins zwei"
+  expect said(file, Step { side: :left }) == "Nach links!"
+}
+
 test "a file from a Windows editor is read" {
   expect said("\u{feff}" + least.replace("\n", "\r\n"), Step { side: :left }) == "Nach links!"
 }

@@ -60,8 +60,13 @@ type Draft {
 }
 
 pub fn Phrasebook.parse(file: [u8]) -> Phrasebook {
+  claim if succeeds { is_read_from(result, file) }
+
   var draft = Draft {}, number = 0
   for line in (file.strip_prefix("\u{feff}") else file).split('\n') {
+    invariant 0 <= number <= lines_of(file).size and _rest.remaining() == lines_of(file)[number..]
+    invariant has_lines(draft.book.forms, draft.book.phrases, lines_of(file)[..number])
+
     number += 1
     draft.add_line(line, number) catch problem { fail Mistake { line: number, problem } }
   }
@@ -71,6 +76,19 @@ pub fn Phrasebook.parse(file: [u8]) -> Phrasebook {
 }
 
 fn Draft.add_line(edit self, bytes: [u8], number: Int) {
+  claim if succeeds {
+    every pattern: Pattern {
+      wordings_in(@book.phrases, pattern)
+        == wordings_in(old @book.phrases, pattern) + phrases_on(bytes, pattern)
+    }
+  }
+
+  claim if succeeds {
+    every word: Word {
+      forms_in(@book.forms, word) == forms_in(old @book.forms, word) + forms_on(bytes, word)
+    }
+  }
+
   line = unicode.trim(bytes.utf8() else fail Problem.not_utf8)
   if line.is_empty() or line.starts_with("#") { return }
   (before, some(after)) = line.cut('=') else fail Problem.no_equals_sign
@@ -84,20 +102,34 @@ fn Draft.add_line(edit self, bytes: [u8], number: Int) {
 
 // Trims the text, and refuses it if a terminal couldn't show it as it's written.
 fn printable(text: Str) -> Str {
-  trimmed = unicode.trim(text)
-  for char in trimmed.chars {
+  claim if succeeds { result.bytes == trimmed(text) }
+
+  kept = unicode.trim(text)
+  for char in kept.chars {
     if char.is_unsafe_to_print() { fail Problem.unprintable(char) }
   }
 
-  trimmed
+  kept
 }
 
 fn word_named(name: Str) -> Word? {
+  claim every word: Word { (result == word) == is_name_of(word, name) }
+
   if name.strip_prefix("landmark ") is some(label) { return :landmark(unicode.trim(label)) }
   required_words().first_where(word => word.meaning() == name)
 }
 
 fn Draft.add_word(edit self, word: Word, written: Str) {
+  claim identical(@book.phrases, old @book.phrases)
+  claim if succeeds {
+    forms_in(@book.forms, word)
+      == forms_in(old @book.forms, word) + written.bytes.parts('|').map(part => trimmed(part))
+  }
+
+  claim every other: Word {
+    other == word or @book.forms.get(other) == (old @book.forms).get(other)
+  }
+
   is_new = if word is :landmark(label) {
     @labels.add(unicode.name_key(label))
   } else {
@@ -106,6 +138,9 @@ fn Draft.add_word(edit self, word: Word, written: Str) {
 
   if not is_new { fail Problem.repeated(word.meaning()) }
   for part in written.split('|') {
+    invariant forms_in(@book.forms, word) + _rest.remaining().map(each => trimmed(each))
+      == forms_in(old @book.forms, word) + written.bytes.parts('|').map(each => trimmed(each))
+
     form = printable(part)
     if form.is_empty() { fail Problem.empty_word }
     owner = @spellings.get_or_insert(unicode.name_key(form), word)
@@ -115,6 +150,15 @@ fn Draft.add_word(edit self, word: Word, written: Str) {
 }
 
 fn Draft.add_phrase(edit self, pattern: Pattern, written: Str, number: Int) {
+  claim identical(@book.forms, old @book.forms)
+  claim if succeeds {
+    wordings_in(@book.phrases, pattern) == wordings_in(old @book.phrases, pattern) + [written.bytes]
+  }
+
+  claim every other: Pattern {
+    other == pattern or @book.phrases.get(other) == (old @book.phrases).get(other)
+  }
+
   parsed = Phrase.parse(written) catch e {
     fail match e {
       :unmatched_brace => Problem.unmatched_brace
