@@ -68,4 +68,10 @@ fn blank_named(name: Str) -> Blank? {
   Blank { kind: try Kind.from_name(kind), form: try Size.of(form - 1) }
 }
 
-pub fn Phrase.blanks(self) -> List<Blank> { @pieces.filter_map(piece => piece.blank) }
+pub fn Phrase.blanks(self) -> List<Blank> {
+  claim every blank: Blank {
+    result.has(blank) == @pieces.any(piece => piece.blank == blank)
+  }
+
+  @pieces.filter_map(piece => piece.blank)
+}

@@ -28,6 +28,8 @@ pub fn Pattern.has(self, kind: Kind) -> Bool {
 }
 
 pub fn Pattern.fits(self, step: Step) -> Bool {
+  claim result == is_pattern_of(step, self)
+
   Kind.all.all(kind => @has(kind) == (step.word(kind) is not none))
 }
 
@@ -35,6 +37,55 @@ pub type Phrasebook {
   // The forms of each word, such as "el banco", "al banco" and "del banco".
   forms: Map<Word, List<Text>>,
   phrases: Map<Pattern, List<Phrase>>,
+}
+  // It has all that it takes to put any step of one of its patterns into words.
+  claim has_essentials(@forms, @phrases),
+    has_right_blanks(@phrases),
+    has_enough_forms(@forms, @phrases)
+  claim every _, forms in @forms { forms.size > 0 }
+
+// Whether there's a word for each side and ordinal, and a phrase to turn and one to walk on.
+spec fn has_essentials(forms: Map<Word, List<Text>>, phrases: Map<Pattern, List<Phrase>>) -> Bool {
+  phrases.has(:turn)
+    and phrases.has(:go_to_corner)
+    and every word: Word { word is :landmark(_) or forms.has(word) }
+}
+
+// Whether each pattern has a phrase, and each phrase has blanks for just its pattern's words.
+spec fn has_right_blanks(phrases: Map<Pattern, List<Phrase>>) -> Bool {
+  every pattern, wordings in phrases {
+    wordings.size > 0 and every phrase in wordings { has_blanks_of(phrase, pattern) }
+  }
+}
+
+spec fn has_blanks_of(phrase: Phrase, pattern: Pattern) -> Bool {
+  every kind: Kind {
+    pattern.has(kind) == any piece in phrase.pieces { piece.blank?.kind == kind }
+  }
+}
+
+// Whether each word has every form that some blank could ask of it.
+spec fn has_enough_forms(
+  forms: Map<Word, List<Text>>,
+  phrases: Map<Pattern, List<Phrase>>,
+) -> Bool {
+  every _, wordings in phrases {
+    every phrase in wordings { can_fill(forms, phrase) }
+  }
+}
+
+spec fn can_fill(forms: Map<Word, List<Text>>, phrase: Phrase) -> Bool {
+  every piece in phrase.pieces {
+    every word, written in forms {
+      if piece.blank is some(blank) and blank.kind == word.kind() { blank.form < written.size }
+    }
+  }
+}
+
+pub spec fn is_pattern_of(step: Step, pattern: Pattern) -> Bool {
+  pattern.landmark == (step.landmark is not none)
+    and pattern.ordinal == (step.ordinal is not none)
+    and pattern.side == (step.side is not none)
 }
 
 pub fn Phrasebook.landmarks(self) -> List<Landmark> {
@@ -76,12 +127,18 @@ spec fn stands_for(book: Phrasebook, piece: Piece, step: Step, span: Span) -> Bo
   is_wanted and forms.get(blank.form) == span.text
 }
 
+spec fn omits_no_word(step: Step, sentence: Sentence) -> Bool {
+  every word: Word {
+    if directions.has_word(step, word) {
+      any span in sentence.spans { span.word == word }
+    }
+  }
+}
+
 // Whether `sentence` is one of the teacher's phrases for this kind of step, filled in.
 pub spec fn says(book: Phrasebook, step: Step, sentence: Sentence) -> Bool {
-  any pattern, phrases in book.phrases {
-    pattern.landmark == (step.landmark is not none)
-      and pattern.ordinal == (step.ordinal is not none)
-      and pattern.side == (step.side is not none)
+  omits_no_word(step, sentence) and any pattern, phrases in book.phrases {
+    is_pattern_of(step, pattern)
       and any phrase in phrases { is_filled(book, phrase, step, sentence) }
   }
 }
@@ -96,7 +153,12 @@ pub fn Phrasebook.say(self, step: Step, edit rng: Rng) -> Sentence {
 }
 
 fn Phrasebook.fill(self, phrase: Phrase, step: Step) -> Sentence {
+  proved require any pattern: Pattern {
+    is_pattern_of(step, pattern) and has_blanks_of(phrase, pattern)
+  }
+
   claim is_filled(self, phrase, step, result)
+  claim omits_no_word(step, result)
 
   spans = phrase.pieces.map(piece => {
     blank = piece.blank else return Span { text: piece.written, word: none }

@@ -48,16 +48,28 @@ fn blank_list(pattern: Pattern) -> Text {
 const required_patterns = [Pattern.turn, Pattern.go_to_corner]
 
 fn required_words() -> List<Word> {
+  claim every word: Word { result.has(word) == (word is not :landmark(_)) }
+
   Side.all.map(side => Word.side(side)) + Ordinal.all.map(ordinal => Word.ordinal(ordinal))
 }
 
 // A phrasebook that's partly read.
 type Draft {
-  book: Phrasebook = Phrasebook { forms: Map(), phrases: Map() },
+  forms: Map<Word, List<Text>> = Map(),
+  phrases: Map<Pattern, List<Phrase>> = Map(),
   labels: Set<Text> = Set(),             // by `name_key`
   spellings: Map<Text, Word> = Map(),    // by `name_key`
   first_lines: Map<Blank, Int> = Map(),  // where each blank is first used
 }
+  claim has_right_blanks(@phrases)
+  claim every _, forms in @forms { forms.size > 0 }
+  claim every _, wordings in @phrases {
+    every phrase in wordings {
+      every piece in phrase.pieces {
+        if piece.blank is some(blank) { @first_lines.has(blank) }
+      }
+    }
+  }
 
 pub fn Phrasebook.parse(file: [u8]) -> Phrasebook {
   claim if succeeds { is_read_from(result, file) }
@@ -65,27 +77,27 @@ pub fn Phrasebook.parse(file: [u8]) -> Phrasebook {
   var draft = Draft {}, number = 0
   for line in (file.strip_prefix("\u{feff}") else file).split('\n') {
     invariant 0 <= number <= lines_of(file).size and _rest.remaining() == lines_of(file)[number..]
-    invariant has_lines(draft.book.forms, draft.book.phrases, lines_of(file)[..number])
+    invariant has_lines(draft.forms, draft.phrases, lines_of(file)[..number])
 
     number += 1
     draft.add_line(line, number) catch problem { fail Mistake { line: number, problem } }
   }
 
   draft.check_complete()
-  draft.book
+  Phrasebook { forms: draft.forms, phrases: draft.phrases }
 }
 
 fn Draft.add_line(edit self, bytes: [u8], number: Int) {
   claim if succeeds {
     every pattern: Pattern {
-      wordings_in(@book.phrases, pattern)
-        == wordings_in(old @book.phrases, pattern) + phrases_on(bytes, pattern)
+      wordings_in(@phrases, pattern)
+        == wordings_in(old @phrases, pattern) + phrases_on(bytes, pattern)
     }
   }
 
   claim if succeeds {
     every word: Word {
-      forms_in(@book.forms, word) == forms_in(old @book.forms, word) + forms_on(bytes, word)
+      forms_in(@forms, word) == forms_in(old @forms, word) + forms_on(bytes, word)
     }
   }
 
@@ -120,43 +132,43 @@ fn word_named(name: Str) -> Word? {
 }
 
 fn Draft.add_word(edit self, word: Word, written: Str) {
-  claim identical(@book.phrases, old @book.phrases)
+  claim identical(@phrases, old @phrases)
   claim if succeeds {
-    forms_in(@book.forms, word)
-      == forms_in(old @book.forms, word) + written.bytes.parts('|').map(part => trimmed(part))
+    forms_in(@forms, word)
+      == forms_in(old @forms, word) + written.bytes.parts('|').map(part => trimmed(part))
   }
 
   claim every other: Word {
-    other == word or @book.forms.get(other) == (old @book.forms).get(other)
+    other == word or @forms.get(other) == (old @forms).get(other)
   }
 
   is_new = if word is :landmark(label) {
     @labels.add(unicode.name_key(label))
   } else {
-    not @book.forms.has(word)
+    not @forms.has(word)
   }
 
   if not is_new { fail Problem.repeated(word.meaning()) }
   for part in written.split('|') {
-    invariant forms_in(@book.forms, word) + _rest.remaining().map(each => trimmed(each))
-      == forms_in(old @book.forms, word) + written.bytes.parts('|').map(each => trimmed(each))
+    invariant forms_in(@forms, word) + _rest.remaining().map(each => trimmed(each))
+      == forms_in(old @forms, word) + written.bytes.parts('|').map(each => trimmed(each))
 
     form = printable(part)
     if form.is_empty() { fail Problem.empty_word }
     owner = @spellings.get_or_insert(unicode.name_key(form), word)
     if owner != word { fail Problem.spelled_like(owner) }
-    @book.forms.get_or_insert(word, []).push(form)
+    @forms.get_or_insert(word, []).push(form)
   }
 }
 
 fn Draft.add_phrase(edit self, pattern: Pattern, written: Str, number: Int) {
-  claim identical(@book.forms, old @book.forms)
+  claim identical(@forms, old @forms)
   claim if succeeds {
-    wordings_in(@book.phrases, pattern) == wordings_in(old @book.phrases, pattern) + [written.bytes]
+    wordings_in(@phrases, pattern) == wordings_in(old @phrases, pattern) + [written.bytes]
   }
 
   claim every other: Pattern {
-    other == pattern or @book.phrases.get(other) == (old @book.phrases).get(other)
+    other == pattern or @phrases.get(other) == (old @phrases).get(other)
   }
 
   parsed = Phrase.parse(written) catch e {
@@ -172,24 +184,34 @@ fn Draft.add_phrase(edit self, pattern: Pattern, written: Str, number: Int) {
   }
 
   for blank in blanks { _ = @first_lines.get_or_insert(blank, number) }
-  @book.phrases.get_or_insert(pattern, []).push(parsed)
+  @phrases.get_or_insert(pattern, []).push(parsed)
 }
 
 fn Draft.check_complete(self) {
+  claim if succeeds {
+    has_essentials(@forms, @phrases) and has_enough_forms(@forms, @phrases)
+  }
+
   for word in required_words() {
-    if not @book.forms.has(word) {
+    if not @forms.has(word) {
       fail Mistake { line: none, problem: :missing(word.meaning()) }
     }
   }
 
-  for pattern in required_patterns {
-    if not @book.phrases.has(pattern) {
-      fail Mistake { line: none, problem: :missing(pattern.key) }
-    }
+  for done, pattern in required_patterns {
+    invariant every earlier in 0..done { @phrases.has(required_patterns[earlier]) }
+
+    if not @phrases.has(pattern) { fail Mistake { line: none, problem: :missing(pattern.key) } }
   }
 
+  prove @phrases.has(required_patterns[0]) and @phrases.has(required_patterns[1])
   for blank, line in @first_lines {
-    for word, forms in @book.forms {
+    invariant every checked, _ in @first_lines {
+      _rest.has(checked)
+        or every word, forms in @forms { word.kind() != checked.kind or checked.form < forms.size }
+    }
+
+    for word, forms in @forms {
       if word.kind() == blank.kind and blank.form >= forms.size {
         fail Mistake { line, problem: :lacks_form(word, blank) }
       }
