@@ -45,6 +45,9 @@ pub type Game {
   pub readonly delivered: Size = 0,
   rng: Rng,
 }
+  // She can walk to every corner, and turn there.
+  claim town.is_in_one_piece(@town), town.has_no_dead_end(@town)
+
   // No street has the same landmark twice.
   claim town.keeps_landmarks_apart(@town)
 

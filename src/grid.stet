@@ -24,6 +24,11 @@ pub table Heading | dx: Int | dy: Int | on_left: Heading | on_right: Heading {
 pub data Corner { x: Coordinate, y: Coordinate }
 
 pub fn all_corners() -> List<Corner> {
+  claim result.size == width * width and result.all_distinct(corner => corner)
+  claim every corner: Corner {
+    result[corner.y * width + corner.x] == corner and result.has(corner)
+  }
+
   List.filled_by(width * width, at => Corner { x: at % width, y: at / width })
 }
 

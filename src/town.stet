@@ -1,4 +1,6 @@
 // A town's streets and landmarks, and how they're laid out.
+part town_proofs
+
 import random { Rng }
 import ./grid { Blocks, Corner, Heading, Pose, Side, width }
 import ./words { Landmark }
@@ -17,12 +19,59 @@ pub type Town {
   exits: [[[Bool; 4]; width]; width] = [[[false; 4]; width]; width],
   landmarks: Map<Corner, Landmark> = Map(),
 }
+  // Every street leads to another corner, and runs both ways.
+  claim every pose: Pose {
+    if has_exit(@exits, pose) {
+      pose.advanced(1) is some(end) and has_exit(@exits, end.reversed())
+    }
+  }
+
+spec fn has_exit(exits: [[[Bool; 4]; width]; width], pose: Pose) -> Bool {
+  exits[pose.corner.x][pose.corner.y][Int(pose.heading)]
+}
+
+// Whether no street leads out of the region.
+pub spec fn is_cut_off(town: Town, region: SpecSet<Corner>) -> Bool {
+  every pose: Pose {
+    if region.has(pose.corner) and town.ahead(pose, 1) is some(next) { region.has(next.corner) }
+  }
+}
+
+// Whether she can walk from any corner to any other: only the whole town has no way out of it.
+pub spec fn is_in_one_piece(town: Town) -> Bool {
+  every region: SpecSet<Corner> {
+    if is_cut_off(town, region) {
+      every corner: Corner { region.has(corner) == region.has(Corner { x: 0, y: 0 }) }
+    }
+  }
+}
+
+// Whether she can turn at every corner, whichever way she faces.
+pub spec fn has_no_dead_end(town: Town) -> Bool {
+  every pose: Pose {
+    town.has_street_on(pose, :left) or town.has_street_on(pose, :right)
+  }
+}
 
 // Returns a town with every street that the grid has room for.
 pub fn Town.full() -> Town {
+  claim every pose: Pose { result.has_street(pose) == (pose.advanced(1) is not none) }
+  claim result.landmarks.is_empty()
+
   var town = Town {}
-  for corner in grid.all_corners() {
-    for heading in Heading.all { town.set_street(Pose { corner, heading }, true) }
+  corners = grid.all_corners()
+  for done, corner in corners {
+    for turns, heading in Heading.all {
+      invariant every pose: Pose {
+        if (corners[..done].has(pose.corner)
+              or (pose.corner == corner and Int(pose.heading) < turns))
+            and pose.advanced(1) is not none {
+          town.has_street(pose)
+        }
+      }
+
+      town.set_street(Pose { corner, heading }, true)
+    }
   }
 
   town
@@ -44,27 +93,36 @@ pub spec fn keeps_landmarks_apart(town: Town) -> Bool {
 pub fn Town.generate(landmarks: [Landmark], edit rng: Rng) -> Town {
   proved require landmarks.all_distinct(label => label)
   claim keeps_landmarks_apart(result)
+  claim is_in_one_piece(result) and has_no_dead_end(result)
 
   var town = Town.full(), removed = 0
+  proof a_full_grid_is_in_one_piece(town)
   var streets = grid.all_corners().flat_map(corner => {
     [Pose { corner, heading: :east }, Pose { corner, heading: :south }]
   })
 
   rng.shuffle(edit streets)
   for street in streets {
+    invariant is_in_one_piece(town) and has_no_dead_end(town) and town.landmarks.is_empty()
+
+    spec before = town
     if removed == built_over { break }
     if not town.has_street(street) { continue }
     town.set_street(street, false)
     if town.is_well_formed() { removed += 1 } else { town.set_street(street, true) }
+    proof only_streets_matter(before, town)
   }
 
+  spec bare = town
   chosen = rng.sample(landmarks, min(landmarks.size, max_landmarks))
   for done, landmark in chosen {
     invariant every _, label in town.landmarks { chosen[..done].has(label) }
+    invariant town.exits == bare.exits
 
     town.add_pair(landmark, edit rng)
   }
 
+  proof only_streets_matter(bare, town)
   town
 }
 
@@ -85,6 +143,16 @@ fn Town.add_pair(edit self, landmark: Landmark, edit rng: Rng) {
 
 // Opens or closes the block in front of `pose`, from both ends. No street leaves the grid.
 pub fn Town.set_street(edit self, pose: Pose, is_open: Bool) {
+  claim identical(@landmarks, old @landmarks)
+  claim every other: Pose {
+    @has_street(other)
+      == if pose.advanced(1) is some(end) and (other == pose or other == end.reversed()) {
+        is_open
+      } else {
+        (old self).has_street(other)
+      }
+  }
+
   far_end = pose.advanced(1) else return
   for end in [pose, far_end.reversed()] {
     @exits[end.corner.x][end.corner.y][Int(end.heading)] = is_open
@@ -127,6 +195,8 @@ pub proof fn a_block_skips_no_corner(town: Town, from: Pose) {
 
 // Two streets have to meet at every corner, or a student couldn't see it to count it.
 fn Town.is_well_formed(self) -> Bool {
+  claim if result { is_in_one_piece(self) and has_no_dead_end(self) }
+
   corners_show = grid.all_corners().all(corner => [Heading.north, Heading.east].all(heading => {
     Side.all.any(side => @has_street_on(Pose { corner, heading }, side))
   }))
@@ -135,15 +205,25 @@ fn Town.is_well_formed(self) -> Bool {
 }
 
 fn Town.is_connected(self) -> Bool {
+  claim if result { is_in_one_piece(self) }
+
   var waiting: List<Corner> = [Corner { x: 0, y: 0 }]
   var reached = Set.of(waiting)
   while waiting.pop() is some(corner) {
+    invariant every each in waiting { reached.has(each) }
+    invariant every each in reached { is_joined(self, each) }
+
     for heading in Heading.all {
+      invariant every each in waiting { reached.has(each) }
+      invariant every each in reached { is_joined(self, each) }
+
+      proof streets_join(self, Pose { corner, heading })
       if @ahead(Pose { corner, heading }, 1) is some(next) and reached.add(next.corner) {
         waiting.push(next.corner)
       }
     }
   }
 
+  proof pigeonhole(reached.keys(), corner => corner, grid.all_corners())
   reached.size == width * width
 }
