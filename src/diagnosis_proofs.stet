@@ -24,11 +24,7 @@ spec fn has_readings(
 
 // Whether the word is a side, an ordinal, or a landmark that the town has.
 spec fn is_known(town: Town, word: Word) -> Bool {
-  if word is :landmark(label) {
-    any corner: Corner { town.landmark_at(corner) == label }
-  } else {
-    true
-  }
+  if word is :landmark(label) { town.has_landmark(label) } else { true }
 }
 
 spec fn is_covered(found: [Misreading], town: Town, steps: [Step], word: Word) -> Bool {

@@ -92,6 +92,8 @@ pub spec fn is_only_leg(town: Town, step: Step, leg: Leg) -> Bool {
 
 // Returns none if the step can't be obeyed, or names a landmark that the street has twice.
 pub fn follow_step(town: Town, from: Pose, step: Step) -> Leg? {
+  claim never panics
+  claim terminates
   claim if result is some(leg) { leg.from == from and is_only_leg(town, step, leg) }
   claim if keeps_landmarks_apart(town) and result is none {
     every leg: Leg { not (leg.from == from and obeys(town, step, leg)) }
@@ -220,6 +222,12 @@ pub spec fn is_only_way(town: Town, steps: [Step], way: Way) -> Bool {
   }
 }
 
+// Where the steps lead, taken one after another, or none if one of them can't be followed.
+pub spec fn destination(town: Town, start: Pose, steps: [Step]) -> Pose? {
+  last = steps.last() else return start
+  follow_step(town, try destination(town, start, steps[..steps.size - 1]), last)?.to
+}
+
 // Returns none if one of the steps can't be followed.
 pub fn follow(town: Town, start: Pose, steps: [Step]) -> Way? {
   claim if result is some(way) { way.start == start and is_only_way(town, steps, way) }
@@ -227,8 +235,15 @@ pub fn follow(town: Town, start: Pose, steps: [Step]) -> Way? {
     every way: Way { not (way.start == start and is_way(town, steps, way)) }
   }
 
+  claim match result {
+    some(way) => destination(town, start, steps) == way.end()
+    none => destination(town, start, steps) is none
+  }
+
   var way = Way { start, legs: [] }
   for done, step in steps {
+    invariant destination(town, start, steps[..done]) == way.end()
+
     // No step so far has left a choice, which is what `ways_agree` needs.
     invariant way.legs.size == done
       and every at, leg in way.legs { is_only_leg(town, steps[at], leg) }
@@ -239,6 +254,7 @@ pub fn follow(town: Town, start: Pose, steps: [Step]) -> Way? {
       ways_agree(town, steps, way, other, done)
     }
 
+    proof stays_stuck(town, start, steps, done + 1)
     way.legs.push(try follow_step(town, way.end(), step))
   }
 
@@ -281,4 +297,14 @@ proof fn legs_end_there(town: Town, steps: [Step], way: Way, count: Int) {
   claim (passed.last() else (way.start.corner.x, way.start.corner.y)) == (end.x, end.y)
 
   if count > 0 { legs_end_there(town, steps, way, count - 1) }
+}
+
+proof fn stays_stuck(town: Town, start: Pose, steps: [Step], count: Int) {
+  require 0 <= count <= steps.size
+  decreases steps.size - count
+  claim if destination(town, start, steps[..count]) is none {
+    destination(town, start, steps) is none
+  }
+
+  if count < steps.size { stays_stuck(town, start, steps, count + 1) }
 }

@@ -1,4 +1,6 @@
 // Thinks up directions, using only the patterns that the teacher gave phrases for.
+part planner_proofs
+
 import random { Rng }
 import ./directions { Step }
 import ./grid { Corner, Pose, Side, width }
@@ -22,6 +24,8 @@ fn is_clear(town: Town, at: Progress, step: Step) -> Bool {
 }
 
 fn landmarks_ahead(town: Town, from: Pose) -> List<Landmark> {
+  claim every landmark in result { town.has_landmark(landmark) }
+
   var found = List<Landmark>()
   for blocks in 1..width {
     pose = town.ahead(from, blocks) else break
@@ -36,7 +40,27 @@ fn fillings<T: Copy>(has_blank: Bool, choices: [T]) -> List<T?> {
   if has_blank { choices.map(choice => some(choice)) } else { [none] }
 }
 
+// Whether the step has one of the patterns, and names no landmark that the town lacks.
+pub spec fn is_allowed(town: Town, patterns: [Pattern], step: Step) -> Bool {
+  (any pattern in patterns { phrasebook.is_pattern_of(step, pattern) })
+    and if step.landmark is some(landmark) { town.has_landmark(landmark) }
+}
+
+// Whether the steps are all allowed, and can be followed to `end`.
+pub spec fn leads_to(
+  town: Town,
+  patterns: [Pattern],
+  from: Pose,
+  steps: [Step],
+  end: Pose,
+) -> Bool {
+  directions.destination(town, from, steps) == end
+    and every step in steps { is_allowed(town, patterns, step) }
+}
+
 fn options(town: Town, patterns: [Pattern], at: Progress) -> List<Option> {
+  claim every option in result { is_option(town, patterns, at, option) }
+
   landmarks = landmarks_ahead(town, at.pose)
   var found = List<Option>()
   for pattern in patterns {
@@ -67,8 +91,14 @@ pub fn wander(
   edit rng: Rng,
   wanted: [Landmark] = [],
 ) -> List<Step>? {
+  claim if result is some(steps) {
+    any end: Pose { leads_to(town, patterns, from, steps, end) }
+  }
+
   var steps = List<Step>(), at = Progress { pose: from }
   for remaining in reverse 0..length {
+    invariant leads_to(town, patterns, from, steps, at.pose)
+
     must_turn = not steps.is_empty() and not at.has_just_turned
     allowed = patterns.filter(pattern => match remaining {
       0 => not pattern.side
@@ -85,6 +115,8 @@ pub fn wander(
     })
 
     if not preferred.is_empty() { possible = preferred }
+
+    prove every option in possible { is_option(town, patterns, at, option) }
 
     // Choosing the pattern first keeps those with many fillings from crowding out the rest.
     chosen = try rng.choice(Set.of(possible.map(option => option.pattern)).keys())
@@ -104,10 +136,18 @@ pub fn shortest(
   door: Corner,
   edit rng: Rng,
 ) -> List<Step> {
+  claim any end: Pose {
+    end.corner == door and leads_to(town, patterns, from, result, end)
+  }
+
   start = Progress { pose: from }
   var seen = Set.of([start]), waiting = Deque<(Progress, List<Step>)>()
   waiting.push_back((start, []))
   while waiting.pop_front() is some((at, steps)) {
+    invariant every (progress, so_far) in waiting {
+      leads_to(town, patterns, from, so_far, progress.pose)
+    }
+
     var possible = options(town, patterns, at)
     rng.shuffle(edit possible)
     for option in possible {

@@ -165,6 +165,10 @@ pub fn Town.set_landmark(edit self, corner: Corner, landmark: Landmark) {
 
 pub fn Town.landmark_at(self, corner: Corner) -> read Landmark? { @landmarks.get(corner) }
 
+pub spec fn Town.has_landmark(self, landmark: Landmark) -> Bool {
+  any corner: Corner { @landmark_at(corner) == landmark }
+}
+
 // Each landmark that the town has, once.
 pub fn Town.landmark_labels(self) -> List<Landmark> {
   claim every corner: Corner {
