@@ -308,3 +308,12 @@ proof fn stays_stuck(town: Town, start: Pose, steps: [Step], count: Int) {
 
   if count < steps.size { stays_stuck(town, start, steps, count + 1) }
 }
+
+pub proof fn plain_steps_can_be_followed(town: Town, from: Pose) {
+  claim follow_step(town, from, Step { ordinal: :first })?.to == town.ahead(from, 1)
+  claim every side: Side {
+    if town.has_street_on(from, side) {
+      follow_step(town, from, Step { side })?.to == from.turned(side)
+    }
+  }
+}

@@ -57,6 +57,11 @@ pub type Game {
   // The directions that she holds are in the teacher's words, and lead to exactly one place.
   claim if @attempt is some(held) { reply.is_sound(@town, @book, held.reply) }
 
+  // No passerby stands at the door.
+  claim if @attempt is some(held) {
+    every person in @errand.passersby { person.corner != held.reply.door() }
+  }
+
   // Her recorded route ends where she stands.
   claim if @attempt is some(held) {
     (held.trail.last() else held.reply.way.start).corner == @pose.corner

@@ -7,7 +7,7 @@ import ./grid { Corner, Pose }
 import ./notebook { Notebook }
 import ./phrasebook { Pattern }
 import ./planner
-import ./town { Town }
+import ./town { Town, has_no_dead_end, is_in_one_piece }
 
 const tries = 200
 const max_length = 4
@@ -29,10 +29,23 @@ pub table length_after(delivered: Size) -> Int {
   else  => max_length
 }
 
-// `occupied` has the corners where there can't be a door, which have to include `from`'s.
+// `occupied` has the corners where there can't be a door.
 pub data Request { from: Pose, length: Int, patterns: List<Pattern>, occupied: List<Corner> }
 
+// Whether the steps have only the request's patterns, and lead to a corner that's free.
+pub spec fn answers(town: Town, request: Request, steps: [Step]) -> Bool {
+  any end: Pose {
+    planner.leads_to(town, request.patterns, request.from, steps, end)
+      and not request.occupied.has(end.corner)
+  }
+}
+
 pub fn choose(town: Town, request: Request, notebook: Notebook, edit rng: Rng) -> List<Step> {
+  proved require is_in_one_piece(town), has_no_dead_end(town)
+  proved require request.patterns.has(:turn), request.patterns.has(:go_to_corner)
+  proved require request.occupied.has(request.from.corner)
+  claim answers(town, request, result)
+
   // A landmark that's in doubt may be farther away than the usual directions reach.
   all_doubt = notebook.doubted().sum(word => notebook.doubt(word))
   var best: List<Step>? = none, best_doubt = -1
@@ -58,6 +71,8 @@ fn best_of_length(
   notebook: Notebook,
   edit rng: Rng,
 ) -> List<Step>? {
+  claim if result is some(steps) { answers(town, request, steps) }
+
   (from, patterns) = (request.from, request.patterns)
   wanted: List<Text> =
     notebook.doubted().filter_map(word => if word is :landmark(label) { label } else { none })

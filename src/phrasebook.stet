@@ -94,7 +94,11 @@ pub fn Phrasebook.landmarks(self) -> List<Landmark> {
   @forms.filter_map((word, _) => if word is :landmark(label) { label } else { none })
 }
 
-pub fn Phrasebook.patterns(self) -> List<Pattern> { @phrases.keys() }
+pub fn Phrasebook.patterns(self) -> List<Pattern> {
+  claim result.has(:turn) and result.has(:go_to_corner)
+
+  @phrases.keys()
+}
 
 // The word's first form, which stands for it outside a sentence.
 pub fn Phrasebook.spelling(self, word: Word) -> Text {

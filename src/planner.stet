@@ -3,9 +3,9 @@ part planner_proofs
 
 import random { Rng }
 import ./directions { Step }
-import ./grid { Corner, Pose, Side, width }
+import ./grid { Corner, Heading, Pose, Side, width }
 import ./phrasebook { Pattern }
-import ./town { Town }
+import ./town { Town, has_no_dead_end, is_in_one_piece, walking_on_leads_everywhere }
 import ./words { Landmark, Ordinal }
 
 // Where a listener has got to, partway through some directions.
@@ -40,6 +40,40 @@ fn fillings<T: Copy>(has_blank: Bool, choices: [T]) -> List<T?> {
   if has_blank { choices.map(choice => some(choice)) } else { [none] }
 }
 
+// Every step that has the pattern, and names no landmark but these.
+fn steps_of(pattern: Pattern, landmarks: [Landmark]) -> List<Step> {
+  claim every step in result {
+    phrasebook.is_pattern_of(step, pattern)
+      and if step.landmark is some(label) { landmarks.has(label) }
+  }
+
+  claim every step: Step {
+    if phrasebook.is_pattern_of(step, pattern) and step.landmark is none { result.has(step) }
+  }
+
+  ordinals = fillings(pattern.ordinal, Ordinal.all)
+  sides = fillings(pattern.side, Side.all)
+
+  var steps = List<Step>()
+  for landmarks_done, landmark in fillings(pattern.landmark, landmarks) {
+    invariant every step: Step {
+      if landmarks_done > 0 and phrasebook.is_pattern_of(step, pattern) and step.landmark is none {
+        steps.has(step)
+      }
+    }
+
+    for done, ordinal in ordinals {
+      invariant every earlier in ordinals[..done] {
+        every side in sides { steps.has(Step { landmark, ordinal: earlier, side }) }
+      }
+
+      for side in sides { steps.push(Step { landmark, ordinal, side }) }
+    }
+  }
+
+  steps
+}
+
 // Whether the step has one of the patterns, and names no landmark that the town lacks.
 pub spec fn is_allowed(town: Town, patterns: [Pattern], step: Step) -> Bool {
   (any pattern in patterns { phrasebook.is_pattern_of(step, pattern) })
@@ -60,19 +94,26 @@ pub spec fn leads_to(
 
 fn options(town: Town, patterns: [Pattern], at: Progress) -> List<Option> {
   claim every option in result { is_option(town, patterns, at, option) }
+  claim every step: Step {
+    if is_offered(patterns, at, step) { offers(result, town, at, step) }
+  }
 
   landmarks = landmarks_ahead(town, at.pose)
   var found = List<Option>()
-  for pattern in patterns {
-    for landmark in fillings(pattern.landmark, landmarks) {
-      for ordinal in fillings(pattern.ordinal, Ordinal.all) {
-        for side in fillings(pattern.side, Side.all) {
-          step = Step { landmark, ordinal, side }
-          if is_clear(town, at, step) and directions.follow_step(town, at.pose, step) is some(leg) {
-            after = Progress { pose: leg.to, has_just_turned: pattern.side }
-            found.push(Option { pattern, step, after })
-          }
-        }
+  for patterns_done, pattern in patterns {
+    filled = steps_of(pattern, landmarks)
+    for done, step in filled {
+      invariant every each: Step {
+        if is_offered(patterns[..patterns_done], at, each) { offers(found, town, at, each) }
+      }
+
+      invariant every each in filled[..done] {
+        if is_offered(patterns, at, each) { offers(found, town, at, each) }
+      }
+
+      if is_clear(town, at, step) and directions.follow_step(town, at.pose, step) is some(leg) {
+        after = Progress { pose: leg.to, has_just_turned: pattern.side }
+        found.push(Option { pattern, step, after })
       }
     }
   }
@@ -136,6 +177,10 @@ pub fn shortest(
   door: Corner,
   edit rng: Rng,
 ) -> List<Step> {
+  proved require is_in_one_piece(town), has_no_dead_end(town), door != from.corner
+  proved require patterns.has(:turn), patterns.has(:go_to_corner)
+  claim never panics
+  claim terminates
   claim any end: Pose {
     end.corner == door and leads_to(town, patterns, from, result, end)
   }
@@ -144,19 +189,51 @@ pub fn shortest(
   var seen = Set.of([start]), waiting = Deque<(Progress, List<Step>)>()
   waiting.push_back((start, []))
   while waiting.pop_front() is some((at, steps)) {
-    invariant every (progress, so_far) in waiting {
-      leads_to(town, patterns, from, so_far, progress.pose)
+    invariant every entry in waiting.items() {
+      leads_to(town, patterns, from, entry.1, entry.0.pose)
     }
+
+    invariant seen.has(start) and seen.size <= width * width * 8
+    invariant every each in seen { each.pose.corner != door or each.has_just_turned }
+    invariant every each in seen {
+      is_explored(town, seen, each) or is_waiting(waiting.items(), each)
+    }
+
+    decreases width * width * 8 - seen.size + waiting.size
 
     var possible = options(town, patterns, at)
     rng.shuffle(edit possible)
-    for option in possible {
+    prove leads_to(town, patterns, from, steps, at.pose)
+    prove every option in possible { is_option(town, patterns, at, option) }
+    prove every each in seen {
+      each == at or is_explored(town, seen, each) or is_waiting(waiting.items(), each)
+    }
+
+    spec finished = seen.size - waiting.size
+    for done, option in possible {
+      invariant every entry in waiting.items() {
+        leads_to(town, patterns, from, entry.1, entry.0.pose)
+      }
+
+      invariant seen.has(start) and seen.size - waiting.size == finished
+      invariant every each in possible[..done] { seen.has(each.after) }
+      invariant every each in seen { each.pose.corner != door or each.has_just_turned }
+      invariant every each in seen {
+        each == at or is_explored(town, seen, each) or is_waiting(waiting.items(), each)
+      }
+
+      proof places_are_few(seen)
+      proof one_step_more(town, patterns, from, steps, at, option)
       if not seen.add(option.after) { continue }
       longer = steps + [option.step]
       if option.after.pose.corner == door and not option.after.has_just_turned { return longer }
       waiting.push_back((option.after, longer))
     }
+
+    proof options_explore(town, patterns, at, possible, seen)
+    proof places_are_few(seen)
   }
 
+  proof exploring_finds_the_door(town, seen, from, door)
   panic("a town is connected and has no dead ends, so turns and corners lead everywhere")
 }

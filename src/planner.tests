@@ -56,3 +56,16 @@ test "the shortest directions use a landmark to cross the town" {
   expect shortest(town, Pattern.all, from, Corner { x: 2, y: 0 }, edit rng)
     == [Step { landmark: "inn", side: :right }, Step { ordinal: :second }]
 }
+
+test "there are directions to a door behind her, when the only street to it is the one she's on" {
+  // The four corners at the top left are joined to the rest by one street, and she faces them.
+  var rng = random.new(0), town = Town.full()
+  town.set_street(Pose { corner: Corner { x: 1, y: 0 }, heading: :east }, false)
+  for x in 0..2 {
+    town.set_street(Pose { corner: Corner { x, y: 1 }, heading: :south }, false)
+  }
+
+  from = Pose { corner: Corner { x: 1, y: 1 }, heading: :west }
+  door = Corner { x: 2, y: 1 }
+  expect destination(town, from, shortest(town, fewest_patterns, from, door, edit rng)) == door
+}

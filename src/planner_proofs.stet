@@ -5,3 +5,105 @@ spec fn is_option(town: Town, patterns: [Pattern], at: Progress, option: Option)
   is_allowed(town, patterns, option.step)
     and directions.follow_step(town, at.pose, option.step)?.to == option.after.pose
 }
+
+// Whether it's a turn on the spot or a walk to the next corner, and may come next.
+spec fn is_offered(patterns: [Pattern], at: Progress, step: Step) -> Bool {
+  match step {
+    Step { landmark: none, ordinal: none, side: some(_) } =>
+      patterns.has(:turn) and not at.has_just_turned
+    Step { landmark: none, ordinal: some(:first), side: none } => patterns.has(:go_to_corner)
+    else => false
+  }
+}
+
+// Whether one of the options ends as the step would, if it can be followed.
+spec fn offers(found: [Option], town: Town, at: Progress, step: Step) -> Bool {
+  leg = directions.follow_step(town, at.pose, step) else return true
+  any option in found {
+    option.after == Progress { pose: leg.to, has_just_turned: step.side is not none }
+  }
+}
+
+// Whether `seen` has where a walk to the next corner would leave her, and where each turn would.
+spec fn is_explored(town: Town, seen: Set<Progress>, at: Progress) -> Bool {
+  (if town.ahead(at.pose, 1) is some(next) { seen.has(Progress { pose: next }) })
+    and every side: Side {
+      if not at.has_just_turned and town.has_street_on(at.pose, side) {
+        seen.has(Progress { pose: at.pose.turned(side), has_just_turned: true })
+      }
+    }
+}
+
+proof fn options_explore(
+  town: Town,
+  patterns: [Pattern],
+  at: Progress,
+  found: [Option],
+  seen: Set<Progress>,
+) {
+  require patterns.has(:turn), patterns.has(:go_to_corner)
+  require every step: Step {
+    if is_offered(patterns, at, step) { offers(found, town, at, step) }
+  }
+
+  require every option in found { seen.has(option.after) }
+  claim is_explored(town, seen, at)
+
+  directions.plain_steps_can_be_followed(town, at.pose)
+}
+
+// A search that has run out of places to explore has walked up to every corner.
+proof fn exploring_finds_the_door(town: Town, seen: Set<Progress>, from: Pose, door: Corner) {
+  require is_in_one_piece(town), has_no_dead_end(town), seen.has(Progress { pose: from })
+  require every at in seen { is_explored(town, seen, at) }
+  claim any at in seen { at.pose.corner == door and not at.has_just_turned }
+
+  poses = SpecSet.of(seen.keys().filter(at => not at.has_just_turned).map(at => at.pose))
+  prove every pose: Pose { poses.has(pose) == seen.has(Progress { pose }) }
+  prove every pose: Pose {
+    every heading: Heading {
+      if poses.has(pose)
+          and heading != pose.reversed().heading
+          and town.ahead(Pose { corner: pose.corner, heading }, 1) is some(next) {
+        poses.has(next)
+      }
+    }
+  } by {
+    prove if poses.has(pose) { is_explored(town, seen, Progress { pose }) }
+    prove every side: Side {
+      if poses.has(pose) and town.has_street_on(pose, side) {
+        is_explored(town, seen, Progress { pose: pose.turned(side), has_just_turned: true })
+      }
+    }
+  }
+
+  walking_on_leads_everywhere(town, poses, from, door)
+}
+
+proof fn places_are_few(seen: Set<Progress>) {
+  claim seen.size <= width * width * 8
+
+  pigeonhole_in_range(
+    seen.keys(),
+    at => ((at.pose.corner.y * width + at.pose.corner.x) * 4 + Int(at.pose.heading)) * 2
+      + Int(at.has_just_turned),
+    0,
+    width * width * 8,
+  )
+}
+
+spec fn is_waiting(waiting: [(Progress, List<Step>)], at: Progress) -> Bool {
+  any entry in waiting { entry.0 == at }
+}
+
+proof fn one_step_more(
+  town: Town,
+  patterns: [Pattern],
+  from: Pose,
+  steps: [Step],
+  at: Progress,
+  option: Option,
+) {
+  require leads_to(town, patterns, from, steps, at.pose), is_option(town, patterns, at, option)
+  claim leads_to(town, patterns, from, steps + [option.step], option.after.pose)
+}

@@ -27,6 +27,7 @@ pub fn Reply.new(
   edit rng: Rng,
 ) -> Reply {
   claim result.way.start == from and is_sound(town, book, result)
+  claim result.steps == steps and directions.destination(town, from, steps)?.corner == result.door()
 
   way = directions.follow(town, from, steps) else panic("the planner's steps can be followed")
   var sentences = List<Sentence>()

@@ -49,3 +49,89 @@ proof fn only_streets_matter(one: Town, other: Town) {
     is_in_one_piece(other) and has_no_dead_end(other)
   }
 }
+
+// Whether someone in one of the poses is in another after any block that doesn't take her back.
+pub spec fn is_closed_to_walking_on(town: Town, poses: SpecSet<Pose>) -> Bool {
+  every pose: Pose {
+    every heading: Heading {
+      if poses.has(pose)
+          and heading != pose.reversed().heading
+          and town.ahead(Pose { corner: pose.corner, heading }, 1) is some(next) {
+        poses.has(next)
+      }
+    }
+  }
+}
+
+pub spec fn visits(poses: SpecSet<Pose>, corner: Corner) -> Bool {
+  any pose: Pose { poses.has(pose) and pose.corner == corner }
+}
+
+// Nobody is told to turn round, so this shows that she never has to.
+pub proof fn walking_on_leads_everywhere(
+  town: Town,
+  poses: SpecSet<Pose>,
+  from: Pose,
+  door: Corner,
+) {
+  require is_in_one_piece(town), has_no_dead_end(town)
+  require is_closed_to_walking_on(town, poses), poses.has(from)
+  claim visits(poses, door)
+
+  region = SpecSet.of(poses.keys().map(pose => pose.corner))
+  prove every corner: Corner { region.has(corner) == visits(poses, corner) }
+  prove every exit: Pose {
+    if visits(poses, exit.corner) and town.ahead(exit, 1) is some(next) {
+      visits(poses, next.corner)
+    }
+  } by {
+    if poses.has(exit.reversed()) {
+      comes_round(town, poses, exit.reversed(), exit.reversed(), poses)
+    }
+  }
+}
+
+spec fn is_behind(corner: Corner, pose: Pose) -> Bool {
+  corner.x + pose.heading.dx == pose.corner.x and corner.y + pose.heading.dy == pose.corner.y
+}
+
+// She walks on from `start`, turning at every corner, and has got to `now`. As the town is finite,
+// she comes back to some corner. If she then faces a new way, she can retrace her steps from there.
+// If she doesn't, it's her first pose that she's in again, and she has just come from behind it.
+proof fn comes_round(
+  town: Town,
+  poses: SpecSet<Pose>,
+  start: Pose,
+  now: Pose,
+  unvisited: SpecSet<Pose>,
+) {
+  require has_no_dead_end(town), is_closed_to_walking_on(town, poses)
+  require poses.has(start), poses.has(now), unvisited.has(now)
+  require every pose: Pose {
+    if poses.has(pose) and pose != start and (pose == now or not unvisited.has(pose)) {
+      any earlier: Pose {
+        poses.has(earlier) and not unvisited.has(earlier) and is_behind(earlier.corner, pose)
+      }
+    }
+  }
+
+  decreases unvisited.size()
+  claim is_met_twice(poses, now)
+    or any pose: Pose { poses.has(pose) and is_behind(pose.corner, start) }
+
+  exit = now.turned(if town.has_street_on(now, :left) { :left } else { :right })
+  streets_run_both_ways(town, exit)
+  if town.ahead(exit, 1) is some(next) {
+    prove poses.has(next) and is_behind(now.corner, next)
+    if unvisited.has(next) and next != start {
+      comes_round(town, poses, start, next, unvisited.without(now))
+      prove if is_met_twice(poses, next) { poses.has(exit.reversed()) }
+    }
+  }
+}
+
+spec fn is_met_twice(poses: SpecSet<Pose>, pose: Pose) -> Bool {
+  any other: Pose {
+    poses.has(other) and other.corner == pose.corner and other != pose
+  }
+}
