@@ -29,6 +29,7 @@ pub spec fn has_word(step: Step, word: Word) -> Bool {
 
 pub fn Step.words(self) -> List<Word> {
   claim every word: Word { result.has(word) == has_word(self, word) }
+  claim result.size <= 3
 
   Kind.all.filter_map(kind => @word(kind))
 }
@@ -36,7 +37,7 @@ pub fn Step.words(self) -> List<Word> {
 // Each word that the steps have, once.
 pub fn words_of(steps: [Step]) -> List<Word> {
   claim every word: Word { result.has(word) == steps.any(step => has_word(step, word)) }
-  claim result.all_distinct(word => word)
+  claim result.all_distinct(word => word), result.size <= 3 * steps.size
 
   Set.of(steps.flat_map(step => step.words())).keys()
 }

@@ -10,6 +10,7 @@ import ./phrasebook { Phrasebook }
 import ./planner
 import ./reply { Reply }
 import ./town { Town }
+import ./words { Landmark }
 
 // The latest directions, and where she has been since: one pose for each block that she walked.
 pub data Attempt { speaker: Text, reply: Reply, trail: List<Pose> = [] }
@@ -50,6 +51,14 @@ pub type Game {
 
   // No street has the same landmark twice.
   claim town.keeps_landmarks_apart(@town)
+
+  // The teacher has a word for each of the town's landmarks.
+  claim every label: Landmark {
+    if @town.has_landmark(label) { @book.has_landmark(label) }
+  }
+
+  // There's someone to ask, and some corner is free for a door.
+  claim 0 < @errand.passersby.size < grid.width * grid.width
 
   // The phrasebook and the town never change.
   claim every method { identical(@book, old @book) and identical(@town, old @town) }
@@ -176,10 +185,17 @@ pub fn Game.step_back(edit self) {
 }
 
 pub fn Game.can_ask(self) -> Bool {
+  claim result
+    == (@verdict is none and @errand.passersby.any(person => person.corner == @pose.corner))
+
   @verdict is none and @errand.passerby_at(@pose.corner) is not none
 }
 
 pub fn Game.ask(edit self) {
+  // Every passerby can tell her the way.
+  claim never panics
+  claim terminates
+
   // Directions start from where she stands and faces.
   claim @pose == old @pose
   claim if (old self).can_ask() {
@@ -196,9 +212,8 @@ pub fn Game.ask(edit self) {
   patterns = @book.patterns()
 
   // The door isn't on the map, so it can wait to be chosen until the first directions are.
-  door = @attempt.map(held => held.reply.door())
-  steps = match door {
-    some(corner) => planner.shortest(@town, patterns, @pose, corner, edit @rng)
+  steps = match @attempt {
+    some(held) => planner.shortest(@town, patterns, @pose, held.reply.door(), edit @rng)
     none => {
       request = lesson.Request {
         from: @pose,
@@ -212,7 +227,6 @@ pub fn Game.ask(edit self) {
   }
 
   answer = Reply.new(@town, @book, @pose, steps, edit @rng)
-  if door is not none and answer.door() != door { panic("the planner's steps lead to the door") }
   @attempt = Attempt { speaker: passerby.description, reply: answer }
 }
 

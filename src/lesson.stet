@@ -3,7 +3,7 @@
 import random { Rng }
 import ./diagnosis { Misreading }
 import ./directions { Step, Way }
-import ./grid { Corner, Pose }
+import ./grid { Corner, Pose, width }
 import ./notebook { Notebook }
 import ./phrasebook { Pattern }
 import ./planner
@@ -23,14 +23,14 @@ const points_for_block = 1
 const points_by_chance = 6  // at most
 
 // Directions get longer as the student delivers more.
-pub table length_after(delivered: Size) -> Int {
+pub table length_after(delivered: Size) -> u8 {
   0..=1 => 2
   2..=5 => 3
   else  => max_length
 }
 
 // `occupied` has the corners where there can't be a door.
-pub data Request { from: Pose, length: Int, patterns: List<Pattern>, occupied: List<Corner> }
+pub data Request { from: Pose, length: u8, patterns: List<Pattern>, occupied: List<Corner> }
 
 // Whether the steps have only the request's patterns, and lead to a corner that's free.
 pub spec fn answers(town: Town, request: Request, steps: [Step]) -> Bool {
@@ -43,7 +43,9 @@ pub spec fn answers(town: Town, request: Request, steps: [Step]) -> Bool {
 pub fn choose(town: Town, request: Request, notebook: Notebook, edit rng: Rng) -> List<Step> {
   proved require is_in_one_piece(town), has_no_dead_end(town)
   proved require request.patterns.has(:turn), request.patterns.has(:go_to_corner)
-  proved require request.occupied.has(request.from.corner)
+  proved require request.occupied.has(request.from.corner), request.occupied.size < width * width
+  claim never panics
+  claim terminates
   claim answers(town, request, result)
 
   // A landmark that's in doubt may be farther away than the usual directions reach.
@@ -60,17 +62,29 @@ pub fn choose(town: Town, request: Request, notebook: Notebook, edit rng: Rng) -
 
   // In a cramped spot, with few patterns, there may be nothing of the right length.
   free = grid.all_corners().filter(corner => not request.occupied.has(corner))
+  proof some_corner_is_free(request.occupied)
   door = rng.choice(free) else panic("most corners are free")
   planner.shortest(town, request.patterns, request.from, door, edit rng)
+}
+
+proof fn some_corner_is_free(occupied: [Corner]) {
+  require occupied.size < width * width
+  claim any corner in grid.all_corners() { not occupied.has(corner) }
+
+  if every corner in grid.all_corners() { occupied.has(corner) } {
+    pigeonhole(grid.all_corners(), corner => corner, occupied)
+  }
 }
 
 fn best_of_length(
   town: Town,
   request: Request,
-  length: Int,
+  length: u8,
   notebook: Notebook,
   edit rng: Rng,
 ) -> List<Step>? {
+  proved require request.patterns.size > 0
+  claim never panics
   claim if result is some(steps) { answers(town, request, steps) }
 
   (from, patterns) = (request.from, request.patterns)
@@ -83,6 +97,7 @@ fn best_of_length(
   for _ in 0..tries {
     steps = planner.wander(town, patterns, from, length, edit rng, wanted) else continue
     way = directions.follow(town, from, steps) else panic("the planner's steps can be followed")
+    prove every leg in way.legs { leg.from.advanced(leg.blocks) is not none }
     if crosses_itself(way.route() + [from.corner]) { continue }
     if request.occupied.has(way.end().corner) { continue }
 
@@ -105,9 +120,15 @@ fn traps(town: Town, steps: [Step], way: Way) -> List<Misreading> {
 }
 
 fn score(town: Town, steps: [Step], way: Way, notebook: Notebook) -> Int {
+  proved require directions.is_way(town, steps, way), steps.size <= 255
+  claim never panics
+  claim 0 <= result < 1 << 62
+
   open_traps = traps(town, steps, way)
   var points = points_for_block * way.route().size
-  for word in directions.words_of(steps) {
+  for done, word in directions.words_of(steps) {
+    invariant 0 <= points <= (done + 1) << 50
+
     if not notebook.met.has(word) { points += points_for_new_word * notebook.met.size }
     if open_traps.any(trap => trap.word == word) { points += points_for_open_word }
 

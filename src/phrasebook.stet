@@ -89,13 +89,14 @@ pub spec fn is_pattern_of(step: Step, pattern: Pattern) -> Bool {
 }
 
 pub fn Phrasebook.landmarks(self) -> List<Landmark> {
-  claim result.all_distinct(label => label)
+  claim result.all_distinct(label => label), every label in result { @has_landmark(label) }
 
   @forms.filter_map((word, _) => if word is :landmark(label) { label } else { none })
 }
 
 pub fn Phrasebook.patterns(self) -> List<Pattern> {
   claim result.has(:turn) and result.has(:go_to_corner)
+  claim every pattern in result { @has_pattern(pattern) }
 
   @phrases.keys()
 }
@@ -147,8 +148,19 @@ pub spec fn says(book: Phrasebook, step: Step, sentence: Sentence) -> Bool {
   }
 }
 
-// The step has to use only the patterns and landmarks that the book has.
+pub spec fn Phrasebook.has_landmark(self, label: Landmark) -> Bool { @forms.has(:landmark(label)) }
+
+pub spec fn Phrasebook.has_pattern(self, pattern: Pattern) -> Bool { @phrases.has(pattern) }
+
+// Whether the book has the step's pattern, and its landmark if it names one.
+pub spec fn can_say(book: Phrasebook, step: Step) -> Bool {
+  (any pattern: Pattern { book.has_pattern(pattern) and is_pattern_of(step, pattern) })
+    and if step.landmark is some(label) { book.has_landmark(label) }
+}
+
 pub fn Phrasebook.say(self, step: Step, edit rng: Rng) -> Sentence {
+  proved require can_say(self, step)
+  claim never panics
   claim says(self, step, result)
 
   pattern = Pattern.all.first_where(each => each.fits(step)) else panic("a step has a word")
@@ -161,6 +173,8 @@ fn Phrasebook.fill(self, phrase: Phrase, step: Step) -> Sentence {
     is_pattern_of(step, pattern) and has_blanks_of(phrase, pattern)
   }
 
+  proved require can_fill(@forms, phrase), can_say(self, step)
+  claim never panics
   claim is_filled(self, phrase, step, result)
   claim omits_no_word(step, result)
 

@@ -132,6 +132,7 @@ pub fn wander(
   edit rng: Rng,
   wanted: [Landmark] = [],
 ) -> List<Step>? {
+  claim if result is some(steps) { steps.size == max(length, 0) }
   claim if result is some(steps) {
     any end: Pose { leads_to(town, patterns, from, steps, end) }
   }

@@ -26,6 +26,9 @@ pub fn Reply.new(
   take steps: List<Step>,
   edit rng: Rng,
 ) -> Reply {
+  proved require directions.destination(town, from, steps) is not none
+  proved require every step in steps { phrasebook.can_say(book, step) }
+  claim never panics
   claim result.way.start == from and is_sound(town, book, result)
   claim result.steps == steps and directions.destination(town, from, steps)?.corner == result.door()
 

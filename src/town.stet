@@ -94,6 +94,9 @@ pub fn Town.generate(landmarks: [Landmark], edit rng: Rng) -> Town {
   proved require landmarks.all_distinct(label => label)
   claim keeps_landmarks_apart(result)
   claim is_in_one_piece(result) and has_no_dead_end(result)
+  claim every label: Landmark {
+    if result.has_landmark(label) { landmarks.has(label) }
+  }
 
   var town = Town.full(), removed = 0
   proof a_full_grid_is_in_one_piece(town)
