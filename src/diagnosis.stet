@@ -227,6 +227,7 @@ pub spec fn overlooks_nothing(
 // `way` is where the steps really lead, and `route` is the corners that she passed instead.
 pub fn judge(town: Town, steps: [Step], way: Way, route: [Corner]) -> Verdict {
   proved require keeps_landmarks_apart(town), directions.is_way(town, steps, way)
+  claim never panics
 
   // She's told that she followed every word if, and only if, she walked just that way.
   claim (result is :followed) == directions.passes(way, route)

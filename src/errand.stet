@@ -1,7 +1,7 @@
 // The people of the town, and what they need carried.
 import random { Rng }
 import ./grid { Corner, width }
-import ./town { Town, max_landmarks }
+import ./town { Town, landmarks_leave_room, max_landmarks }
 
 const passerby_count = 5
 
@@ -31,12 +31,21 @@ pub data Passerby { corner: Corner, description: Text }
 
 pub data Errand { parcel: Text, recipient: Text, passersby: List<Passerby> }
 
-pub fn Errand.generate(town: Town, edit rng: Rng) -> Errand {
-  // At the edge of town, a turn can often go only one way, and so tests nothing.
-  var corners = grid.all_corners().filter(corner => {
-    0 < corner.x < width - 1 and 0 < corner.y < width - 1 and town.landmark_at(corner) is none
-  })
+// At the edge of town, a turn can often go only one way, and so tests nothing.
+fn inner_corners() -> List<Corner> {
+  claim result.size == (width - 2) * (width - 2), result.all_distinct(corner => corner)
 
+  across = width - 2
+  List.filled_by(across * across, at => Corner { x: 1 + at % across, y: 1 + at / across })
+}
+
+pub fn Errand.generate(town: Town, edit rng: Rng) -> Errand {
+  proved require town.landmark_sites() <= 2 * max_landmarks
+  claim never panics
+
+  inner = inner_corners()
+  proof landmarks_leave_room(town, inner)
+  var corners = inner.filter(corner => town.landmark_at(corner) is none)
   rng.shuffle(edit corners)
   people = rng.sample(descriptions, passerby_count)
   Errand {

@@ -57,6 +57,9 @@ pub type Game {
     if @town.has_landmark(label) { @book.has_landmark(label) }
   }
 
+  // The landmarks leave room for passersby.
+  claim @town.landmark_sites() <= 2 * town.max_landmarks
+
   // There's someone to ask, and some corner is free for a door.
   claim 0 < @errand.passersby.size < grid.width * grid.width
 
@@ -132,6 +135,9 @@ pub type Game {
   claim every method except [next_errand] { old @verdict is none or @verdict == old @verdict }
 
 pub fn Game.new(take book: Phrasebook, seed: Int) -> Game {
+  claim never panics
+  claim terminates
+  claim result.can_ask()
   claim identical(result.book, book)
   claim result.notebook.entries.is_empty() and result.finished == 0 and result.delivered == 0
 
@@ -253,6 +259,8 @@ pub fn Game.knock(edit self) {
 }
 
 pub fn Game.next_errand(edit self) {
+  claim never panics
+
   // Her route is dropped only once it has been judged.
   claim if old @verdict is none { identical(self, old self) } else { @attempt is none }
 

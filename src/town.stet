@@ -94,6 +94,8 @@ pub fn Town.generate(landmarks: [Landmark], edit rng: Rng) -> Town {
   proved require landmarks.all_distinct(label => label)
   claim keeps_landmarks_apart(result)
   claim is_in_one_piece(result) and has_no_dead_end(result)
+  claim result.landmark_sites() <= 2 * max_landmarks
+  claim never panics
   claim every label: Landmark {
     if result.has_landmark(label) { landmarks.has(label) }
   }
@@ -120,7 +122,7 @@ pub fn Town.generate(landmarks: [Landmark], edit rng: Rng) -> Town {
   chosen = rng.sample(landmarks, min(landmarks.size, max_landmarks))
   for done, landmark in chosen {
     invariant every _, label in town.landmarks { chosen[..done].has(label) }
-    invariant town.exits == bare.exits
+    invariant town.exits == bare.exits and town.landmarks.size <= 2 * done
 
     town.add_pair(landmark, edit rng)
   }
@@ -132,14 +134,18 @@ pub fn Town.generate(landmarks: [Landmark], edit rng: Rng) -> Town {
 // The two are never in line, so that no street has both.
 fn Town.add_pair(edit self, landmark: Landmark, edit rng: Rng) {
   proved require keeps_landmarks_apart(self), every _, label in @landmarks { label != landmark }
-  claim keeps_landmarks_apart(self)
+  proved require @landmarks.size < 2 * max_landmarks
+  claim never panics
+  claim keeps_landmarks_apart(self), @landmarks.size <= old @landmarks.size + 2
   claim every corner, label in @landmarks {
     label == landmark or (old @landmarks).get(corner) == label
   }
 
   free = grid.all_corners().filter(corner => not @landmarks.has(corner))
+  proof landmarks_leave_room(self, grid.all_corners())
   first = rng.choice(free) else panic("most corners are free")
   apart = free.filter(corner => corner.x != first.x and corner.y != first.y)
+  proof some_free_corner_is_apart(self, first)
   @set_landmark(first, landmark)
   @set_landmark(rng.choice(apart) else panic("most corners are free"), landmark)
 }
@@ -171,6 +177,9 @@ pub fn Town.landmark_at(self, corner: Corner) -> read Landmark? { @landmarks.get
 pub spec fn Town.has_landmark(self, landmark: Landmark) -> Bool {
   any corner: Corner { @landmark_at(corner) == landmark }
 }
+
+// How many corners have a landmark.
+pub spec fn Town.landmark_sites(self) -> Int { @landmarks.size }
 
 // Each landmark that the town has, once.
 pub fn Town.landmark_labels(self) -> List<Landmark> {
@@ -219,8 +228,12 @@ fn Town.is_connected(self) -> Bool {
   while waiting.pop() is some(corner) {
     invariant every each in waiting { reached.has(each) }
     invariant every each in reached { is_joined(self, each) }
+    invariant reached.size <= width * width
+    decreases width * width - reached.size + waiting.size
 
+    spec finished = reached.size - waiting.size
     for heading in Heading.all {
+      invariant reached.size - waiting.size == finished
       invariant every each in waiting { reached.has(each) }
       invariant every each in reached { is_joined(self, each) }
 
@@ -229,6 +242,8 @@ fn Town.is_connected(self) -> Bool {
         waiting.push(next.corner)
       }
     }
+
+    proof pigeonhole(reached.keys(), each => each, grid.all_corners())
   }
 
   proof pigeonhole(reached.keys(), corner => corner, grid.all_corners())

@@ -135,3 +135,28 @@ spec fn is_met_twice(poses: SpecSet<Pose>, pose: Pose) -> Bool {
     poses.has(other) and other.corner == pose.corner and other != pose
   }
 }
+
+pub proof fn landmarks_leave_room(town: Town, corners: [Corner]) {
+  require corners.all_distinct(corner => corner)
+  claim corners.count(corner => town.landmark_at(corner) is none)
+    >= corners.size - town.landmark_sites()
+
+  pigeonhole(
+    corners.filter(corner => town.landmarks.has(corner)),
+    corner => corner,
+    town.landmarks.keys(),
+  )
+}
+
+proof fn some_free_corner_is_apart(town: Town, first: Corner) {
+  require town.landmarks.size < 2 * max_landmarks
+  claim any corner: Corner {
+    not town.landmarks.has(corner) and corner.x != first.x and corner.y != first.y
+  }
+
+  apart = range_list(0, 36)
+    .map(at => Corner { x: (first.x + 1 + at % 6) % width, y: (first.y + 1 + at / 6) % width })
+  prove apart.all_distinct(corner => corner)
+  prove every corner in apart { corner.x != first.x and corner.y != first.y }
+  landmarks_leave_room(town, apart)
+}
