@@ -17,7 +17,37 @@ const gloss_style = Style { dim: true }
 
 fn line(text: Str, style: Style = Style {}) -> List<Run> { [Run { text, style }] }
 
+// Whether the paragraph is the sentence, with nothing added unless it's a gloss at the end.
+spec fn quotes(paragraph: [Run], sentence: Sentence, is_glossed: Bool) -> Bool {
+  paragraph.size == sentence.spans.size + Int(is_glossed)
+    and every at, span in sentence.spans { paragraph[at].text == span.text }
+}
+
+// Whether the paragraphs, from `first` on, are the reply's sentences, all of them and in order.
+spec fn quotes_from(paragraphs: [List<Run>], first: Int, reply: Reply, is_glossed: Bool) -> Bool {
+  0 <= first
+    and paragraphs.size == first + reply.sentences.size
+    and every at, sentence in reply.sentences {
+      quotes(paragraphs[first + at], sentence, is_glossed)
+    }
+}
+
 pub fn describe(game: Game) -> Panel {
+  // As she walks, the panel has the directions that she holds, and nothing else.
+  claim if game.attempt is some(held) and game.verdict is none {
+    quotes_from(result.paragraphs, 0, held.reply, false)
+  }
+
+  // The review ends with them too.
+  claim if game.attempt is some(held) and game.verdict is some(verdict) {
+    quotes_from(
+      result.paragraphs,
+      result.paragraphs.size - held.reply.sentences.size,
+      held.reply,
+      verdict is :detoured | :unexplained,
+    )
+  }
+
   attempt = game.attempt else return Panel { title: "Which way?", paragraphs: how_to_play(game) }
   if game.verdict is some(verdict) { return review(game, attempt.reply, verdict) }
   Panel { title: "{attempt.speaker} says", paragraphs: sentences(attempt.reply) }
@@ -56,6 +86,14 @@ pub fn summary(game: Game) -> List<Text> {
 }
 
 fn review(game: Game, reply: Reply, verdict: Verdict) -> Panel {
+  proved require reply.steps.size == reply.sentences.size
+  claim quotes_from(
+    result.paragraphs,
+    result.paragraphs.size - reply.sentences.size,
+    reply,
+    verdict is :detoured | :unexplained,
+  )
+
   name = game.errand.recipient
   paragraphs = match verdict {
     :followed => [line("“Thank you!” You followed every word.", praise_style)] + sentences(reply)
@@ -95,6 +133,8 @@ fn defined(book: Phrasebook, word: Word) -> Text { "“{book.spelling(word)}” 
 
 // The reply, with a word marked wherever one of the misreadings changes it.
 fn sentences(reply: Reply, blamed: [Misreading] = []) -> List<List<Run>> {
+  claim quotes_from(result, 0, reply, false)
+
   List.filled_by(reply.sentences.size, at => runs(reply.sentences[at], word => {
     blamed.any(each => each.as_read[at].word(word.kind()) != word)
   }))
@@ -109,6 +149,9 @@ fn runs(sentence: Sentence, is_blamed: fn(Word) -> Bool) -> List<Run> {
 
 // The reply, with what each sentence means.
 fn glossed(reply: Reply) -> List<List<Run>> {
+  proved require reply.steps.size == reply.sentences.size
+  claim quotes_from(result, 0, reply, true)
+
   var paragraphs = sentences(reply)
   for at, step in reply.steps { paragraphs[at] += line("  ({gloss(step)})", gloss_style) }
   paragraphs

@@ -1,5 +1,5 @@
 import ./grid { Side }
-import ./students { sample_game, walk_as_read }
+import ./students { follow_directions, sample_game, walk_as_read }
 
 fn text_of(paragraph: [Run]) -> Text { paragraph.map(run => run.text).join("") }
 
@@ -56,4 +56,28 @@ test "the review names and marks the word that she misread, and no other" {
   }
 
   expect reviews > 0
+}
+
+// Walks a block and back, which leaves her facing the other way.
+fn stray(edit game: Game) {
+  game.walk()
+  game.turn(:left)
+  game.turn(:left)
+  game.walk()
+}
+
+test "the review's first line says how the errand went" {
+  (strays, arrives, title, opening) = each(
+    (false, true, "opens the door", "“Thank you!” You followed every word."),
+    (true, true, "opens the door", "“Thank you!” You came by another way than this one:"),
+    (true, false, "A stranger answers", "No single mix-up fits your route. Here's what was said:"),
+  )
+
+  var game = sample_game(3)
+  game.ask()
+  if strays { stray(edit game) }
+  if arrives { follow_directions(edit game) }
+  game.knock()
+  shown = describe(game)
+  expect shown.title.contains(title) and text_of(shown.paragraphs[0]) == opening
 }
