@@ -27,7 +27,8 @@
 - She can't knock before she has walked a block. One knock ends the errand, right or wrong.
 - A misreading is one word taken for another of its kind, or two taken for each other, in some or
   all of the sentences. It has to be walkable to its end, with no sentence that does nothing.
-- If several misreadings give her route, all are shown. If none does, the sentences are glossed.
+- If several misreadings give her route, all are shown, on one line if they differ only in which
+  sentences they change. If none does, the sentences are glossed.
 - A blamed word is drilled until she has followed it in three errands, or two if the blame was
   shared with a misreading that doesn't name it. A knock blames a word once, however many
   misreadings name it. That adds up to six at most. Reaching the door by another route counts for

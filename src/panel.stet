@@ -113,10 +113,12 @@ fn review(game: Game, reply: Reply, verdict: Verdict) -> Panel {
   Panel { title, paragraphs }
 }
 
+// Misreadings that differ only in which sentences they change share a line.
 fn findings(book: Phrasebook, blamed: [Misreading]) -> List<List<Run>> {
-  List.filled_by(blamed.size, at => {
+  mix_ups = Set.of(blamed.map(misreading => mix_up(book, misreading))).keys()
+  List.filled_by(mix_ups.size, at => {
     opening = if at == 0 { "Your route fits" } else { "Or it fits" }
-    line("{opening} {mix_up(book, blamed[at])}.", finding_style)
+    line("{opening} {mix_ups[at]}.", finding_style)
   })
 }
 

@@ -31,6 +31,14 @@ test "each mix-up is put in words" {
   ]
 }
 
+// This happens in play, as when two lefts in a row end like two rights.
+test "a mix-up that fits in two ways is named once" {
+  once = Misreading { word: :side(:right), taken_for: :side(:left), is_mutual: false, as_read: [] }
+  again = Misreading { ..once, as_read: [Step { side: :left }] }
+  expect findings(sample_game(0).book, [once, again]).map(each => text_of(each))
+    == ["Your route fits reading “derecha” as left. It means right."]
+}
+
 test "the review names and marks the word that she misread, and no other" {
   var reviews = 0
   for seed in 0..20 {
