@@ -15,7 +15,12 @@ import ./words { Landmark }
 // The latest directions, and where she has been since: one pose for each block that she walked.
 pub data Attempt { speaker: Text, reply: Reply, trail: List<Pose> = [] }
 
-pub fn Attempt.route(self) -> List<Corner> { @trail.map(pose => pose.corner) }
+pub fn Attempt.route(self) -> List<Corner> {
+  claim result.size == @trail.size
+    and every at, corner in result { corner == corner_after(self, at + 1) }
+
+  @trail.map(pose => pose.corner)
+}
 
 // Where she was once she had walked that many blocks of the trail.
 spec fn corner_after(attempt: Attempt, blocks: Int) -> Corner {

@@ -209,6 +209,18 @@ pub proof fn a_block_skips_no_corner(town: Town, from: Pose) {
   }
 }
 
+// Directions go several blocks at once and she goes one at a time, which comes to the same.
+pub proof fn a_walk_goes_block_by_block(town: Town, from: Pose, blocks: Blocks) {
+  claim town.ahead(from, blocks)
+    == if blocks == 0 {
+      some(from)
+    } else if town.ahead(from, blocks - 1) is some(before) {
+      town.ahead(before, 1)
+    } else {
+      none
+    }
+}
+
 // Two streets have to meet at every corner, or a student couldn't see it to count it.
 fn Town.is_well_formed(self) -> Bool {
   claim if result { is_in_one_piece(self) and has_no_dead_end(self) }
