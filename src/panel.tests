@@ -1,5 +1,7 @@
-import ./grid { Side }
+import random
+import ./grid { Corner, Pose, Side }
 import ./students { follow_directions, sample_game, walk_as_read }
+import ./town { Town }
 
 fn text_of(paragraph: [Run]) -> Text { paragraph.map(run => run.text).join("") }
 
@@ -88,4 +90,48 @@ test "the review's first line says how the errand went" {
   game.knock()
   shown = describe(game)
   expect shown.title.contains(title) and text_of(shown.paragraphs[0]) == opening
+}
+
+// "First left after the bakery", in a town that has every street, and then on to the next corner.
+fn bakery_reply(book: Phrasebook) -> Reply {
+  var rng = random.new(0), town = Town.full()
+  town.set_landmark(Corner { x: 3, y: 5 }, "bakery")
+  from = Pose { corner: Corner { x: 3, y: 6 }, heading: :north }
+  steps: List<Step> = [
+    Step { landmark: "bakery", ordinal: :first, side: :left },
+    Step { ordinal: :third },
+  ]
+  Reply.new(town, book, from, steps, edit rng)
+}
+
+test "if two mix-ups fit, the review names and marks both" {
+  game = sample_game(0)
+  asked = bakery_reply(game.book)
+  (turn, last) = (asked.steps[0], asked.steps[1])
+  verdict = Verdict.misread([
+    Misreading {
+      word: :ordinal(:first),
+      taken_for: :ordinal(:second),
+      is_mutual: false,
+      as_read: [Step { ..turn, ordinal: :second }, last],
+    },
+    Misreading {
+      word: :landmark("bakery"),
+      taken_for: :landmark("bank"),
+      is_mutual: false,
+      as_read: [Step { ..turn, landmark: "bank" }, last],
+    },
+  ])
+
+  paragraphs = review(game, asked, verdict).paragraphs
+  marked = paragraphs.flat_map(each => each.filter(run => run.style == blamed_style))
+  expect text_of(paragraphs[0]) == "Your route fits reading “primera” as second. It means first."
+  expect text_of(paragraphs[1]) == "Or it fits reading “la panadería” as bank. It means bakery."
+  expect marked.map(run => run.text) == ["la panadería", "primera"]
+}
+
+test "each sentence has its own gloss" {
+  paragraphs = glossed(bakery_reply(sample_game(0).book))
+  expect text_of(paragraphs[0]).ends_with(".  (first left after the bakery)")
+  expect text_of(paragraphs[1]) == "Siga recto hasta la tercera esquina.  (third corner)"
 }

@@ -63,6 +63,9 @@ test "a mistake is reported with its line" {
     ("landmark inn = a | | b", "a word, or one of its forms, is empty"),
     ("landmark inn = a | Links", `this is spelled like the word for "left"`),
     ("landmark inn = a\x1b[2J", "the character U+001B can't be shown"),
+    ("landmark inn = a\u{202e}b", "the character U+202E can't be shown"),
+    ("landmark i\u{200f}nn = a", "the character U+200F can't be shown"),
+    ("turn = a\x07 \{side}", "the character U+0007 can't be shown"),
     (`turn = Nach {side`, "a brace has no partner"),
     (`turn = Nach {Seite}`, `{Seite} isn't a blank`),
     (`turn = {side} {ordinal}`, `"turn" needs just these blanks: {side}`),

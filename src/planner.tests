@@ -49,6 +49,31 @@ test "there are directions to any door" (seed: u32, from: Pose, door: Corner, is
   }
 }
 
+// Counts steps by spreading out from the start, one step at a time.
+fn fewest_steps(town: Town, patterns: [Pattern], from: Pose, door: Corner) -> Int {
+  var reached = Set.of([Progress { pose: from }]), count = 0
+  while not reached.any(at => at.pose.corner == door and not at.has_just_turned) {
+    reached.extend(
+      reached.keys().flat_map(at => options(town, patterns, at)).map(each => each.after)
+    )
+    count += 1
+  }
+
+  count
+}
+
+test "no directions are shorter than the shortest" {
+  set_time_limit(120s)
+  var rng = random.new(each(0..2))
+  town = generated(edit rng)
+  patterns: [Pattern] = if each(true, false) { fewest_patterns } else { Pattern.all }
+  from = Pose { corner: Corner { x: 1, y: 1 }, heading: :north }
+  for door in grid.all_corners().filter(corner => corner != from.corner) {
+    expect shortest(town, patterns, from, door, edit rng).size
+      == fewest_steps(town, patterns, from, door)
+  }
+}
+
 test "the shortest directions use a landmark to cross the town" {
   var rng = random.new(0), town = Town.full()
   town.set_landmark(Corner { x: 0, y: 0 }, "inn")

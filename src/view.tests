@@ -52,6 +52,21 @@ test "the door is hidden until she knocks" {
   expect press(edit game, "\r").contains("Delivered 0 of 1")
 }
 
+test "each of the keys for asking asks" {
+  var game = sample_game(3)
+  expect press(edit game, each("a", "A", " ")).contains("says") and game.attempt is not none
+}
+
+test "the review draws her route to where she knocked, and the way to the door" {
+  // She's told to turn right at the second corner, and turns left there.
+  var game = sample_game(7)
+  screen = press(edit game, "a{up}{up}{left}{up}{up}{up}\r")
+  row = screen.lines().first_where(line => line.contains("✗")) else panic("her knock isn't drawn")
+  (hers, some(rest)) = row.cut_text("bookshop") else panic("that corner isn't on this row")
+  expect hers.trim_start().starts_with("✗market━") and not hers.contains("═")
+  expect rest.starts_with("═") and rest.contains("═⌂school") and not rest.contains("━")
+}
+
 test "every sentence of the sample is on the screen, whole" (seed: u8) {
   var game = sample_game(seed)
   for _ in 0..7 {
