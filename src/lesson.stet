@@ -127,6 +127,7 @@ fn score(town: Town, steps: [Step], way: Way, notebook: Notebook) -> Int {
   open_traps = traps(town, steps, way)
   var points = points_for_block * way.route().size
   for done, word in directions.words_of(steps) {
+    // This loose bound only shows that the sum can't overflow.
     invariant 0 <= points <= (done + 1) << 50
 
     if not notebook.met.has(word) { points += points_for_new_word * notebook.met.size }

@@ -190,17 +190,19 @@ pub fn shortest(
   var seen = Set.of([start]), waiting = Deque<(Progress, List<Step>)>()
   waiting.push_back((start, []))
   while waiting.pop_front() is some((at, steps)) {
+    // Every place that's been seen is explored or waiting, and none is the door. So the queue can't
+    // run out, since exploring would then have found every corner.
     invariant every entry in waiting.items() {
       leads_to(town, patterns, from, entry.1, entry.0.pose)
     }
 
-    invariant seen.has(start) and seen.size <= width * width * 8
+    invariant seen.has(start) and seen.size <= max_places
     invariant every each in seen { each.pose.corner != door or each.has_just_turned }
     invariant every each in seen {
       is_explored(town, seen, each) or is_waiting(waiting.items(), each)
     }
 
-    decreases width * width * 8 - seen.size + waiting.size
+    decreases max_places - seen.size + waiting.size
 
     var possible = options(town, patterns, at)
     rng.shuffle(edit possible)

@@ -80,15 +80,18 @@ proof fn exploring_finds_the_door(town: Town, seen: Set<Progress>, from: Pose, d
   walking_on_leads_everywhere(town, poses, from, door)
 }
 
+// At each corner she can face four ways, and may or may not have just turned.
+const max_places = width * width * 4 * 2
+
 proof fn places_are_few(seen: Set<Progress>) {
-  claim seen.size <= width * width * 8
+  claim seen.size <= max_places
 
   pigeonhole_in_range(
     seen.keys(),
     at => ((at.pose.corner.y * width + at.pose.corner.x) * 4 + Int(at.pose.heading)) * 2
       + Int(at.has_just_turned),
     0,
-    width * width * 8,
+    max_places,
   )
 }
 

@@ -1,4 +1,5 @@
-// What the proof needs, to show that a generated town is in one piece.
+// What the proof needs, to show that a town is in one piece, can be crossed without turning round,
+// and has room for its landmarks.
 part of town
 
 // Whether no region that's cut off comes between this corner and the first.
@@ -154,6 +155,7 @@ proof fn some_free_corner_is_apart(town: Town, first: Corner) {
     not town.landmarks.has(corner) and corner.x != first.x and corner.y != first.y
   }
 
+  // These are the corners that are left when its row and its column are taken out.
   apart = range_list(0, 36)
     .map(at => Corner { x: (first.x + 1 + at % 6) % width, y: (first.y + 1 + at / 6) % width })
   prove apart.all_distinct(corner => corner)

@@ -1,0 +1,56 @@
+// Lemmas about following directions.
+part of directions
+
+// If no step leaves a choice, two ways that begin together stay together.
+proof fn ways_agree(town: Town, steps: [Step], way: Way, other: Way, count: Int) {
+  require 0 <= count <= way.legs.size <= steps.size
+  require is_way(town, steps, other), other.start == way.start
+  require every at, leg in way.legs {
+    leg.from == pose_after(way, at) and is_only_leg(town, steps[at], leg)
+  }
+
+  claim every at in 0..count { other.legs[at] == way.legs[at] }
+
+  if count > 0 { ways_agree(town, steps, way, other, count - 1) }
+}
+
+// A route that passes the way's corners ends where the way does.
+pub proof fn ends_at_the_door(town: Town, steps: [Step], way: Way, route: [Corner]) {
+  require is_way(town, steps, way)
+  claim if passes(way, route) {
+    (route.last() else way.start.corner) == pose_after(way, way.legs.size).corner
+  }
+
+  legs_end_there(town, steps, way, way.legs.size)
+}
+
+proof fn legs_end_there(town: Town, steps: [Step], way: Way, count: Int) {
+  require is_way(town, steps, way), 0 <= count <= way.legs.size
+
+  spec passed = way.legs[..count].flat_map(leg => points_along(leg, leg.blocks))
+  spec end = pose_after(way, count).corner
+  claim (passed.last() else (way.start.corner.x, way.start.corner.y)) == (end.x, end.y)
+
+  if count > 0 { legs_end_there(town, steps, way, count - 1) }
+}
+
+// If the first steps can't be followed, no later one mends that.
+proof fn stays_stuck(town: Town, start: Pose, steps: [Step], count: Int) {
+  require 0 <= count <= steps.size
+  decreases steps.size - count
+  claim if destination(town, start, steps[..count]) is none {
+    destination(town, start, steps) is none
+  }
+
+  if count < steps.size { stays_stuck(town, start, steps, count + 1) }
+}
+
+// The two steps that every phrase file can say work wherever there's a street for them.
+pub proof fn plain_steps_can_be_followed(town: Town, from: Pose) {
+  claim follow_step(town, from, Step { ordinal: :first })?.to == town.ahead(from, 1)
+  claim every side: Side {
+    if town.has_street_on(from, side) {
+      follow_step(town, from, Step { side })?.to == from.turned(side)
+    }
+  }
+}
