@@ -63,24 +63,40 @@ It can't tell whether a phrase means what its name says, so that's up to the tea
 
 ## What's proved, and what's tested
 
-Proved, for any town, phrases and route:
+Proved, for any seed, any phrase file that's accepted, and any moves:
 
-- The directions that a student holds can be followed in exactly one way from where she stood and
-  faced when she asked. She has delivered if, and only if, she knocks where that way ends.
-- Each sentence is one of the phrasebook's phrases for that kind of step, with the step's words in
-  its blanks and everything else as written. Reading the file into the phrasebook, and drawing the
-  sentence on the screen, are only tested.
-- A mix-up is blamed only if the directions, misread just that way, give her recorded route corner
-  for corner. Nothing is blamed at the right door. Recording the route, and wording the blame, are
-  only tested.
-- A word that's blamed is put in doubt, and no other word's doubt grows.
-
-Checked on every call: that the directions that were thought up can be followed at all, and that a
-second passerby sends her to the same door.
+- **One place.** The directions that a student holds can be followed in exactly one way from where
+  she stood and faced when she asked. She has delivered if, and only if, she knocks where that way
+  ends.
+- **The teacher's phrases.** Each sentence is a phrase from a line of the file that has the name for
+  that kind of step. Each blank holds the form that it asks for, counted from the left on that
+  word's line, and no word of the step is left out. Nothing else changes, except that spaces around
+  a phrase or a form are dropped. The panel is given every sentence, whole and in order.
+- **Her route.** It starts where she asked. Each block that she walks adds that one corner, along a
+  street, and a step back takes off just the last. Only asking again, or the next errand, clears it.
+- **The verdict.** It says that she followed every word if, and only if, her route is the one that
+  she was told, corner for corner. Nothing is blamed at the right door. At a wrong one, a mix-up is
+  blamed if, and only if, the directions, misread just that way, give her route. So it says that no
+  mix-up fits only when none does. NOTES.md says what counts as one mix-up.
+- **The notebook.** It changes only at a knock, by the verdict on that knock, and so does her score.
+  A blamed word's doubt grows by three, or two if the blame is shared, up to six. It falls by one
+  when she follows directions that have the word, and in no other way.
+- **Never stranded.** She can walk to every corner, and every errand has passersby. Asking one
+  always gets directions, without a panic or an endless search. Asking again leads to the same door.
+  Starting a game or an errand, and judging a route, never panic either.
 
 Only tested:
 
-- A mix-up that does explain her route is found.
-- Words in doubt come up more often, until she gets them right.
-- Every corner can be reached, and there are directions to every door.
+- Words in doubt come up more often. The notebook is proved, but choosing errands from it isn't.
+- A good phrase file is accepted, and a bad one is refused with the right message. That includes a
+  word that's given twice, words that are spelled alike and characters that can't be shown.
+- Putting the verdict and the notebook into words: the review's first lines, its marks and glosses,
+  and the words to practice.
+- Which key makes which move, and drawing the map and the panel on the screen.
 - Left, right and straight ahead, which the proofs take as given, match the map.
+- Asking again gives the shortest directions, nobody counts streets from beside one, and directions
+  get longer as she delivers more.
+
+Checked as it runs: indexes and sums in the rest of the program, such as reading the file and
+drawing, which would panic if they went wrong. No proof covers running out of memory, or how long
+an answer takes.
