@@ -109,6 +109,12 @@ test "a phrase that's too long for the screen can be scrolled to its end" {
   expect press(edit game, page_down.repeat(5)).contains("Ende")
 }
 
+test "a reply whose rows reach the panel's edge isn't cut short" {
+  // The sentence would just fill three rows of 76 columns.
+  var game = game_with("{"x".repeat(222)} Ende")
+  expect press(edit game, "a").contains("Ende")
+}
+
 test "any keys can be pressed on a screen of any size" (choices: List<u8>, columns: u8, rows: u8) {
   keys = [up, up, down, left, right, "a", "\r", page_down]
   var game = sample_game(choices.size)
