@@ -12,6 +12,11 @@ const page_down = "\x1b[6~"
 // Types the keys, and returns the text on the screen.
 fn press(edit game: Game, keys: Str, size: (Int, Int) = (80, 24)) -> Text {
   var session = ui.Session.new(size)
+  press_in(edit session, edit game, keys)
+}
+
+// The same, in a session that goes on, and so remembers how far the panel is scrolled.
+fn press_in(edit session: ui.Session, edit game: Game, keys: Str) -> Text {
   session.send_keys(keys)
   session.render((edit provider) => with ui.View = edit provider { show(edit game) }).text()
 }
@@ -113,6 +118,29 @@ test "a reply whose rows reach the panel's edge isn't cut short" {
   // The sentence would just fill three rows of 76 columns.
   var game = game_with("{"x".repeat(222)} Ende")
   expect press(edit game, "a").contains("Ende")
+}
+
+// What's in sight inside the panel, less its spaces, which wrapping moves.
+fn text_in_sight(screen: Str) -> Text {
+  rows = screen.lines()
+  top = rows.find_last_where(row => row.starts_with("╭")) else panic("the panel isn't drawn")
+  inside = rows[top..].filter(row => row.starts_with("│")).join("")
+  inside.replace("│", "").replace("┃", "").replace(" ", "")
+}
+
+// All that the panel has to say, in the same form.
+fn text_to_read(game: Game) -> Text {
+  runs = panel.describe(game).paragraphs.flat_map(paragraph => paragraph)
+  runs.map(run => run.text).join("").replace(" ", "")
+}
+
+test "at any width, the panel shows all of its text, or else offers PgDn" {
+  size = (each(20..100), each(16, 24))
+  var game = sample_game(size.0)
+  for keys in ["", "a", "{up}{left}{left}{up}\r"] {
+    screen = press(edit game, keys, size)
+    expect screen.contains("PgDn") == (text_in_sight(screen) != text_to_read(game))
+  }
 }
 
 test "any keys can be pressed on a screen of any size" (choices: List<u8>, columns: u8, rows: u8) {
