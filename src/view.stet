@@ -54,7 +54,9 @@ fn show_header(game: Game) {
 // Returns true if the text needs more than `max_rows`, and so has to be scrolled.
 fn show_panel(game: Game, columns: Size, max_rows: Size) -> Bool {
   content = panel.describe(game)
-  text_columns = max(columns - 4, 1)  // The border and the padding take two on each side.
+
+  // The border and the padding take two on each side, and one is always kept for the scroll bar.
+  text_columns = max(columns - 5, 1)
   needed = content.paragraphs.sum(paragraph => tui.wrap(paragraph, text_columns).size)
   height = min(max(needed, min_panel_rows), max_rows) + 2
   ui.panel(content.title, height: :fixed(height), padding: (1, 0), () => {
