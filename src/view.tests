@@ -143,6 +143,13 @@ test "at any width, the panel shows all of its text, or else offers PgDn" {
   }
 }
 
+test "if she asks the same passerby again, the new reply is shown from its start" {
+  var game = game_with(" und weiter".repeat(100)), session = ui.Session.new((80, 24))
+  for keys in ["a", page_down, left] { _ = press_in(edit session, edit game, keys) }
+  screen = press_in(edit session, edit game, "a")
+  expect text_to_read(game).starts_with(text_in_sight(screen))
+}
+
 test "any keys can be pressed on a screen of any size" (choices: List<u8>, columns: u8, rows: u8) {
   keys = [up, up, down, left, right, "a", "\r", page_down]
   var game = sample_game(choices.size)
