@@ -150,6 +150,17 @@ test "if she asks the same passerby again, the new reply is shown from its start
   expect text_to_read(game).starts_with(text_in_sight(screen))
 }
 
+test "whatever she has scrolled, a new text is shown from its start" (seed: u8, moves: List<u8>) {
+  keys = ["a", "a", left, right, up, down, "\r"]
+  var game = sample_game(seed), session = ui.Session.new((30, 9)), shown = ""
+  for move in moves.first_items(12) {
+    screen = press_in(edit session, edit game, keys[move % keys.size])
+    if text_to_read(game) != shown { expect text_to_read(game).starts_with(text_in_sight(screen)) }
+    shown = text_to_read(game)
+    _ = press_in(edit session, edit game, page_down)
+  }
+}
+
 test "any keys can be pressed on a screen of any size" (choices: List<u8>, columns: u8, rows: u8) {
   keys = [up, up, down, left, right, "a", "\r", page_down]
   var game = sample_game(choices.size)
