@@ -60,8 +60,9 @@ fn show_panel(game: Game, columns: Size, max_rows: Size) -> Bool {
   needed = content.paragraphs.sum(paragraph => tui.wrap(paragraph, text_columns).size)
   height = min(max(needed, min_panel_rows), max_rows) + 2
   ui.panel(content.title, height: :fixed(height), padding: (1, 0), () => {
-    // A new name starts the scrolling again from the top.
-    ui.scroll("{content.title} {game.finished}", () => {
+    // It's named by what it holds, since a new name starts the scrolling again from the top.
+    text = content.paragraphs.flat_map(paragraph => paragraph.map(run => run.text)).join("")
+    ui.scroll("{content.title} {text}", () => {
       for paragraph in content.paragraphs { ui.styled_text(paragraph) }
     })
   })
