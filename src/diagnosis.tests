@@ -57,6 +57,11 @@ test "each kind of mistake is named" {
     == "bakery>bank"
 }
 
+test "counting one too many is named, even from the last ordinal that's taught" {
+  expect verdict_on([Step { ordinal: :fourth, side: :left }, after_bakery[1]], "NNNNNW")
+    == "fourth>fifth"
+}
+
 test "if two mistakes would give the same route, both are named" {
   expect verdict_on(after_bakery, "NNNNW") == "second>third bakery>bank"
 }
