@@ -54,3 +54,13 @@ pub proof fn plain_steps_can_be_followed(town: Town, from: Pose) {
     }
   }
 }
+
+// However many streets or corners she counts off, there's an ordinal for that. So what's claimed of
+// every misreading covers every miscount.
+pub proof fn every_count_has_an_ordinal(town: Town, from: Pose, side: Side?, start: Blocks) {
+  claim every blocks in start + 1..width {
+    if is_counted(town, from, side, blocks) {
+      any ordinal: Ordinal { ordinal.count == counted(town, from, side, start, blocks) }
+    }
+  }
+}
