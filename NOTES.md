@@ -26,7 +26,8 @@
 - Asking again gives the shortest directions to the same door, and the walk before isn't judged.
 - She can't knock before she has walked a block. One knock ends the errand, right or wrong.
 - A misreading is one word taken for another of its kind, or two taken for each other, in some or
-  all of the sentences. It has to be walkable to its end, with no sentence that does nothing.
+  all of the sentences. It has to be walkable to its end, with no sentence that does nothing. An
+  ordinal can be taken for "fifth" or "sixth" too, though nobody says those.
 - If several misreadings give her route, all are shown, on one line if they differ only in which
   sentences they change. If none does, the sentences are glossed.
 - A blamed word is drilled until she has followed it in three errands, or two if the blame was

@@ -33,6 +33,18 @@ test "each mix-up is put in words" {
   ]
 }
 
+test "a miscount is put in words, though the phrase file has no word for where she turned" {
+  miscount = Misreading {
+    word: :ordinal(:fourth),
+    taken_for: :ordinal(:fifth),
+    is_mutual: false,
+    as_read: [],
+  }
+
+  expect findings(sample_game(0).book, [miscount]).map(each => text_of(each))
+    == ["Your route fits reading “cuarta” as fifth. It means fourth."]
+}
+
 // This happens in play, as when two lefts in a row end like two rights.
 test "a mix-up that fits in two ways is named once" {
   once = Misreading { word: :side(:right), taken_for: :side(:left), is_mutual: false, as_read: [] }

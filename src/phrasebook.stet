@@ -6,7 +6,7 @@ import unicode
 import ./directions { Step }
 import ./grid { Side }
 import ./phrase { Blank, Phrase, Piece }
-import ./words { Kind, Landmark, Ordinal, Word }
+import ./words { Kind, Landmark, Word, taught_ordinals }
 
 // What a phrase says, with its name in the teacher's file and the blanks that it has.
 pub table Pattern    | key: Str                      | landmark: Bool | ordinal: Bool | side: Bool {
@@ -44,11 +44,11 @@ pub type Phrasebook {
     has_enough_forms(@forms, @phrases)
   claim every _, forms in @forms { forms.size > 0 }
 
-// Whether there's a word for each side and ordinal, and a phrase to turn and one to walk on.
+// Whether it has each word that's required, and a phrase to turn and one to walk on.
 spec fn has_essentials(forms: Map<Word, List<Text>>, phrases: Map<Pattern, List<Phrase>>) -> Bool {
   phrases.has(:turn)
     and phrases.has(:go_to_corner)
-    and every word: Word { word is :landmark(_) or forms.has(word) }
+    and every word: Word { not words.is_required(word) or forms.has(word) }
 }
 
 // Whether each pattern has a phrase, and each phrase has blanks for just its pattern's words.
@@ -152,9 +152,10 @@ pub spec fn Phrasebook.has_landmark(self, label: Landmark) -> Bool { @forms.has(
 
 pub spec fn Phrasebook.has_pattern(self, pattern: Pattern) -> Bool { @phrases.has(pattern) }
 
-// Whether the book has the step's pattern, and its landmark if it names one.
+// Whether the book has the step's pattern, and its ordinal and landmark if it names them.
 pub spec fn can_say(book: Phrasebook, step: Step) -> Bool {
   (any pattern: Pattern { book.has_pattern(pattern) and is_pattern_of(step, pattern) })
+    and step.ordinal?.is_taught != false
     and if step.landmark is some(label) { book.has_landmark(label) }
 }
 

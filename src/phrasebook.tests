@@ -102,7 +102,7 @@ test "a damaged sample is refused, or can still say everything" (at: u16, cut: u
     for label in book.landmarks() {
       step = Step {
         landmark: if pattern.landmark { label } else { none },
-        ordinal: if pattern.ordinal { rng.choice(Ordinal.all) } else { none },
+        ordinal: if pattern.ordinal { rng.choice(taught_ordinals()) } else { none },
         side: if pattern.side { rng.choice(Side.all) } else { none },
       }
 

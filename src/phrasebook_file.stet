@@ -48,9 +48,9 @@ fn blank_list(pattern: Pattern) -> Text {
 const required_patterns = [Pattern.turn, Pattern.go_to_corner]
 
 fn required_words() -> List<Word> {
-  claim every word: Word { result.has(word) == (word is not :landmark(_)) }
+  claim every word: Word { result.has(word) == words.is_required(word) }
 
-  Side.all.map(side => Word.side(side)) + Ordinal.all.map(ordinal => Word.ordinal(ordinal))
+  Side.all.map(side => Word.side(side)) + taught_ordinals().map(ordinal => Word.ordinal(ordinal))
 }
 
 // A phrasebook that's partly read.

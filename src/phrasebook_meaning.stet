@@ -53,7 +53,7 @@ spec fn forms_on(line: [u8], word: Word) -> [[u8]] {
 spec fn is_name_of(word: Word, name: [u8]) -> Bool {
   match word {
     :side(side) => name == side.name.bytes
-    :ordinal(ordinal) => name == ordinal.name.bytes
+    :ordinal(ordinal) => ordinal.is_taught and name == ordinal.name.bytes
     :landmark(label) =>
       name.strip_prefix("landmark ") is some(rest) and trimmed(rest) == label.bytes
   }

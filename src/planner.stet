@@ -6,7 +6,7 @@ import ./directions { Step }
 import ./grid { Corner, Heading, Pose, Side, width }
 import ./phrasebook { Pattern }
 import ./town { Town, has_no_dead_end, is_in_one_piece, walking_on_leads_everywhere }
-import ./words { Landmark, Ordinal }
+import ./words { Landmark, taught_ordinals }
 
 // Where a listener has got to, partway through some directions.
 data Progress { pose: Pose, has_just_turned: Bool = false }
@@ -40,26 +40,26 @@ fn fillings<T: Copy>(has_blank: Bool, choices: [T]) -> List<T?> {
   if has_blank { choices.map(choice => some(choice)) } else { [none] }
 }
 
-// Every step that has the pattern, and names no landmark but these.
+// Every step that has the pattern, and names no ordinal that isn't taught and no landmark but
+// these.
 fn steps_of(pattern: Pattern, landmarks: [Landmark]) -> List<Step> {
   claim every step in result {
     phrasebook.is_pattern_of(step, pattern)
+      and step.ordinal?.is_taught != false
       and if step.landmark is some(label) { landmarks.has(label) }
   }
 
   claim every step: Step {
-    if phrasebook.is_pattern_of(step, pattern) and step.landmark is none { result.has(step) }
+    if is_plain_step_of(pattern, step) { result.has(step) }
   }
 
-  ordinals = fillings(pattern.ordinal, Ordinal.all)
+  ordinals = fillings(pattern.ordinal, taught_ordinals())
   sides = fillings(pattern.side, Side.all)
 
   var steps = List<Step>()
   for landmarks_done, landmark in fillings(pattern.landmark, landmarks) {
     invariant every step: Step {
-      if landmarks_done > 0 and phrasebook.is_pattern_of(step, pattern) and step.landmark is none {
-        steps.has(step)
-      }
+      if landmarks_done > 0 and is_plain_step_of(pattern, step) { steps.has(step) }
     }
 
     for done, ordinal in ordinals {
@@ -74,9 +74,11 @@ fn steps_of(pattern: Pattern, landmarks: [Landmark]) -> List<Step> {
   steps
 }
 
-// Whether the step has one of the patterns, and names no landmark that the town lacks.
+// Whether the step has one of the patterns, and names no ordinal that isn't taught and no landmark
+// that the town lacks.
 pub spec fn is_allowed(town: Town, patterns: [Pattern], step: Step) -> Bool {
   (any pattern in patterns { phrasebook.is_pattern_of(step, pattern) })
+    and step.ordinal?.is_taught != false
     and if step.landmark is some(landmark) { town.has_landmark(landmark) }
 }
 

@@ -1,6 +1,13 @@
 // What the proof needs, to show that the planner finds directions and that they can be followed.
 part of planner
 
+// Whether the step has the pattern, and no word that a phrase file could lack.
+spec fn is_plain_step_of(pattern: Pattern, step: Step) -> Bool {
+  phrasebook.is_pattern_of(step, pattern)
+    and step.landmark is none
+    and step.ordinal?.is_taught != false
+}
+
 spec fn is_option(town: Town, patterns: [Pattern], at: Progress, option: Option) -> Bool {
   is_allowed(town, patterns, option.step)
     and directions.follow_step(town, at.pose, option.step)?.to == option.after.pose

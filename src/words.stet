@@ -1,11 +1,21 @@
 // The words that go in a phrase's blanks, named by what they mean and not by how they're spelled.
 import ./grid { Side }
 
-pub table Ordinal | count: Int {
-  first           | 1
-  second          | 2
-  third           | 3
-  fourth          | 4
+// Only those that are taught have a line in the phrase file, and are said. She can still miscount
+// as far as a street goes.
+pub table Ordinal | count: Int | is_taught: Bool {
+  first           | 1          | true
+  second          | 2          | true
+  third           | 3          | true
+  fourth          | 4          | true
+  fifth           | 5          | false
+  sixth           | 6          | false
+}
+
+pub fn taught_ordinals() -> List<Ordinal> {
+  claim every ordinal: Ordinal { result.has(ordinal) == ordinal.is_taught }
+
+  Ordinal.all.filter(ordinal => ordinal.is_taught)
 }
 
 // A landmark is known by its label on the map, which is in the student's own language.
@@ -20,6 +30,15 @@ pub fn Word.kind(self) -> Kind {
     :side(_) => :side
     :ordinal(_) => :ordinal
     :landmark(_) => :landmark
+  }
+}
+
+// Whether every phrase file has to have the word.
+pub spec fn is_required(word: Word) -> Bool {
+  match word {
+    :side(_) => true
+    :ordinal(ordinal) => ordinal.is_taught
+    :landmark(_) => false
   }
 }
 
