@@ -72,6 +72,17 @@ test "the review draws her route to where she knocked, and the way to the door" 
   expect rest.starts_with("═") and rest.contains("═⌂school") and not rest.contains("━")
 }
 
+// The sample, with another label for one landmark. Blocks are as long as the widest label.
+fn game_with_label(label: Str, seed: Int) -> Game {
+  Game.new(Phrasebook.parse(phrasebook.sample.replace("landmark bank", "landmark {label}")), seed)
+}
+
+test "the review shows the door, though a long label makes the town wider than the screen" {
+  var game = game_with_label("department store", 7)
+  screen = press(edit game, "a{up}{up}{left}{up}{up}{up}\r")
+  expect screen.contains("lives at ⌂") and screen.count("⌂") == 2
+}
+
 test "every sentence of the sample is on the screen, whole" (seed: u8) {
   var game = sample_game(seed)
   for _ in 0..7 {
