@@ -83,6 +83,27 @@ test "the review shows the door, though a long label makes the town wider than t
   expect screen.contains("lives at ⌂") and screen.count("⌂") == 2
 }
 
+test "the review always shows the door, and her knock too if there's room for both" (
+  seed: u8,
+  letters: u8,
+  turns: List<Side?>,
+) {
+  // `reach` is how many blocks apart two corners can be, and both fit with the longest label.
+  (size, reach) = each(((80, 24), 3), ((60, 20), 2), ((40, 16), 1))
+  var game = game_with_label("x".repeat(1 + letters % 16), seed)
+  _ = press(edit game, "a{up}{left}{left}{up}")
+  for turn in turns.first_items(12) {
+    if turn is some(side) { game.turn(side) }
+    game.walk()
+  }
+
+  screen = press(edit game, "\r", size)
+  map = screen.lines().filter(row => not row.contains("lives at")).join("\n")
+  (across, ahead) = game.pose.offset_of(attempt_of(game).reply.door())
+  expect map.contains("⌂")
+  if 0 < max(across.abs(), ahead.abs()) <= reach { expect map.contains("✗") }
+}
+
 test "every sentence of the sample is on the screen, whole" (seed: u8) {
   var game = sample_game(seed)
   for _ in 0..7 {
