@@ -30,6 +30,7 @@
   ordinal can be taken for "fifth" or "sixth" too, though nobody says those.
 - If several misreadings give her route, all are shown, on one line if they differ only in which
   sentences they change. If none does, the sentences are glossed.
+- If the review's map can't hold both routes, it shows the door, and her knock too if both fit.
 - A blamed word is drilled until she has followed it in three errands, or two if the blame was
   shared with a misreading that doesn't name it. A knock blames a word once, however many
   misreadings name it. That adds up to six at most. Reaching the door by another route counts for

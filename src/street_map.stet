@@ -66,6 +66,22 @@ fn middle(offsets: [Int]) -> Int {
   (low + high) / 2
 }
 
+// Moves no farther than it has to, for `text` to be in the frame when it's centered on `corner`.
+fn Camera.showing(self, corner: Corner, text: Str, frame: Frame) -> Camera {
+  (column, row) = @cell(corner)
+  columns = tui.display_width(text)
+  Camera {
+    ..self,
+    column: @column + shift_into_view(column - columns / 2, columns, frame.columns),
+    row: @row + shift_into_view(row, 1, frame.rows),
+  }
+}
+
+// How far to move `size` cells that begin at `first`. If they can't all fit, the first is shown.
+fn shift_into_view(first: Int, size: Size, room: Size) -> Int {
+  max(min(first, room - size), 0) - first
+}
+
 // A block is long enough for its street to show between two labels, even if the town then scrolls.
 fn block_columns(town: Town, frame: Frame) -> Int {
   widest = town.landmark_labels().map(label => tui.display_width(label)).max() else 0
@@ -112,14 +128,20 @@ pub fn draw_walk(edit frame: Frame, game: Game) {
 pub fn draw_review(edit frame: Frame, town: Town, attempt: Attempt) {
   start = attempt.reply.way.start
   (walked, right_way) = (attempt.route(), attempt.reply.way.route())
+  (knock, door) = (walked.last() else panic("she walks before she knocks"), attempt.reply.door())
+
+  // If the routes don't fit, her knock matters more than the rest, and the door most of all.
   camera = Camera.above(start, walked + right_way, town, frame)
+    .showing(knock, marked(town, knock, "✗"), frame)
+    .showing(door, marked(town, door, "⌂"), frame)
+
   draw_streets(edit frame, camera, town)
   draw_route(edit frame, camera, start.corner, right_way, right_way_pen)
   draw_route(edit frame, camera, start.corner, walked, trail_pen)
   draw_landmarks(edit frame, camera, town)
   draw_marker(edit frame, camera, town, start.corner, "▲", student_style)
-  if walked.last() is some(end) { draw_marker(edit frame, camera, town, end, "✗", wrong_style) }
-  draw_marker(edit frame, camera, town, attempt.reply.door(), "⌂", door_style)
+  draw_marker(edit frame, camera, town, knock, "✗", wrong_style)
+  draw_marker(edit frame, camera, town, door, "⌂", door_style)
 }
 
 fn draw_streets(edit frame: Frame, camera: Camera, town: Town) {
@@ -155,6 +177,10 @@ fn draw_landmarks(edit frame: Frame, camera: Camera, town: Town) {
 }
 
 // A marker never hides a landmark's label, which the directions may name.
+fn marked(town: Town, corner: Corner, marker: Str) -> Text {
+  if town.landmark_at(corner) is some(label) { "{marker}{label}" } else { " {marker} " }
+}
+
 fn draw_marker(
   edit frame: Frame,
   camera: Camera,
@@ -163,8 +189,7 @@ fn draw_marker(
   marker: Str,
   style: Style,
 ) {
-  text = if town.landmark_at(corner) is some(label) { "{marker}{label}" } else { " {marker} " }
-  put_centered(edit frame, camera, corner, text, style)
+  put_centered(edit frame, camera, corner, marked(town, corner, marker), style)
 }
 
 fn draw_route(edit frame: Frame, camera: Camera, start: Corner, route: [Corner], pen: Pen) {
