@@ -83,6 +83,11 @@ test "two landmarks can't look alike, on the map or in a sentence" {
     == `line 10: this is spelled like the word for "inn"`
 }
 
+test "a no-break space doesn't tell two words apart" {
+  expect complaint(least + "landmark bank = el banco\nlandmark bench = el\u{a0}banco")
+    == `line 10: this is spelled like the word for "bank"`
+}
+
 test "a file in an old encoding is refused" {
   expect complaint(concat([least, "landmark inn = caf", [0xe9]])) == "line 9: this isn't UTF-8 text"
 }
