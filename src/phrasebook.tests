@@ -88,6 +88,35 @@ test "a no-break space doesn't tell two words apart" {
     == `line 10: this is spelled like the word for "bank"`
 }
 
+// Each character that a file may have, and that shows as a gap or as nothing at all.
+fn unseen_characters() -> List<Char> {
+  var found = List<Char>()
+  for code in 0..0x110000 {
+    char = Char.of(u32(code)) else continue
+    is_unseen = char.is_space() or unicode.is_default_ignorable(char)
+    if is_unseen and not char.is_unsafe_to_print() { found.push(char) }
+  }
+
+  found
+}
+
+test "what she can't see never tells two words or labels apart, or stands for one" {
+  known = least + "landmark old inn = la posada\n"
+  for char in unseen_characters() {
+    expect complaint("{known}landmark bar = la {char}posada")
+      == `line 10: this is spelled like the word for "old inn"`
+    expect complaint("{known}landmark old{char} inn = el bar")
+      == "line 10: \"old{char} inn\" is already given"
+    expect complaint("{known}landmark bar = {char}").starts_with("line 10: a word, or one")
+    expect complaint("{known}landmark {char} = el bar").starts_with("line 10: ")
+  }
+}
+
+test "what she can see does tell two words apart" {
+  word = each("laposada", "la posáda", "la-posada", "la posa da")
+  expect complaint(least + "landmark inn = la posada\nlandmark bar = {word}") == "none"
+}
+
 test "a file in an old encoding is refused" {
   expect complaint(concat([least, "landmark inn = caf", [0xe9]])) == "line 9: this isn't UTF-8 text"
 }
