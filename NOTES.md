@@ -37,6 +37,7 @@
   no word.
 - Directions have two sentences at first, three after two deliveries and four after six. They may
   be longer sooner, to reach a word that's in doubt.
-- A phrase file is refused if two words are spelled alike, or two labels are, ignoring case. So is
-  one with a control character or a text-direction mark, which the screen couldn't show as written.
-  A phrase can't contain a brace that isn't part of a blank. Spaces around a phrase are dropped.
+- A phrase file is refused if two words are spelled alike, or two labels are, or one is empty. That
+  ignores case, invisible characters, and which spaces make a gap. So is a file with a control
+  character or a text-direction mark, which the screen couldn't show as written. A phrase can't
+  contain a brace that isn't part of a blank. Spaces around a phrase are dropped.

@@ -61,6 +61,7 @@ test "a mistake is reported with its line" {
     ("landmark  = x", `"landmark" isn't the name of a word or a phrase`),
     ("left = linke", `"left" is already given`),
     ("landmark inn = a | | b", "a word, or one of its forms, is empty"),
+    ("landmark \u{200b} = a", "the landmark's label is empty"),
     ("landmark inn = a | Links", `this is spelled like the word for "left"`),
     ("landmark inn = a\x1b[2J", "the character U+001B can't be shown"),
     ("landmark inn = a\u{202e}b", "the character U+202E can't be shown"),

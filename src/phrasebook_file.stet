@@ -13,6 +13,7 @@ pub type Problem =
   | no_equals_sign
   | unknown_name(Text)
   | empty_word
+  | empty_label
   | repeated(Text)
   | spelled_like(Word)
   | unmatched_brace
@@ -28,6 +29,7 @@ pub fn Mistake.message(self) -> Text {
     :no_equals_sign => "expected a name, an = and then the words"
     :unknown_name(name) => "\"{name}\" isn't the name of a word or a phrase"
     :empty_word => "a word, or one of its forms, is empty"
+    :empty_label => "the landmark's label is empty"
     :repeated(name) => "\"{name}\" is already given"
     :spelled_like(word) => "this is spelled like the word for \"{word.meaning()}\""
     :unmatched_brace => "a brace has no partner"
@@ -57,8 +59,8 @@ fn required_words() -> List<Word> {
 type Draft {
   forms: Map<Word, List<Text>> = Map(),
   phrases: Map<Pattern, List<Phrase>> = Map(),
-  labels: Set<Text> = Set(),             // by `name_key`
-  spellings: Map<Text, Word> = Map(),    // by `name_key`
+  labels: Set<Text> = Set(),             // by `look_of`
+  spellings: Map<Text, Word> = Map(),    // by `look_of`
   first_lines: Map<Blank, Int> = Map(),  // where each blank is first used
 }
   claim has_right_blanks(@phrases)
@@ -124,6 +126,16 @@ fn printable(text: Str) -> Str {
   kept
 }
 
+// What a student could tell the text by: not its case, its kind of spaces, or what doesn't show.
+fn look_of(text: Str) -> Text {
+  var shown = ""
+  for char in text.chars {
+    if not unicode.is_default_ignorable(char) { shown.push_char(char) }
+  }
+
+  unicode.name_key(unicode.words(shown).join(" "))
+}
+
 fn word_named(name: Str) -> Word? {
   claim every word: Word { (result == word) == is_name_of(word, name) }
 
@@ -143,7 +155,8 @@ fn Draft.add_word(edit self, word: Word, written: Str) {
   }
 
   is_new = if word is :landmark(label) {
-    @labels.add(unicode.name_key(label))
+    if look_of(label).is_empty() { fail Problem.empty_label }
+    @labels.add(look_of(label))
   } else {
     not @forms.has(word)
   }
@@ -154,8 +167,9 @@ fn Draft.add_word(edit self, word: Word, written: Str) {
       == forms_in(old @forms, word) + written.bytes.parts('|').map(each => trimmed(each))
 
     form = printable(part)
-    if form.is_empty() { fail Problem.empty_word }
-    owner = @spellings.get_or_insert(unicode.name_key(form), word)
+    look = look_of(form)
+    if look.is_empty() { fail Problem.empty_word }
+    owner = @spellings.get_or_insert(look, word)
     if owner != word { fail Problem.spelled_like(owner) }
     @forms.get_or_insert(word, []).push(form)
   }
