@@ -89,7 +89,8 @@ pub spec fn is_pattern_of(step: Step, pattern: Pattern) -> Bool {
 }
 
 pub fn Phrasebook.landmarks(self) -> List<Landmark> {
-  claim result.all_distinct(label => label), every label in result { @has_landmark(label) }
+  claim result.all_distinct(label => label)
+  claim every label: Landmark { result.has(label) == @has_landmark(label) }
 
   @forms.filter_map((word, _) => if word is :landmark(label) { label } else { none })
 }

@@ -12,6 +12,9 @@ pub table Ordinal | count: Int | is_taught: Bool {
   sixth           | 6          | false
 }
 
+// The claims on directions count by this table too, so a slip in it would change both.
+claim every ordinal: Ordinal { ordinal.count == Int(ordinal) + 1 }
+
 pub fn taught_ordinals() -> List<Ordinal> {
   claim every ordinal: Ordinal { result.has(ordinal) == ordinal.is_taught }
 
