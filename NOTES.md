@@ -3,7 +3,15 @@
 ## Open questions
 - SPEC.md blames a word "only if misreading it reproduces her route". A student who swaps left and
   right misreads two words at once, and neither alone reproduces her route. We count one pair of
-  words, taken for each other, as one misreading. Two unrelated mistakes in one walk blame nothing.
+  words, taken for each other, as one misreading, and blame both. Two other mistakes in one walk
+  blame nothing, even if they're one habit, such as counting one too many in every sentence.
+- If a misreading runs into a wall and she knocks there, nothing is blamed. Should it be enough that
+  it gives her route as far as it goes? With the sample, someone who swaps left and right meets a
+  wall in about half of the errands that aren't drilling those words.
+- Taking "first left after the bakery" as "left at the bakery" isn't tried, since what she misread
+  is the phrase and not a word in a blank. Should one phrase be taken for another, as words are?
+- A town has two of each landmark, and the one that's meant is always straight ahead. Nothing tells
+  her so, and the sample's "Camine hasta…" doesn't say it. Should the help, or the phrase?
 - SPEC.md doesn't say whether "later errands" include those of another day. Nothing is saved, so
   each run starts afresh.
 

@@ -77,7 +77,8 @@ Proved, for any seed, any phrase file that's accepted, and any moves:
 - **The verdict.** It says that she followed every word if, and only if, her route is the one that
   she was told, corner for corner. Nothing is blamed at the right door. At a wrong one, a mix-up is
   blamed if, and only if, the directions, misread just that way, give her route. So it says that no
-  mix-up fits only when none does. NOTES.md says what counts as one mix-up.
+  mix-up fits only when none does. NOTES.md says what counts as one mix-up. An ordinal may be taken
+  for any other count that the street has room for.
 - **The notebook.** It changes only at a knock, by the verdict on that knock, and so does her score.
   A blamed word's doubt grows by three, or two if the blame is shared, up to six. It falls by one
   when she follows directions that have the word, and in no other way.
@@ -89,11 +90,13 @@ Only tested:
 
 - Words in doubt come up more often. The notebook is proved, but choosing errands from it isn't.
 - A good phrase file is accepted, and a bad one is refused with the right message. That includes a
-  word that's given twice, words that are spelled alike and characters that can't be shown.
+  word that's given twice, words that look alike and characters that can't be shown.
 - Putting the verdict and the notebook into words: the review's first lines, its marks and glosses,
   and the words to practice.
-- Which key makes which move, and drawing the map and the panel on the screen.
-- Left, right and straight ahead, which the proofs take as given, match the map.
+- Which key makes which move, and drawing the map and the panel on the screen. A reply is shown from
+  its start, whole or with a key to scroll by, and a review's map shows the door.
+- Left, right and straight ahead, which the proofs take as given, match the map. They also take as
+  given which kind of step each name in the file stands for.
 - Asking again gives the shortest directions, nobody counts streets from beside one, and directions
   get longer as she delivers more.
 
