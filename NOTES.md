@@ -1,25 +1,15 @@
 # Notes
 
 ## Open questions
-- SPEC.md blames a word "only if misreading it reproduces her route". A student who swaps left and
-  right misreads two words at once, and neither alone reproduces her route. We count one pair of
-  words, taken for each other, as one misreading, and blame both. Two other mistakes in one walk
-  blame nothing, even if they're one habit, such as counting one too many in every sentence.
-- If a misreading runs into a wall and she knocks there, nothing is blamed. Should it be enough that
-  it gives her route as far as it goes? With the sample, someone who swaps left and right meets a
-  wall in about half of the errands that aren't drilling those words.
-- Taking "first left after the bakery" as "left at the bakery" isn't tried, since what she misread
-  is the phrase and not a word in a blank. Should one phrase be taken for another, as words are?
 - A town has two of each landmark, and the one that's meant is always straight ahead. Nothing tells
   her so, and the sample's "Camine hasta…" doesn't say it. Should the help, or the phrase?
-- SPEC.md doesn't say whether "later errands" include those of another day. Nothing is saved, so
-  each run starts afresh.
 
 ## Rules that must always hold
 1. Every set of directions leads to exactly one place from where I stand and face, and that's the
    door that I'm looking for.
 2. Phrases appear exactly as my teacher wrote them, with only their blanks filled.
-3. A word is blamed only if misreading it reproduces my route.
+3. A word is blamed only if misreading it reproduces my route. Two words that I take for each other
+   are one misreading, and both are blamed.
 4. If I reach the right door, I'm never told that I misunderstood.
 5. The words that I mix up come up more often, until I get them right.
 6. I'm never stranded: I can walk to every corner, and every passerby can tell me the way.
@@ -34,8 +24,11 @@
 - Asking again gives the shortest directions to the same door, and the walk before isn't judged.
 - She can't knock before she has walked a block. One knock ends the errand, right or wrong.
 - A misreading is one word taken for another of its kind, or two taken for each other, in some or
-  all of the sentences. It has to be walkable to its end, with no sentence that does nothing. An
-  ordinal can be taken for "fifth" or "sixth" too, though nobody says those.
+  all of the sentences. An ordinal can be taken for "fifth" or "sixth" too, though nobody says
+  those. Two other mistakes in one walk blame nothing, even if they're one habit. One phrase taken
+  for another isn't tried.
+- A misreading has to be walkable to its end, with no sentence that does nothing. One that runs into
+  a wall blames nothing, since too many would fit, and words that she knows would be blamed.
 - If several misreadings give her route, all are shown, on one line if they differ only in which
   sentences they change. If none does, the sentences are glossed.
 - If the review's map can't hold both routes, it shows the door, and her knock too if both fit.
@@ -43,6 +36,7 @@
   shared with a misreading that doesn't name it. A knock blames a word once, however many
   misreadings name it. That adds up to six at most. Reaching the door by another route counts for
   no word.
+- Nothing is saved between runs, so each starts with no score and no word in doubt.
 - Directions have two sentences at first, three after two deliveries and four after six. They may
   be longer sooner, to reach a word that's in doubt.
 - A phrase file is refused if two words are spelled alike, or two labels are, or one is empty. That

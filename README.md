@@ -36,6 +36,21 @@ Build it with `stet build`, and run it in a terminal, ideally of 80 by 24 or mor
 | PgUp, PgDn | Scroll a long reply. |
 | q | Quit, and print your score and the words to practice. |
 
+## What a review can explain
+
+A review blames one mix-up that gives your whole route: one word taken for another, or two taken for
+each other, such as left and right, and then it blames both. If several would each give your route,
+it names them all, and they share the blame. It can't explain these:
+
+- Two other mistakes in one walk, even if they're one habit, such as counting one too many in every
+  sentence.
+- A misreading that runs into a wall. Too many would fit, and it would blame words that you know.
+- One phrase taken for another, such as "first left after the bakery" for "left at the bakery".
+
+Unless some single mix-up happens to give the same route, the review then says that none fits, shows
+what each sentence meant, and blames nothing. Nothing is saved between runs, so a word is only
+drilled in the run where you misread it.
+
 ## Writing a phrase file
 
 The file is UTF-8 text, with a `name = text` on each line. The sample explains each name, and this

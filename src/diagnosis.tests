@@ -82,6 +82,25 @@ test "nothing is blamed for stopping short, or for two mistakes at once" {
   expect verdict_on(after_bakery, each("", "NNN", "NNE")) == "unexplained"
 }
 
+test "counting one too many in every sentence is two mistakes, though it's one habit" {
+  expect verdict_on(zigzag, "NNNWWWNN") == "unexplained"
+}
+
+test "a misreading that runs into a wall blames nothing" {
+  // If she turns left twice, the town ends a block later.
+  turns: List<Step> = [
+    Step { ordinal: :first, side: :left },
+    Step { ordinal: :first, side: :right },
+  ]
+  expect verdict_on(turns + [Step { ordinal: :first }], "NWS") == "right>left"
+  expect verdict_on(turns + [Step { ordinal: :third }], "NWS") == "unexplained"
+}
+
+test "turning at the bakery, and not after it, blames nothing" {
+  steps = [Step { landmark: "bakery", ordinal: :first, side: :left }, Step { ordinal: :first }]
+  expect verdict_on(steps, "NW") == "unexplained"
+}
+
 test "giving up at one landmark isn't mistaking the next for it" {
   expect verdict_on([Step { landmark: "bakery" }, Step { landmark: "bank" }], "N") == "unexplained"
 }
