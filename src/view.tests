@@ -72,6 +72,60 @@ test "the review draws her route to where she knocked, and the way to the door" 
   expect rest.starts_with("═") and rest.contains("═⌂school") and not rest.contains("━")
 }
 
+// The panel's rows that aren't empty, without its border.
+fn panel_rows(screen: Str) -> List<Text> {
+  rows = screen.lines()
+  top = rows.find_last_where(row => row.starts_with("╭")) else panic("the panel isn't drawn")
+  inside = rows[top..].filter(row => row.starts_with("│"))
+  inside.map(row => Text(row.replace("│", "").trim())).filter(row => not row.is_empty())
+}
+
+// The help's lines after the first, which is about the errand.
+const conventions: List<Text> = [
+  "Directions start from where you stand and face. Knock where they end.",
+  "Counting begins at the next corner, or the next one after a landmark.",
+  "A landmark that's named is always the one straight ahead.",
+]
+
+// In town 108, one church is five blocks on from her turn, and the other is three blocks away.
+test "the help and the sample say that the church is the one straight ahead" {
+  var game = sample_game(108)
+  help = press(edit game, "")
+  expect panel_rows(help)
+    == ["Theo's door isn't on the map. Here's a passerby. Press a to ask the way."] + conventions
+  expect not help.contains("PgDn")
+  expect panel_rows(press(edit game, "a"))
+    == ["Tome la primera calle a la derecha.", "Camine todo recto hasta la iglesia."]
+
+  review = press(edit game, "{up}{right}{up.repeat(5)}\r")
+  expect review.contains("Theo opens the door") and review.contains("You followed every word.")
+}
+
+test "if she knocks at the nearer church, the gloss says which was meant" {
+  var game = sample_game(108)
+  review = press(edit game, "a{up}{right}{up}{up}{left}{up}\r")
+  expect review.contains("A stranger answers") and review.contains("✗church")
+  expect panel_rows(review) == [
+    "No single mix-up fits your route. Here's what was said:",
+    "Tome la primera calle a la derecha.  (first right)",
+    "Camine todo recto hasta la iglesia.  (straight on to the church)",
+  ]
+}
+
+test "the words to watch for come after the help, with no need to scroll" {
+  var game = sample_game(7)
+  help = press(edit game, "a{up}{up}{left}{up}{up}{up}\r\r")
+  expect panel_rows(help)[1..] == conventions + ["Watch for: derecha"]
+  expect not help.contains("PgDn")
+}
+
+test "if the teacher's phrase doesn't say to go straight on, the help does, and her phrase stays" {
+  file = phrasebook.sample.replace("Camine todo recto hasta", "Camine hasta")
+  var game = Game.new(Phrasebook.parse(file), 108)
+  expect panel_rows(press(edit game, ""))[1..] == conventions
+  expect panel_rows(press(edit game, "a"))[1] == "Camine hasta la iglesia."
+}
+
 // The sample, with another label for one landmark. Blocks are as long as the widest label.
 fn game_with_label(label: Str, seed: Int) -> Game {
   Game.new(Phrasebook.parse(phrasebook.sample.replace("landmark bank", "landmark {label}")), seed)
@@ -154,10 +208,7 @@ test "a reply whose rows reach the panel's edge isn't cut short" {
 
 // What's in sight inside the panel, less its spaces, which wrapping moves.
 fn text_in_sight(screen: Str) -> Text {
-  rows = screen.lines()
-  top = rows.find_last_where(row => row.starts_with("╭")) else panic("the panel isn't drawn")
-  inside = rows[top..].filter(row => row.starts_with("│")).join("")
-  inside.replace("│", "").replace("┃", "").replace(" ", "")
+  panel_rows(screen).join("").replace("┃", "").replace(" ", "")
 }
 
 // All that the panel has to say, in the same form.
