@@ -1,5 +1,5 @@
 import ./phrasebook { Pattern }
-import ./students { ask_the_way, attempt_of, follow_directions, sample_game }
+import ./students { ask_the_way, attempt_of, follow_directions, sample_game, thinned_sample }
 
 test "a student who follows the directions delivers, and they get longer" {
   var game = sample_game(each(0..5)), lengths = List<Int>()
@@ -82,22 +82,6 @@ test "whatever she does, the directions that she holds bring her to the door" (
   follow_directions(edit game)
   game.knock()
   expect game.verdict == :followed
-}
-
-// The sample, with only some of its optional phrases and landmarks.
-fn thinned_sample(dropped: [Pattern], landmarks: Int) -> Phrasebook {
-  optional = dropped.filter(pattern => pattern is not :turn | :go_to_corner)
-  var file = "", seen = 0
-  for line in phrasebook.sample.utf8_lossy().lines() {
-    if line.starts_with("landmark ") {
-      seen += 1
-      if seen > landmarks { continue }
-    }
-
-    if not optional.any(pattern => line.starts_with("{pattern.key} =")) { file.add("{line}\n") }
-  }
-
-  Phrasebook.parse(file)
 }
 
 test "errands can be run with any part of a phrase file" (

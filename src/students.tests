@@ -2,9 +2,25 @@
 import ./directions { Step }
 import ./game { Attempt, Game }
 import ./grid { Corner, Heading, Pose }
-import ./phrasebook { Phrasebook }
+import ./phrasebook { Pattern, Phrasebook }
 
 pub fn sample_game(seed: Int) -> Game { Game.new(Phrasebook.parse(phrasebook.sample), seed) }
+
+// The sample, with only some of its optional phrases and landmarks.
+pub fn thinned_sample(dropped: [Pattern], landmarks: Int) -> Phrasebook {
+  optional = dropped.filter(pattern => pattern is not :turn | :go_to_corner)
+  var file = "", seen = 0
+  for line in phrasebook.sample.utf8_lossy().lines() {
+    if line.starts_with("landmark ") {
+      seen += 1
+      if seen > landmarks { continue }
+    }
+
+    if not optional.any(pattern => line.starts_with("{pattern.key} =")) { file.add("{line}\n") }
+  }
+
+  Phrasebook.parse(file)
+}
 
 pub fn attempt_of(game: Game) -> Attempt { game.attempt else panic("she hasn't asked") }
 
