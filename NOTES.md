@@ -1,12 +1,9 @@
 # Notes
 
-## Open questions
-- A town has two of each landmark, and the one that's meant is always straight ahead. Nothing tells
-  her so, and the sample's "Camine hasta…" doesn't say it. Should the help, or the phrase?
-
 ## Rules that must always hold
 1. Every set of directions leads to exactly one place from where I stand and face, and that's the
-   door that I'm looking for.
+   door that I'm looking for. If I do what the help and the directions say, there's nowhere else
+   that I can end up.
 2. Phrases appear exactly as my teacher wrote them, with only their blanks filled.
 3. A word is blamed only if misreading it reproduces my route. Two words that I take for each other
    are one misreading, and both are blamed.
@@ -18,7 +15,12 @@
 - Counting starts at the next corner, or at the next one after a landmark. Streets are counted on
   the named side only. A bend counts as a corner, and as a street on the side that it bends to.
 - Nobody begins a count of streets while she stands beside one, unless she has just turned there.
-- A town has two each of up to ten of the file's landmarks, never on the same line.
+- A town has two each of up to ten of the file's landmarks, never on the same line. One that's
+  named is always the one straight ahead, at that point in the directions.
+- Before every errand, with any phrase file, the help says where directions start, where counting
+  begins and which landmark is meant, and then any words to watch for. At 80 by 24, its four lines
+  and a row of those words need no scrolling.
+- A sentence that only sends her to a landmark is glossed as "straight on to the church".
 - Her route is every block since she last asked, less those that she took back. Turning round and
   walking back doesn't take a block back.
 - Asking again gives the shortest directions to the same door, and the walk before isn't judged.

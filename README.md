@@ -67,14 +67,19 @@ landmark bakery = la boulangerie | de la boulangerie
 landmark museum = le musée | du musée
 
 turn = Tournez à {side}.
-go to corner = Allez jusqu'au {ordinal} carrefour.
+go to corner = Allez tout droit jusqu'au {ordinal} carrefour.
 take street = Prenez la {ordinal:2} rue à {side}.
-take street after landmark = À partir {landmark:2}, prenez la {ordinal:2} à {side}.
+take street after landmark = Allez tout droit et, à partir {landmark:2}, prenez la {ordinal:2} à {side}.
 ```
 
 A word can have several forms, and `{ordinal:2}` is filled with its second. The program changes
 nothing else, not even a capital letter. A mistake is reported with its line before the game starts.
 It can't tell whether a phrase means what its name says, so that's up to the teacher.
+
+A town has two of each landmark, and the one that's meant is always straight ahead, even if the
+other is nearer. The help says so before every errand, but your own wording should say to go
+straight on too, as in "Allez tout droit jusqu'à la boulangerie". Your phrases are shown just as you
+wrote them.
 
 ## What's proved, and what's tested
 
@@ -103,6 +108,9 @@ Proved, for any seed, any phrase file that's accepted, and any moves:
 
 Only tested:
 
+- The help tells her all that she needs to find that one place: where directions start, where
+  counting begins, and that a named landmark is the one straight ahead. The proof takes it as given
+  that she reads them that way.
 - Words in doubt come up more often. The notebook is proved, but choosing errands from it isn't.
 - A good phrase file is accepted, and a bad one is refused with the right message. That includes a
   word that's given twice, words that look alike and characters that can't be shown.

@@ -64,6 +64,7 @@ fn how_to_play(game: Game) -> List<List<Run>> {
     line("{game.errand.recipient}'s door isn't on the map. {advice}"),
     line("Directions start from where you stand and face. Knock where they end."),
     line("Counting begins at the next corner, or the next one after a landmark."),
+    line("A landmark that's named is always the one straight ahead."),
   ]
 
   doubted = game.notebook.doubted().map(word => game.book.spelling(word))
@@ -164,7 +165,7 @@ fn gloss(step: Step) -> Text {
   match (step.ordinal, step.landmark) {
     (some(ordinal), some(landmark)) => "{ordinal.name} {target} after the {landmark}"
     (some(ordinal), none) => "{ordinal.name} {target}"
-    (none, some(landmark)) if step.side is none => "on to the {landmark}"
+    (none, some(landmark)) if step.side is none => "straight on to the {landmark}"
     (none, some(landmark)) => "{target} at the {landmark}"
     (none, none) => "{target} here"
   }

@@ -12,7 +12,7 @@ test "each pattern has a gloss" {
   expect gloss(Step { ordinal: :third, side: :right }) == "third right"
   expect gloss(Step { ordinal: :fourth }) == "fourth corner"
   expect gloss(Step { landmark: "bank", side: :right }) == "right at the bank"
-  expect gloss(Step { landmark: "bank" }) == "on to the bank"
+  expect gloss(Step { landmark: "bank" }) == "straight on to the bank"
   expect gloss(Step { side: :left }) == "left here"
 }
 
@@ -73,7 +73,7 @@ test "the review names and marks the word that she misread, and no other" {
       == ["You delivered 0 of 1.", "Practice “izquierda” (left), which you may have read as right."]
 
     game.next_errand()
-    expect text_of(describe(game).paragraphs[3]) == "Watch for: izquierda"
+    expect text_of(describe(game).paragraphs[4]) == "Watch for: izquierda"
     reviews += 1
   }
 

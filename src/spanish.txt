@@ -24,6 +24,8 @@ landmark cinema = el cine | al cine | del cine
 
 # The name before each phrase says what it has to mean. Repeat a name to add another wording.
 # "turn" and "go to corner" are needed, and the rest can be left out.
+# A town has two of each landmark, and the one that's meant is always straight ahead. So your own
+# wording should say to go straight on. Your phrases are shown just as you write them.
 
 # Turn where you stand.
 turn = Gire aquí a la {side}.
@@ -44,7 +46,7 @@ take street after landmark = Pase {landmark} y luego tome la {ordinal} a la {sid
 go to corner = Siga recto hasta la {ordinal} esquina.
 
 # Go straight on to the landmark.
-go to landmark = Camine hasta {landmark}.
+go to landmark = Camine todo recto hasta {landmark}.
 
 # Go straight on, counting every corner that comes after the landmark's own.
 go to corner after landmark = Vaya hasta la {ordinal} esquina después {landmark:3}.
