@@ -83,3 +83,32 @@ test "a wrong turn is explained on the screen, and again at the end" {
   expect Stdout.out.contains("Your route fits reading “derecha” as left. It means right.")
   expect Stdout.out.ends_with("Practice “derecha” (right), which you may have read as left.\n")
 }
+
+// All that a run draws if she asks the way and quits: the town, and the first reply.
+fn drawn_with(arguments: List<Text>) -> List<u8> {
+  Env.arguments = arguments
+  Stdout.out = []
+  Stdin.after(1s, "a")
+  Stdin.after(2s, "q")
+  expect main() == 0 and Stdout.out.contains("says")
+  Stdout.out
+}
+
+test "the sample plays the same, whichever line ends it's saved with" {
+  run_as_written()
+  ends = each<List<Text>>(["\r"], ["\r\n"], ["\n", "\r", "\r\n"])
+  var file = ""
+  for at, line in phrasebook.sample.utf8_lossy().lines() { file.add(line + ends[at % ends.size]) }
+  Fs.files["class.txt"] = file.into_bytes()
+  expect drawn_with(["class.txt", "--seed", "7"]) == drawn_with(["--seed", "7"])
+}
+
+test "a mistake has the same line number, whichever line ends the file has" {
+  run_as_written()
+  end = each("\n", "\r", "\r\n")
+  Env.arguments = ["class.txt"]
+  Fs.files["class.txt"] = concat(["# Spanish{end}left = izquierda{end}right derecha{end}"])
+  expect main() == 1
+  expect Log.lines
+    == ["bakery: in the phrase file, line 3: expected a name, an = and then the words"]
+}
