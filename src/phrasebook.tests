@@ -54,6 +54,60 @@ test "a file from a Windows editor is read" {
   expect said("\u{feff}" + least.replace("\n", "\r\n"), Step { side: :left }) == "Nach links!"
 }
 
+table LineEnd     | text: Str {
+  line_feed       | "\n"
+  carriage_return | "\r"
+  both            | "\r\n"
+}
+
+// Puts the ends between the lines, taking them by turns.
+fn saved(lines: [List<u8>], ends: [LineEnd]) -> List<u8> {
+  var file = copy lines[0]
+  for at, line in lines[1..] {
+    end = ends[at % ends.size]
+
+    // A line feed alone would join a carriage return that's just before it, as one end.
+    file.extend(if end == :line_feed and file.ends_with("\r") { "\r\n" } else { end.text })
+    file.extend(line)
+  }
+
+  file
+}
+
+fn sample_lines() -> List<List<u8>> { sample.lines().map(line => copy line) }
+
+type LineEnds = List<LineEnd> where it.size > 0
+
+test "a file means the same with any mix of line ends" (ends: LineEnds, has_last_end: Bool) {
+  var lines = sample_lines()
+  if has_last_end { lines.push([]) }
+  expect Phrasebook.parse(saved(lines, ends)) == Phrasebook.parse(sample)
+}
+
+test "a mistake has its own line's number with any mix of line ends" (ends: LineEnds, place: u8) {
+  // The last of these is only found once the whole file has been read.
+  (mistake, message) = each(
+    (concat(["right derecha"]), "expected a name, an = and then the words"),
+    (concat(["# caf", [0xe9]]), "this isn't UTF-8 text"),
+    (concat([`turn = {side:2}`]), `the word for "left" has no form 2`),
+  )
+
+  var lines = sample_lines()
+  at = place % (lines.size + 1)
+  lines.insert(at, mistake)
+  expect complaint(saved(lines, ends)) == "line {at + 1}: {message}"
+}
+
+test "no other control character ends a line or a comment" {
+  for code in 0..0x2030 {
+    char = Char.of(u32(code)) else continue
+    if char is '\n' | '\r' or not char.is_unsafe_to_print() { continue }
+    expect complaint("{least}landmark inn = a{char}b")
+      == "line 9: the character U+{code.hex(4).upper_ascii()} can't be shown"
+    expect complaint("{least}# a{char}b\nc") == "line 10: expected a name, an = and then the words"
+  }
+}
+
 test "a mistake is reported with its line" {
   (line, message) = each(
     ("left links", "expected a name, an = and then the words"),

@@ -6,8 +6,15 @@ pub spec fn is_read_from(book: Phrasebook, file: [u8]) -> Bool {
   has_lines(book.forms, book.phrases, lines_of(file))
 }
 
-spec fn lines_of(file: [u8]) -> List<List<u8>> {
-  (file.strip_prefix("\u{feff}") else file).parts('\n')
+spec fn lines_of(file: [u8]) -> List<List<u8>> { lines_in(file.strip_prefix("\u{feff}") else file) }
+
+// A line ends at a line feed, at a carriage return, or at the two together, with the return first.
+spec fn lines_in(text: [u8]) -> List<List<u8>> {
+  decreases text.size
+
+  end = text.find_where(byte => byte is '\n' | '\r') else return [text]
+  next = if text[end..].starts_with("\r\n") { end + 2 } else { end + 1 }
+  [text[..end]] + lines_in(text[next..])
 }
 
 spec fn has_lines(
