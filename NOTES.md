@@ -10,6 +10,8 @@
 4. If I reach the right door, I'm never told that I misunderstood.
 5. The words that I mix up come up more often, until I get them right.
 6. I'm never stranded: I can walk to every corner, and every passerby can tell me the way.
+7. A phrase file means the same, and a mistake in it has the same line number, whichever line ends it
+   has.
 
 ## Other rules
 - Counting starts at the next corner, or at the next one after a landmark. Streets are counted on
@@ -43,5 +45,6 @@
   be longer sooner, to reach a word that's in doubt.
 - A phrase file is refused if two words are spelled alike, or two labels are, or one is empty. That
   ignores case, invisible characters, and which spaces make a gap. So is a file with a control
-  character or a text-direction mark, which the screen couldn't show as written. A phrase can't
-  contain a brace that isn't part of a blank. Spaces around a phrase are dropped.
+  character that doesn't end a line, or a text-direction mark, which the screen couldn't show as
+  written. A phrase can't contain a brace that isn't part of a blank. Spaces around a phrase are
+  dropped.

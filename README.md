@@ -72,6 +72,9 @@ take street = Prenez la {ordinal:2} rue à {side}.
 take street after landmark = Allez tout droit et, à partir {landmark:2}, prenez la {ordinal:2} à {side}.
 ```
 
+A line, even a comment, ends at a line feed, at a carriage return, or at a carriage return followed
+by a line feed, which counts as one end. A file may mix them.
+
 A word can have several forms, and `{ordinal:2}` is filled with its second. The program changes
 nothing else, not even a capital letter. A mistake is reported with its line before the game starts.
 It can't tell whether a phrase means what its name says, so that's up to the teacher.
@@ -91,7 +94,8 @@ Proved, for any seed, any phrase file that's accepted, and any moves:
 - **The teacher's phrases.** Each sentence is a phrase from a line of the file that has the name for
   that kind of step. Each blank holds the form that it asks for, counted from the left on that
   word's line, and no word of the step is left out. Nothing else changes, except that spaces around
-  a phrase or a form are dropped. The panel is given every sentence, whole and in order.
+  a phrase or a form are dropped. The panel is given every sentence, whole and in order. That
+  holds whichever of the three line ends the file has.
 - **Her route.** It starts where she asked. Each block that she walks adds that one corner, along a
   street, and a step back takes off just the last. Only asking again, or the next errand, clears it.
 - **The verdict.** It says that she followed every word if, and only if, her route is the one that
@@ -113,7 +117,8 @@ Only tested:
   that she reads them that way.
 - Words in doubt come up more often. The notebook is proved, but choosing errands from it isn't.
 - A good phrase file is accepted, and a bad one is refused with the right message. That includes a
-  word that's given twice, words that look alike and characters that can't be shown.
+  word that's given twice, words that look alike and characters that can't be shown. Line ends make
+  no difference to whether it's accepted, or to a mistake's line number.
 - Putting the verdict and the notebook into words: the review's first lines, its marks and glosses,
   and the words to practice.
 - Which key makes which move, and drawing the map and the panel on the screen. A reply is shown from

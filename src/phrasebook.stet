@@ -1,5 +1,5 @@
 // The teacher's words and phrases, and how they put a step of directions into a sentence.
-part phrasebook_file, phrasebook_meaning
+part phrasebook_file, phrasebook_meaning, phrasebook_proofs
 
 import random { Rng }
 import unicode

@@ -77,7 +77,8 @@ pub fn Phrasebook.parse(file: [u8]) -> Phrasebook {
   claim if succeeds { is_read_from(result, file) }
 
   var draft = Draft {}, number = 0
-  for line in (file.strip_prefix("\u{feff}") else file).split('\n') {
+  text = with_line_feeds(file.strip_prefix("\u{feff}") else file)
+  for line in text.split('\n') {
     invariant 0 <= number <= lines_of(file).size and _rest.remaining() == lines_of(file)[number..]
     invariant has_lines(draft.forms, draft.phrases, lines_of(file)[..number])
 
@@ -87,6 +88,14 @@ pub fn Phrasebook.parse(file: [u8]) -> Phrasebook {
 
   draft.check_complete()
   Phrasebook { forms: draft.forms, phrases: draft.phrases }
+}
+
+// Makes each line's end a single line feed.
+fn with_line_feeds(text: [u8]) -> List<u8> {
+  claim result.parts('\n') == lines_in(text)
+
+  proof replacing_ends_keeps_the_lines(text)
+  text.replace("\r\n", "\n").replace("\r", "\n")
 }
 
 fn Draft.add_line(edit self, bytes: [u8], number: Int) {
