@@ -1,6 +1,8 @@
 // Why making every line's end a line feed leaves the file's lines as they were.
 part of phrasebook
 
+// The text begins with a line's end, or else with a byte of its first line. Either way, the two
+// sides do the same with that, and the rest follows by induction.
 proof fn replacing_ends_keeps_the_lines(text: [u8]) {
   claim text.replace("\r\n", "\n").replace("\r", "\n").parts('\n') == lines_in(text)
   decreases text.size

@@ -105,6 +105,7 @@ fn options(town: Town, patterns: [Pattern], at: Progress) -> List<Option> {
   for patterns_done, pattern in patterns {
     filled = steps_of(pattern, landmarks)
     for done, step in filled {
+      // The earlier patterns' steps stay on offer, as this one's are added.
       invariant every each: Step {
         if is_offered(patterns[..patterns_done], at, each) { offers(found, town, at, each) }
       }
