@@ -12,6 +12,8 @@
 6. I'm never stranded: I can walk to every corner, and every passerby can tell me the way.
 7. A phrase file means the same, and a mistake in it has the same line number, whichever line ends it
    has.
+8. Without `--seed`, each run draws a new town, so that I can't learn the errands by heart. With it,
+   the same seed and phrase file give the same town.
 
 ## Other rules
 - Counting starts at the next corner, or at the next one after a landmark. Streets are counted on

@@ -21,7 +21,7 @@ it works out which misread word would explain your route, and later errands dril
 
 Build it with `stet build`, and run it in a terminal, ideally of 80 by 24 or more.
 
-    tmp/main                          # play with the Spanish sample
+    tmp/main                          # play with the Spanish sample, in a new town each time
     tmp/main --seed 7                 # the same town each time, as for a whole class
     tmp/main --sample > phrases.txt   # start a phrase file of your own
     tmp/main phrases.txt              # play with it
@@ -121,6 +121,7 @@ Only tested:
   no difference to whether it's accepted, or to a mistake's line number.
 - Putting the verdict and the notebook into words: the review's first lines, its marks and glosses,
   and the words to practice.
+- Each run draws a new town, unless `--seed` is given.
 - Which key makes which move, and drawing the map and the panel on the screen. A reply is shown from
   its start, whole or with a key to scroll by, and a review's map shows the door.
 - Left, right and straight ahead, which the proofs take as given, match the map. They also take as

@@ -112,3 +112,11 @@ test "a mistake has the same line number, whichever line ends the file has" {
   expect Log.lines
     == ["bakery: in the phrase file, line 3: expected a name, an = and then the words"]
 }
+
+test "each run draws a new town, unless it's given a seed" {
+  run_as_written()
+  var unseeded = Set<List<u8>>()
+  for _ in 0..5 { unseeded.add(drawn_with([])) }
+  expect unseeded.size == 5
+  expect drawn_with(["--seed", "7"]) == drawn_with(["--seed", "7"])
+}
