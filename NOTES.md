@@ -11,7 +11,7 @@
 5. The words that I mix up come up more often, until I get them right.
 6. I'm never stranded: I can walk to every corner, and every passerby can tell me the way.
 7. A phrase file means the same, and a mistake in it has the same line number, whichever line ends it
-   has.
+   has: line feeds, carriage returns, or the two as a pair, in any mix.
 8. Without `--seed`, each run draws a new town, so that I can't learn the errands by heart. With it,
    the same seed and phrase file give the same town.
 

@@ -49,11 +49,11 @@ fn run_errand(command: exec.Command, reply: Str) {
   if not exec.wait_for_end(child) is :exited(0) { panic("it didn't end cleanly") }
 }
 
-// A file that's far larger than any teacher would write.
+// A file that's far larger than any teacher would write, with all three kinds of line end.
 fn huge_file() -> Text {
   var file = "left = L\nright = R\nfirst = 1\nsecond = 2\nthird = 3\nfourth = 4\n"
   for number in 0..50_000 {
-    file.add("landmark p{number} = Platz {number}\nturn = Nach \{side}, {number}.\n")
+    file.add("landmark p{number} = Platz {number}\rturn = Nach \{side}, {number}.\r\n")
     file.add("go to corner = Bitte \{ordinal}, {number}.\ngo to landmark = Bitte \{landmark}.\n")
   }
 
