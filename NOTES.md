@@ -14,6 +14,11 @@
    has: line feeds, carriage returns, or the two as a pair, in any mix.
 8. Without `--seed`, each run draws a new town, so that I can't learn the errands by heart. With it,
    the same seed and phrase file give the same town.
+9. If directions test a word, and my only mistake is to read its partner for it throughout, I reach
+   a wrong door and that word is blamed.
+10. I get credit for a paired word, in its doubt or as "told apart", only from directions that
+    tested it.
+11. A phrase file with no pair plays exactly as it did before there were pairs, for every seed.
 
 ## Other rules
 - Counting starts at the next corner, or at the next one after a landmark. Streets are counted on
@@ -21,6 +26,15 @@
 - Nobody begins a count of streets while she stands beside one, unless she has just turned there.
 - A town has two each of up to ten of the file's landmarks, never on the same line. One that's
   named is always the one straight ahead, at that point in the directions.
+- Pairs get those ten places first, and go in whole or not at all. Of more than five, the seed picks
+  five. Both words of each pair in town can be tested there, from a corner where a passerby could
+  stand, whichever landmark phrases the file has.
+- Directions test a paired word if they name it, don't name its partner, and, with the partner read
+  for it throughout, can still be walked to their end, at another door. They can be walked if a
+  review could blame that misreading, so the partner may be at the corner where a sentence begins.
+  Another door is any corner but the right one, even a passerby's, since she can knock there.
+- What counts is the directions that she holds when she knocks. A word that they test has then been
+  tested, wherever she knocks. Nothing on the screen says that an errand is a test.
 - Before every errand, with any phrase file, the help says where directions start, where counting
   begins and which landmark is meant, and then any words to watch for. At 80 by 24, its four lines
   and a row of those words need no scrolling.
@@ -41,7 +55,12 @@
 - A blamed word is drilled until she has followed it in three errands, or two if the blame was
   shared with a misreading that doesn't name it. A knock blames a word once, however many
   misreadings name it. That adds up to six at most. Reaching the door by another route counts for
-  no word.
+  no word. For a paired word, only directions that test it count, whatever she took it for.
+- Errands seek to test the paired words that haven't been tested, but words in doubt come first.
+- On quitting, each pair in town gets a line, after the score and the words to practice. Like them,
+  it's left out if she has finished no errand. "Told apart" counts the errands followed word for
+  word that tested either word. "Mixed up" counts the knocks that blamed reading either as the
+  other, alone or shared, in a test or not. An errand counts once at most for a pair.
 - Nothing is saved between runs, so each starts with no score and no word in doubt.
 - Directions have two sentences at first, three after two deliveries and four after six. They may
   be longer sooner, to reach a word that's in doubt.
@@ -50,3 +69,6 @@
   character that doesn't end a line, or a text-direction mark, which the screen couldn't show as
   written. A phrase can't contain a brace that isn't part of a blank. Spaces around a phrase are
   dropped.
+- A pair's labels are matched in that same way, and its line may come anywhere. It's refused unless
+  it has two labels, each of a landmark that's in no other pair, and some phrase names a landmark.
+  So a landmark whose label has a | can't be paired.
