@@ -1,5 +1,7 @@
 import ./phrasebook { Pattern }
-import ./students { ask_the_way, attempt_of, follow_directions, sample_game, thinned_sample }
+import ./students {
+  ask_the_way, attempt_of, follow_directions, sample_game, thinned_sample, unpaired_game,
+}
 
 test "a student who follows the directions delivers, and they get longer" {
   var game = sample_game(each(0..5)), lengths = List<Int>()
@@ -40,7 +42,7 @@ test "stepping back takes back the whole route, and at last the first turn" {
 }
 
 test "a step back takes back one block, and walking back takes back none" {
-  var game = sample_game(3)
+  var game = unpaired_game(3)
   game.ask()
   start = game.pose.corner
   game.walk()

@@ -2,6 +2,7 @@
 import sockets { FakeSignals }
 import system { FakeDisk, FakeEnv, FakeLog, FakeStdin, FakeStdout }
 import unix { FakeTerminal }
+import ./students { unpaired_sample }
 
 with Env = FakeEnv.new(),
   Fs, Disk = FakeDisk.new(),
@@ -66,22 +67,27 @@ test "a missing file isn't replaced by the sample" {
 
 test "the score is printed once the screen is put back" {
   run_as_written()
-  Env.arguments = ["--seed", "3"]
+  Fs.files["class.txt"] = unpaired_sample().into_bytes()
+  Env.arguments = ["class.txt", "--seed", "3"]
   Stdin.after(1s, "a\x1b[A\rq")
   expect main() == 0 and Stdout.out.ends_with("You delivered 0 of 1.\n")
 }
 
 test "a wrong turn is explained on the screen, and again at the end" {
   run_as_written()
-  Env.arguments = ["--seed", "7"]
+  Fs.files["class.txt"] = unpaired_sample().into_bytes()
+  Env.arguments = ["class.txt", "--seed", "7"]
   (up, left) = ("\x1b[A", "\x1b[D")
   Stdin.after(1s, "a")
   Stdin.after(2s, "{up}{up}{left}{up}{up}{up}\r")
   Stdin.after(3s, "q")
   expect main() == 0
   expect Stdout.out.contains("Al llegar a la librería, gire a la derecha.")
+  expect Stdout.out.contains("Siga recto hasta la tercera esquina.")
   expect Stdout.out.contains("Your route fits reading “derecha” as left. It means right.")
-  expect Stdout.out.ends_with("Practice “derecha” (right), which you may have read as left.\n")
+  expect Stdout.out.ends_with(
+    "You delivered 0 of 1.\nPractice “derecha” (right), which you may have read as left.\n"
+  )
 }
 
 // All that a run draws if she asks the way and quits: the town, and the first reply.

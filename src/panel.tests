@@ -1,6 +1,6 @@
 import random
 import ./grid { Corner, Pose, Side }
-import ./students { follow_directions, sample_game, walk_as_read }
+import ./students { follow_directions, sample_game, walk_as_read, unpaired_game }
 import ./town { Town }
 
 fn text_of(paragraph: [Run]) -> Text { paragraph.map(run => run.text).join("") }
@@ -95,7 +95,7 @@ test "the review's first line says how the errand went" {
     (true, false, "A stranger answers", "No single mix-up fits your route. Here's what was said:"),
   )
 
-  var game = sample_game(3)
+  var game = unpaired_game(3)
   game.ask()
   if strays { stray(edit game) }
   if arrives { follow_directions(edit game) }

@@ -6,6 +6,17 @@ import ./phrasebook { Pattern, Phrasebook }
 
 pub fn sample_game(seed: Int) -> Game { Game.new(Phrasebook.parse(phrasebook.sample), seed) }
 
+// The sample, less the lines that begin in any of these ways.
+pub fn sample_without(openings: [Text]) -> Text {
+  lines = phrasebook.sample.utf8_lossy().lines().map(line => "{line}\n")
+  lines.filter(line => not openings.any(opening => line.starts_with(opening))).join("")
+}
+
+pub fn unpaired_sample() -> Text { sample_without(["pair ="]) }
+
+// Tests that know a town by heart use this, as its towns and errands never change.
+pub fn unpaired_game(seed: Int) -> Game { Game.new(Phrasebook.parse(unpaired_sample()), seed) }
+
 // The sample, with only some of its optional phrases and landmarks.
 pub fn thinned_sample(dropped: [Pattern], landmarks: Int) -> Phrasebook {
   optional = dropped.filter(pattern => pattern is not :turn | :go_to_corner)

@@ -1,7 +1,9 @@
 // A Session runs the view with no terminal.
 import ./grid { Side }
 import ./phrasebook { Phrasebook }
-import ./students { ask_the_way, attempt_of, follow_directions, sample_game }
+import ./students {
+  ask_the_way, attempt_of, follow_directions, sample_game, unpaired_game, unpaired_sample,
+}
 
 const up = "\x1b[A"
 const down = "\x1b[B"
@@ -28,7 +30,7 @@ test "the screen shows the student and the keys" {
 }
 
 test "the arrows turn, walk and step back" {
-  var game = sample_game(3)
+  var game = unpaired_game(3)
   start = game.pose
   _ = press(edit game, "a{left}")
   expect game.pose == start.turned(:left)
@@ -50,7 +52,7 @@ test "what's on her right is on the screen's right, whichever way she faces" {
 }
 
 test "the door is hidden until she knocks" {
-  var game = sample_game(3)
+  var game = unpaired_game(3)
   expect not press(edit game, "a{up}").contains("⌂")
   screen = press(edit game, "\r")
   expect screen.contains("A stranger answers") and screen.contains("✗") and screen.count("⌂") == 2
@@ -58,13 +60,13 @@ test "the door is hidden until she knocks" {
 }
 
 test "each of the keys for asking asks" {
-  var game = sample_game(3)
+  var game = unpaired_game(3)
   expect press(edit game, each("a", "A", " ")).contains("says") and game.attempt is not none
 }
 
 test "the review draws her route to where she knocked, and the way to the door" {
   // She's told to turn right at the second corner, and turns left there.
-  var game = sample_game(7)
+  var game = unpaired_game(7)
   screen = press(edit game, "a{up}{up}{left}{up}{up}{up}\r")
   row = screen.lines().first_where(line => line.contains("✗")) else panic("her knock isn't drawn")
   (hers, some(rest)) = row.cut_text("bookshop") else panic("that corner isn't on this row")
@@ -89,7 +91,7 @@ const conventions: List<Text> = [
 
 // In town 108, one church is five blocks on from her turn, and the other is three blocks away.
 test "the help and the sample say that the church is the one straight ahead" {
-  var game = sample_game(108)
+  var game = unpaired_game(108)
   help = press(edit game, "")
   expect panel_rows(help)
     == ["Theo's door isn't on the map. Here's a passerby. Press a to ask the way."] + conventions
@@ -102,7 +104,7 @@ test "the help and the sample say that the church is the one straight ahead" {
 }
 
 test "if she knocks at the nearer church, the gloss says which was meant" {
-  var game = sample_game(108)
+  var game = unpaired_game(108)
   review = press(edit game, "a{up}{right}{up}{up}{left}{up}\r")
   expect review.contains("A stranger answers") and review.contains("✗church")
   expect panel_rows(review) == [
@@ -113,26 +115,26 @@ test "if she knocks at the nearer church, the gloss says which was meant" {
 }
 
 test "the words to watch for come after the help, with no need to scroll" {
-  var game = sample_game(7)
+  var game = unpaired_game(7)
   help = press(edit game, "a{up}{up}{left}{up}{up}{up}\r\r")
   expect panel_rows(help)[1..] == conventions + ["Watch for: derecha"]
   expect not help.contains("PgDn")
 }
 
 test "if the teacher's phrase doesn't say to go straight on, the help does, and her phrase stays" {
-  file = phrasebook.sample.replace("Camine todo recto hasta", "Camine hasta")
+  file = unpaired_sample().replace("Camine todo recto hasta", "Camine hasta")
   var game = Game.new(Phrasebook.parse(file), 108)
   expect panel_rows(press(edit game, ""))[1..] == conventions
   expect panel_rows(press(edit game, "a"))[1] == "Camine hasta la iglesia."
 }
 
-// The sample, with another label for one landmark. Blocks are as long as the widest label.
-fn game_with_label(label: Str, seed: Int) -> Game {
-  Game.new(Phrasebook.parse(phrasebook.sample.replace("landmark bank", "landmark {label}")), seed)
+// The file, with another label for one landmark. Blocks are as long as the widest label.
+fn game_with_label(file: [u8], label: Str, seed: Int) -> Game {
+  Game.new(Phrasebook.parse(file.replace("landmark bank", "landmark {label}")), seed)
 }
 
 test "the review shows the door, though a long label makes the town wider than the screen" {
-  var game = game_with_label("department store", 7)
+  var game = game_with_label(unpaired_sample(), "department store", 7)
   screen = press(edit game, "a{up}{up}{left}{up}{up}{up}\r")
   expect screen.contains("lives at ⌂") and screen.count("⌂") == 2
 }
@@ -144,7 +146,7 @@ test "the review always shows the door, and her knock too if there's room for bo
 ) {
   // `reach` is how many blocks apart two corners can be, and both fit with the longest label.
   (size, reach) = each(((80, 24), 3), ((60, 20), 2), ((40, 16), 1))
-  var game = game_with_label("x".repeat(1 + letters % 16), seed)
+  var game = game_with_label(phrasebook.sample, "x".repeat(1 + letters % 16), seed)
   _ = press(edit game, "a{up}{left}{left}{up}")
   for turn in turns.first_items(12) {
     if turn is some(side) { game.turn(side) }

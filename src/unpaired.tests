@@ -1,0 +1,70 @@
+// A phrase file with no pair plays as it did before there were pairs. The digests here were taken
+// from that program, so a change that needs new ones has changed some class's towns or errands.
+import codec
+import random
+import sha256
+import ./diagnosis
+import ./game { Game }
+import ./grid { Heading, Pose }
+import ./panel
+import ./phrasebook { Phrasebook }
+import ./students { ask_the_way, attempt_of, sample_without, unpaired_sample, walk_route }
+
+fn town_of(game: Game) -> Text {
+  grid.all_corners()
+    .map(corner => {
+      streets = Heading.all.filter(heading => game.town.has_street(Pose { corner, heading }))
+      "{game.town.landmark_at(corner) else ""} {streets.map(heading => heading.name).join(" ")}\n"
+    })
+    .join("")
+}
+
+fn panel_of(game: Game) -> Text {
+  shown = panel.describe(game)
+  shown.title + shown.paragraphs.flat_map(runs => runs.map(run => run.text)).join("")
+}
+
+// All that a student is shown in six errands. She asks twice in one, and misreads about half.
+fn transcript(file: Str, seed: Int) -> Text {
+  var game = Game.new(Phrasebook.parse(file), seed), whim = random.new(seed)
+  var shown = town_of(game)
+  for errand in 0..6 {
+    shown.add(panel_of(game))
+    ask_the_way(edit game)
+    if errand == 3 { game.ask() }
+
+    reply = attempt_of(game).reply
+    wrong_ways = diagnosis.misreadings(game.town, reply.steps)
+      .filter_map(each => each.walk(game.town, game.pose))
+    way = if whim.below(2) == 0 { reply.way } else { whim.choice(wrong_ways) else reply.way }
+    walk_route(edit game, way.route())
+    game.knock()
+    shown.add("{game.pose.corner.x} {game.pose.corner.y} {panel_of(game)}\n")
+    game.next_errand()
+  }
+
+  shown + panel.summary(game).join("\n")
+}
+
+fn digest_of(file: Str) -> Text {
+  var hash = sha256.Sha256.new()
+  for seed in 0..12 { hash.add(transcript(file, seed)) }
+  codec.hex(hash.digest()[..8])
+}
+
+test "the sample plays as it did, without its pairs" {
+  set_time_limit(120s)
+  expect digest_of(unpaired_sample()) == "cb2ee4de295d0bd4"
+}
+
+test "so does a file with more landmarks than a town has room for" {
+  set_time_limit(120s)
+  more = List.filled_by(6, at => "landmark shop {at} = s{at} | a s{at} | de s{at}\n")
+  expect digest_of(unpaired_sample() + more.join("")) == "322ab02e784cdbbe"
+}
+
+test "so does a file with few landmarks and few phrases" {
+  set_time_limit(120s)
+  expect digest_of(sample_without(["pair =", "landmark b", "take street", "turn at"]))
+    == "f0cce9c5be1f412c"
+}
