@@ -126,3 +126,11 @@ test "each run draws a new town, unless it's given a seed" {
   expect unseeded.size == 5
   expect drawn_with(["--seed", "7"]) == drawn_with(["--seed", "7"])
 }
+
+test "a bad pair is refused like any mistake" {
+  run_as_written()
+  Env.arguments = ["class.txt"]
+  Fs.files["class.txt"] = concat(["pair = bookshop | museum\n", unpaired_sample()])
+  expect main() == 1 and Stdout.out.is_empty()
+  expect Log.lines == [`bakery: in the phrase file, line 1: there's no landmark "museum"`]
+}

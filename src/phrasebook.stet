@@ -6,7 +6,7 @@ import unicode
 import ./directions { Step }
 import ./grid { Side }
 import ./phrase { Blank, Phrase, Piece }
-import ./words { Kind, Landmark, Word, taught_ordinals }
+import ./words { Kind, Landmark, Pair, Word, taught_ordinals }
 
 // What a phrase says, with its name in the teacher's file and the blanks that it has.
 pub table Pattern    | key: Str                      | landmark: Bool | ordinal: Bool | side: Bool {
@@ -37,12 +37,20 @@ pub type Phrasebook {
   // The forms of each word, such as "el banco", "al banco" and "del banco".
   forms: Map<Word, List<Text>>,
   phrases: Map<Pattern, List<Phrase>>,
+  pub readonly pairs: List<Pair>,  // in the order of their lines
 }
   // It has all that it takes to put any step of one of its patterns into words.
   claim has_essentials(@forms, @phrases),
     has_right_blanks(@phrases),
     has_enough_forms(@forms, @phrases)
   claim every _, forms in @forms { forms.size > 0 }
+
+  // Each pair is two of its landmarks, which are in no other pair.
+  claim words.are_separate(@pairs), every pair in @pairs { has_words_for(@forms, pair) }
+
+spec fn has_words_for(forms: Map<Word, List<Text>>, pair: Pair) -> Bool {
+  forms.has(:landmark(pair.first)) and forms.has(:landmark(pair.second))
+}
 
 // Whether it has each word that's required, and a phrase to turn and one to walk on.
 spec fn has_essentials(forms: Map<Word, List<Text>>, phrases: Map<Pattern, List<Phrase>>) -> Bool {

@@ -1,3 +1,5 @@
+import ./students { sample_without, unpaired_sample }
+
 // The least that a file can have. The next line is line 9.
 const least = """
   left = links
@@ -85,11 +87,12 @@ test "a file means the same with any mix of line ends" (ends: LineEnds, has_last
 }
 
 test "a mistake has its own line's number with any mix of line ends" (ends: LineEnds, place: u8) {
-  // The last of these is only found once the whole file has been read.
+  // The last two of these are only found once the whole file has been read.
   (mistake, message) = each(
     (concat(["right derecha"]), "expected a name, an = and then the words"),
     (concat(["# caf", [0xe9]]), "this isn't UTF-8 text"),
     (concat([`turn = {side:2}`]), `the word for "left" has no form 2`),
+    (concat(["pair = bank | museum"]), `there's no landmark "museum"`),
   )
 
   var lines = sample_lines()
@@ -199,4 +202,52 @@ test "a damaged sample is refused, or can still say everything" (at: u16, cut: u
       expect Set.of(used) == Set.of(step.words())
     }
   }
+}
+
+fn pairs_in(file: [u8]) -> List<Text> {
+  Phrasebook.parse(file).pairs.map(pair => "{pair.first}|{pair.second}")
+}
+
+test "the sample has two pairs" {
+  expect pairs_in(sample) == ["bookshop|library", "bakery|butcher"]
+}
+
+test "a pair may come before its landmarks, and names them as labels are compared" {
+  line =
+    each("pair = Library | bookshop", "pair=library|BOOKSHOP", "pair = lib\u{200b}rary | bookshop")
+  expect pairs_in("{line}\n{unpaired_sample()}") == ["library|bookshop"]
+  expect pairs_in("pair = old\u{a0} inn | bank\n{sample.utf8_lossy()}landmark Old Inn = a | b | c")
+    == ["Old Inn|bank", "bookshop|library", "bakery|butcher"]
+}
+
+test "a bad pair is refused at its own line, with the label as it's written there" {
+  needs_two = "a pair needs two labels, with a | between them"
+  (line, message) = each(
+    ("pair =", needs_two),
+    ("pair = bookshop", needs_two),
+    ("pair = bookshop |", needs_two),
+    ("pair = | bookshop", needs_two),
+    ("pair = bookshop | \u{200b}", needs_two),
+    ("pair = bank | church | school", needs_two),
+    ("pair = bank | church |", needs_two),
+    ("pair = bookshop | museum", `there's no landmark "museum"`),
+    ("pair = Museum | bookshop", `there's no landmark "Museum"`),
+    ("pair = left | right", `there's no landmark "left"`),
+    ("pair = bank | Bank", `"Bank" is already in a pair`),
+    ("pair = bank | a\x1b[2J", "the character U+001B can't be shown"),
+  )
+
+  expect complaint("{line}\n{unpaired_sample()}") == "line 1: {message}"
+}
+
+test "a landmark can't be in a second pair" {
+  (line, label) = each(("pair = library | school", "library"), ("pair = school | BAKERY", "BAKERY"))
+  expect complaint(concat([sample, line]))
+    == "line {sample_lines().size + 1}: \"{label}\" is already in a pair"
+}
+
+test "pairs are refused, at the first, if no phrase names a landmark" {
+  file = sample_without(["turn at", "take street after", "go to landmark", "go to corner after"])
+  at = file.lines().find("pair = bookshop | library") else panic("the sample has that pair")
+  expect complaint(file) == "line {at + 1}: no phrase names a landmark, so a pair can't be tested"
 }

@@ -21,6 +21,10 @@ pub type Problem =
   | wrong_blanks(Pattern)
   | lacks_form(Word, Blank)
   | missing(Text)
+  | not_two_labels
+  | no_such_landmark(Text)
+  | already_paired(Text)
+  | no_landmark_phrase
 
 pub fn Mistake.message(self) -> Text {
   reason = match @problem {
@@ -37,6 +41,10 @@ pub fn Mistake.message(self) -> Text {
     :wrong_blanks(pattern) => "\"{pattern.key}\" needs just these blanks: {blank_list(pattern)}"
     :lacks_form(word, blank) => "the word for \"{word.meaning()}\" has no form {blank.form + 1}"
     :missing(name) => "there's no line for \"{name}\""
+    :not_two_labels => "a pair needs two labels, with a | between them"
+    :no_such_landmark(label) => "there's no landmark \"{label}\""
+    :already_paired(label) => "\"{label}\" is already in a pair"
+    :no_landmark_phrase => "no phrase names a landmark, so a pair can't be tested"
   }
 
   if @line is some(number) { "line {number}: {reason}" } else { reason }
@@ -55,13 +63,17 @@ fn required_words() -> List<Word> {
   Side.all.map(side => Word.side(side)) + taught_ordinals().map(ordinal => Word.ordinal(ordinal))
 }
 
+// A pair's labels as they're written. They may come before the landmarks' own lines.
+data PairLine { number: Int, first: Text, second: Text }
+
 // A phrasebook that's partly read.
 type Draft {
   forms: Map<Word, List<Text>> = Map(),
   phrases: Map<Pattern, List<Phrase>> = Map(),
-  labels: Set<Text> = Set(),             // by `look_of`
+  labels: Map<Text, Landmark> = Map(),   // by `look_of`
   spellings: Map<Text, Word> = Map(),    // by `look_of`
   first_lines: Map<Blank, Int> = Map(),  // where each blank is first used
+  pair_lines: List<PairLine> = [],
 }
   claim has_right_blanks(@phrases)
   claim every _, forms in @forms { forms.size > 0 }
@@ -87,7 +99,8 @@ pub fn Phrasebook.parse(file: [u8]) -> Phrasebook {
   }
 
   draft.check_complete()
-  Phrasebook { forms: draft.forms, phrases: draft.phrases }
+  pairs = draft.pairs()
+  Phrasebook { forms: draft.forms, phrases: draft.phrases, pairs }
 }
 
 // Makes each line's end a single line feed.
@@ -118,6 +131,8 @@ fn Draft.add_line(edit self, bytes: [u8], number: Int) {
   name = printable(before)
   if Pattern.all.first_where(pattern => pattern.key == name) is some(pattern) {
     @add_phrase(pattern, printable(after), number)
+  } else if name == "pair" {
+    @pair_lines.push(pair_line(after, number))
   } else {
     @add_word(word_named(name) else fail Problem.unknown_name(name), after)
   }
@@ -165,7 +180,7 @@ fn Draft.add_word(edit self, word: Word, written: Str) {
 
   is_new = if word is :landmark(label) {
     if look_of(label).is_empty() { fail Problem.empty_label }
-    @labels.add(look_of(label))
+    @labels.put(look_of(label), label) is none
   } else {
     not @forms.has(word)
   }
@@ -208,6 +223,41 @@ fn Draft.add_phrase(edit self, pattern: Pattern, written: Str, number: Int) {
 
   for blank in blanks { _ = @first_lines.get_or_insert(blank, number) }
   @phrases.get_or_insert(pattern, []).push(parsed)
+}
+
+fn pair_line(written: Str, number: Int) -> PairLine {
+  [before, after] = written.split('|').list() else fail Problem.not_two_labels
+  (first, second) = (printable(before), printable(after))
+  if look_of(first).is_empty() or look_of(second).is_empty() { fail Problem.not_two_labels }
+  PairLine { number, first, second }
+}
+
+fn Draft.pairs(self) -> List<Pair> {
+  claim if succeeds {
+    words.are_separate(result) and every pair in result { has_words_for(@forms, pair) }
+  }
+
+  var pairs = List<Pair>(), paired = Set<Landmark>()
+  for line in @pair_lines {
+    pairs.push(Pair {
+      first: @take_label(line.first, line.number, edit paired),
+      second: @take_label(line.second, line.number, edit paired),
+    })
+  }
+
+  if @pair_lines.first() is some(line) and not @phrases.any((pattern, _) => pattern.landmark) {
+    fail Mistake { line: line.number, problem: :no_landmark_phrase }
+  }
+
+  pairs
+}
+
+// Finds the landmark that a pair's line names, and adds it to those that are paired.
+fn Draft.take_label(self, written: Str, line: Int, edit paired: Set<Landmark>) -> Landmark {
+  label = @labels.get(look_of(written))
+    else fail Mistake { line, problem: :no_such_landmark(written) }
+  if not paired.add(label) { fail Mistake { line, problem: :already_paired(written) } }
+  label
 }
 
 fn Draft.check_complete(self) {

@@ -22,6 +22,11 @@ landmark fountain = la fuente | a la fuente | de la fuente
 landmark bank = el banco | al banco | del banco
 landmark cinema = el cine | al cine | del cine
 
+# Pair two landmarks that students confuse, by their labels. Pairs are the first to get places in a
+# town, and errands test whether a student can tell their two words apart.
+pair = bookshop | library
+pair = bakery | butcher
+
 # The name before each phrase says what it has to mean. Repeat a name to add another wording.
 # "turn" and "go to corner" are needed, and the rest can be left out.
 # A town has two of each landmark, and the one that's meant is always straight ahead. So your own

@@ -17,14 +17,20 @@ pub fn unpaired_sample() -> Text { sample_without(["pair ="]) }
 // Tests that know a town by heart use this, as its towns and errands never change.
 pub fn unpaired_game(seed: Int) -> Game { Game.new(Phrasebook.parse(unpaired_sample()), seed) }
 
-// The sample, with only some of its optional phrases and landmarks.
+// The sample, with only some of its optional phrases and landmarks, and the pairs that they allow.
 pub fn thinned_sample(dropped: [Pattern], landmarks: Int) -> Phrasebook {
   optional = dropped.filter(pattern => pattern is not :turn | :go_to_corner)
+  can_name = Pattern.all.any(pattern => pattern.landmark and not optional.has(pattern))
   var file = "", seen = 0
   for line in phrasebook.sample.utf8_lossy().lines() {
     if line.starts_with("landmark ") {
       seen += 1
       if seen > landmarks { continue }
+    }
+
+    if line.strip_prefix("pair =") is some(labels) {
+      has_both = labels.split('|').all(label => file.contains("landmark {label.trim()} ="))
+      if not (can_name and has_both) { continue }
     }
 
     if not optional.any(pattern => line.starts_with("{pattern.key} =")) { file.add("{line}\n") }

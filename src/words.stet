@@ -24,6 +24,21 @@ pub fn taught_ordinals() -> List<Ordinal> {
 // A landmark is known by its label on the map, which is in the student's own language.
 pub type Landmark = Text
 
+// Two landmarks that students confuse, in the order that the teacher wrote them. Each is the
+// other's partner.
+pub data Pair { first: Landmark, second: Landmark }
+
+pub fn Pair.has(self, label: Landmark) -> Bool { label == @first or label == @second }
+
+// Whether no landmark is paired twice, or with itself.
+pub spec fn are_separate(pairs: [Pair]) -> Bool {
+  every at, pair in pairs {
+    pair.first != pair.second and every other_at, other in pairs {
+      other_at == at or not (other.has(pair.first) or other.has(pair.second))
+    }
+  }
+}
+
 pub type Word = side(Side) | ordinal(Ordinal) | landmark(Landmark)
 
 pub type Kind = side | ordinal | landmark
