@@ -167,7 +167,7 @@ fn add_misreadings(edit found: List<Misreading>, steps: [Step], word: Word, othe
 }
 
 // Whether `way` is the one way to obey the steps, and she moves or turns at each of them.
-spec fn is_walkable(town: Town, steps: [Step], way: Way) -> Bool {
+pub spec fn is_walkable(town: Town, steps: [Step], way: Way) -> Bool {
   directions.is_only_way(town, steps, way) and every leg in way.legs { leg.to != leg.from }
 }
 

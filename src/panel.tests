@@ -1,5 +1,6 @@
 import random
 import ./grid { Corner, Pose, Side }
+import ./pairs
 import ./students { follow_directions, sample_game, walk_as_read, unpaired_game }
 import ./town { Town }
 
@@ -140,6 +141,22 @@ test "if two mix-ups fit, the review names and marks both" {
   expect text_of(paragraphs[0]) == "Your route fits reading “primera” as second. It means first."
   expect text_of(paragraphs[1]) == "Or it fits reading “la panadería” as bank. It means bakery."
   expect marked.map(run => run.text) == ["la panadería", "primera"]
+}
+
+test "if she knocks at the library on her way to the bookshop, the review says so" {
+  var rng = random.new(0), town = Town.full()
+  town.set_landmark(Corner { x: 3, y: 4 }, "library")
+  town.set_landmark(Corner { x: 3, y: 2 }, "bookshop")
+  game = sample_game(0)
+  from = Pose { corner: Corner { x: 3, y: 5 }, heading: :north }
+  asked = Reply.new(town, game.book, from, [Step { landmark: "bookshop" }], edit rng)
+  expect pairs.tested_words(town, game.book.pairs, asked.steps, asked.way) == ["bookshop"]
+
+  verdict = diagnosis.judge(town, asked.steps, asked.way, [Corner { x: 3, y: 4 }])
+  expect review(game, asked, verdict).paragraphs.map(each => text_of(each)) == [
+    "Your route fits reading “la librería” as library. It means bookshop.",
+    "Camine todo recto hasta la librería.",
+  ]
 }
 
 test "each sentence has its own gloss" {

@@ -30,6 +30,10 @@ pub data Pair { first: Landmark, second: Landmark }
 
 pub fn Pair.has(self, label: Landmark) -> Bool { label == @first or label == @second }
 
+pub fn Pair.partner_of(self, label: Landmark) -> Landmark {
+  if label == @first { @second } else { @first }
+}
+
 // Whether no landmark is paired twice, or with itself.
 pub spec fn are_separate(pairs: [Pair]) -> Bool {
   every at, pair in pairs {

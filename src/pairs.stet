@@ -1,0 +1,84 @@
+// Works out which paired words a set of directions tests.
+import ./diagnosis { Misreading }
+import ./directions { Step, Way }
+import ./town { Town, keeps_landmarks_apart }
+import ./words { Landmark, Pair }
+
+spec fn names(steps: [Step], label: Landmark) -> Bool {
+  any step in steps { step.landmark == label }
+}
+
+// Whether `as_read` is the steps, with `partner` read for `word` throughout.
+spec fn is_read_with(steps: [Step], as_read: [Step], word: Landmark, partner: Landmark) -> Bool {
+  as_read.size == steps.size and every at, step in steps {
+    as_read[at].ordinal == step.ordinal
+      and as_read[at].side == step.side
+      and as_read[at].landmark == if step.landmark == word { some(partner) } else { step.landmark }
+  }
+}
+
+// Whether someone whose only mistake is to read `partner` for `word` throughout would walk `wrong`.
+pub spec fn is_misled(
+  town: Town,
+  steps: [Step],
+  word: Landmark,
+  partner: Landmark,
+  wrong: Way,
+) -> Bool {
+  any as_read: List<Step> {
+    is_read_with(steps, as_read, word, partner) and diagnosis.is_walkable(town, as_read, wrong)
+  }
+}
+
+// Directions test a word if they name it, don't name its partner, and, with the partner read for it
+// throughout, can still be walked to their end, at another door. `way` is where they really lead.
+pub spec fn tests(town: Town, steps: [Step], way: Way, word: Landmark, partner: Landmark) -> Bool {
+  names(steps, word) and not names(steps, partner) and any wrong: Way {
+    wrong.start == way.start
+      and is_misled(town, steps, word, partner, wrong)
+      and wrong.end().corner != way.end().corner
+  }
+}
+
+// Whether the word is in one of the pairs, and the directions test it.
+pub spec fn is_tested(town: Town, pairs: [Pair], steps: [Step], way: Way, word: Landmark) -> Bool {
+  any pair in pairs {
+    pair.has(word) and tests(town, steps, way, word, pair.partner_of(word))
+  }
+}
+
+pub fn tested_words(town: Town, pairs: [Pair], steps: [Step], way: Way) -> List<Landmark> {
+  claim never panics
+  claim if keeps_landmarks_apart(town) {
+    every word: Landmark { result.has(word) == is_tested(town, pairs, steps, way, word) }
+  }
+
+  var tested = List<Landmark>()
+  for pair in pairs {
+    if is_test(town, steps, way, pair.first, pair.second) { tested.push(pair.first) }
+    if is_test(town, steps, way, pair.second, pair.first) { tested.push(pair.second) }
+  }
+
+  tested
+}
+
+fn is_test(town: Town, steps: [Step], way: Way, word: Landmark, partner: Landmark) -> Bool {
+  claim if keeps_landmarks_apart(town) { result == tests(town, steps, way, word, partner) }
+
+  if steps.all(step => step.landmark != word) { return false }
+  if steps.any(step => step.landmark == partner) { return false }
+
+  // The review's own walk decides, so that whoever fails a test is blamed for it.
+  mix_up = Misreading {
+    word: :landmark(word),
+    taken_for: :landmark(partner),
+    is_mutual: false,
+    as_read: steps.map(step => if step.landmark == word {
+      Step { ..step, landmark: partner }
+    } else {
+      step
+    }),
+  }
+
+  mix_up.walk(town, way.start) is some(wrong) and wrong.end().corner != way.end().corner
+}
