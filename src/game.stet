@@ -6,6 +6,7 @@ import ./errand { Errand }
 import ./grid { Corner, Pose, Side }
 import ./lesson
 import ./notebook { Notebook, is_recorded }
+import ./pairs
 import ./phrasebook { Phrasebook }
 import ./planner
 import ./reply { Reply }
@@ -147,7 +148,8 @@ pub fn Game.new(take book: Phrasebook, seed: Int) -> Game {
   claim result.notebook.entries.is_empty() and result.finished == 0 and result.delivered == 0
 
   var rng = random.new(seed)
-  town = Town.generate(book.landmarks(), edit rng)
+  in_town = pairs.for_town(book.pairs, edit rng)
+  town = Town.generate(book.landmarks(), edit rng, in_town)
   errand = Errand.generate(town, edit rng)
 
   // She begins beside a passerby, so that the first thing to do is to ask.

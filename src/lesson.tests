@@ -1,7 +1,7 @@
 // These play whole games, since what matters is what a student meets over several errands.
 import ./game { Game }
 import ./students {
-  ask_the_way, attempt_of, follow_directions, sample_game, walk_as_read, walk_route,
+  ask_the_way, attempt_of, follow_directions, sample_game, unpaired_game, walk_as_read, walk_route,
 }
 import ./words { Kind, Word }
 
@@ -27,7 +27,7 @@ fn run_errand(edit game: Game, understand: fn(Step) -> Step) -> List<Word> {
 test "a student who swaps left and right is found out" {
   var caught_at_once = 0
   for seed in 0..towns {
-    var game = sample_game(seed)
+    var game = unpaired_game(seed)
     for errand in 0..4 {
       _ = run_errand(edit game, step => Step { ..step, side: step.side.map(side => side.opposite) })
       if errand == 0 and not game.notebook.doubted().is_empty() { caught_at_once += 1 }

@@ -1,8 +1,20 @@
-// Works out which paired words a set of directions tests.
+// Which pairs a town gets, and which of their words a set of directions tests.
+import random { Rng }
 import ./diagnosis { Misreading }
 import ./directions { Step, Way }
-import ./town { Town, keeps_landmarks_apart }
+import ./town { Town, keeps_landmarks_apart, max_pairs }
 import ./words { Landmark, Pair }
+
+// As many of the pairs as a town has room for, in their own order.
+pub fn for_town(offered: [Pair], edit rng: Rng) -> List<Pair> {
+  claim never panics
+  claim result.size == min(offered.size, max_pairs), every pair in result { offered.has(pair) }
+  claim if words.are_separate(offered) { words.are_separate(result) }
+
+  if offered.size <= max_pairs { return offered }
+  places = List.filled_by(offered.size, at => at)
+  rng.sample(places, max_pairs).sorted().map(at => offered[at])
+}
 
 spec fn names(steps: [Step], label: Landmark) -> Bool {
   any step in steps { step.landmark == label }

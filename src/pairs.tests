@@ -1,4 +1,7 @@
-import ./grid { Corner, Pose }
+import ./game { Game }
+import ./grid { Corner, Heading, Pose, Side }
+import ./phrasebook { Pattern }
+import ./students { book_with_pairs, thinned_sample }
 
 const shops = [Pair { first: "bookshop", second: "library" }]
 const start = Pose { corner: Corner { x: 3, y: 5 }, heading: :north }
@@ -82,4 +85,79 @@ test "the partner has to fit wherever the word is named" {
   expect tested_by(town, steps).is_empty()
   town.set_landmark(Corner { x: 2, y: 1 }, "library")
   expect tested_by(town, steps) == ["bookshop"]
+}
+
+// The town's landmarks, once it's checked that there are two of each, never in line.
+fn labels_in(town: Town) -> Set<Landmark> {
+  for label in town.landmark_labels() {
+    corners = grid.all_corners().filter(corner => town.landmark_at(corner) == label)
+    expect corners is [a, b] and a.x != b.x and a.y != b.y
+  }
+
+  Set.of(town.landmark_labels())
+}
+
+test "pairs get the first places, and other landmarks fill the rest" (seed: u32) {
+  book = book_with_pairs(each(1, 3, 5))
+  labels = labels_in(Game.new(book, seed).town)
+  expect labels.size == 10
+  expect book.pairs.all(pair => labels.has(pair.first) and labels.has(pair.second))
+}
+
+test "of six pairs, a town has five whole ones and no other landmark" {
+  book = book_with_pairs(6)
+  var seen = Set<Pair>()
+  for seed in 1..=30 {
+    labels = labels_in(Game.new(book, seed).town)
+    whole = book.pairs.filter(pair => labels.has(pair.first) and labels.has(pair.second))
+    expect labels.size == 10 and whole.size == 5
+    seen.extend(whole)
+  }
+
+  expect seen.size == 6
+}
+
+// Directions of two sentences, as in a first errand, that name the landmark with this pattern.
+fn short_directions(pattern: Pattern, landmark: Landmark) -> List<List<Step>> {
+  named = Step { landmark, ordinal: if pattern.ordinal { :first } else { none } }
+  Side.all.map(side => {
+    if pattern.side { [Step { ..named, side }, to_next_corner] } else { [Step { side }, named] }
+  })
+}
+
+// The words that such directions test, from some corner where a passerby could stand.
+fn testable(town: Town, pair: Pair, pattern: Pattern) -> Set<Landmark> {
+  var found = Set<Landmark>()
+  all_steps = short_directions(pattern, pair.first) + short_directions(pattern, pair.second)
+  for corner in grid.all_corners() {
+    if not (1 <= corner.x <= 5 and 1 <= corner.y <= 5) { continue }
+    if town.landmark_at(corner) is not none { continue }
+    for heading in Heading.all {
+      for steps in all_steps {
+        way = directions.follow(town, Pose { corner, heading }, steps) else continue
+        found.extend(tested_words(town, [pair], steps, way))
+      }
+    }
+  }
+
+  found
+}
+
+test "each of the sample's paired words can be tested, with any one kind of landmark phrase" {
+  kept = each(Pattern.all.filter(pattern => pattern.landmark))
+  book = thinned_sample(Pattern.all.filter(pattern => pattern != kept), 10)
+  expect book.patterns().size == 3 and book.pairs.size == 2
+  for seed in 1..=30 {
+    town = Game.new(book, seed).town
+    for pair in book.pairs {
+      expect testable(town, pair, kept) == Set.of([pair.first, pair.second])
+    }
+  }
+}
+
+test "so can all ten words of a town that's full of pairs" (seed: u32) {
+  game = Game.new(book_with_pairs(5), seed)
+  for pattern in Pattern.all.filter(pattern => pattern.landmark) {
+    for pair in game.book.pairs { expect testable(game.town, pair, pattern).size == 2 }
+  }
 }

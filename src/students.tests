@@ -17,6 +17,13 @@ pub fn unpaired_sample() -> Text { sample_without(["pair ="]) }
 // Tests that know a town by heart use this, as its towns and errands never change.
 pub fn unpaired_game(seed: Int) -> Game { Game.new(Phrasebook.parse(unpaired_sample()), seed) }
 
+// The sample's words and phrases, with sixteen landmarks and this many pairs of them.
+pub fn book_with_pairs(count: Size) -> Phrasebook {
+  shops = List.filled_by(16, at => "landmark shop {at} = s{at} | a s{at} | de s{at}\n")
+  lines = List.filled_by(count, at => "pair = shop {2 * at + 1} | shop {2 * at}\n")
+  Phrasebook.parse(sample_without(["pair =", "landmark "]) + shops.join("") + lines.join(""))
+}
+
 // The sample, with only some of its optional phrases and landmarks, and the pairs that they allow.
 pub fn thinned_sample(dropped: [Pattern], landmarks: Int) -> Phrasebook {
   optional = dropped.filter(pattern => pattern is not :turn | :go_to_corner)

@@ -3,7 +3,8 @@ part town_proofs
 
 import random { Rng }
 import ./grid { Blocks, Corner, Heading, Pose, Side, width }
-import ./words { Landmark }
+import ./site { Site }
+import ./words { Landmark, Pair }
 
 // How many of the full grid's 84 blocks of street are built over. The gaps are what make "the
 // second street on the left" differ from "the second corner". With more of them, a wrong turn would
@@ -13,6 +14,7 @@ const built_over = 12
 // A town has this many of the teacher's landmarks at most, and two of each. With only one, a
 // student could make for the last landmark that's named, and skip the rest of the directions.
 pub const max_landmarks = 10
+pub const max_pairs = max_landmarks / 2
 
 pub type Town {
   // Whether a street leaves each corner in each direction, by x, y and heading.
@@ -90,7 +92,10 @@ pub spec fn keeps_landmarks_apart(town: Town) -> Bool {
   }
 }
 
-pub fn Town.generate(landmarks: [Landmark], edit rng: Rng) -> Town {
+// Every pair goes in, and other landmarks fill the places that are left.
+pub fn Town.generate(landmarks: [Landmark], edit rng: Rng, pairs: [Pair] = []) -> Town {
+  proved require pairs.size <= max_pairs, words.are_separate(pairs)
+  proved require every pair in pairs { landmarks.has(pair.first) and landmarks.has(pair.second) }
   proved require landmarks.all_distinct(label => label)
   claim keeps_landmarks_apart(result)
   claim is_in_one_piece(result) and has_no_dead_end(result)
@@ -100,6 +105,7 @@ pub fn Town.generate(landmarks: [Landmark], edit rng: Rng) -> Town {
     if result.has_landmark(label) { landmarks.has(label) }
   }
 
+  sites = site.choose(pairs.size, edit rng)
   var town = Town.full(), removed = 0
   proof a_full_grid_is_in_one_piece(town)
   var streets = grid.all_corners().flat_map(corner => {
@@ -114,25 +120,51 @@ pub fn Town.generate(landmarks: [Landmark], edit rng: Rng) -> Town {
     if removed == built_over { break }
     if not town.has_street(street) { continue }
     town.set_street(street, false)
-    if town.is_well_formed() { removed += 1 } else { town.set_street(street, true) }
+    if town.is_well_formed() and sites.all(each => town.is_open(each)) {
+      removed += 1
+    } else {
+      town.set_street(street, true)
+    }
+
     proof only_streets_matter(before, town)
   }
 
   spec bare = town
-  chosen = rng.sample(landmarks, min(landmarks.size, max_landmarks))
+  reserved = sites.flat_map(each => each.corners())
+  for at, pair in pairs {
+    town.add_twice(pair.first, sites[at].pose(sites[at].near).corner, reserved, edit rng)
+    town.add_twice(pair.second, sites[at].pose(sites[at].far).corner, reserved, edit rng)
+  }
+
+  others = landmarks.filter(label => not pairs.any(pair => pair.has(label)))
+  chosen = rng.sample(others, min(others.size, max_landmarks - 2 * pairs.size))
   for done, landmark in chosen {
     invariant every _, label in town.landmarks { chosen[..done].has(label) }
     invariant town.exits == bare.exits and town.landmarks.size <= 2 * done
 
-    town.add_pair(landmark, edit rng)
+    first = rng.choice(town.free_corners(reserved)) else panic("most corners are free")
+    town.add_twice(landmark, first, reserved, edit rng)
   }
 
   proof only_streets_matter(bare, town)
   town
 }
 
-// The two are never in line, so that no street has both.
-fn Town.add_pair(edit self, landmark: Landmark, edit rng: Rng) {
+// Whether the site's street runs past both landmarks and on to the next corner, and all three of
+// those corners have a street on one side. Any phrase that names a landmark then fits either.
+fn Town.is_open(self, site: Site) -> Bool {
+  turns = [site.near, site.far, site.far + 1]
+  @ahead(site.pose(0), site.far + 1) is not none
+    and Side.all.any(side => turns.all(blocks => @has_street_on(site.pose(blocks), side)))
+}
+
+fn Town.free_corners(self, reserved: [Corner]) -> List<Corner> {
+  grid.all_corners().filter(corner => not @landmarks.has(corner) and not reserved.has(corner))
+}
+
+// Puts the landmark at `first`, and at a free corner that's not in line, so that no street has
+// both.
+fn Town.add_twice(edit self, landmark: Landmark, first: Corner, reserved: [Corner], edit rng: Rng) {
   proved require keeps_landmarks_apart(self), every _, label in @landmarks { label != landmark }
   proved require @landmarks.size < 2 * max_landmarks
   claim never panics
@@ -141,10 +173,7 @@ fn Town.add_pair(edit self, landmark: Landmark, edit rng: Rng) {
     label == landmark or (old @landmarks).get(corner) == label
   }
 
-  free = grid.all_corners().filter(corner => not @landmarks.has(corner))
-  proof landmarks_leave_room(self, grid.all_corners())
-  first = rng.choice(free) else panic("most corners are free")
-  apart = free.filter(corner => corner.x != first.x and corner.y != first.y)
+  apart = @free_corners(reserved).filter(corner => corner.x != first.x and corner.y != first.y)
   proof some_free_corner_is_apart(self, first)
   @set_landmark(first, landmark)
   @set_landmark(rng.choice(apart) else panic("most corners are free"), landmark)

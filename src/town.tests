@@ -44,3 +44,14 @@ test "a town has two each of up to ten landmarks, never in line" (seed: u32, off
     expect sites is [a, b] and a.x != b.x and a.y != b.y
   }
 }
+
+test "a town that's full of pairs has as many gaps in its streets as any other" (seed: u32) {
+  var rng = random.new(seed)
+  pairs = List.filled_by(5, at => Pair { first: "a{at}", second: "b{at}" })
+  town = Town.generate(pairs.flat_map(pair => [pair.first, pair.second]), edit rng, pairs)
+  blocks = grid.all_corners().sum(corner => {
+    [Heading.east, Heading.south].count(heading => town.has_street(Pose { corner, heading }))
+  })
+
+  expect town.is_well_formed() and blocks == 84 - 12
+}
