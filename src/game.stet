@@ -154,7 +154,7 @@ pub fn Game.new(take book: Phrasebook, seed: Int) -> Game {
 
   // She begins beside a passerby, so that the first thing to do is to ask.
   pose = Pose { corner: errand.passersby[0].corner, heading: :north }
-  Game { book, town, pose, errand, notebook: Notebook.new(), rng }
+  Game { book, town, pose, errand, notebook: Notebook.new(in_town), rng }
 }
 
 pub fn Game.turn(edit self, side: Side) {
@@ -258,7 +258,8 @@ pub fn Game.knock(edit self) {
 
   if @can_knock() and @attempt is some(held) {
     verdict = diagnosis.judge(@town, held.reply.steps, held.reply.way, held.route())
-    @notebook.record(held.reply.steps, verdict)
+    tested = pairs.tested_words(@town, @notebook.pairs, held.reply.steps, held.reply.way)
+    @notebook.record(held.reply.steps, verdict, tested)
     @finished += 1
     if verdict.is_delivered() { @delivered += 1 }
     @verdict = verdict

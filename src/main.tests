@@ -134,3 +134,14 @@ test "a bad pair is refused like any mistake" {
   expect main() == 1 and Stdout.out.is_empty()
   expect Log.lines == [`bakery: in the phrase file, line 1: there's no landmark "museum"`]
 }
+
+test "a pair's line on quitting has its words in the order of its labels" {
+  run_as_written()
+  Env.arguments = ["class.txt", "--seed", "3"]
+  Fs.files["class.txt"] = concat(["pair = Library | bookshop\n", unpaired_sample()])
+  Stdin.after(1s, "a\x1b[A\x1b[D\x1b[D\x1b[A\rq")
+  expect main() == 0
+  expect Stdout.out.ends_with(
+    "You delivered 0 of 1.\n“la biblioteca” and “la librería”: told apart 0, mixed up 0.\n"
+  )
+}

@@ -1,7 +1,7 @@
 // The words that the student seems to mix up.
 import ./diagnosis { Misreading, Verdict }
 import ./directions { Step }
-import ./words { Word }
+import ./words { Landmark, Pair, Word }
 
 // Doubt is how many more times she has to get a word right before it stops being drilled. It has a
 // ceiling, so that a word that she has finally learned doesn't crowd out the others for long.
@@ -13,12 +13,22 @@ pub type Doubt = Int where 0 <= it <= max_doubt
 
 pub data Entry { taken_for: Word, doubt: Doubt }
 
+// How many errands have shown that she tells a pair's words apart, and how many that she doesn't.
+pub data Tally { told_apart: Size = 0, mixed_up: Size = 0 }
+
 pub type Notebook {
   pub readonly entries: Map<Word, Entry>,
-  pub readonly met: Set<Word>,  // every word of every errand so far
+  pub readonly met: Set<Word>,         // every word of every errand so far
+  pub readonly pairs: List<Pair>,      // those that the town has
+  pub readonly tested: Set<Landmark>,  // every paired word that an errand has tested
+  tallies: Map<Pair, Tally>,
 }
 
-pub fn Notebook.new() -> Notebook { Notebook { entries: Map(), met: Set() } }
+pub fn Notebook.new(pairs: [Pair] = []) -> Notebook {
+  Notebook { entries: Map(), met: Set(), pairs, tested: Set(), tallies: Map() }
+}
+
+pub fn Notebook.tally(self, pair: Pair) -> Tally { @tallies.get(pair) else Tally {} }
 
 pub fn Notebook.doubt(self, word: Word) -> Doubt { @entries.get(word)?.doubt else 0 }
 
@@ -67,8 +77,28 @@ pub spec fn is_recorded(
   }
 }
 
-pub fn Notebook.record(edit self, steps: [Step], verdict: Verdict) {
+// Whether each pair's counts have grown by just what this one errand showed.
+pub spec fn is_tallied(
+  before: Notebook,
+  after: Notebook,
+  verdict: Verdict,
+  tested: [Landmark],
+) -> Bool {
+  every pair in before.pairs {
+    (one, other) = (Word.landmark(pair.first), Word.landmark(pair.second))
+    is_told_apart = verdict is :followed and (tested.has(pair.first) or tested.has(pair.second))
+    is_mixed_up = verdict is :misread(blamed)
+      and blamed.any(each => mixes_up(each, one, other) or mixes_up(each, other, one))
+
+    after.tally(pair).told_apart == before.tally(pair).told_apart + Int(is_told_apart)
+      and after.tally(pair).mixed_up == before.tally(pair).mixed_up + Int(is_mixed_up)
+  }
+}
+
+// `tested` has the paired words that the steps test.
+pub fn Notebook.record(edit self, steps: [Step], verdict: Verdict, tested: [Landmark] = []) {
   claim is_recorded(old self, self, steps, verdict)
+  claim is_tallied(old self, self, verdict, tested), @pairs == old @pairs
 
   // A word that's blamed is in doubt afterward, and no other word's doubt grows.
   claim every word: Word {
@@ -90,11 +120,29 @@ pub fn Notebook.record(edit self, steps: [Step], verdict: Verdict) {
 
   used = directions.words_of(steps)
   @met.extend(used)
+  @tested.extend(tested)
+  @tallies = Map.of(@pairs, pair => (pair, counted(@tally(pair), pair, verdict, tested)))
   match verdict {
     :followed => @credit(used)
     :misread(blamed) => @blame(blamed)
     :detoured | :unexplained => {}  // Her route says nothing about any one word.
   }
+}
+
+fn counted(take tally: Tally, pair: Pair, verdict: Verdict, tested: [Landmark]) -> Tally {
+  match verdict {
+    :followed if tested.any(label => pair.has(label)) => tally.told_apart += 1
+    :misread(blamed) if blamed.any(each => confuses(each, pair)) => tally.mixed_up += 1
+    else => {}
+  }
+
+  tally
+}
+
+fn confuses(misreading: Misreading, pair: Pair) -> Bool {
+  misreading.word is :landmark(label)
+    and pair.has(label)
+    and misreading.taken_for == :landmark(pair.partner_of(label))
 }
 
 fn Notebook.credit(edit self, understood: [Word]) {

@@ -43,3 +43,52 @@ test "a word that two misreadings name is blamed once" {
   shared.record([], :misread([either[0], either[1], mix_up(left, right)]))
   expect notebook.doubt(second) == 3 and shared.doubt(second) == 2 and shared.doubt(left) == 2
 }
+
+const shops = Pair { first: "bookshop", second: "library" }
+const foods = Pair { first: "bakery", second: "butcher" }
+const bookshop = Word.landmark("bookshop")
+const library = Word.landmark("library")
+const to_bookshop = [Step { landmark: "bookshop" }]
+
+test "a pair is told apart only when she follows a test of it, word for word" {
+  var notebook = Notebook.new([shops, foods])
+  notebook.record(to_bookshop, :followed)
+  expect notebook.tested.is_empty()
+
+  notebook.record(to_bookshop, each(Verdict.detoured, Verdict.unexplained), ["bookshop"])
+  expect notebook.tally(shops) == Tally {} and notebook.tested == Set.of(["bookshop"])
+
+  notebook.record(to_bookshop, :followed, ["bookshop"])
+  notebook.record([Step { landmark: "library" }], :followed, ["library"])
+  expect notebook.tally(shops) == Tally { told_apart: 2 } and notebook.tally(foods) == Tally {}
+}
+
+test "one errand can tell two pairs apart" {
+  var notebook = Notebook.new([shops, foods])
+  steps = [Step { landmark: "butcher", side: :left }, to_bookshop[0]]
+  notebook.record(steps, :followed, ["bookshop", "butcher"])
+  expect notebook.pairs.all(pair => notebook.tally(pair) == Tally { told_apart: 1 })
+}
+
+test "a knock that blames reading either word as the other counts once, alone or shared" {
+  var notebook = Notebook.new([shops, foods])
+  notebook.record(
+    [],
+    :misread(
+      each<List<Misreading>>(
+        [mix_up(bookshop, library)],
+        [mix_up(left, right), mix_up(library, bookshop)],
+        [mix_up(bookshop, library, is_mutual: true)],
+        [mix_up(bookshop, library), mix_up(library, bookshop)],
+      )
+    ),
+  )
+  expect notebook.tally(shops) == Tally { mixed_up: 1 } and notebook.tally(foods) == Tally {}
+}
+
+test "taking a paired word for some other landmark isn't mixing up the pair" {
+  var notebook = Notebook.new([shops, foods])
+  blamed = [mix_up(bookshop, :landmark("bakery")), mix_up(:landmark("bank"), library)]
+  notebook.record(to_bookshop, :misread(blamed), ["bookshop"])
+  expect notebook.pairs.all(pair => notebook.tally(pair) == Tally {})
+}

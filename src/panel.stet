@@ -83,6 +83,15 @@ pub fn summary(game: Game) -> List<Text> {
     lines.push("Practice {defined(game.book, word)}, which you may have read as {other.meaning()}.")
   }
 
+  for pair in game.notebook.pairs {
+    tally = game.notebook.tally(pair)
+    (first, second) =
+      (game.book.spelling(:landmark(pair.first)), game.book.spelling(:landmark(pair.second)))
+    lines.push(
+      "“{first}” and “{second}”: told apart {tally.told_apart}, mixed up {tally.mixed_up}."
+    )
+  }
+
   lines
 }
 

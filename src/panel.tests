@@ -1,7 +1,7 @@
 import random
 import ./grid { Corner, Pose, Side }
 import ./pairs
-import ./students { follow_directions, sample_game, walk_as_read, unpaired_game }
+import ./students { book_with_pairs, follow_directions, sample_game, walk_as_read, unpaired_game }
 import ./town { Town }
 
 fn text_of(paragraph: [Run]) -> Text { paragraph.map(run => run.text).join("") }
@@ -70,8 +70,12 @@ test "the review names and marks the word that she misread, and no other" {
     marked = paragraphs.flat_map(each => each.filter(run => run.style == blamed_style))
     expect text_of(paragraphs[0]) == "Your route fits reading “izquierda” as right. It means left."
     expect text_of(marked) == "izquierda"
-    expect summary(game)
-      == ["You delivered 0 of 1.", "Practice “izquierda” (left), which you may have read as right."]
+    expect summary(game) == [
+      "You delivered 0 of 1.",
+      "Practice “izquierda” (left), which you may have read as right.",
+      "“la librería” and “la biblioteca”: told apart 0, mixed up 0.",
+      "“la panadería” and “la carnicería”: told apart 0, mixed up 0.",
+    ]
 
     game.next_errand()
     expect text_of(describe(game).paragraphs[4]) == "Watch for: izquierda"
@@ -163,4 +167,16 @@ test "each sentence has its own gloss" {
   paragraphs = glossed(bakery_reply(sample_game(0).book))
   expect text_of(paragraphs[0]).ends_with(".  (first left after the bakery)")
   expect text_of(paragraphs[1]) == "Siga recto hasta la tercera esquina.  (third corner)"
+}
+
+test "of six pairs, the five in town get a line each, in the file's order" {
+  var game = Game.new(book_with_pairs(6), each(1..=10))
+  game.ask()
+  stray(edit game)
+  game.knock()
+  in_town = game.town.landmark_labels()
+  expected = [0, 2, 4, 6, 8, 10]
+    .filter(number => in_town.has("shop {number}"))
+    .map(number => "“s{number + 1}” and “s{number}”: told apart 0, mixed up 0.")
+  expect expected.size == 5 and summary(game)[1..] == expected
 }
