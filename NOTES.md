@@ -63,7 +63,8 @@
   other, alone or shared, in a test or not. An errand counts once at most for a pair.
 - Nothing is saved between runs, so each starts with no score and no word in doubt.
 - Directions have two sentences at first, three after two deliveries and four after six. They may
-  be longer sooner, to reach a word that's in doubt.
+  be longer sooner, to reach a word that's in doubt, or at a rare corner where none so short lead
+  to a door.
 - A phrase file is refused if two words are spelled alike, or two labels are, or one is empty. That
   ignores case, invisible characters, and which spaces make a gap. So is a file with a control
   character that doesn't end a line, or a text-direction mark, which the screen couldn't show as

@@ -4,7 +4,7 @@ import ./students {
 }
 
 test "a student who follows the directions delivers, and they get longer" {
-  var game = sample_game(each(0..5)), lengths = List<Int>()
+  var game = unpaired_game(each(0..5)), lengths = List<Int>()
   for _ in 0..8 {
     ask_the_way(edit game)
     lengths.push(attempt_of(game).reply.steps.size)

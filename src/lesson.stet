@@ -1,13 +1,16 @@
 // Chooses the directions that begin an errand, and with them its door. Of many random sets, it
-// picks the one that best tests the words that are in doubt.
+// picks the one that best tests the words that are in doubt, and after those, the paired words that
+// haven't been tested.
 import random { Rng }
 import ./diagnosis { Misreading }
 import ./directions { Step, Way }
 import ./grid { Corner, Pose, width }
 import ./notebook { Notebook }
+import ./pairs
 import ./phrasebook { Pattern }
 import ./planner
 import ./town { Town, has_no_dead_end, is_in_one_piece }
+import ./words { Word }
 
 const tries = 200
 const max_length = 4
@@ -15,6 +18,7 @@ const max_length = 4
 // What a set of directions scores. A word in doubt counts for far more than the rest.
 const points_for_doubted_word = 60  // for each degree of doubt
 const points_for_same_trap = 30     // for each degree too, if she could make her last mistake again
+const points_for_mention = 20       // for each degree instead, if it's paired and isn't tested
 const points_for_mirror = 12        // if someone who swaps left and right could walk it
 const points_for_featured_pattern = 8
 const points_for_new_word = 1   // for each word that she has met, so that the last few get a turn
@@ -49,13 +53,15 @@ pub fn choose(town: Town, request: Request, notebook: Notebook, edit rng: Rng) -
   claim answers(town, request, result)
 
   // A landmark that's in doubt may be farther away than the usual directions reach.
-  all_doubt = notebook.doubted().sum(word => notebook.doubt(word))
-  var best: List<Step>? = none, best_doubt = -1
+  all_doubt = notebook.doubted().sum(word => notebook.doubt(word)) + mirror_doubt(notebook)
+  var best: List<Step>? = none, best_doubt = (-1, -1)
   for length in request.length..=max(request.length, max_length) {
-    steps = best_of_length(town, request, length, notebook, edit rng) else continue
-    doubt = directions.words_of(steps).sum(word => notebook.doubt(word))
-    if doubt > best_doubt { (best, best_doubt) = (steps, doubt) }
-    if best_doubt == all_doubt { break }
+    found = best_of_length(town, request, length, notebook, edit rng) else continue
+
+    // If none of them tests a paired word, it's still better to name it.
+    doubt = (found.doubt, directions.words_of(found.steps).sum(word => notebook.doubt(word)))
+    if doubt > best_doubt { (best, best_doubt) = (found.steps, doubt) }
+    if best_doubt.0 == all_doubt { break }
   }
 
   if best is some(steps) { return steps }
@@ -76,16 +82,32 @@ proof fn some_corner_is_free(occupied: [Corner]) {
   }
 }
 
+// Tests of pairs take errands that would have caught a student who swaps left and right. To make up
+// for that, in a town with pairs, the doubt of a side counts again if she could walk the mirror
+// image.
+fn mirror_doubt(notebook: Notebook) -> Int {
+  if notebook.pairs.is_empty() { return 0 }
+  notebook.doubt(:side(:left)) + notebook.doubt(:side(:right))
+}
+
+data Candidate {
+  steps: List<Step>,
+  is_first_test: Bool,  // whether it tests a paired word that hasn't been tested
+  doubt: Int,           // how much of the notebook's doubt it puts to the test
+  doubt_points: Int,    // the part of `points` that's for words in doubt
+  points: Int,
+}
+
 fn best_of_length(
   town: Town,
   request: Request,
   length: u8,
   notebook: Notebook,
   edit rng: Rng,
-) -> List<Step>? {
+) -> Candidate? {
   proved require request.patterns.size > 0
   claim never panics
-  claim if result is some(steps) { answers(town, request, steps) }
+  claim if result is some(best) { answers(town, request, best.steps) }
 
   (from, patterns) = (request.from, request.patterns)
   wanted: List<Text> =
@@ -93,20 +115,91 @@ fn best_of_length(
 
   // Each errand favors one pattern, or the same few would always score best.
   featured = patterns[rng.below(patterns.size)]
-  var scored = List<(Int, List<Step>)>()
+  var candidates = List<Candidate>()
   for _ in 0..tries {
     steps = planner.wander(town, patterns, from, length, edit rng, wanted) else continue
-    way = directions.follow(town, from, steps) else panic("the planner's steps can be followed")
-    prove every leg in way.legs { leg.from.advanced(leg.blocks) is not none }
-    if crosses_itself(way.route() + [from.corner]) { continue }
-    if request.occupied.has(way.end().corner) { continue }
-
-    var points = score(town, steps, way, notebook) + rng.below(points_by_chance)
-    if steps.any(step => featured.fits(step)) { points += points_for_featured_pattern }
-    scored.push((points, steps))
+    candidates.push(rate(town, request, steps, featured, notebook, edit rng) else continue)
   }
 
-  (try scored.max_by(each => each.0)).1
+  for steps in find_tests(town, request, length, notebook, edit rng) {
+    candidates.push(rate(town, request, steps, featured, notebook, edit rng) else continue)
+  }
+
+  // A word's first test wins, unless it does less for the words in doubt.
+  best = try candidates.max_by(each => each.points)
+  first_tests =
+    candidates.filter(each => each.is_first_test and each.doubt_points >= best.doubt_points)
+  first_tests.max_by(each => each.points) else best
+}
+
+// Returns directions that test a paired word that's in doubt, or that hasn't been tested. There are
+// too few of them to find by chance.
+fn find_tests(
+  town: Town,
+  request: Request,
+  length: u8,
+  notebook: Notebook,
+  edit rng: Rng,
+) -> List<List<Step>> {
+  claim never panics
+  claim every steps in result {
+    steps.size == length and any end: Pose {
+      planner.leads_to(town, request.patterns, request.from, steps, end)
+    }
+  }
+
+  sought = notebook.pairs
+    .flat_map(pair => [pair.first, pair.second])
+    .filter(label => notebook.doubt(:landmark(label)) > 0 or not notebook.tested.has(label))
+  if sought.is_empty() { return [] }
+
+  (from, patterns) = (request.from, request.patterns)
+  planner.routes_naming(town, patterns, from, length, sought, edit rng).filter(steps => {
+    way = directions.follow(town, from, steps) else panic("the planner's steps can be followed")
+    pairs.tested_words(town, notebook.pairs, steps, way).any(label => sought.has(label))
+  })
+}
+
+// Returns none if the steps won't do for an errand.
+fn rate(
+  town: Town,
+  request: Request,
+  steps: [Step],
+  featured: Pattern,
+  notebook: Notebook,
+  edit rng: Rng,
+) -> Candidate? {
+  proved require steps.size <= 255
+  proved require any end: Pose {
+    planner.leads_to(town, request.patterns, request.from, steps, end)
+  }
+
+  claim never panics
+  claim if result is some(rated) { answers(town, request, rated.steps) }
+
+  from = request.from
+  way = directions.follow(town, from, steps) else panic("the planner's steps can be followed")
+  prove every leg in way.legs { leg.from.advanced(leg.blocks) is not none }
+  if crosses_itself(way.route() + [from.corner]) { return none }
+  if request.occupied.has(way.end().corner) { return none }
+
+  open_traps = traps(town, steps, way)
+  tested = pairs.tested_words(town, notebook.pairs, steps, way)
+  exercised = notebook.exercised(steps, tested)
+  mirrored = if has_mirror(steps, open_traps) { mirror_doubt(notebook) } else { 0 }
+  doubt_points =
+    score_doubts(steps, exercised, open_traps, notebook) + mirrored * points_for_doubted_word
+
+  var points =
+    doubt_points + score(town, steps, way, open_traps, notebook) + rng.below(points_by_chance)
+  if steps.any(step => featured.fits(step)) { points += points_for_featured_pattern }
+  Candidate {
+    steps,
+    is_first_test: tested.any(label => not notebook.tested.has(label)),
+    doubt: exercised.sum(word => notebook.doubt(word)) + mirrored,
+    doubt_points,
+    points,
+  }
 }
 
 fn crosses_itself(corners: [Corner]) -> Bool { Set.of(corners).size < corners.size }
@@ -119,12 +212,47 @@ fn traps(town: Town, steps: [Step], way: Way) -> List<Misreading> {
   })
 }
 
-fn score(town: Town, steps: [Step], way: Way, notebook: Notebook) -> Int {
+// Whether someone who swaps left and right would get to a wrong door.
+fn has_mirror(steps: [Step], open_traps: [Misreading]) -> Bool {
+  mirrored = steps.map(step => Step { ..step, side: step.side.map(side => side.opposite) })
+  open_traps.any(trap => trap.as_read == mirrored)
+}
+
+fn score_doubts(
+  steps: [Step],
+  exercised: [Word],
+  open_traps: [Misreading],
+  notebook: Notebook,
+) -> Int {
+  proved require steps.size <= 255
+  claim never panics
+  claim 0 <= result < 1 << 32
+
+  var points = 0
+  for done, word in directions.words_of(steps) {
+    // This loose bound only shows that the sum can't overflow.
+    invariant 0 <= points <= done << 16
+
+    entry = notebook.entries.get(word) else continue
+    if exercised.has(word) {
+      points += entry.doubt * points_for_doubted_word
+      if open_traps.any(trap => trap.word == word and trap.taken_for == entry.taken_for) {
+        points += entry.doubt * points_for_same_trap
+      }
+    } else {
+      points += entry.doubt * points_for_mention
+    }
+  }
+
+  points
+}
+
+// The points that don't depend on what's in doubt.
+fn score(town: Town, steps: [Step], way: Way, open_traps: [Misreading], notebook: Notebook) -> Int {
   proved require directions.is_way(town, steps, way), steps.size <= 255
   claim never panics
   claim 0 <= result < 1 << 62
 
-  open_traps = traps(town, steps, way)
   var points = points_for_block * way.route().size
   for done, word in directions.words_of(steps) {
     // This loose bound only shows that the sum can't overflow.
@@ -132,15 +260,8 @@ fn score(town: Town, steps: [Step], way: Way, notebook: Notebook) -> Int {
 
     if not notebook.met.has(word) { points += points_for_new_word * notebook.met.size }
     if open_traps.any(trap => trap.word == word) { points += points_for_open_word }
-
-    entry = notebook.entries.get(word) else continue
-    points += entry.doubt * points_for_doubted_word
-    if open_traps.any(trap => trap.word == word and trap.taken_for == entry.taken_for) {
-      points += entry.doubt * points_for_same_trap
-    }
   }
 
-  mirrored = steps.map(step => Step { ..step, side: step.side.map(side => side.opposite) })
-  if open_traps.any(trap => trap.as_read == mirrored) { points += points_for_mirror }
+  if has_mirror(steps, open_traps) { points += points_for_mirror }
   points
 }

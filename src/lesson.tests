@@ -2,8 +2,9 @@
 import ./game { Game }
 import ./students {
   ask_the_way, attempt_of, follow_directions, sample_game, unpaired_game, walk_as_read, walk_route,
+  swapped, way_as_read, words_under_test,
 }
-import ./words { Kind, Word }
+import ./words { Kind, Pair }
 
 const towns = 20
 
@@ -105,4 +106,118 @@ test "there are directions even when none has the right length" {
   steps = choose(Town.full(), request, Notebook.new(), edit rng)
   expect directions.follow(Town.full(), from, steps) is some(way)
     and way.end().corner != from.corner
+}
+
+const shops = Pair { first: "bookshop", second: "library" }
+const foods = Pair { first: "bakery", second: "butcher" }
+
+// Walks the directions as she understands them if that can be done, or else as they're meant, and
+// knocks. Returns the misreadings that are blamed.
+fn blamed_for(edit game: Game, understand: fn(Step) -> Step) -> List<Misreading> {
+  way = way_as_read(game, understand) else attempt_of(game).reply.way
+  walk_route(edit game, way.route())
+  game.knock()
+  verdict = copy game.verdict
+  game.next_errand()
+  if verdict is some(:misread(blamed)) { blamed } else { [] }
+}
+
+// Whether directions of this length could only take her to a passerby, where there's no door.
+fn is_cramped(game: Game, length: Int) -> Bool {
+  var rng = random.new(0)
+  for _ in 0..1000 {
+    steps = planner.wander(game.town, Pattern.all, game.pose, length, edit rng) else continue
+    way = directions.follow(game.town, game.pose, steps) else panic("these can be followed")
+    if game.errand.passerby_at(way.end().corner) is none { return false }
+  }
+
+  true
+}
+
+test "a student who makes no mistakes is tested on both pairs, with no longer directions" {
+  set_time_limit(600s)
+  var towns_with_both = 0
+  for seed in 1..=100 {
+    var game = sample_game(seed), tested = Set<Text>()
+    for length in [2, 2, 3, 3, 3, 3, 4, 4, 4, 4] {
+      ask_the_way(edit game)
+      tested.extend(words_under_test(game))
+      expect attempt_of(game).reply.steps.size == length or is_cramped(game, length)
+      expect blamed_for(edit game, step => step).is_empty()
+    }
+
+    if [shops, foods].all(pair => tested.any(label => pair.has(label))) { towns_with_both += 1 }
+  }
+
+  expect towns_with_both >= 90
+}
+
+fn is_paired(word: Word) -> Bool {
+  word is :landmark(label) and (shops.has(label) or foods.has(label))
+}
+
+test "one who swaps librería and biblioteca is blamed for it, and then tested again" {
+  set_time_limit(600s)
+  var towns_with_blame = 0, errands_in_doubt = 0, retests = 0
+  for seed in 1..=100 {
+    var game = sample_game(seed), is_blamed = false
+    for _ in 0..10 {
+      ask_the_way(edit game)
+      doubted = game.notebook.doubted()
+      if not doubted.is_empty() and doubted.all(word => is_paired(word)) {
+        errands_in_doubt += 1
+        if words_under_test(game).any(label => doubted.has(:landmark(label))) { retests += 1 }
+      }
+
+      for each in blamed_for(edit game, step => swapped(step, shops)) {
+        if [each.word, each.taken_for].all(word => shops.has(word.meaning())) { is_blamed = true }
+      }
+    }
+
+    if is_blamed { towns_with_blame += 1 }
+  }
+
+  expect towns_with_blame >= 90
+  expect errands_in_doubt >= 100 and 3 * retests >= 2 * errands_in_doubt
+}
+
+test "one who swaps left and right is blamed in seven errands in ten, though there are pairs" {
+  set_time_limit(600s)
+  var errands_with_blame = 0
+  for seed in 1..=100 {
+    var game = sample_game(seed)
+    for _ in 0..10 {
+      ask_the_way(edit game)
+      blamed =
+        blamed_for(edit game, step => Step { ..step, side: step.side.map(side => side.opposite) })
+      if blamed.any(each => each.word.kind() == :side) { errands_with_blame += 1 }
+    }
+  }
+
+  expect errands_with_blame >= 700
+}
+
+test "a word's first test is chosen, unless that would pass over a word in doubt" {
+  // Only "turn left, and go to the bookshop" is a test, and the bank is on her right.
+  var rng = random.new(each(0..5)), town = Town.full(), notebook = Notebook.new([shops])
+  town.set_landmark(Corner { x: 2, y: 3 }, "library")
+  town.set_landmark(Corner { x: 0, y: 3 }, "bookshop")
+  town.set_landmark(Corner { x: 4, y: 3 }, "bank")
+  from = Pose { corner: Corner { x: 3, y: 3 }, heading: :north }
+  patterns: List<Pattern> = [:turn, :go_to_corner, :go_to_landmark]
+  request = Request { from, length: 2, patterns, occupied: [from.corner] }
+  notebook.record([Step { landmark: "library" }], :followed, ["library"])
+  expect choose(town, request, notebook, edit rng)
+    == [Step { side: :left }, Step { landmark: "bookshop" }]
+
+  mix_up = Misreading {
+    word: :landmark("bank"),
+    taken_for: :landmark("library"),
+    is_mutual: false,
+    as_read: [],
+  }
+
+  notebook.record([], :misread([mix_up]))
+  expect choose(town, request, notebook, edit rng)
+    == [Step { side: :right }, Step { landmark: "bank" }]
 }

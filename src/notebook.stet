@@ -39,6 +39,15 @@ pub fn Notebook.doubted(self) -> List<Word> {
   @entries.keys().filter(word => @doubt(word) > 0).sorted_by(word => -@doubt(word))
 }
 
+// The words that she'd show that she knows, if she followed the steps. `tested` has the paired
+// words that they test. She could follow any other paired word without telling it from its partner.
+pub fn Notebook.exercised(self, steps: [Step], tested: [Landmark]) -> List<Word> {
+  directions.words_of(steps).filter(word => {
+    :landmark(label) = word else return true
+    tested.has(label) or not @pairs.any(pair => pair.has(label))
+  })
+}
+
 spec fn blames(misreading: Misreading, word: Word) -> Bool {
   misreading.word == word or (misreading.is_mutual and misreading.taken_for == word)
 }

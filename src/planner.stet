@@ -124,9 +124,27 @@ fn options(town: Town, patterns: [Pattern], at: Progress) -> List<Option> {
   found
 }
 
-// Returns `length` random steps, or none if they ran into a corner. Each step but the last turns,
-// or leads up to a turn, and the last walks to a door. Any of the `wanted` landmarks that comes in
-// sight is named, since chance alone seldom finds a particular one.
+// The patterns that can come after `steps`, if `remaining` more are to follow. Each step but the
+// last turns, or leads up to a turn, and the last walks to a door.
+fn next_patterns(
+  patterns: [Pattern],
+  steps: [Step],
+  at: Progress,
+  remaining: Int,
+) -> List<Pattern> {
+  claim every pattern in result { patterns.has(pattern) }
+
+  must_turn = not steps.is_empty() and not at.has_just_turned
+  patterns.filter(pattern => match remaining {
+    0 => not pattern.side
+    _ if must_turn => pattern == :turn
+    1 => pattern.side
+    else => true
+  })
+}
+
+// Returns `length` random steps, or none if they ran into a corner. Any of the `wanted` landmarks
+// that comes in sight is named, since chance alone seldom finds a particular one.
 pub fn wander(
   town: Town,
   patterns: [Pattern],
@@ -144,15 +162,7 @@ pub fn wander(
   for remaining in reverse 0..length {
     invariant leads_to(town, patterns, from, steps, at.pose)
 
-    must_turn = not steps.is_empty() and not at.has_just_turned
-    allowed = patterns.filter(pattern => match remaining {
-      0 => not pattern.side
-      _ if must_turn => pattern == :turn
-      1 => pattern.side
-      else => true
-    })
-
-    var possible = options(town, allowed, at)
+    var possible = options(town, next_patterns(patterns, steps, at, remaining), at)
     preferred = possible.filter(option => {
       option.step.landmark is some(landmark)
         and wanted.has(landmark)
@@ -171,6 +181,51 @@ pub fn wander(
   }
 
   steps
+}
+
+// Some directions so far, and the first of the wanted landmarks that they name.
+data Draft { steps: List<Step>, at: Progress, named: Landmark? }
+
+// Returns directions of `length` steps for every route that lets them name a `wanted` landmark,
+// once for each landmark and each step that could name it. The rest of their wording is left to
+// chance.
+pub fn routes_naming(
+  town: Town,
+  patterns: [Pattern],
+  from: Pose,
+  length: Int,
+  wanted: [Landmark],
+  edit rng: Rng,
+) -> List<List<Step>> {
+  claim every steps in result {
+    steps.size == max(length, 0) and any end: Pose { leads_to(town, patterns, from, steps, end) }
+  }
+
+  var drafts: List<Draft> = [Draft { steps: [], at: Progress { pose: from }, named: none }]
+  for remaining in reverse 0..length {
+    var longer = List<Draft>()
+    for Draft { steps, at, named } in drafts {
+      var possible = options(town, next_patterns(patterns, steps, at, remaining), at)
+      rng.shuffle(edit possible)
+
+      var seen = Set<(Progress, Landmark?)>()
+      for option in possible {
+        first = if named is none and option.step.landmark is some(label) and wanted.has(label) {
+          some(label)
+        } else {
+          named
+        }
+
+        if seen.add((option.after, first)) {
+          longer.push(Draft { steps: steps + [option.step], at: option.after, named: first })
+        }
+      }
+    }
+
+    drafts = longer
+  }
+
+  drafts.filter(draft => draft.named is not none).map(draft => draft.steps)
 }
 
 // Returns directions to `door` in as few steps as possible. The last one walks up to it.

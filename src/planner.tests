@@ -94,3 +94,19 @@ test "there are directions to a door behind her, when the only street to it is t
   door = Corner { x: 2, y: 1 }
   expect destination(town, from, shortest(town, fewest_patterns, from, door, edit rng)) == door
 }
+
+test "each route that can name a wanted landmark is found, and can be followed" (
+  seed: u32,
+  from: Pose,
+  length: Length,
+) {
+  var rng = random.new(seed)
+  town = generated(edit rng)
+  found = routes_naming(town, Pattern.all, from, length, ["a"], edit rng)
+  doors = found.map(steps => destination(town, from, steps))
+  expect found.all(steps => steps.size == length and steps.any(step => step.landmark == "a"))
+  for _ in 0..20 {
+    steps = wander(town, Pattern.all, from, length, edit rng, ["a"]) else continue
+    if steps.any(step => step.landmark == "a") { expect doors.has(destination(town, from, steps)) }
+  }
+}

@@ -5,13 +5,16 @@ import ./grid { Corner, Heading, Pose, width }
 // The rows and columns that aren't at the edge of town. Passersby stand where two of them cross.
 pub type Line = Int where 1 <= it <= width - 2
 
-// How many blocks on from where a site begins, which is one in from the edge.
+// How many blocks on from a site's start, which is one in from the edge.
 pub type Offset = Int where 0 <= it <= width - 2
 
-// Someone at its start has the pair's first landmark `near` blocks ahead, and its second `far`
-// blocks ahead. There's a corner beyond that, for "the first left after" it to lead to.
-pub data Site { line: Line, heading: Heading, near: Offset, far: Offset }
-  where 0 < near < far < width - 2
+// Where the pair's first and second landmarks go. They're in the middle of the street, so that she
+// can come at them from either end. If they were next door, a student who counts one too many would
+// often seem to have mixed them up.
+pub const near = 1
+pub const far = 3
+
+pub data Site { line: Line, heading: Heading }
 
 pub fn Site.pose(self, blocks: Offset) -> Pose {
   corner = match @heading {
@@ -24,9 +27,9 @@ pub fn Site.pose(self, blocks: Offset) -> Pose {
   Pose { corner, heading: @heading }
 }
 
-// Where a passerby could stand, and then where the two landmarks go.
+// Its start, which is left free for a passerby, and then where the two landmarks go.
 pub fn Site.corners(self) -> List<Corner> {
-  [@pose(0).corner, @pose(@near).corner, @pose(@far).corner]
+  [@pose(0).corner, @pose(near).corner, @pose(far).corner]
 }
 
 // The sites are on different streets that all run the same way, so that none is in another's way.
@@ -46,13 +49,7 @@ pub fn choose(count: Size, edit rng: Rng) -> List<Site> {
 
   var sites = List<Site>()
   for line in rng.sample(List.filled_by(width - 2, at => at + 1), count) {
-    near = rng.between(1, width - 4)
-    sites.push(Site {
-      line,
-      heading: axis[rng.below(2)],
-      near,
-      far: rng.between(near + 1, width - 3),
-    })
+    sites.push(Site { line, heading: axis[rng.below(2)] })
   }
 
   sites

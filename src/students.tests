@@ -1,8 +1,9 @@
 // Helpers that play the game as a student would, by turning and walking.
-import ./directions { Step }
+import ./directions { Step, Way }
 import ./game { Attempt, Game }
 import ./grid { Corner, Heading, Pose }
 import ./phrasebook { Pattern, Phrasebook }
+import ./words { Landmark, Pair }
 
 pub fn sample_game(seed: Int) -> Game { Game.new(Phrasebook.parse(phrasebook.sample), seed) }
 
@@ -92,4 +93,32 @@ pub fn walk_as_read(edit game: Game, understand: fn(Step) -> Step) -> Bool {
   way = directions.follow(game.town, game.pose, as_read) else return false
   walk_route(edit game, way.route())
   true
+}
+
+// Where she'd go, from where she asked, if she understood the directions this way. It's none if she
+// would meet a wall, or a sentence that does nothing.
+pub fn way_as_read(game: Game, understand: fn(Step) -> Step) -> Way? {
+  reply = attempt_of(game).reply
+  as_read = reply.steps.map(step => understand(step))
+  way = try directions.follow(game.town, reply.way.start, as_read)
+  if way.legs.all(leg => leg.to != leg.from) { way } else { none }
+}
+
+// The step, as it's understood by someone who swaps the pair's two words.
+pub fn swapped(step: Step, pair: Pair) -> Step {
+  if step.landmark == pair.first { return Step { ..step, landmark: pair.second } }
+  if step.landmark == pair.second { return Step { ..step, landmark: pair.first } }
+  step
+}
+
+// The paired words that her directions test. This goes by the rule's own words, and not src/pairs.
+pub fn words_under_test(game: Game) -> List<Landmark> {
+  reply = attempt_of(game).reply
+  named = reply.steps.filter_map(step => step.landmark)
+  game.book.pairs.filter_map(pair => {
+    if named.has(pair.first) == named.has(pair.second) { return none }
+    wrong = try way_as_read(game, step => swapped(step, pair))
+    if wrong.end().corner == reply.door() { return none }
+    if named.has(pair.first) { pair.first } else { pair.second }
+  })
 }

@@ -3,7 +3,7 @@ part town_proofs
 
 import random { Rng }
 import ./grid { Blocks, Corner, Heading, Pose, Side, width }
-import ./site { Site }
+import ./site { Site, far, near }
 import ./words { Landmark, Pair }
 
 // How many of the full grid's 84 blocks of street are built over. The gaps are what make "the
@@ -131,10 +131,7 @@ pub fn Town.generate(landmarks: [Landmark], edit rng: Rng, pairs: [Pair] = []) -
 
   spec bare = town
   reserved = sites.flat_map(each => each.corners())
-  for at, pair in pairs {
-    town.add_twice(pair.first, sites[at].pose(sites[at].near).corner, reserved, edit rng)
-    town.add_twice(pair.second, sites[at].pose(sites[at].far).corner, reserved, edit rng)
-  }
+  for at, pair in pairs { town.add_pair(pair, sites[at], reserved, edit rng) }
 
   others = landmarks.filter(label => not pairs.any(pair => pair.has(label)))
   chosen = rng.sample(others, min(others.size, max_landmarks - 2 * pairs.size))
@@ -153,8 +150,8 @@ pub fn Town.generate(landmarks: [Landmark], edit rng: Rng, pairs: [Pair] = []) -
 // Whether the site's street runs past both landmarks and on to the next corner, and all three of
 // those corners have a street on one side. Any phrase that names a landmark then fits either.
 fn Town.is_open(self, site: Site) -> Bool {
-  turns = [site.near, site.far, site.far + 1]
-  @ahead(site.pose(0), site.far + 1) is not none
+  turns = [near, far, far + 1]
+  @ahead(site.pose(0), far + 1) is not none
     and Side.all.any(side => turns.all(blocks => @has_street_on(site.pose(blocks), side)))
 }
 
@@ -162,9 +159,54 @@ fn Town.free_corners(self, reserved: [Corner]) -> List<Corner> {
   grid.all_corners().filter(corner => not @landmarks.has(corner) and not reserved.has(corner))
 }
 
+// One of each landmark goes on the site. She can't always get to that street facing both, so the
+// other two share a street that crosses it, if one has room.
+fn Town.add_pair(edit self, pair: Pair, site: Site, reserved: [Corner], edit rng: Rng) {
+  (first, second) = (site.pose(near).corner, site.pose(far).corner)
+  free = @free_corners(reserved)
+  var stretches = List<(Pose, Pose)>()
+  for corner in free {
+    for side in Side.all {
+      from = Pose { corner, heading: site.pose(0).turned(side).heading }
+      to = @ahead(from, far - near) else continue
+      if free.has(to.corner) and is_apart(corner, first) and is_apart(to.corner, second) {
+        stretches.push((from, to))
+      }
+    }
+  }
+
+  // The more streets lead into it, the more errands can test the pair there.
+  rng.shuffle(edit stretches)
+  best = stretches.max_by(((from, to)) => @side_streets(from.reversed()) + @side_streets(to))
+  @add_twice(pair.first, first, reserved, edit rng, best.map(ends => ends.0.corner))
+  @add_twice(pair.second, second, reserved, edit rng, best.map(ends => ends.1.corner))
+}
+
+// How many streets she'd pass on either side, if she walked straight on as far as she could.
+fn Town.side_streets(self, from: Pose) -> Int {
+  claim 0 <= result <= 2 * width
+
+  var count = 0
+  for blocks in 1..width {
+    pose = @ahead(from, blocks) else break
+    count += Side.all.count(side => @has_street_on(pose, side))
+  }
+
+  count
+}
+
+fn is_apart(one: Corner, other: Corner) -> Bool { one.x != other.x and one.y != other.y }
+
 // Puts the landmark at `first`, and at a free corner that's not in line, so that no street has
-// both.
-fn Town.add_twice(edit self, landmark: Landmark, first: Corner, reserved: [Corner], edit rng: Rng) {
+// both. That's `preferred`, if it's such a corner.
+fn Town.add_twice(
+  edit self,
+  landmark: Landmark,
+  first: Corner,
+  reserved: [Corner],
+  edit rng: Rng,
+  preferred: Corner? = none,
+) {
   proved require keeps_landmarks_apart(self), every _, label in @landmarks { label != landmark }
   proved require @landmarks.size < 2 * max_landmarks
   claim never panics
@@ -173,10 +215,16 @@ fn Town.add_twice(edit self, landmark: Landmark, first: Corner, reserved: [Corne
     label == landmark or (old @landmarks).get(corner) == label
   }
 
-  apart = @free_corners(reserved).filter(corner => corner.x != first.x and corner.y != first.y)
+  apart = @free_corners(reserved).filter(corner => is_apart(corner, first))
   proof some_free_corner_is_apart(self, first)
+  second = if preferred is some(corner) and apart.has(corner) {
+    corner
+  } else {
+    rng.choice(apart) else panic("most corners are free")
+  }
+
   @set_landmark(first, landmark)
-  @set_landmark(rng.choice(apart) else panic("most corners are free"), landmark)
+  @set_landmark(second, landmark)
 }
 
 // Opens or closes the block in front of `pose`, from both ends. No street leaves the grid.
