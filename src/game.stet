@@ -5,7 +5,7 @@ import ./directions
 import ./errand { Errand }
 import ./grid { Corner, Pose, Side }
 import ./lesson
-import ./notebook { Notebook, is_recorded }
+import ./notebook { Notebook, is_recorded, is_tallied }
 import ./pairs
 import ./phrasebook { Phrasebook }
 import ./planner
@@ -127,7 +127,9 @@ pub type Game {
   // The notebook and the score change only when she's given a verdict, and as that verdict says.
   claim every method {
     if old @verdict is none and @verdict is some(verdict) and @attempt is some(held) {
-      is_recorded(old @notebook, @notebook, held.reply.steps, verdict)
+      tested = pairs.tested_words(@town, @notebook.pairs, held.reply.steps, held.reply.way)
+      is_recorded(old @notebook, @notebook, held.reply.steps, verdict, tested)
+        and is_tallied(old @notebook, @notebook, verdict, tested)
         and @finished == old @finished + 1
         and @delivered == old @delivered + Int(verdict.is_delivered())
     } else {

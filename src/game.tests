@@ -1,6 +1,10 @@
+import ./directions { Step }
+import ./errand { Passerby }
+import ./panel
 import ./phrasebook { Pattern }
 import ./students {
-  ask_the_way, attempt_of, follow_directions, sample_game, thinned_sample, unpaired_game,
+  ask_the_way, attempt_of, follow_directions, sample_game, thinned_sample, unpaired_game, swapped,
+  walk_route, way_as_read, words_under_test,
 }
 
 test "a student who follows the directions delivers, and they get longer" {
@@ -103,6 +107,129 @@ test "errands can be run with any part of a phrase file" (
     follow_directions(edit game)
     game.knock()
     expect game.verdict == :followed
+    game.next_errand()
+  }
+}
+
+const crossroads = Pose { corner: Corner { x: 3, y: 5 }, heading: :north }
+
+// The sample's game, in a town that has every street. Going north from `crossroads`, there's a
+// library at the next corner and a bookshop at the third. Going west, there's only a bookshop.
+fn game_with_shops() -> Game {
+  var game = sample_game(0), town = Town.full()
+  town.set_landmark(Corner { x: 3, y: 4 }, "library")
+  town.set_landmark(Corner { x: 3, y: 2 }, "bookshop")
+  town.set_landmark(Corner { x: 1, y: 5 }, "bookshop")
+  game.town = town
+  game
+}
+
+// Begins an errand at `crossroads`, with these directions and one other passerby.
+fn Game.tell(edit self, steps: [Step]) {
+  @next_errand()
+  @pose = crossroads
+  @errand.passersby = [Passerby { corner: Corner { x: 4, y: 2 }, description: "A postman" }]
+  @attempt = Attempt { speaker: "A nun", reply: Reply.new(@town, @book, @pose, steps, edit @rng) }
+}
+
+fn Game.deliver(edit self, steps: [Step]) {
+  @tell(steps)
+  follow_directions(edit self)
+  @knock()
+  expect @verdict == :followed
+}
+
+const to_bookshop = Step { landmark: "bookshop" }
+
+// She has been sent to the bookshop, and has knocked at the library.
+fn game_with_doubt() -> Game {
+  var game = game_with_shops()
+  game.tell([to_bookshop])
+  game.walk()
+  game.knock()
+  expect game.verdict is some(:misread([only])) and only.taken_for == :landmark("library")
+  game
+}
+
+fn is_watching(take game: Game) -> Bool {
+  game.next_errand()
+  panel.describe(game).paragraphs.any(runs => runs[0].text == "Watch for: la librería")
+}
+
+test "a paired word's doubt falls only when she follows a test of it, word for word" {
+  var game = game_with_doubt()
+  game.deliver([Step { side: :left }, to_bookshop])
+  game.deliver([Step { landmark: "library" }])
+  game.deliver([to_bookshop])
+  game.deliver([to_bookshop])
+  expect is_watching(game)
+
+  game.tell([to_bookshop])
+  walk_route(edit game, [(2, 5), (2, 4), (2, 3), (2, 2), (3, 2)].map(((x, y)) => Corner { x, y }))
+  game.knock()
+  expect game.verdict == :detoured and is_watching(game)
+
+  game.deliver([to_bookshop])
+  expect not is_watching(game)
+  expect panel.summary(game) == [
+    "You delivered 6 of 7.",
+    "“la librería” and “la biblioteca”: told apart 4, mixed up 1.",
+    "“la panadería” and “la carnicería”: told apart 0, mixed up 0.",
+  ]
+}
+
+test "a test counts for nothing if she asks again, and is given other directions" {
+  var game = game_with_doubt()
+  before = copy game.notebook
+  game.tell([Step { landmark: "bookshop", side: :right }, Step { ordinal: :second }])
+  expect words_under_test(game) == ["bookshop"]
+
+  walk_route(edit game, attempt_of(game).reply.way.route()[..4])
+  game.ask()
+  expect attempt_of(game).reply.steps == [Step { ordinal: :first }]
+  follow_directions(edit game)
+  game.knock()
+  expect game.verdict == :followed and game.notebook.entries == before.entries
+  expect game.notebook.pairs.all(pair => game.notebook.tally(pair) == before.tally(pair))
+}
+
+type Habit = follow | ask_again_and_follow | swap | ask_again_and_swap
+
+test "failing a test is always blamed, and only passing one earns credit" (
+  seed: u32,
+  habits: [Habit; 6],
+  dropped: List<Pattern>,
+) {
+  set_time_limit(120s)
+  var game = Game.new(thinned_sample(dropped.first_items(3), 10), seed)
+  for habit in habits {
+    ask_the_way(edit game)
+    if habit is :ask_again_and_follow | :ask_again_and_swap { game.ask() }
+
+    (before, tested) = (copy game.notebook, words_under_test(game))
+    failed = if habit is :swap | :ask_again_and_swap { tested.first() } else { none }
+    if failed is some(label) and before.pairs.first_where(pair => pair.has(label)) is some(pair) {
+      wrong = way_as_read(game, step => swapped(step, pair)) else panic("a test can be misread")
+      walk_route(edit game, wrong.route())
+      game.knock()
+      expect game.verdict is some(:misread(blamed))
+        and blamed.any(each => each.word == :landmark(label))
+      expect game.notebook.tally(pair).mixed_up == before.tally(pair).mixed_up + 1
+    } else {
+      follow_directions(edit game)
+      game.knock()
+    }
+
+    passed: List<Text> = if failed is none { tested } else { [] }
+    for pair in game.book.pairs {
+      expect game.notebook.tally(pair).told_apart
+        == before.tally(pair).told_apart + Int(passed.any(label => pair.has(label)))
+      for label in [pair.first, pair.second] {
+        (was, now) = (before.doubt(:landmark(label)), game.notebook.doubt(:landmark(label)))
+        expect (now < was) == (was > 0 and passed.has(label))
+      }
+    }
+
     game.next_errand()
   }
 }

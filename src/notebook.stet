@@ -42,6 +42,12 @@ pub fn Notebook.doubted(self) -> List<Word> {
 // The words that she'd show that she knows, if she followed the steps. `tested` has the paired
 // words that they test. She could follow any other paired word without telling it from its partner.
 pub fn Notebook.exercised(self, steps: [Step], tested: [Landmark]) -> List<Word> {
+  claim every word: Word {
+    result.has(word) == is_exercised(@pairs, steps, tested, word)
+  }
+
+  claim result.all_distinct(word => word), result.size <= 3 * steps.size
+
   directions.words_of(steps).filter(word => {
     :landmark(label) = word else return true
     tested.has(label) or not @pairs.any(pair => pair.has(label))
@@ -57,10 +63,16 @@ spec fn mixes_up(misreading: Misreading, word: Word, other: Word) -> Bool {
     or (misreading.is_mutual and misreading.taken_for == word and misreading.word == other)
 }
 
+// Whether the steps have the word, and if it's in a pair, test it too.
+spec fn is_exercised(pairs: [Pair], steps: [Step], tested: [Landmark], word: Word) -> Bool {
+  steps.any(step => directions.has_word(step, word))
+    and if word is :landmark(label) and pairs.any(pair => pair.has(label)) { tested.has(label) }
+}
+
 // A word's doubt after a knock. The numbers are those of NOTES.md, and not the constants above.
-spec fn doubt_after(doubt: Int, word: Word, steps: [Step], verdict: Verdict) -> Int {
+spec fn doubt_after(doubt: Int, word: Word, is_exercised: Bool, verdict: Verdict) -> Int {
   match verdict {
-    :followed if steps.any(step => directions.has_word(step, word)) => max(doubt - 1, 0)
+    :followed if is_exercised => max(doubt - 1, 0)
     :misread(blamed) if blamed.any(each => blames(each, word)) =>
       min(doubt + if blamed.all(each => blames(each, word)) { 3 } else { 2 }, 6)
     else => doubt
@@ -73,6 +85,7 @@ pub spec fn is_recorded(
   after: Notebook,
   steps: [Step],
   verdict: Verdict,
+  tested: [Landmark],
 ) -> Bool {
   every word: Word {
     noted = after.entries.get(word)?.taken_for
@@ -82,7 +95,8 @@ pub spec fn is_recorded(
       noted == before.entries.get(word)?.taken_for
     }
 
-    is_noted and after.doubt(word) == doubt_after(before.doubt(word), word, steps, verdict)
+    counts = is_exercised(before.pairs, steps, tested, word)
+    is_noted and after.doubt(word) == doubt_after(before.doubt(word), word, counts, verdict)
   }
 }
 
@@ -106,7 +120,7 @@ pub spec fn is_tallied(
 
 // `tested` has the paired words that the steps test.
 pub fn Notebook.record(edit self, steps: [Step], verdict: Verdict, tested: [Landmark] = []) {
-  claim is_recorded(old self, self, steps, verdict)
+  claim is_recorded(old self, self, steps, verdict, tested)
   claim is_tallied(old self, self, verdict, tested), @pairs == old @pairs
 
   // A word that's blamed is in doubt afterward, and no other word's doubt grows.
@@ -118,21 +132,20 @@ pub fn Notebook.record(edit self, steps: [Step], verdict: Verdict, tested: [Land
     }
   }
 
-  // Doubt falls only when she follows directions that have the word, and then only by one.
+  // Doubt falls only when she follows directions that exercise the word, and then only by one.
   claim every word: Word {
     if @doubt(word) < (old self).doubt(word) {
       verdict is :followed
-        and steps.any(step => directions.has_word(step, word))
+        and is_exercised(@pairs, steps, tested, word)
         and @doubt(word) == (old self).doubt(word) - 1
     }
   }
 
-  used = directions.words_of(steps)
-  @met.extend(used)
+  @met.extend(directions.words_of(steps))
   @tested.extend(tested)
   @tallies = Map.of(@pairs, pair => (pair, counted(@tally(pair), pair, verdict, tested)))
   match verdict {
-    :followed => @credit(used)
+    :followed => @credit(@exercised(steps, tested))
     :misread(blamed) => @blame(blamed)
     :detoured | :unexplained => {}  // Her route says nothing about any one word.
   }
@@ -174,14 +187,14 @@ spec fn is_credited(before: Notebook, after: Notebook, word: Word, is_used: Bool
 
 // Several misreadings may name one word, which is still blamed only once.
 fn Notebook.blame(edit self, blamed: [Misreading]) {
-  claim is_recorded(old self, self, [], :misread(blamed))
+  claim is_recorded(old self, self, [], :misread(blamed), [])
 
   mix_ups = mixed_up(blamed)
   for word, taken_for in mix_ups {
     invariant every other: Word {
       if mix_ups.has(other) and not _rest.has(other) {
         @entries.get(other)?.taken_for == mix_ups.get(other)
-          and @doubt(other) == doubt_after((old self).doubt(other), other, [], :misread(blamed))
+          and @doubt(other) == doubt_after((old self).doubt(other), other, false, :misread(blamed))
       } else {
         @entries.get(other) == (old @entries).get(other)
       }

@@ -92,3 +92,13 @@ test "taking a paired word for some other landmark isn't mixing up the pair" {
   notebook.record(to_bookshop, :misread(blamed), ["bookshop"])
   expect notebook.pairs.all(pair => notebook.tally(pair) == Tally {})
 }
+
+test "a paired word needs a test, whatever she took it for, and any other landmark doesn't" {
+  var notebook = Notebook.new([shops])
+  bank = Word.landmark("bank")
+  notebook.record([], :misread([mix_up(bookshop, bank, is_mutual: true)]))
+  notebook.record([Step { landmark: "bank", side: :left }, to_bookshop[0]], :followed)
+  expect notebook.doubt(bookshop) == 3 and notebook.doubt(bank) == 2
+  notebook.record(to_bookshop, :followed, ["bookshop"])
+  expect notebook.doubt(bookshop) == 2
+}
