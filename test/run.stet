@@ -60,9 +60,16 @@ fn huge_file() -> Text {
   file
 }
 
+// Lines that put every landmark of that file in a pair.
+fn all_paired() -> Text {
+  List.filled_by(25_000, at => "pair = P{2 * at} | p{2 * at + 1}\n").join("")
+}
+
 fn main() {
   program = settings.program("PROGRAM") else panic("PROGRAM isn't set")
   io.save("huge.txt", huge_file())
+  io.save("paired.txt", all_paired() + huge_file())
   run_errand(program, "says")
   run_errand("{program} huge.txt", "Bitte")
+  run_errand("{program} paired.txt", "Bitte")
 }
