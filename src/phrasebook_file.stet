@@ -85,6 +85,12 @@ type Draft {
     }
   }
 
+// Whether each label is that of a landmark that has a word. A line that's refused may leave it
+// false.
+spec fn has_labels(forms: Map<Word, List<Text>>, labels: Map<Text, Landmark>) -> Bool {
+  every _, label in labels { forms.has(:landmark(label)) }
+}
+
 pub fn Phrasebook.parse(file: [u8]) -> Phrasebook {
   claim if succeeds { is_read_from(result, file) }
 
@@ -93,6 +99,7 @@ pub fn Phrasebook.parse(file: [u8]) -> Phrasebook {
   for line in text.split('\n') {
     invariant 0 <= number <= lines_of(file).size and _rest.remaining() == lines_of(file)[number..]
     invariant has_lines(draft.forms, draft.phrases, lines_of(file)[..number])
+    invariant has_labels(draft.forms, draft.labels)
 
     number += 1
     draft.add_line(line, number) catch problem { fail Mistake { line: number, problem } }
@@ -112,6 +119,7 @@ fn with_line_feeds(text: [u8]) -> List<u8> {
 }
 
 fn Draft.add_line(edit self, bytes: [u8], number: Int) {
+  claim if succeeds and has_labels(old @forms, old @labels) { has_labels(@forms, @labels) }
   claim if succeeds {
     every pattern: Pattern {
       wordings_in(@phrases, pattern)
@@ -169,6 +177,7 @@ fn word_named(name: Str) -> Word? {
 
 fn Draft.add_word(edit self, word: Word, written: Str) {
   claim identical(@phrases, old @phrases)
+  claim if succeeds and has_labels(old @forms, old @labels) { has_labels(@forms, @labels) }
   claim if succeeds {
     forms_in(@forms, word)
       == forms_in(old @forms, word) + written.bytes.parts('|').map(part => trimmed(part))
@@ -233,12 +242,17 @@ fn pair_line(written: Str, number: Int) -> PairLine {
 }
 
 fn Draft.pairs(self) -> List<Pair> {
+  proved require has_labels(@forms, @labels)
   claim if succeeds {
     words.are_separate(result) and every pair in result { has_words_for(@forms, pair) }
   }
 
   var pairs = List<Pair>(), paired = Set<Landmark>()
   for line in @pair_lines {
+    invariant words.are_separate(pairs) and every pair in pairs {
+      has_words_for(@forms, pair) and paired.has(pair.first) and paired.has(pair.second)
+    }
+
     pairs.push(Pair {
       first: @take_label(line.first, line.number, edit paired),
       second: @take_label(line.second, line.number, edit paired),

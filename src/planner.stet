@@ -193,23 +193,33 @@ pub fn routes_naming(
   town: Town,
   patterns: [Pattern],
   from: Pose,
-  length: Int,
+  length: Size,
   wanted: [Landmark],
   edit rng: Rng,
 ) -> List<List<Step>> {
   claim every steps in result {
-    steps.size == max(length, 0) and any end: Pose { leads_to(town, patterns, from, steps, end) }
+    steps.size == length and any end: Pose { leads_to(town, patterns, from, steps, end) }
   }
 
   var drafts: List<Draft> = [Draft { steps: [], at: Progress { pose: from }, named: none }]
   for remaining in reverse 0..length {
+    invariant every draft in drafts { is_draft(town, patterns, from, draft, length - remaining) }
+
     var longer = List<Draft>()
     for Draft { steps, at, named } in drafts {
+      invariant every draft in longer { is_draft(town, patterns, from, draft, length - remaining) }
+
       var possible = options(town, next_patterns(patterns, steps, at, remaining), at)
       rng.shuffle(edit possible)
 
+      prove every option in possible { is_option(town, patterns, at, option) }
       var seen = Set<(Progress, Landmark?)>()
       for option in possible {
+        invariant every draft in longer {
+          is_draft(town, patterns, from, draft, length - remaining)
+        }
+
+        proof one_step_more(town, patterns, from, steps, at, option)
         first = if named is none and option.step.landmark is some(label) and wanted.has(label) {
           some(label)
         } else {

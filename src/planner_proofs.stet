@@ -117,3 +117,7 @@ proof fn one_step_more(
   require leads_to(town, patterns, from, steps, at.pose), is_option(town, patterns, at, option)
   claim leads_to(town, patterns, from, steps + [option.step], option.after.pose)
 }
+
+spec fn is_draft(town: Town, patterns: [Pattern], from: Pose, draft: Draft, length: Int) -> Bool {
+  draft.steps.size == length and leads_to(town, patterns, from, draft.steps, draft.at.pose)
+}

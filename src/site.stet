@@ -32,11 +32,21 @@ pub fn Site.corners(self) -> List<Corner> {
   [@pose(0).corner, @pose(near).corner, @pose(far).corner]
 }
 
+// Whether no two of the sites share a corner.
+pub spec fn never_meet(sites: [Site]) -> Bool {
+  every at, site in sites {
+    every other_at, other in sites {
+      other_at == at
+        or (other.line != site.line and (other.heading.dx == 0) == (site.heading.dx == 0))
+    }
+  }
+}
+
 // The sites are on different streets that all run the same way, so that none is in another's way.
 pub fn choose(count: Size, edit rng: Rng) -> List<Site> {
   proved require count <= width - 2
   claim never panics
-  claim result.size == count
+  claim result.size == count, never_meet(result)
 
   // A town with no pair must draw no number here, or it would no longer be the town that it was.
   if count == 0 { return [] }
@@ -48,7 +58,11 @@ pub fn choose(count: Size, edit rng: Rng) -> List<Site> {
   }
 
   var sites = List<Site>()
-  for line in rng.sample(List.filled_by(width - 2, at => at + 1), count) {
+  lines = rng.sample(List.filled_by(width - 2, at => at + 1), count)
+  for done, line in lines {
+    invariant sites.size == done
+      and every at, site in sites { site.line == lines[at] and axis.has(site.heading) }
+
     sites.push(Site { line, heading: axis[rng.below(2)] })
   }
 

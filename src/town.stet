@@ -92,6 +92,31 @@ pub spec fn keeps_landmarks_apart(town: Town) -> Bool {
   }
 }
 
+// Whether the pair's landmarks stand on the site, which is open, and whose start is free.
+pub spec fn is_site_of(town: Town, pair: Pair, site: Site) -> Bool {
+  is_open_at(town, site) and stands_on(town, pair, site)
+}
+
+spec fn stands_on(town: Town, pair: Pair, site: Site) -> Bool {
+  town.landmark_at(site.pose(0).corner) is none
+    and town.landmark_at(site.pose(near).corner) == pair.first
+    and town.landmark_at(site.pose(far).corner) == pair.second
+}
+
+// Whether the site's street runs past both landmarks and on to the next corner, and all three of
+// those corners have a street on one side. Any phrase that names a landmark then fits either.
+spec fn is_open_at(town: Town, site: Site) -> Bool {
+  (every blocks in 0..far + 1 { town.has_street(site.pose(blocks)) }) and any side: Side {
+    town.has_street_on(site.pose(near), side)
+      and town.has_street_on(site.pose(far), side)
+      and town.has_street_on(site.pose(far + 1), side)
+  }
+}
+
+pub spec fn has_site_for(town: Town, pair: Pair) -> Bool {
+  any site: Site { is_site_of(town, pair, site) }
+}
+
 // Every pair goes in, and other landmarks fill the places that are left.
 pub fn Town.generate(landmarks: [Landmark], edit rng: Rng, pairs: [Pair] = []) -> Town {
   proved require pairs.size <= max_pairs, words.are_separate(pairs)
@@ -105,6 +130,11 @@ pub fn Town.generate(landmarks: [Landmark], edit rng: Rng, pairs: [Pair] = []) -
     if result.has_landmark(label) { landmarks.has(label) }
   }
 
+  claim every pair in pairs { has_site_for(result, pair) }
+  claim every label: Landmark {
+    if pairs.size == max_pairs and result.has_landmark(label) { pairs.any(pair => pair.has(label)) }
+  }
+
   sites = site.choose(pairs.size, edit rng)
   var town = Town.full(), removed = 0
   proof a_full_grid_is_in_one_piece(town)
@@ -115,6 +145,7 @@ pub fn Town.generate(landmarks: [Landmark], edit rng: Rng, pairs: [Pair] = []) -
   rng.shuffle(edit streets)
   for street in streets {
     invariant is_in_one_piece(town) and has_no_dead_end(town) and town.landmarks.is_empty()
+    invariant every each in sites { is_open_at(town, each) }
 
     spec before = town
     if removed == built_over { break }
@@ -131,37 +162,95 @@ pub fn Town.generate(landmarks: [Landmark], edit rng: Rng, pairs: [Pair] = []) -
 
   spec bare = town
   reserved = sites.flat_map(each => each.corners())
-  for at, pair in pairs { town.add_pair(pair, sites[at], reserved, edit rng) }
+  town.add_pairs(pairs, sites, reserved, edit rng)
 
+  spec paired = town
   others = landmarks.filter(label => not pairs.any(pair => pair.has(label)))
   chosen = rng.sample(others, min(others.size, max_landmarks - 2 * pairs.size))
   for done, landmark in chosen {
-    invariant every _, label in town.landmarks { chosen[..done].has(label) }
-    invariant town.exits == bare.exits and town.landmarks.size <= 2 * done
+    invariant every _, label in town.landmarks {
+      chosen[..done].has(label) or pairs.any(pair => pair.has(label))
+    }
 
+    invariant town.exits == bare.exits and town.landmarks.size <= 4 * pairs.size + 2 * done
+    invariant every corner in reserved { town.landmark_at(corner) == paired.landmark_at(corner) }
+
+    proof some_free_corner_is_apart(town, reserved, Corner { x: 0, y: 0 })
     first = rng.choice(town.free_corners(reserved)) else panic("most corners are free")
     town.add_twice(landmark, first, reserved, edit rng)
   }
 
   proof only_streets_matter(bare, town)
+  prove every at, pair in pairs { is_site_of(town, pair, sites[at]) }
   town
 }
 
-// Whether the site's street runs past both landmarks and on to the next corner, and all three of
-// those corners have a street on one side. Any phrase that names a landmark then fits either.
 fn Town.is_open(self, site: Site) -> Bool {
+  claim result == is_open_at(self, site)
+
   turns = [near, far, far + 1]
   @ahead(site.pose(0), far + 1) is not none
     and Side.all.any(side => turns.all(blocks => @has_street_on(site.pose(blocks), side)))
 }
 
 fn Town.free_corners(self, reserved: [Corner]) -> List<Corner> {
+  claim every corner: Corner {
+    result.has(corner) == not (@landmarks.has(corner) or reserved.has(corner))
+  }
+
   grid.all_corners().filter(corner => not @landmarks.has(corner) and not reserved.has(corner))
+}
+
+fn Town.add_pairs(edit self, pairs: [Pair], sites: [Site], reserved: [Corner], edit rng: Rng) {
+  proved require @landmarks.is_empty(), words.are_separate(pairs), site.never_meet(sites)
+  proved require pairs.size == sites.size <= max_pairs, reserved.size <= 3 * max_pairs
+  proved require every each in sites { is_reserved(each, reserved) }
+  claim never panics
+  claim keeps_landmarks_apart(self), @exits == old @exits, @landmarks.size <= 4 * pairs.size
+  claim every _, label in @landmarks { pairs.any(pair => pair.has(label)) }
+  claim every at, pair in pairs { stands_on(self, pair, sites[at]) }
+
+  for done, pair in pairs {
+    invariant keeps_landmarks_apart(self), @exits == old @exits, @landmarks.size <= 4 * done
+    invariant every _, label in @landmarks { pairs[..done].any(earlier => earlier.has(label)) }
+    invariant every each in sites { @landmark_at(each.pose(0).corner) is none }
+    invariant every at in 0..done { stands_on(self, pairs[at], sites[at]) }
+
+    @add_pair(pair, sites[done], reserved, edit rng)
+  }
+}
+
+spec fn is_reserved(site: Site, reserved: [Corner]) -> Bool {
+  reserved.has(site.pose(0).corner)
+    and reserved.has(site.pose(near).corner)
+    and reserved.has(site.pose(far).corner)
 }
 
 // One of each landmark goes on the site. She can't always get to that street facing both, so the
 // other two share a street that crosses it, if one has room.
 fn Town.add_pair(edit self, pair: Pair, site: Site, reserved: [Corner], edit rng: Rng) {
+  proved require keeps_landmarks_apart(self), every _, label in @landmarks { not pair.has(label) }
+  proved require pair.first != pair.second, is_reserved(site, reserved)
+  proved require @landmarks.size <= 2 * max_landmarks - 4, reserved.size <= 3 * max_pairs
+  claim never panics
+  claim keeps_landmarks_apart(self),
+    @exits == old @exits,
+    @landmarks.size <= old @landmarks.size + 4
+  claim every corner, label in @landmarks {
+    pair.has(label) or (old @landmarks).get(corner) == label
+  }
+
+  claim every corner in reserved {
+    @landmark_at(corner)
+      == if corner == site.pose(near).corner {
+        some(pair.first)
+      } else if corner == site.pose(far).corner {
+        some(pair.second)
+      } else {
+        (old self).landmark_at(corner)
+      }
+  }
+
   (first, second) = (site.pose(near).corner, site.pose(far).corner)
   free = @free_corners(reserved)
   var stretches = List<(Pose, Pose)>()
@@ -208,15 +297,20 @@ fn Town.add_twice(
   preferred: Corner? = none,
 ) {
   proved require keeps_landmarks_apart(self), every _, label in @landmarks { label != landmark }
-  proved require @landmarks.size < 2 * max_landmarks
+  proved require @landmarks.size < 2 * max_landmarks, reserved.size <= 3 * max_pairs
   claim never panics
   claim keeps_landmarks_apart(self), @landmarks.size <= old @landmarks.size + 2
   claim every corner, label in @landmarks {
     label == landmark or (old @landmarks).get(corner) == label
   }
 
+  claim @landmark_at(first) == landmark
+  claim every corner in reserved {
+    corner == first or @landmark_at(corner) == (old self).landmark_at(corner)
+  }
+
   apart = @free_corners(reserved).filter(corner => is_apart(corner, first))
-  proof some_free_corner_is_apart(self, first)
+  proof some_free_corner_is_apart(self, reserved, first)
   second = if preferred is some(corner) and apart.has(corner) {
     corner
   } else {

@@ -149,10 +149,13 @@ pub proof fn landmarks_leave_room(town: Town, corners: [Corner]) {
   )
 }
 
-proof fn some_free_corner_is_apart(town: Town, first: Corner) {
-  require town.landmarks.size < 2 * max_landmarks
+proof fn some_free_corner_is_apart(town: Town, reserved: [Corner], first: Corner) {
+  require town.landmarks.size < 2 * max_landmarks, reserved.size <= 3 * max_pairs
   claim any corner: Corner {
-    not town.landmarks.has(corner) and corner.x != first.x and corner.y != first.y
+    not town.landmarks.has(corner)
+      and not reserved.has(corner)
+      and corner.x != first.x
+      and corner.y != first.y
   }
 
   // These are the corners that are left when its row and its column are taken out.
@@ -160,5 +163,6 @@ proof fn some_free_corner_is_apart(town: Town, first: Corner) {
     .map(at => Corner { x: (first.x + 1 + at % 6) % width, y: (first.y + 1 + at / 6) % width })
   prove apart.all_distinct(corner => corner)
   prove every corner in apart { corner.x != first.x and corner.y != first.y }
-  landmarks_leave_room(town, apart)
+  taken = town.landmarks.keys() + reserved
+  if every corner in apart { taken.has(corner) } { pigeonhole(apart, corner => corner, taken) }
 }
