@@ -5,7 +5,7 @@ import ./directions
 import ./errand { Errand }
 import ./grid { Corner, Pose, Side }
 import ./lesson
-import ./notebook { Notebook, is_recorded, is_tallied }
+import ./notebook { Notebook, Tally, is_recorded, is_tallied }
 import ./pairs
 import ./phrasebook { Phrasebook }
 import ./planner
@@ -61,6 +61,16 @@ pub type Game {
   // The teacher has a word for each of the town's landmarks.
   claim every label: Landmark {
     if @town.has_landmark(label) { @book.has_landmark(label) }
+  }
+
+  // As many of the teacher's pairs as fit are in town, each where both of its words can be tested.
+  claim @notebook.pairs.size == min(@book.pairs.size, 5), words.are_separate(@notebook.pairs)
+  claim every pair in @notebook.pairs { @book.pairs.has(pair) and town.has_site_for(@town, pair) }
+
+  // Any other pair has neither of its landmarks there.
+  claim every pair in @book.pairs {
+    @notebook.pairs.has(pair)
+      or not (@town.has_landmark(pair.first) or @town.has_landmark(pair.second))
   }
 
   // The landmarks leave room for passersby.
@@ -124,6 +134,46 @@ pub type Game {
     )
   }
 
+  // If she was given a test, and only read the word's partner for it, that's what is blamed.
+  claim if @verdict is some(verdict) and @attempt is some(held) {
+    every pair in @book.pairs {
+      every word: Landmark {
+        if pair.has(word) {
+          pairs.catches(
+            @town,
+            held.reply.steps,
+            held.reply.way,
+            held.route(),
+            word,
+            pair.partner_of(word),
+            verdict,
+          )
+        }
+      }
+    }
+  }
+
+  // A paired word's doubt falls only when she follows directions that test it.
+  claim every method {
+    every pair in @book.pairs {
+      every word: Landmark {
+        if pair.has(word)
+            and @notebook.doubt(:landmark(word)) < (old @notebook).doubt(:landmark(word)) {
+          has_passed(self, word, pair.partner_of(word))
+        }
+      }
+    }
+  }
+
+  // A pair is told apart only when she follows directions that test one of its words.
+  claim every method {
+    every pair in @notebook.pairs {
+      @notebook.tally(pair).told_apart == (old @notebook).tally(pair).told_apart
+        or has_passed(self, pair.first, pair.second)
+        or has_passed(self, pair.second, pair.first)
+    }
+  }
+
   // The notebook and the score change only when she's given a verdict, and as that verdict says.
   claim every method {
     if old @verdict is none and @verdict is some(verdict) and @attempt is some(held) {
@@ -142,12 +192,20 @@ pub type Game {
   // A verdict stands until the next errand.
   claim every method except [next_errand] { old @verdict is none or @verdict == old @verdict }
 
+// Whether she has followed, word for word, directions that test the word.
+spec fn has_passed(game: Game, word: Landmark, partner: Landmark) -> Bool {
+  game.verdict == :followed
+    and game.attempt is some(held)
+    and pairs.tests(game.town, held.reply.steps, held.reply.way, word, partner)
+}
+
 pub fn Game.new(take book: Phrasebook, seed: Int) -> Game {
   claim never panics
   claim terminates
   claim result.can_ask()
   claim identical(result.book, book)
   claim result.notebook.entries.is_empty() and result.finished == 0 and result.delivered == 0
+  claim every pair in result.notebook.pairs { result.notebook.tally(pair) == Tally {} }
 
   var rng = random.new(seed)
   in_town = pairs.for_town(book.pairs, edit rng)
@@ -260,6 +318,13 @@ pub fn Game.knock(edit self) {
 
   if @can_knock() and @attempt is some(held) {
     verdict = diagnosis.judge(@town, held.reply.steps, held.reply.way, held.route())
+    proof pairs.a_failed_test_is_blamed(
+      @town,
+      held.reply.steps,
+      held.reply.way,
+      held.route(),
+      verdict,
+    )
     tested = pairs.tested_words(@town, @notebook.pairs, held.reply.steps, held.reply.way)
     @notebook.record(held.reply.steps, verdict, tested)
     @finished += 1

@@ -1,7 +1,10 @@
 // Which pairs a town gets, and which of their words a set of directions tests.
+part pairs_proofs
+
 import random { Rng }
-import ./diagnosis { Misreading }
+import ./diagnosis { Misreading, Verdict }
 import ./directions { Step, Way }
+import ./grid { Corner }
 import ./town { Town, keeps_landmarks_apart, max_pairs }
 import ./words { Landmark, Pair }
 
@@ -9,6 +12,7 @@ import ./words { Landmark, Pair }
 pub fn for_town(offered: [Pair], edit rng: Rng) -> List<Pair> {
   claim never panics
   claim result.size == min(offered.size, max_pairs), every pair in result { offered.has(pair) }
+  claim offered.size > max_pairs or result == offered
   claim if words.are_separate(offered) { words.are_separate(result) }
 
   if offered.size <= max_pairs { return offered }
@@ -49,6 +53,29 @@ pub spec fn tests(town: Town, steps: [Step], way: Way, word: Landmark, partner: 
     wrong.start == way.start
       and is_misled(town, steps, word, partner, wrong)
       and wrong.end().corner != way.end().corner
+  }
+}
+
+// Whether the verdict blames reading `partner` for `word`, if that alone took her along `route` and
+// the directions test the word.
+pub spec fn catches(
+  town: Town,
+  steps: [Step],
+  way: Way,
+  route: [Corner],
+  word: Landmark,
+  partner: Landmark,
+  verdict: Verdict,
+) -> Bool {
+  every wrong: Way {
+    if tests(town, steps, way, word, partner)
+        and wrong.start == way.start
+        and is_misled(town, steps, word, partner, wrong)
+        and directions.passes(wrong, route) {
+      verdict is :misread(blamed) and any each in blamed {
+        each.word == :landmark(word) and each.taken_for == :landmark(partner)
+      }
+    }
   }
 }
 
