@@ -64,3 +64,19 @@ pub proof fn every_count_has_an_ordinal(town: Town, from: Pose, side: Side?, sta
     }
   }
 }
+
+// A step can be followed if its landmark is `start` blocks ahead, its ordinal is at most "first",
+// and it has a street to turn into both there and `later` blocks ahead.
+pub proof fn a_landmark_ahead_can_be_named(
+  town: Town,
+  from: Pose,
+  step: Step,
+  start: Blocks,
+  later: Blocks,
+) {
+  require keeps_landmarks_apart(town), start < later, step.ordinal is none | some(:first)
+  require step.landmark is some(label) and is_ahead(town, from, label, start)
+  require is_counted(town, from, step.side, start), is_counted(town, from, step.side, later)
+  claim follow_step(town, from, step) is some(leg)
+    and if step.ordinal is none { leg.blocks == start } else { start < leg.blocks <= later }
+}

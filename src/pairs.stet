@@ -4,8 +4,10 @@ part pairs_proofs
 import random { Rng }
 import ./diagnosis { Misreading, Verdict }
 import ./directions { Step, Way }
-import ./grid { Corner }
-import ./town { Town, keeps_landmarks_apart, max_pairs }
+import ./grid { Corner, Pose, Side }
+import ./phrasebook { Pattern, is_pattern_of }
+import ./site { Site, far, near }
+import ./town { Town, is_site_of, keeps_landmarks_apart, max_pairs }
 import ./words { Landmark, Pair }
 
 // As many of the pairs as a town has room for, in their own order.
@@ -120,4 +122,40 @@ fn is_test(town: Town, steps: [Step], way: Way, word: Landmark, partner: Landmar
   }
 
   mix_up.walk(town, way.start) is some(wrong) and wrong.end().corner != way.end().corner
+}
+
+// Whether some directions from `from` test the word, using only this pattern and "go to corner".
+spec fn can_test(
+  town: Town,
+  from: Pose,
+  pattern: Pattern,
+  word: Landmark,
+  partner: Landmark,
+) -> Bool {
+  any steps: List<Step> {
+    1 <= steps.size <= 2
+      and steps[steps.size - 1].side is none
+      and (every step in steps {
+        (is_pattern_of(step, pattern) or is_pattern_of(step, :go_to_corner))
+          and step.ordinal?.is_taught != false
+      })
+      and any way: Way {
+        way.start == from
+          and directions.is_way(town, steps, way)
+          and tests(town, steps, way, word, partner)
+      }
+  }
+}
+
+// Whichever landmark phrase the file has, a passerby at a site's start could test either word.
+pub proof fn a_site_tests_both_words(town: Town, pair: Pair, site: Site, pattern: Pattern) {
+  require keeps_landmarks_apart(town), is_site_of(town, pair, site)
+  require pair.first != pair.second, pattern.landmark
+  claim can_test(town, site.pose(0), pattern, pair.first, pair.second)
+  claim can_test(town, site.pose(0), pattern, pair.second, pair.first)
+
+  side = if has_turns(town, site, :left) { Side.left } else { Side.right }
+  a_site_leads_to_two_doors(town, pair, site, pattern, side)
+  two_doors_make_a_test(town, site.pose(0), pattern, side, pair.first, pair.second)
+  two_doors_make_a_test(town, site.pose(0), pattern, side, pair.second, pair.first)
 }

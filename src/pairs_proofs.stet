@@ -1,4 +1,4 @@
-// Why a student who fails a test is blamed for it.
+// Why a student who fails a test is blamed for it, and why both words can be tested on a site.
 part of pairs
 
 // The review overlooks no misreading, and a test leaves her just one way to misread the word.
@@ -63,4 +63,103 @@ pub spec fn is_judged(
       and if verdict is :misread(blamed) {
         every each in blamed { diagnosis.is_misreading(steps, each) }
       })
+}
+
+spec fn has_turns(town: Town, site: Site, side: Side) -> Bool {
+  town.has_street_on(site.pose(near), side)
+    and town.has_street_on(site.pose(far), side)
+    and town.has_street_on(site.pose(far + 1), side)
+}
+
+spec fn step_naming(label: Landmark, pattern: Pattern, side: Side) -> Step {
+  Step {
+    landmark: label,
+    ordinal: if pattern.ordinal { :first } else { none },
+    side: if pattern.side { side } else { none },
+  }
+}
+
+// That step, and if it turns, a walk to the next corner.
+spec fn steps_naming(label: Landmark, pattern: Pattern, side: Side) -> [Step] {
+  step = step_naming(label, pattern, side)
+  if pattern.side { [step, Step { ordinal: :first }] } else { [step] }
+}
+
+// The way that those steps lead, if she moves at each of them.
+spec fn way_naming(town: Town, from: Pose, label: Landmark, pattern: Pattern, side: Side) -> Way? {
+  leg = try directions.follow_step(town, from, step_naming(label, pattern, side))
+  if leg.blocks == 0 { return none }
+  if not pattern.side { return Way { start: from, legs: [leg] } }
+  Way {
+    start: from,
+    legs: [leg, try directions.follow_step(town, leg.to, Step { ordinal: :first })],
+  }
+}
+
+spec fn has_two_doors(
+  town: Town,
+  from: Pose,
+  pattern: Pattern,
+  side: Side,
+  word: Landmark,
+  partner: Landmark,
+) -> Bool {
+  way_naming(town, from, word, pattern, side) is some(way)
+    and way_naming(town, from, partner, pattern, side) is some(wrong)
+    and way.end().corner != wrong.end().corner
+}
+
+proof fn a_site_leads_to_two_doors(
+  town: Town,
+  pair: Pair,
+  site: Site,
+  pattern: Pattern,
+  side: Side,
+) {
+  require keeps_landmarks_apart(town), is_site_of(town, pair, site), has_turns(town, site, side)
+  claim has_two_doors(town, site.pose(0), pattern, side, pair.first, pair.second)
+
+  from = site.pose(0)
+  prove every blocks in 0..far + 2 { town.ahead(from, blocks) == site.pose(blocks) }
+  directions.a_landmark_ahead_can_be_named(
+    town,
+    from,
+    step_naming(pair.first, pattern, side),
+    near,
+    far,
+  )
+  directions.a_landmark_ahead_can_be_named(
+    town,
+    from,
+    step_naming(pair.second, pattern, side),
+    far,
+    far + 1,
+  )
+  if directions.follow_step(town, from, step_naming(pair.first, pattern, side)) is some(leg) {
+    directions.plain_steps_can_be_followed(town, leg.to)
+  }
+
+  if directions.follow_step(town, from, step_naming(pair.second, pattern, side)) is some(leg) {
+    directions.plain_steps_can_be_followed(town, leg.to)
+  }
+}
+
+proof fn two_doors_make_a_test(
+  town: Town,
+  from: Pose,
+  pattern: Pattern,
+  side: Side,
+  word: Landmark,
+  partner: Landmark,
+) {
+  require has_two_doors(town, from, pattern, side, word, partner), word != partner, pattern.landmark
+  claim can_test(town, from, pattern, word, partner)
+
+  (steps, as_read) = (steps_naming(word, pattern, side), steps_naming(partner, pattern, side))
+  way = way_naming(town, from, word, pattern, side) else return
+  wrong = way_naming(town, from, partner, pattern, side) else return
+  prove directions.is_way(town, steps, way)
+  prove diagnosis.is_walkable(town, as_read, wrong)
+  prove is_read_with(steps, as_read, word, partner)
+  prove tests(town, steps, way, word, partner)
 }
