@@ -43,6 +43,7 @@ pub proof fn a_failed_test_is_blamed(
       if is_read_with(steps, other, word, partner) { other == as_read }
     }
 
+    // So she's at a wrong door, where every misreading that gives her route is blamed.
     prove wrong.end().corner != way.end().corner
     prove diagnosis.is_misreading(steps, mix_up)
     prove diagnosis.explains(town, way.start, steps, route, mix_up)

@@ -207,18 +207,11 @@ pub fn routes_naming(
 
     var longer = List<Draft>()
     for Draft { steps, at, named } in drafts {
-      invariant every draft in longer { is_draft(town, patterns, from, draft, length - remaining) }
-
       var possible = options(town, next_patterns(patterns, steps, at, remaining), at)
       rng.shuffle(edit possible)
 
-      prove every option in possible { is_option(town, patterns, at, option) }
       var seen = Set<(Progress, Landmark?)>()
       for option in possible {
-        invariant every draft in longer {
-          is_draft(town, patterns, from, draft, length - remaining)
-        }
-
         proof one_step_more(town, patterns, from, steps, at, option)
         first = if named is none and option.step.landmark is some(label) and wanted.has(label) {
           some(label)

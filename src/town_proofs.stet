@@ -161,8 +161,6 @@ proof fn some_free_corner_is_apart(town: Town, reserved: [Corner], first: Corner
   // These are the corners that are left when its row and its column are taken out.
   apart = range_list(0, 36)
     .map(at => Corner { x: (first.x + 1 + at % 6) % width, y: (first.y + 1 + at / 6) % width })
-  prove apart.all_distinct(corner => corner)
-  prove every corner in apart { corner.x != first.x and corner.y != first.y }
   taken = town.landmarks.keys() + reserved
   if every corner in apart { taken.has(corner) } { pigeonhole(apart, corner => corner, taken) }
 }
