@@ -17,6 +17,11 @@ pub const far = 3
 pub data Site { line: Line, heading: Heading }
 
 pub fn Site.pose(self, blocks: Offset) -> Pose {
+  // A site starts where a passerby could stand, and not at the edge of town.
+  claim if blocks == 0 {
+    0 < result.corner.x < width - 1 and 0 < result.corner.y < width - 1
+  }
+
   corner = match @heading {
     :north => Corner { x: @line, y: width - 2 - blocks }
     :east => Corner { x: 1 + blocks, y: @line }

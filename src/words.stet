@@ -31,6 +31,9 @@ pub data Pair { first: Landmark, second: Landmark }
 pub fn Pair.has(self, label: Landmark) -> Bool { label == @first or label == @second }
 
 pub fn Pair.partner_of(self, label: Landmark) -> Landmark {
+  // The claims on tests use this too, so a slip in it would change both.
+  claim if @first != @second and @has(label) { @has(result) and result != label }
+
   if label == @first { @second } else { @first }
 }
 
