@@ -28,7 +28,8 @@
   named is always the one straight ahead, at that point in the directions.
 - Pairs get those ten places first, and go in whole or not at all. Of more than five, the seed picks
   five. Both words of each pair in town can be tested there, from a corner where a passerby could
-  stand, whichever landmark phrases the file has.
+  stand, whichever landmark phrases the file has. Its two landmarks stand two blocks apart on one
+  street, and again on a street that crosses it, if one has room.
 - Directions test a paired word if they name it, don't name its partner, and, with the partner read
   for it throughout, can still be walked to their end, at another door. They can be walked if a
   review could blame that misreading, so the partner may be at the corner where a sentence begins.
@@ -56,7 +57,10 @@
   shared with a misreading that doesn't name it. A knock blames a word once, however many
   misreadings name it. That adds up to six at most. Reaching the door by another route counts for
   no word. For a paired word, only directions that test it count, whatever she took it for.
-- Errands seek to test the paired words that haven't been tested, but words in doubt come first.
+- Errands seek to test the paired words that haven't been tested, but words in doubt come first. If
+  no directions can test a paired word that's in doubt, they still seek to name it. In a town with
+  pairs, while left or right is in doubt, they also seek directions whose mirror image can be
+  walked.
 - On quitting, each pair in town gets a line, after the score and the words to practice. Like them,
   it's left out if she has finished no errand. "Told apart" counts the errands followed word for
   word that tested either word. "Mixed up" counts the knocks that blamed reading either as the

@@ -34,7 +34,7 @@ Build it with `stet build`, and run it in a terminal, ideally of 80 by 24 or mor
 | a or Space | Ask the passerby ☺ at your corner. |
 | Enter | Knock, and then go on to the next errand. |
 | PgUp, PgDn | Scroll a long reply. |
-| q | Quit, and print your score and the words to practice. |
+| q | Quit, and print your score, the words to practice and how each pair went. |
 
 ## What a review can explain
 
@@ -84,6 +84,55 @@ other is nearer. The help says so before every errand, but your own wording shou
 straight on too, as in "Allez tout droit jusqu'à la boulangerie". Your phrases are shown just as you
 wrote them.
 
+## Pairing landmarks that students confuse
+
+A student can swap two landmark words for a whole run and never be told, since directions seldom
+need her to tell them apart. Pair the two by their labels, and the drill tests them. The sample has:
+
+```text
+pair = bookshop | library
+pair = bakery | butcher
+```
+
+A pair's line may come anywhere in the file, and its labels needn't match in case. A file with no
+pair plays just as it always has, with the same town for each seed. Adding a pair changes the towns.
+
+**A test.** Directions test "la librería" if they name it, don't name "la biblioteca", and can still
+be walked to their end, at another door, by someone who takes it for the library throughout. Say
+that a street has a library at its next corner and a bookshop at its third. "Camine todo recto hasta
+la librería" is then a test, and if she knocks at the library, the review blames that word. If the
+library is behind her, it isn't one. What counts is the directions that she holds when she knocks,
+and nothing on the screen says that an errand is a test.
+
+**The town** has places for ten of your landmarks. Pairs get them first, and go in whole or not at
+all. If you give more than five pairs, the seed picks five. Each stands on a street where both of
+its words can be tested, whichever landmark phrases you wrote.
+
+**Errands** seek to test each paired word that hasn't been tested, but words in doubt come first,
+and only those make directions longer early. A paired word is blamed like any other. But it stays in
+doubt until she has followed, word for word, enough directions that test it. With the sample, ten
+errands test both pairs in nearly every town. A file with few kinds of phrase has fewer ways to
+reach a pair, so its tests come more slowly.
+
+**On quitting,** after the score and the words to practice, each pair in town gets a line:
+
+```text
+“la librería” and “la biblioteca”: told apart 2, mixed up 1.
+```
+
+"Told apart" counts the errands that tested either word and were followed word for word. "Mixed up"
+counts the knocks that blamed reading either as the other, even if another mix-up shared the blame.
+An errand counts once at most for a pair.
+
+A bad pair is refused like any mistake, with its line:
+
+| The message | The mistake |
+|-|-|
+| `a pair needs two labels, with a \| between them` | It has one label, three, or an empty one. |
+| `there's no landmark "museum"` | No `landmark` line has that label. |
+| `"library" is already in a pair` | It's in an earlier pair, or paired with itself. |
+| `no phrase names a landmark, so a pair can't be tested` | No phrase has a `{landmark}` blank. |
+
 ## What's proved, and what's tested
 
 Proved, for any seed, any phrase file that's accepted, and any moves:
@@ -105,7 +154,14 @@ Proved, for any seed, any phrase file that's accepted, and any moves:
   for any other count that the street has room for.
 - **The notebook.** It changes only at a knock, by the verdict on that knock, and so does her score.
   A blamed word's doubt grows by three, or two if the blame is shared, up to six. It falls by one
-  when she follows directions that have the word, and in no other way.
+  when she follows directions that have the word, and test it if it's paired, and in no other way.
+- **Pairs.** A town has both landmarks of every pair, or of five if there are more, and neither
+  landmark of any other pair. For each of their words, and each kind of phrase that names a
+  landmark, some directions test it from a corner where a passerby could stand.
+- **Tests.** If her directions test a word, and she knocks after the walk that reading its partner
+  for it throughout gives, she's at a wrong door and that mix-up is blamed. A paired word's doubt
+  falls, and its pair is told apart, only when she follows a test word for word. Both of a pair's
+  counts start at zero, and grow just as described above.
 - **Never stranded.** She can walk to every corner, and every errand has passersby. Asking one
   always gets directions, without a panic or an endless search. Asking again leads to the same door.
   Starting a game or an errand, and judging a route, never panic either.
@@ -116,11 +172,18 @@ Only tested:
   counting begins, and that a named landmark is the one straight ahead. The proof takes it as given
   that she reads them that way.
 - Words in doubt come up more often. The notebook is proved, but choosing errands from it isn't.
+- Errands seek tests. Over seeds 1 to 100 of the sample, with ten errands each, a student who makes
+  no mistakes is tested on both pairs in at least 90 towns. One who swaps "librería" and
+  "biblioteca" is blamed in at least 90, and while only paired words are in doubt, two of her
+  errands in three test one that is. One who swaps left and right is blamed in seven errands in ten.
+- The pairs are those that the file's lines name, in their order. Other landmarks fill a town's
+  remaining places, and it has two of each. Someone who fails a test has walked far enough to knock.
+- A file with no pair plays as it did before there were pairs.
 - A good phrase file is accepted, and a bad one is refused with the right message. That includes a
   word that's given twice, words that look alike and characters that can't be shown. Line ends make
   no difference to whether it's accepted, or to a mistake's line number.
 - Putting the verdict and the notebook into words: the review's first lines, its marks and glosses,
-  and the words to practice.
+  the words to practice, and each pair's line.
 - Each run draws a new town, unless `--seed` is given.
 - Which key makes which move, and drawing the map and the panel on the screen. A reply is shown from
   its start, whole or with a key to scroll by, and a review's map shows the door.
