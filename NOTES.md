@@ -1,5 +1,11 @@
 # Notes
 
+## Open questions
+- Should `--practice` be allowed to change a seeded town? It takes any word in the phrase file, but
+  a file may have more landmarks than a town, and rule 8 says that the seed and the file decide the
+  town. Rule 8 is kept, so that a class still shares one town. With `--seed`, a landmark that
+  directions can't name in that town is refused.
+
 ## Rules that must always hold
 1. Every set of directions leads to exactly one place from where I stand and face, and that's the
    door that I'm looking for. If I do what the help and the directions say, there's nowhere else
@@ -19,6 +25,8 @@
 10. I get credit for a paired word, in its doubt or as "told apart", only from directions that
     tested it.
 11. A phrase file with no pair plays exactly as it did before there were pairs, for every seed.
+12. A word that I ask to practice comes up more often in my errands, until I get it right.
+13. Without `--practice`, every run is exactly as it was before there was such an option.
 
 ## Other rules
 - Counting starts at the next corner, or at the next one after a landmark. Streets are counted on
@@ -65,7 +73,20 @@
   it's left out if she has finished no errand. "Told apart" counts the errands followed word for
   word that tested either word. "Mixed up" counts the knocks that blamed reading either as the
   other, alone or shared, in a test or not. An errand counts once at most for a pair.
-- Nothing is saved between runs, so each starts with no score and no word in doubt.
+- Nothing is saved between runs, so each starts with no score, and with no word in doubt but those
+  given by `--practice`. That works with a file that has no pair too, since rule 11 is about runs
+  that could be started before there were pairs.
+- A word to practice is given in its first form, and matched as the file's words are compared. It
+  starts with the doubt of one knock that blamed it alone, however often it's given. Until a knock
+  blames it, errands seek any way to misread it, and its line on quitting names no mix-up.
+- The help and the lines on quitting list the words in most doubt first. Among equals, those given
+  by `--practice` lead, in the order given, even after a knock has blamed them.
+- Without `--seed`, the town is drawn so that directions can name the landmarks to practice. Pairs
+  still get their places first, and of more than five, those with a word to practice are picked
+  first. Other landmarks to practice get the places that are left, in the order given.
+- A word to practice is refused if it could never come up: the file has no such word, no phrase
+  names a landmark, the town has no place left for it, or directions can't name it in the town that
+  `--seed` gives. The first such word is reported, whatever its reason.
 - Directions have two sentences at first, three after two deliveries and four after six. They may
   be longer sooner, to reach a word that's in doubt, or at a rare corner where none so short lead
   to a door.
