@@ -46,7 +46,7 @@ fn transcript(file: Str, seed: Int) -> Text {
   shown + panel.summary(game).join("\n")
 }
 
-fn digest_of(file: Str) -> Text {
+pub fn digest_of(file: Str) -> Text {
   var hash = sha256.Sha256.new()
   for seed in 0..12 { hash.add(transcript(file, seed)) }
   codec.hex(hash.digest()[..8])
