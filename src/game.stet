@@ -5,13 +5,13 @@ import ./directions
 import ./errand { Errand }
 import ./grid { Corner, Pose, Side }
 import ./lesson
-import ./notebook { Notebook, Tally, is_recorded, is_tallied }
+import ./notebook { Entry, Notebook, Tally, is_recorded, is_tallied }
 import ./pairs
 import ./phrasebook { Phrasebook }
 import ./planner
 import ./reply { Reply }
 import ./town { Town }
-import ./words { Landmark }
+import ./words { Landmark, Word }
 
 // The latest directions, and where she has been since: one pose for each block that she walked.
 pub data Attempt { speaker: Text, reply: Reply, trail: List<Pose> = [] }
@@ -199,13 +199,19 @@ spec fn has_passed(game: Game, word: Landmark, partner: Landmark) -> Bool {
     and pairs.tests(game.town, held.reply.steps, held.reply.way, word, partner)
 }
 
-pub fn Game.new(take book: Phrasebook, seed: Int) -> Game {
+pub fn Game.new(take book: Phrasebook, seed: Int, practiced: [Word] = []) -> Game {
   claim never panics
   claim terminates
   claim result.can_ask()
   claim identical(result.book, book)
-  claim result.notebook.entries.is_empty() and result.finished == 0 and result.delivered == 0
+  claim result.finished == 0 and result.delivered == 0
   claim every pair in result.notebook.pairs { result.notebook.tally(pair) == Tally {} }
+
+  // Just the words to practice are noted, each as if one knock had blamed it, but with no mix-up.
+  claim every word: Word {
+    result.notebook.entries.get(word)
+      == if practiced.has(word) { some(Entry { taken_for: none, doubt: 3 }) } else { none }
+  }
 
   var rng = random.new(seed)
   in_town = pairs.for_town(book.pairs, edit rng)
@@ -214,7 +220,7 @@ pub fn Game.new(take book: Phrasebook, seed: Int) -> Game {
 
   // She begins beside a passerby, so that the first thing to do is to ask.
   pose = Pose { corner: errand.passersby[0].corner, heading: :north }
-  Game { book, town, pose, errand, notebook: Notebook.new(in_town), rng }
+  Game { book, town, pose, errand, notebook: Notebook.new(in_town, practiced), rng }
 }
 
 pub fn Game.turn(edit self, side: Side) {

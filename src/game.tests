@@ -115,8 +115,8 @@ const crossroads = Pose { corner: Corner { x: 3, y: 5 }, heading: :north }
 
 // The sample's game, in a town that has every street. Going north from `crossroads`, there's a
 // library at the next corner and a bookshop at the third. Going west, there's only a bookshop.
-fn game_with_shops() -> Game {
-  var game = sample_game(0), town = Town.full()
+fn game_with_shops(practiced: [Word] = []) -> Game {
+  var game = sample_game(0, practiced), town = Town.full()
   town.set_landmark(Corner { x: 3, y: 4 }, "library")
   town.set_landmark(Corner { x: 3, y: 2 }, "bookshop")
   town.set_landmark(Corner { x: 1, y: 5 }, "bookshop")
@@ -151,9 +151,9 @@ fn game_with_doubt() -> Game {
   game
 }
 
-fn is_watching(take game: Game) -> Bool {
+fn is_watching(take game: Game, spelling: Str = "la librería") -> Bool {
   game.next_errand()
-  panel.describe(game).paragraphs.any(runs => runs[0].text == "Watch for: la librería")
+  panel.describe(game).paragraphs.any(runs => runs[0].text == "Watch for: {spelling}")
 }
 
 test "a paired word's doubt falls only when she follows a test of it, word for word" {
@@ -191,6 +191,52 @@ test "a test counts for nothing if she asks again, and is given other directions
   game.knock()
   expect game.verdict == :followed and game.notebook.entries == before.entries
   expect game.notebook.pairs.all(pair => game.notebook.tally(pair) == before.tally(pair))
+}
+
+const turn_right = [Step { side: :right }, Step { ordinal: :first }]
+
+test "a word to practice is gone once she has followed it in three errands" {
+  var game = game_with_shops([:side(:right)])
+  game.deliver([Step { side: :left }, Step { ordinal: :first }])
+  for _ in 0..3 {
+    expect is_watching(game, "derecha") and panel.summary(game)[1] == "Practice “derecha” (right)."
+    game.deliver(turn_right)
+  }
+
+  expect not is_watching(game, "derecha")
+  expect not panel.summary(game).any(line => line.contains("Practice"))
+}
+
+test "once a knock has blamed it, it gets the usual line, and takes six errands" {
+  var game = game_with_shops([:side(:right)])
+  game.tell(turn_right)
+  game.turn(:left)
+  game.walk()
+  game.knock()
+  expect game.verdict is some(:misread([only])) and only.taken_for == :side(:left)
+  for _ in 0..6 {
+    expect is_watching(game, "derecha")
+    expect panel.summary(game)[1] == "Practice “derecha” (right), which you may have read as left."
+    game.deliver(turn_right)
+  }
+
+  expect not is_watching(game, "derecha")
+}
+
+test "a paired word to practice is gone only after three tests" {
+  var game = game_with_shops([:landmark("bookshop")])
+  game.deliver([Step { side: :left }, to_bookshop])
+  for _ in 0..3 {
+    expect is_watching(game)
+    game.deliver([to_bookshop])
+  }
+
+  expect not is_watching(game)
+  expect panel.summary(game) == [
+    "You delivered 4 of 4.",
+    "“la librería” and “la biblioteca”: told apart 3, mixed up 0.",
+    "“la panadería” and “la carnicería”: told apart 0, mixed up 0.",
+  ]
 }
 
 type Habit = follow | ask_again_and_follow | swap | ask_again_and_swap

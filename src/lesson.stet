@@ -5,7 +5,7 @@ import random { Rng }
 import ./diagnosis { Misreading }
 import ./directions { Step, Way }
 import ./grid { Corner, Pose, width }
-import ./notebook { Notebook }
+import ./notebook { Entry, Notebook }
 import ./pairs
 import ./phrasebook { Pattern }
 import ./planner
@@ -236,7 +236,7 @@ fn score_doubts(
     entry = notebook.entries.get(word) else continue
     if exercised.has(word) {
       points += entry.doubt * points_for_doubted_word
-      if open_traps.any(trap => trap.word == word and trap.taken_for == entry.taken_for) {
+      if open_traps.any(trap => trap.word == word and is_same_trap(trap, entry)) {
         points += entry.doubt * points_for_same_trap
       }
     } else {
@@ -245,6 +245,11 @@ fn score_doubts(
   }
 
   points
+}
+
+// Until a knock has blamed a word, any misreading of it could be the one that she makes.
+fn is_same_trap(trap: Misreading, entry: Entry) -> Bool {
+  entry.taken_for is none or entry.taken_for == trap.taken_for
 }
 
 // The points that don't depend on what's in doubt.

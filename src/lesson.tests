@@ -1,5 +1,6 @@
 // These play whole games, since what matters is what a student meets over several errands.
 import ./game { Game }
+import ./grid { Side }
 import ./students {
   ask_the_way, attempt_of, follow_directions, sample_game, unpaired_game, walk_as_read, walk_route,
   swapped, way_as_read, words_under_test,
@@ -220,4 +221,67 @@ test "a word's first test is chosen, unless that would pass over a word in doubt
   notebook.record([], :misread([mix_up]))
   expect choose(town, request, notebook, edit rng)
     == [Step { side: :right }, Step { landmark: "bank" }]
+}
+
+// Of three errands in each town, how many use the word, if she makes no mistakes.
+fn errands_with(word: Word, practiced: [Word], last_seed: Int) -> Int {
+  var count = 0
+  for seed in 1..=last_seed {
+    var game = sample_game(seed, practiced)
+    for _ in 0..3 { count += Int(run_errand(edit game, step => step).has(word)) }
+  }
+
+  count
+}
+
+test "over a hundred towns, a landmark or an ordinal comes up more often if it's practiced" {
+  set_time_limit(600s)
+  word = each(Word.landmark("church"), Word.ordinal(:fourth))
+  (drilled, undrilled) = (errands_with(word, [word], 100), errands_with(word, [], 100))
+  expect drilled > undrilled and drilled >= 3 * 100 * 9 / 10
+}
+
+fn sample_words() -> List<Word> {
+  Side.all.map(side => Word.side(side))
+    + words.taught_ordinals().map(ordinal => Word.ordinal(ordinal))
+    + sample_game(0).book.landmarks().map(label => Word.landmark(label))
+}
+
+test "so does each of the sample's words" {
+  set_time_limit(600s)
+  word = each(sample_words())
+  (drilled, undrilled) = (errands_with(word, [word], 5), errands_with(word, [], 5))
+  expect drilled > undrilled and drilled >= 3 * 5 * 4 / 5
+}
+
+test "if she practices every word at once, each gets its turn, until none is in doubt" {
+  set_time_limit(600s)
+  var game = sample_game(each(1..=3), sample_words())
+  for _ in 0..25 { _ = run_errand(edit game, step => step) }
+  expect game.notebook.doubted().is_empty()
+}
+
+// In how many towns the first directions chosen with this notebook could be misread at the word.
+fn towns_with_trap(notebook: Notebook, word: Word) -> Int {
+  var count = 0
+  for seed in 0..towns {
+    var rng = random.new(seed)
+    game = unpaired_game(seed)
+    (town, from) = (game.town, game.pose)
+    request = Request { from, length: 2, patterns: Pattern.all, occupied: [from.corner] }
+    steps = choose(town, request, notebook, edit rng)
+    way = directions.follow(town, from, steps) else panic("these can be followed")
+    count += Int(traps(town, steps, way).any(trap => trap.word == word))
+  }
+
+  count
+}
+
+test "a word to practice can be misread in at least as many errands as one that was blamed" {
+  set_time_limit(120s)
+  (word, taken_for) =
+    each<(Word, Word)>((:landmark("church"), :landmark("bank")), (:side(:right), :side(:left)))
+  var blamed = Notebook.new()
+  blamed.record([], :misread([Misreading { word, taken_for, is_mutual: false, as_read: [] }]))
+  expect towns_with_trap(Notebook.new([], [word]), word) >= towns_with_trap(blamed, word) > 0
 }

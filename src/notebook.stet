@@ -11,7 +11,8 @@ const doubt_if_shared = 2  // when a mix-up of other words would explain the sam
 
 pub type Doubt = Int where 0 <= it <= max_doubt
 
-pub data Entry { taken_for: Word, doubt: Doubt }
+// `taken_for` is none if she asked to practice the word, and no knock has blamed it.
+pub data Entry { taken_for: Word?, doubt: Doubt }
 
 // How many errands have shown that she tells a pair's words apart, and how many that she doesn't.
 pub data Tally { told_apart: Size = 0, mixed_up: Size = 0 }
@@ -24,15 +25,17 @@ pub type Notebook {
   tallies: Map<Pair, Tally>,
 }
 
-pub fn Notebook.new(pairs: [Pair] = []) -> Notebook {
-  Notebook { entries: Map(), met: Set(), pairs, tested: Set(), tallies: Map() }
+pub fn Notebook.new(pairs: [Pair] = [], practiced: [Word] = []) -> Notebook {
+  entries = Map.of(practiced, word => (word, Entry { taken_for: none, doubt: doubt_if_alone }))
+  Notebook { entries, met: Set(), pairs, tested: Set(), tallies: Map() }
 }
 
 pub fn Notebook.tally(self, pair: Pair) -> Tally { @tallies.get(pair) else Tally {} }
 
 pub fn Notebook.doubt(self, word: Word) -> Doubt { @entries.get(word)?.doubt else 0 }
 
-// The words that are still in doubt, the worst first.
+// The words that are still in doubt, the worst first. Equals are in the order that they were first
+// noted, so those that she asked to practice lead.
 pub fn Notebook.doubted(self) -> List<Word> {
   claim every word: Word { result.has(word) == (@doubt(word) > 0) }
 

@@ -102,3 +102,27 @@ test "a paired word needs a test, whatever she took it for, and any other landma
   notebook.record(to_bookshop, :followed, ["bookshop"])
   expect notebook.doubt(bookshop) == 2
 }
+
+test "a word to practice starts as if one knock had blamed it alone, however often it's given" {
+  var blamed = Notebook.new()
+  blamed.record([], :misread([mix_up(right, left)]))
+  notebook = Notebook.new([], [right, second, right])
+  expect notebook.doubt(right) == blamed.doubt(right) and notebook.doubted() == [right, second]
+}
+
+test "among words of equal doubt, those to practice come first, in the order given" {
+  var notebook = Notebook.new([], [second, right])
+  notebook.record([], :misread([mix_up(left, right)]))
+  expect notebook.doubted() == [second, right, left]
+
+  notebook.record([], :misread([mix_up(left, right, is_mutual: true)]))
+  expect notebook.doubted() == [right, left, second]
+
+  // One that she had learned, and then gets wrong, has kept its place.
+  for _ in 0..3 {
+    notebook.record([Step { side: :left, ordinal: :second }], :followed)
+  }
+
+  notebook.record([], :misread([mix_up(second, :ordinal(:third))]))
+  expect notebook.doubted() == [right, second, left]
+}

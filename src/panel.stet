@@ -79,8 +79,11 @@ fn how_to_play(game: Game) -> List<List<Run>> {
 pub fn summary(game: Game) -> List<Text> {
   var lines: List<Text> = ["You delivered {game.delivered} of {game.finished}."]
   for word in game.notebook.doubted() {
-    other = game.notebook.entries[word].taken_for
-    lines.push("Practice {defined(game.book, word)}, which you may have read as {other.meaning()}.")
+    advice = "Practice {defined(game.book, word)}"
+    lines.push(match game.notebook.entries[word].taken_for {
+      some(other) => "{advice}, which you may have read as {other.meaning()}."
+      none => "{advice}."
+    })
   }
 
   for pair in game.notebook.pairs {

@@ -3,9 +3,11 @@ import ./directions { Step, Way }
 import ./game { Attempt, Game }
 import ./grid { Corner, Heading, Pose }
 import ./phrasebook { Pattern, Phrasebook }
-import ./words { Landmark, Pair }
+import ./words { Landmark, Pair, Word }
 
-pub fn sample_game(seed: Int) -> Game { Game.new(Phrasebook.parse(phrasebook.sample), seed) }
+pub fn sample_game(seed: Int, practiced: [Word] = []) -> Game {
+  Game.new(Phrasebook.parse(phrasebook.sample), seed, practiced)
+}
 
 // The sample, less the lines that begin in any of these ways.
 pub fn sample_without(openings: [Text]) -> Text {
