@@ -32,7 +32,7 @@ pub data Passerby { corner: Corner, description: Text }
 pub data Errand { parcel: Text, recipient: Text, passersby: List<Passerby> }
 
 // At the edge of town, a turn can often go only one way, and so tests nothing.
-fn inner_corners() -> List<Corner> {
+pub fn inner_corners() -> List<Corner> {
   claim result.size == (width - 2) * (width - 2), result.all_distinct(corner => corner)
 
   across = width - 2

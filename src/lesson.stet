@@ -4,13 +4,14 @@
 import random { Rng }
 import ./diagnosis { Misreading }
 import ./directions { Step, Way }
-import ./grid { Corner, Pose, width }
+import ./errand
+import ./grid { Corner, Heading, Pose, width }
 import ./notebook { Entry, Notebook }
 import ./pairs
 import ./phrasebook { Pattern }
 import ./planner
 import ./town { Town, has_no_dead_end, is_in_one_piece }
-import ./words { Word }
+import ./words { Landmark, Word }
 
 const tries = 200
 const max_length = 4
@@ -80,6 +81,27 @@ proof fn some_corner_is_free(occupied: [Corner]) {
   if every corner in grid.all_corners() { occupied.has(corner) } {
     pigeonhole(grid.all_corners(), corner => corner, occupied)
   }
+}
+
+// Whether there's an errand that names the landmark, from any corner where a passerby could stand.
+// With few patterns there may be none, as when they all go on past it and its streets end there.
+pub fn can_name(town: Town, patterns: [Pattern], label: Landmark) -> Bool {
+  var rng = random.new(0)  // The game's own would be moved on, and with it the errands.
+  corners = errand.inner_corners().filter(corner => town.landmark_at(corner) is none)
+  for length in length_after(0)..=max_length {
+    for corner in corners {
+      for heading in Heading.all {
+        from = Pose { corner, heading }
+        for steps in planner.routes_naming(town, patterns, from, length, [label], edit rng) {
+          way = directions.follow(town, from, steps)
+            else panic("the planner's steps can be followed")
+          if not crosses_itself(way.route() + [corner]) { return true }
+        }
+      }
+    }
+  }
+
+  false
 }
 
 // Tests of pairs take errands that would have caught a student who swaps left and right. To make up

@@ -10,16 +10,20 @@ import extra/term_ui as ui
 import ./game { Game }
 import ./panel
 import ./phrasebook { Phrasebook }
+import ./practice
 import ./view
 
 // A language drill: follow passersby's directions through an invented town.
 data Options {
-  file: cli.File?,  // the teacher's phrase file, in place of the Spanish sample
-  sample: Bool,     // print the sample, to start a phrase file from
-  seed: Int?,       // build the same town each time
+  file: cli.File?,       // the teacher's phrase file, in place of the Spanish sample
+  sample: Bool,          // print the sample, to start a phrase file from
+  seed: Int?,            // build the same town each time
+  practice: List<Text>,  // drill this word from the start
 }
 
-Options is cli.Cli { file as "FILE", seed as "--seed N" }
+Options is cli.Cli {
+  file as "FILE", seed as "--seed N", practice as "--practice WORD"
+}
 
 // How long the program has to finish after a signal such as SIGTERM.
 const time_to_stop = 5s
@@ -72,7 +76,10 @@ fn main() -> u8 {
     }
   }
 
-  var game = Game.new(book, options.seed else Random.below(Int.max_value()))
+  var game = practice.start(book, options.seed, options.practice) catch refusal {
+    return io.report(1, "bakery: {system.unquoted_line(refusal.message())}")
+  }
+
   ending = run_on_screen(edit game) catch e {
     return io.report(1, "bakery: can't use the terminal: {e}")
   }

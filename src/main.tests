@@ -145,3 +145,65 @@ test "a pair's line on quitting has its words in the order of its labels" {
     "You delivered 0 of 1.\n“la biblioteca” and “la librería”: told apart 0, mixed up 0.\n"
   )
 }
+
+test "a word to practice is watched for from the start, and quitting then prints nothing" {
+  run_as_written()
+  Env.arguments = ["--seed", "7", "--practice", "derecha"]
+  Stdin.after(1s, "q")
+  expect main() == 0 and Stdout.out.contains("Watch for: derecha")
+  expect not Stdout.out.contains("You delivered") and not Stdout.out.contains("Practice")
+}
+
+test "with no word to practice, there's none to watch for, and the first reply is as it was" {
+  run_as_written()
+  drawn = drawn_with(["--seed", "7"])
+  expect not drawn.contains("Watch for")
+  expect drawn.contains("Al llegar al colegio, gire a la derecha.")
+  expect drawn.contains("Siga recto hasta la primera esquina.")
+}
+
+fn practicing(typed: [Text]) -> List<Text> { typed.flat_map(each => ["--practice", each]) }
+
+test "words to practice that no knock has blamed are listed on quitting, in the order given" {
+  run_as_written()
+  Env.arguments = ["--seed", "3"] + practicing(["La Iglesia", "derecha", "la iglesia"])
+  Stdin.after(1s, "a\x1b[A\x1b[D\x1b[D\x1b[A\r")
+  Stdin.after(2s, "q")
+  expect main() == 0 and Stdout.out.contains("Watch for: la iglesia, derecha")
+  expect Stdout.out.ends_with("""
+    You delivered 0 of 1.
+    Practice “la iglesia” (church).
+    Practice “derecha” (right).
+    “la librería” and “la biblioteca”: told apart 0, mixed up 0.
+    “la panadería” and “la carnicería”: told apart 0, mixed up 0.
+
+    """)
+}
+
+test "the first word that can't be practiced is refused, as it was typed" {
+  run_as_written()
+  (typed, named) = each<(List<Text>, Text)>(
+    (["el museo"], "el museo"),
+    (["right"], "right"),
+    (["a la iglesia"], "a la iglesia"),
+    (["derecha", "Norte", "sur"], "Norte"),
+  )
+
+  Env.arguments = practicing(typed)
+  expect main() == 1 and Stdout.out.is_empty()
+  expect Log.lines == ["bakery: can't practice \"{named}\": the phrase file has no such word"]
+}
+
+test "words to practice are those of the teacher's file, and not of the sample" {
+  run_as_written()
+  Fs.files["class.txt"] = concat([phrasebook.sample.replace("derecha", "droite")])
+  expect drawn_with(["--practice", "Droite", "class.txt"]).contains("Watch for: droite")
+  Env.arguments = ["class.txt", "--practice", "derecha"]
+  expect main() == 1
+}
+
+test "--sample ignores the words to practice" {
+  run_as_written()
+  Env.arguments = ["--sample", "--practice", "Norte"]
+  expect main() == 0 and Stdout.out == phrasebook.sample
+}

@@ -36,6 +36,7 @@ pub fn Pattern.fits(self, step: Step) -> Bool {
 pub type Phrasebook {
   // The forms of each word, such as "el banco", "al banco" and "del banco".
   forms: Map<Word, List<Text>>,
+  spellings: Map<Text, Word>,  // the word that each form belongs to, by `look_of`
   phrases: Map<Pattern, List<Phrase>>,
   pub readonly pairs: List<Pair>,  // in the order of their lines
 }
@@ -115,6 +116,13 @@ pub fn Phrasebook.spelling(self, word: Word) -> Text {
   claim forms_in(@forms, word).first() == result.bytes
 
   @forms[word][0]
+}
+
+// The word whose first form looks like this.
+pub fn Phrasebook.word_spelled(self, text: Str) -> Word? {
+  look = look_of(text)
+  word = try @spellings.get(look)
+  if look_of(@spelling(word)) == look { word } else { none }
 }
 
 // A stretch of a sentence. If it fills a blank, `word` says with what.

@@ -107,7 +107,7 @@ pub fn Phrasebook.parse(file: [u8]) -> Phrasebook {
 
   draft.check_complete()
   pairs = draft.pairs()
-  Phrasebook { forms: draft.forms, phrases: draft.phrases, pairs }
+  Phrasebook { forms: draft.forms, spellings: draft.spellings, phrases: draft.phrases, pairs }
 }
 
 // Makes each line's end a single line feed.
