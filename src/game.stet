@@ -199,7 +199,13 @@ spec fn has_passed(game: Game, word: Landmark, partner: Landmark) -> Bool {
     and pairs.tests(game.town, held.reply.steps, held.reply.way, word, partner)
 }
 
-pub fn Game.new(take book: Phrasebook, seed: Int, practiced: [Word] = []) -> Game {
+// The town makes room for the `wanted` landmarks, so they change which town a seed gives.
+pub fn Game.new(
+  take book: Phrasebook,
+  seed: Int,
+  practiced: [Word] = [],
+  wanted: [Landmark] = [],
+) -> Game {
   claim never panics
   claim terminates
   claim result.can_ask()
@@ -214,8 +220,8 @@ pub fn Game.new(take book: Phrasebook, seed: Int, practiced: [Word] = []) -> Gam
   }
 
   var rng = random.new(seed)
-  in_town = pairs.for_town(book.pairs, edit rng)
-  town = Town.generate(book.landmarks(), edit rng, in_town)
+  in_town = pairs.for_town(book.pairs, edit rng, wanted)
+  town = Town.generate(book.landmarks(), edit rng, in_town, wanted)
   errand = Errand.generate(town, edit rng)
 
   // She begins beside a passerby, so that the first thing to do is to ask.

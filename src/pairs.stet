@@ -6,20 +6,23 @@ import ./diagnosis { Misreading, Verdict }
 import ./directions { Step, Way }
 import ./grid { Corner, Pose, Side }
 import ./phrasebook { Pattern, is_pattern_of }
+import ./places
 import ./site { Site, far, near }
 import ./town { Town, is_site_of, keeps_landmarks_apart, max_pairs }
 import ./words { Landmark, Pair }
 
-// As many of the pairs as a town has room for, in their own order.
-pub fn for_town(offered: [Pair], edit rng: Rng) -> List<Pair> {
+// As many of the pairs as a town has room for, in their own order. Those with a `wanted` landmark
+// are picked first.
+pub fn for_town(offered: [Pair], edit rng: Rng, wanted: [Landmark] = []) -> List<Pair> {
   claim never panics
   claim result.size == min(offered.size, max_pairs), every pair in result { offered.has(pair) }
   claim offered.size > max_pairs or result == offered
   claim if words.are_separate(offered) { words.are_separate(result) }
 
   if offered.size <= max_pairs { return offered }
-  places = List.filled_by(offered.size, at => at)
-  rng.sample(places, max_pairs).sorted().map(at => offered[at])
+  positions = List.filled_by(offered.size, at => at)
+  first = wanted.filter_map(label => offered.find_where(pair => pair.has(label)))
+  places.fill(max_pairs, positions, first, edit rng).sorted().map(at => offered[at])
 }
 
 spec fn names(steps: [Step], label: Landmark) -> Bool {

@@ -2,11 +2,13 @@
 import ./game { Game }
 import ./lesson
 import ./phrasebook { Phrasebook }
-import ./words { Word }
+import ./town
+import ./words { Landmark, Word }
 
 pub table Reason     | message: Str {
   no_such_word       | "the phrase file has no such word"
   no_landmark_phrase | "no phrase names a landmark"
+  no_room            | "pairs and earlier words take all of a town's places for landmarks"
   not_in_town        | "this seed's town doesn't have it"
   out_of_reach       | "the file's phrases can't reach it in this seed's town"
 }
@@ -15,12 +17,32 @@ pub data Refusal { typed: Text, reason: Reason }
 
 pub fn Refusal.message(self) -> Text { "can't practice \"{@typed}\": {@reason.message}" }
 
-// With no seed, the town is a new one.
+// A seed's town is the same whatever she practices, as a whole class may be sharing it. With no
+// seed, a town is drawn to suit her words.
 pub fn start(book: Phrasebook, seed: Int?, typed: [Text]) -> Game {
   practiced = typed.filter_map(each => book.word_spelled(each))
-  game = Game.new(book, seed else Random.below(Int.max_value()), practiced)
-  if first_refusal(game, typed) is some(refusal) { fail refusal }
-  game
+  if seed is some(given) {
+    game = Game.new(book, given, practiced)
+    if first_refusal(game, typed) is some(refusal) { fail refusal }
+    return game
+  }
+
+  loop {
+    game = Game.new(book, Random.below(Int.max_value()), practiced, first_landmarks(practiced))
+    refusal = first_refusal(game, typed) else return game
+    match refusal.reason {
+      :out_of_reach => {}  // It will stand somewhere else in the next town.
+      :not_in_town => fail Refusal { ..refusal, reason: :no_room }
+      else => fail refusal
+    }
+  }
+}
+
+// The landmarks among the words, up to as many as a town can have.
+fn first_landmarks(practiced: [Word]) -> List<Landmark> {
+  labels: List<Landmark> =
+    practiced.filter_map(word => if word is :landmark(label) { label } else { none })
+  Set.of(labels).keys().first_items(town.max_landmarks)
 }
 
 fn first_refusal(game: Game, typed: [Text]) -> Refusal? {

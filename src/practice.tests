@@ -1,5 +1,6 @@
 import ./phrasebook { Pattern }
 import ./students { ask_the_way, attempt_of, book_with_pairs, follow_directions, thinned_sample }
+import ./grid
 
 fn sample() -> Phrasebook { Phrasebook.parse(phrasebook.sample) }
 
@@ -82,4 +83,66 @@ test "every landmark of the sample can be practiced, whatever the seed" (seed: I
   book = sample()
   typed = book.landmarks().map(label => book.spelling(:landmark(label)))
   expect start(book, seed, typed).notebook.doubted().size == 10
+}
+
+fn shops(numbers: [Int]) -> List<Text> { numbers.map(number => "s{number}") }
+
+test "with no seed, the town makes room for the landmarks to practice, after its pairs" {
+  set_time_limit(120s)
+  (pairs, numbers) = each<(Int, List<Int>)>(
+    (0, [15, 14, 13, 12, 11, 10, 9, 8, 7, 15, 6]),
+    (2, [15, 0, 14, 13, 12, 11, 10]),
+    (8, [15, 14, 12, 9, 6, 0]),
+  )
+
+  for _ in 0..5 {
+    game = start(book_with_pairs(pairs), none, shops(numbers))
+    labels = game.town.landmark_labels()
+    expect labels.size == 10 and numbers.all(number => labels.has("shop {number}"))
+    expect game.notebook.pairs.size == min(pairs, 5)
+    expect game.notebook.pairs == game.book.pairs.filter(pair => labels.has(pair.first))
+    expect is_learned(game, :landmark("shop 15"), 40)
+  }
+}
+
+test "the first landmark that there's no place left for is refused" {
+  (pairs, numbers, refused) = each<(Int, List<Int>, Int)>(
+    (0, [15, 14, 13, 12, 11, 10, 9, 8, 7, 6, 5, 4], 5),
+    (4, [15, 14, 0, 13, 12], 13),
+    (5, [0, 15], 15),
+    (6, [11, 15], 15),
+    (8, [15, 12, 9, 6, 0, 14, 2, 4], 2),
+  )
+
+  book = book_with_pairs(pairs)
+  for _ in 0..5 {
+    _ = start(book, none, shops(numbers) + ["sur"]) catch refusal {
+      expect refusal == Refusal { typed: "s{refused}", reason: :no_room }
+      continue
+    }
+
+    panic("it wasn't refused")
+  }
+}
+
+test "with no seed, each run still draws a new town" {
+  var towns = Set<List<Text?>>()
+  for _ in 0..5 {
+    game = start(book_with_pairs(0), none, ["s15"])
+    towns.add(grid.all_corners().map(corner => game.town.landmark_at(corner)))
+  }
+
+  expect towns.size == 5
+}
+
+test "with no seed, a town where the phrases can't reach a landmark is drawn again" {
+  book = passing_book()
+  church = Word.landmark("church")
+  unfit = List.filled_by(100, seed => seed).first_where(seed => {
+    obstacle(Game.new(book, seed, [church], ["church"]), church) == :out_of_reach
+  })
+
+  Random.below.answer_next(unfit else panic("about one town in ten is like that"))
+  game = start(book, none, ["la iglesia"])
+  expect Random.below.calls.size > 1 and obstacle(game, church) is none
 }

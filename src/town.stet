@@ -3,6 +3,7 @@ part town_proofs
 
 import random { Rng }
 import ./grid { Blocks, Corner, Heading, Pose, Side, width }
+import ./places
 import ./site { Site, far, near }
 import ./words { Landmark, Pair }
 
@@ -117,8 +118,13 @@ pub spec fn has_site_for(town: Town, pair: Pair) -> Bool {
   any site: Site { is_site_of(town, pair, site) }
 }
 
-// Every pair goes in, and other landmarks fill the places that are left.
-pub fn Town.generate(landmarks: [Landmark], edit rng: Rng, pairs: [Pair] = []) -> Town {
+// Every pair goes in, and other landmarks fill the places that are left, the `wanted` ones first.
+pub fn Town.generate(
+  landmarks: [Landmark],
+  edit rng: Rng,
+  pairs: [Pair] = [],
+  wanted: [Landmark] = [],
+) -> Town {
   proved require pairs.size <= max_pairs, words.are_separate(pairs)
   proved require every pair in pairs { landmarks.has(pair.first) and landmarks.has(pair.second) }
   proved require landmarks.all_distinct(label => label)
@@ -166,7 +172,7 @@ pub fn Town.generate(landmarks: [Landmark], edit rng: Rng, pairs: [Pair] = []) -
 
   spec paired = town
   others = landmarks.filter(label => not pairs.any(pair => pair.has(label)))
-  chosen = rng.sample(others, min(others.size, max_landmarks - 2 * pairs.size))
+  chosen = places.fill(min(others.size, max_landmarks - 2 * pairs.size), others, wanted, edit rng)
   for done, landmark in chosen {
     invariant every _, label in town.landmarks {
       chosen[..done].has(label) or pairs.any(pair => pair.has(label))
