@@ -4,7 +4,6 @@
 import exec
 import io
 import net
-import settings
 import tasks
 import extra/tui
 
@@ -66,10 +65,19 @@ fn all_paired() -> Text {
 }
 
 fn main() {
-  program = settings.program("PROGRAM") else panic("PROGRAM isn't set")
+  program = Env.get("PROGRAM") else panic("PROGRAM isn't set")
   io.save("huge.txt", huge_file())
   io.save("paired.txt", all_paired() + huge_file())
-  run_errand(program, "says")
+  run_errand("{program}", "says")
   run_errand("{program} huge.txt", "Bitte")
   run_errand("{program} paired.txt", "Bitte")
+
+  // By chance alone, a town would hardly ever have these landmarks.
+  practiced = List.filled_by(10_000, at => "platz {49_990 + at % 10}")
+  run_errand("{program} --practice={exec.any_argument(practiced)} huge.txt", "Bitte")
+  run_errand("{program} paired.txt --practice={exec.any_argument(practiced)}", "Bitte")
+
+  if not exec.output("{program} --help", timeout: 10s).contains("--practice WORD") {
+    panic("--help doesn't show --practice")
+  }
 }
