@@ -120,6 +120,8 @@ pub fn Phrasebook.spelling(self, word: Word) -> Text {
 
 // The word whose first form looks like this.
 pub fn Phrasebook.word_spelled(self, text: Str) -> Word? {
+  claim if result is some(word) { look_of(@spelling(word)) == look_of(text) }
+
   look = look_of(text)
   word = try @spellings.get(look)
   if look_of(@spelling(word)) == look { word } else { none }

@@ -4,8 +4,17 @@ import random { Rng }
 // Picks `count` of the items, or all if there are fewer. Any that are `wanted` are picked first, in
 // that order, and the rest by chance.
 pub fn fill<T: Key + Copy>(count: Size, items: [T], wanted: [T], edit rng: Rng) -> List<T> {
+  proved require items.all_distinct(item => item)
+  claim never panics
+  claim result.size == min(count, items.size), result.all_distinct(item => item)
+  claim every item in result { items.has(item) }
+
   drawn = rng.sample(items, count)
-  Set.of(wanted.filter(item => items.has(item)) + drawn).keys().first_items(count)
+  spec by_chance = drawn
+  picks = Set.of(wanted.filter(item => items.has(item)) + drawn).keys()
+  proof pigeonhole(by_chance, item => item, picks)
+  proof pigeonhole(picks, item => item, items)
+  picks.first_items(count)
 }
 
 test "with none wanted, the picks are those of a plain sample" (seed: Int) {

@@ -364,6 +364,8 @@ pub fn Town.landmark_labels(self) -> List<Landmark> {
     if @landmark_at(corner) is some(label) { result.has(label) }
   }
 
+  claim every label in result { @has_landmark(label) }
+
   Set.of(@landmarks.values()).keys()
 }
 
