@@ -1,5 +1,7 @@
 import ./phrasebook { Pattern }
-import ./students { ask_the_way, attempt_of, book_with_pairs, follow_directions, thinned_sample }
+import ./students {
+  ask_the_way, attempt_of, book_with_pairs, follow_directions, sample_without, thinned_sample,
+}
 import ./grid
 
 fn sample() -> Phrasebook { Phrasebook.parse(phrasebook.sample) }
@@ -145,4 +147,16 @@ test "with no seed, a town where the phrases can't reach a landmark is drawn aga
   Random.below.answer_next(unfit else panic("about one town in ten is like that"))
   game = start(book, none, ["la iglesia"])
   expect Random.below.calls.size > 1 and obstacle(game, church) is none
+}
+
+test "with no seed, some town suits ten landmarks at once, whichever phrase names them" {
+  set_time_limit(120s)
+  kept = each(Pattern.all.filter(pattern => pattern.landmark))
+  dropped = Pattern.all.filter(pattern => pattern != kept and pattern is not :turn | :go_to_corner)
+  unpaired: List<Text> = if each(true, false) { ["pair ="] } else { [] }
+  book = Phrasebook.parse(sample_without(dropped.map(pattern => "{pattern.key} =") + unpaired))
+  typed = book.landmarks().map(label => book.spelling(:landmark(label)))
+  for _ in 0..5 {
+    expect start(book, none, typed).notebook.doubted().size == 10
+  }
 }
