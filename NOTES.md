@@ -85,8 +85,9 @@
   still get their places first, and of more than five, those with a word to practice are picked
   first. Other landmarks to practice get the places that are left, in the order given.
 - A word to practice is refused if it could never come up: the file has no such word, no phrase
-  names a landmark, the town has no place left for it, or directions can't name it in the town that
-  `--seed` gives. The first such word is reported, whatever its reason.
+  names a landmark, the town has no place left for it, or the town that `--seed` gives lacks it or
+  has it where no errand of up to four sentences is found to name it. The first such word is
+  reported, whatever its reason.
 - Directions have two sentences at first, three after two deliveries and four after six. They may
   be longer sooner, to reach a word that's in doubt, or at a rare corner where none so short lead
   to a door.

@@ -25,6 +25,7 @@ Build it with `stet build`, and run it in a terminal, ideally of 80 by 24 or mor
     tmp/main --seed 7                 # the same town each time, as for a whole class
     tmp/main --sample > phrases.txt   # start a phrase file of your own
     tmp/main phrases.txt              # play with it
+    tmp/main --practice derecha       # drill a word from the start
 
 | Key | What it does |
 |-|-|
@@ -35,6 +36,39 @@ Build it with `stet build`, and run it in a terminal, ideally of 80 by 24 or mor
 | Enter | Knock, and then go on to the next errand. |
 | PgUp, PgDn | Scroll a long reply. |
 | q | Quit, and print your score, the words to practice and how each pair went. |
+
+## Starting with words to practice
+
+Nothing is saved between runs, but you can start with the words that you were told to practice, or
+that your teacher set:
+
+    tmp/main --practice derecha --practice "la librería"
+
+Give any side, ordinal or landmark of the phrase file in its first form, as the "Practice" lines show
+it. Case doesn't matter, and a word that's given twice counts once. Each starts in doubt, as if one
+knock had blamed it alone. So the help lists it after "Watch for:", and errands seek it until you've
+followed it in three, or in three tests if it's paired. Among words of equal doubt, these are listed
+first, in your order. If one is still in doubt when you quit, and no knock has blamed it, its line
+is just `Practice “derecha” (right).`
+
+A town has places for ten landmarks. Without `--seed`, it makes room for yours, after the file's
+pairs. With `--seed`, it's the same town whatever you practice, so if the file has more than ten
+landmarks, you can practice only those that are there.
+
+The first word that can't be practiced is refused before the game starts, with exit code 1:
+
+    bakery: can't practice "el museo": the phrase file has no such word
+
+| The reason | What to do |
+|-|-|
+| `the phrase file has no such word` | Give its first form, with any article and accents. |
+| `no phrase names a landmark` | Add a phrase with a `{landmark}` blank. |
+| `pairs and earlier words take all of a town's places for landmarks` | Practice fewer landmarks, or have fewer pairs. Five leave no place for any other landmark. |
+| `this seed's town doesn't have it` | Try another seed, or none. |
+| `the file's phrases can't reach it in this seed's town` | The same, or add more kinds of phrase. |
+
+With few kinds of phrase, a landmark may be in reach of only a few corners, and so be slow to come
+up.
 
 ## What a review can explain
 
@@ -49,7 +83,7 @@ it names them all, and they share the blame. It can't explain these:
 
 Unless some single mix-up happens to give the same route, the review then says that none fits, shows
 what each sentence meant, and blames nothing. Nothing is saved between runs, so a word is only
-drilled in the run where you misread it.
+drilled in the run where you misread it, unless you give it to `--practice`.
 
 ## Writing a phrase file
 
@@ -155,6 +189,10 @@ Proved, for any seed, any phrase file that's accepted, and any moves:
 - **The notebook.** It changes only at a knock, by the verdict on that knock, and so does her score.
   A blamed word's doubt grows by three, or two if the blame is shared, up to six. It falls by one
   when she follows directions that have the word, and test it if it's paired, and in no other way.
+- **Words to practice.** A game starts with a doubt of three for each word that was found for
+  `--practice`, and with no other word in doubt. A word that's found has a first form that looks
+  like what was typed. If the game starts, each was found, and each landmark among them is in town.
+  That last part is checked on every run.
 - **Pairs.** A town has both landmarks of every pair, or of five if there are more, and neither
   landmark of any other pair. For each of their words, and each kind of phrase that names a
   landmark, some directions test it from a corner where a passerby could stand.
@@ -164,7 +202,7 @@ Proved, for any seed, any phrase file that's accepted, and any moves:
   counts start at zero, and grow just as described above.
 - **Never stranded.** She can walk to every corner, and every errand has passersby. Asking one
   always gets directions, without a panic or an endless search. Asking again leads to the same door.
-  Starting a game or an errand, and judging a route, never panic either.
+  Laying out a town, starting an errand and judging a route never panic either.
 
 Only tested:
 
@@ -172,6 +210,11 @@ Only tested:
   counting begins, and that a named landmark is the one straight ahead. The proof takes it as given
   that she reads them that way.
 - Words in doubt come up more often. The notebook is proved, but choosing errands from it isn't.
+- So do words to practice. Over seeds 1 to 100 of the sample, a student who makes no mistakes meets
+  "la iglesia", or "cuarta", in at least nine of ten of her first three errands if she practices it.
+- Finding the words to practice, their order, and refusing only those that can't be practiced, for
+  the right reason. With a seed, they don't change the town. With none, towns are drawn until one
+  suits them. Without the option, a run is as it was before there was one.
 - Errands seek tests. Over seeds 1 to 100 of the sample, with ten errands each, a student who makes
   no mistakes is tested on both pairs in at least 90 towns. One who swaps "librería" and
   "biblioteca" is blamed in at least 90, and while only paired words are in doubt, two of her
