@@ -135,8 +135,9 @@ pair plays just as it always has, with the same town for each seed. Adding a pai
 be walked to their end, at another door, by someone who takes it for the library throughout. Say
 that a street has a library at its next corner and a bookshop at its third. "Camine todo recto hasta
 la librería" is then a test, and if she knocks at the library, the review blames that word. If the
-library is behind her, it isn't one. What counts is the directions that she holds when she knocks,
-and nothing on the screen says that an errand is a test.
+library is behind her, it isn't one. A library at the very corner where the sentence begins can make
+a test, though only the bookshop is ahead. What counts is the directions that she holds when she
+knocks, and nothing on the screen says that an errand is a test.
 
 **The town** has places for ten of your landmarks. Pairs get them first, and go in whole or not at
 all. If you give more than five pairs, the seed picks five. Each stands on a street where both of
@@ -169,7 +170,8 @@ A bad pair is refused like any mistake, with its line:
 
 ## What's proved, and what's tested
 
-Proved, for any seed, any phrase file that's accepted, and any moves:
+No proof covers which words an errand drills, or how the screen is drawn. These rules are proved,
+for any seed, any phrase file that's accepted, and any moves:
 
 - **One place.** The directions that a student holds can be followed in exactly one way from where
   she stood and faced when she asked. She has delivered if, and only if, she knocks where that way
@@ -177,8 +179,8 @@ Proved, for any seed, any phrase file that's accepted, and any moves:
 - **The teacher's phrases.** Each sentence is a phrase from a line of the file that has the name for
   that kind of step. Each blank holds the form that it asks for, counted from the left on that
   word's line, and no word of the step is left out. Nothing else changes, except that spaces around
-  a phrase or a form are dropped. The panel is given every sentence, whole and in order. That
-  holds whichever of the three line ends the file has.
+  a phrase or a form are dropped. Every sentence is handed over to be drawn, whole and in order. All
+  this holds whichever of the three line ends the file has.
 - **Her route.** It starts where she asked. Each block that she walks adds that one corner, along a
   street, and a step back takes off just the last. Only asking again, or the next errand, clears it.
 - **The verdict.** It says that she followed every word if, and only if, her route is the one that
@@ -186,16 +188,17 @@ Proved, for any seed, any phrase file that's accepted, and any moves:
   blamed if, and only if, the directions, misread just that way, give her route. So it says that no
   mix-up fits only when none does. NOTES.md says what counts as one mix-up. An ordinal may be taken
   for any other count that the street has room for.
-- **The notebook.** It changes only at a knock, by the verdict on that knock, and so does her score.
-  A blamed word's doubt grows by three, or two if the blame is shared, up to six. It falls by one
-  when she follows directions that have the word, and test it if it's paired, and in no other way.
-- **Words to practice.** A game starts with a doubt of three for each word that was found for
-  `--practice`, and with no other word in doubt. A word that's found has a first form that looks
-  like what was typed. If the game starts, each was found, and each landmark among them is in town.
-  That last part is checked on every run.
+- **Doubt and the score.** A word's doubt is how many more times she has to get it right. Doubt and
+  the score change only at a knock, by its verdict. A blamed word's doubt grows by three, or two if
+  the blame is shared, up to six. It falls only when she follows, word for word, directions that
+  have the word, and then by one. If the word is paired, they have to test it.
+- **Words to practice.** A game starts with a doubt of three for each word to practice, and with no
+  other word in doubt. Every run checks that each landmark among them is in town, and doesn't start
+  otherwise. Matching what she typed to the file's words is only tested.
 - **Pairs.** A town has both landmarks of every pair, or of five if there are more, and neither
   landmark of any other pair. For each of their words, and each kind of phrase that names a
-  landmark, some directions test it from a corner where a passerby could stand.
+  landmark, there are directions that would test it, from a corner where a passerby could stand. It
+  isn't proved that she's ever given them.
 - **Tests.** If her directions test a word, and she knocks after the walk that reading its partner
   for it throughout gives, she's at a wrong door and that mix-up is blamed. A paired word's doubt
   falls, and its pair is told apart, only when she follows a test word for word. Both of a pair's
@@ -209,12 +212,13 @@ Only tested:
 - The help tells her all that she needs to find that one place: where directions start, where
   counting begins, and that a named landmark is the one straight ahead. The proof takes it as given
   that she reads them that way.
-- Words in doubt come up more often. The notebook is proved, but choosing errands from it isn't.
-- So do words to practice. Over seeds 1 to 100 of the sample, a student who makes no mistakes meets
-  "la iglesia", or "cuarta", in at least nine of ten of her first three errands if she practices it.
-- Finding the words to practice, their order, and refusing only those that can't be practiced, for
+- With the sample, words in doubt come up more often, and so do words to practice. Over seeds 1 to
+  100, with three errands each, a student who practices "la iglesia", or "cuarta", and makes no
+  mistakes meets it in at least nine errands in ten. But with few kinds of phrase, a landmark in
+  doubt can go unnamed, or untested, for a hundred errands.
+- Words to practice are listed in the right order, and refused only if they can't be practiced, with
   the right reason. With a seed, they don't change the town. With none, towns are drawn until one
-  suits them. Without the option, a run is as it was before there was one.
+  suits them. Without `--practice`, a run is as it was before that option was added.
 - Errands seek tests. Over seeds 1 to 100 of the sample, with ten errands each, a student who makes
   no mistakes is tested on both pairs in at least 90 towns. One who swaps "librería" and
   "biblioteca" is blamed in at least 90, and while only paired words are in doubt, two of her
@@ -225,7 +229,7 @@ Only tested:
 - A good phrase file is accepted, and a bad one is refused with the right message. That includes a
   word that's given twice, words that look alike and characters that can't be shown. Line ends make
   no difference to whether it's accepted, or to a mistake's line number.
-- Putting the verdict and the notebook into words: the review's first lines, its marks and glosses,
+- Putting the verdict and her doubts into words: the review's first lines, its marks and glosses,
   the words to practice, and each pair's line.
 - Each run draws a new town, unless `--seed` is given.
 - Which key makes which move, and drawing the map and the panel on the screen. A reply is shown from
