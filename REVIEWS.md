@@ -69,3 +69,58 @@ in the reply, before she knocks.
    `--seed`, a landmark is refused if that town lacks it or the phrases can't reach it, as with the
    French file and `--seed 8 --practice "la boulangerie"`. With five pairs, every unpaired landmark
    is refused. This goes with the open question in NOTES.md.
+
+## 2027-01-09, of d198fc1
+
+A second look at the same code, where the review above didn't go. One small bug, and three gaps for
+the owner to decide.
+
+### What I tried
+- A student who sees only the built program's screen. She read the town off the map, and walked
+  1,920 errands in 160 games of the sample, rightly, misread or astray, some with `--practice`. A
+  separate model of NOTES.md agreed with every verdict, mix-up and marked word, the review's ✗ and
+  ⌂, "Watch for", and the lines on quitting.
+- Practicing each side and ordinal, in 100 towns each, with the sample, the sample without pairs,
+  README.md's French file, and a file with just the two required phrases. Each came up more often,
+  and a student who makes no mistakes cleared it within nine errands. No directions were too short.
+- Replies in 17 languages and with emoji, byte for byte and in tmux. Long labels, and paging through
+  a phrase of 300 words at sizes down to 30 by 10 and 60 by 8.
+- Pressing a key twice, signals, closing the terminal, redirected output, odd options and seeds,
+  and slips that a teacher might make in a file.
+
+### Bug: the screen drops the vowel separator from a Mongolian word
+The traditional script writes U+180E before a word's last vowel, to change the shape of that vowel
+and of the letter before it. It's part of the spelling of many common words, such as "market".
+
+- **Input:** make this file, run `tmp/main --seed 1 mn.txt`, and press a.
+
+      tmp/main --sample | sed 's/mercado/ᠵᠠᠬ\xe1\xa0\x8eᠠ/g' > mn.txt
+
+- **Right answer:** the reply's first sentence has the word as it's written, U+1835 U+1820 U+182C
+  U+180E U+1820. SPEC.md says "Phrases appear exactly as the teacher wrote them". NOTES.md has a file
+  refused if the screen couldn't show it as written, and this one is accepted.
+- **What it did:** it sends U+1835 U+1820 U+182C U+1820 to the terminal, which is a misspelling. So
+  does "Watch for". The "Practice" line on quitting keeps U+180E, so she gets two spellings. I saw
+  this in the bytes, and had no terminal that shapes Mongolian.
+
+Unlike the bug above, it needs no blame and no blank, and happens in the reply itself. The Syriac
+abbreviation mark (U+070F) and the Arabic signs U+0600 and U+06DD go from a phrase too. So do
+U+200B, U+2060 and U+FEFF, which wouldn't show anyway.
+
+### For the owner to decide
+1. **Pressing a twice often takes her word out of the errand.** Asking again gives the shortest
+   directions, as NOTES.md says, even if she hasn't moved, and those don't seek her words. With
+   `--seed 1 --practice cuarta`, the first a gives a reply that ends "la cuarta esquina". The second
+   gives another route, with no "cuarta". Over seeds 1 to 100, the first errand has "cuarta" in 99
+   towns after one press and 31 after two. For "la iglesia" it's 92 and 37. A student may well take
+   "ask again" for "say that again". Should it repeat the reply if she hasn't walked?
+2. **Pressing Enter twice loses the review.** The key that knocks also starts the next errand, at
+   once, and nothing brings a review back. With `--seed 7`, press a, ↑, ←, ↑, Enter and Enter.
+   "derecha" is put in doubt, but the routes and the marked sentence are gone before she can read
+   them. Should a second Enter be ignored for a moment?
+3. **A control character in a comment can hide a line, with no warning.** NOTES.md says that a file
+   with a control character that doesn't end a line is refused, but a comment may have any. In the
+   sample, change the line feed after "their two words apart." to U+2028, a vertical tab or a form
+   feed, which some editors show as a line break. The file is accepted, and the bookshop and the
+   library are no longer a pair. A test shows that such comments are accepted on purpose. Should
+   they be refused, or should NOTES.md make the exception?
