@@ -193,6 +193,41 @@ test "a test counts for nothing if she asks again, and is given other directions
   expect game.notebook.pairs.all(pair => game.notebook.tally(pair) == before.tally(pair))
 }
 
+// In town 34, these turn her at a bakery, into a street where only a butcher is ahead.
+fn game_at_the_bakery() -> Game {
+  var game = sample_game(34, [:landmark("butcher")]), rng = random.new(0)
+  steps: List<Step> = [
+    Step { landmark: "school", ordinal: :first, side: :left },
+    Step { landmark: "butcher", ordinal: :second },
+  ]
+  reply = Reply.new(game.town, game.book, game.pose, steps, edit rng)
+  expect game.town.landmark_at(reply.way.legs[1].from.corner) == "bakery"
+  game.attempt = Attempt { speaker: "A nun", reply }
+  game
+}
+
+test "she earns no credit for a word whose partner she was standing at" {
+  var game = game_at_the_bakery()
+  follow_directions(edit game)
+  game.knock()
+  expect game.verdict == :followed and game.notebook.doubt(:landmark("butcher")) == 3
+  expect panel.summary(game).last()
+    == "“la panadería” and “la carnicería”: told apart 0, mixed up 0."
+}
+
+test "but she's still blamed if she counts from that partner" {
+  var game = game_at_the_bakery()
+  way = attempt_of(game).reply.way
+  walk_route(edit game, way.route()[..way.legs[0].blocks + 2])
+  game.knock()
+  expect game.verdict is some(:misread(blamed)) and blamed.any(each => {
+    each.word == :landmark("butcher") and each.taken_for == :landmark("bakery")
+  })
+
+  expect panel.summary(game).last()
+    == "“la panadería” and “la carnicería”: told apart 0, mixed up 1."
+}
+
 const turn_right = [Step { side: :right }, Step { ordinal: :first }]
 
 test "a word to practice is gone once she has followed it in three errands" {

@@ -146,6 +146,15 @@ test "a pair's line on quitting has its words in the order of its labels" {
   )
 }
 
+test "turning at the bakery and walking past the butcher doesn't tell them apart" {
+  run_as_written()
+  Env.arguments = ["--seed", "34"]
+  (up, left) = ("\x1b[A", "\x1b[D")
+  Stdin.after(1s, "a{up.repeat(3)}{left}{up.repeat(4)}\rq")
+  expect main() == 0
+  expect Stdout.out.contains("“la panadería” and “la carnicería”: told apart 0,")
+}
+
 test "a word to practice is watched for from the start, and quitting then prints nothing" {
   run_as_written()
   Env.arguments = ["--seed", "7", "--practice", "derecha"]
