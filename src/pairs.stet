@@ -4,7 +4,7 @@ part pairs_proofs
 import random { Rng }
 import ./diagnosis { Misreading, Verdict }
 import ./directions { Step, Way }
-import ./grid { Corner, Pose, Side }
+import ./grid { Corner, Pose, Side, width }
 import ./phrasebook { Pattern, is_pattern_of }
 import ./places
 import ./site { Site, far, near }
@@ -51,10 +51,28 @@ pub spec fn is_misled(
   }
 }
 
-// Directions test a word if they name it, don't name its partner, and, with the partner read for it
-// throughout, can still be walked to their end, at another door. `way` is where they really lead.
+// Whether she'd come to the landmark if she walked straight on, for a block or more.
+spec fn lies_ahead(town: Town, from: Pose, label: Landmark) -> Bool {
+  any blocks in 1..width {
+    town.ahead(from, blocks) is some(pose) and town.landmark_at(pose.corner) == label
+  }
+}
+
+// Whether both landmarks lie ahead of her, where the first sentence that names the word begins.
+spec fn is_choice(town: Town, steps: [Step], way: Way, word: Landmark, partner: Landmark) -> Bool {
+  any at, step in steps {
+    step.landmark == word
+      and (every earlier in 0..at { steps[earlier].landmark != word })
+      and lies_ahead(town, directions.pose_after(way, at), word)
+      and lies_ahead(town, directions.pose_after(way, at), partner)
+  }
+}
+
+// Directions test a word if she has to choose between it and its partner, which they don't name,
+// and if, with the partner read for it throughout, they can still be walked to their end, at
+// another door. `way` is where they really lead.
 pub spec fn tests(town: Town, steps: [Step], way: Way, word: Landmark, partner: Landmark) -> Bool {
-  names(steps, word) and not names(steps, partner) and any wrong: Way {
+  is_choice(town, steps, way, word, partner) and not names(steps, partner) and any wrong: Way {
     wrong.start == way.start
       and is_misled(town, steps, word, partner, wrong)
       and wrong.end().corner != way.end().corner

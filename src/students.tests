@@ -3,6 +3,7 @@ import ./directions { Step, Way }
 import ./game { Attempt, Game }
 import ./grid { Corner, Heading, Pose }
 import ./phrasebook { Pattern, Phrasebook }
+import ./town { Town }
 import ./words { Landmark, Pair, Word }
 
 pub fn sample_game(seed: Int, practiced: [Word] = []) -> Game {
@@ -113,12 +114,22 @@ pub fn swapped(step: Step, pair: Pair) -> Step {
   step
 }
 
+// The landmarks that she'd come to if she walked straight on.
+fn in_sight(town: Town, from: Pose) -> List<Landmark> {
+  next = town.ahead(from, 1) else return []
+  beyond = in_sight(town, next)
+  if town.landmark_at(next.corner) is some(label) { beyond + [label] } else { beyond }
+}
+
 // The paired words that her directions test. This goes by the rule's own words, and not src/pairs.
 pub fn words_under_test(game: Game) -> List<Landmark> {
   reply = attempt_of(game).reply
   named = reply.steps.filter_map(step => step.landmark)
   game.book.pairs.filter_map(pair => {
     if named.has(pair.first) == named.has(pair.second) { return none }
+    at = try reply.steps.find_where(step => step.landmark is some(label) and pair.has(label))
+    seen = in_sight(game.town, reply.way.legs[at].from)
+    if not (seen.has(pair.first) and seen.has(pair.second)) { return none }
     wrong = try way_as_read(game, step => swapped(step, pair))
     if wrong.end().corner == reply.door() { return none }
     if named.has(pair.first) { pair.first } else { pair.second }
