@@ -10,7 +10,7 @@ import ./panel
 import ./phrasebook { Phrasebook }
 import ./students { ask_the_way, attempt_of, sample_without, unpaired_sample, walk_route }
 
-fn town_of(game: Game) -> Text {
+pub fn town_of(game: Game) -> Text {
   grid.all_corners()
     .map(corner => {
       streets = Heading.all.filter(heading => game.town.has_street(Pose { corner, heading }))
@@ -24,14 +24,18 @@ fn panel_of(game: Game) -> Text {
   shown.title + shown.paragraphs.flat_map(runs => runs.map(run => run.text)).join("")
 }
 
-// All that a student is shown in six errands. She asks twice in one, and misreads about half.
+// All that a student is shown in six errands. In one she turns and asks again, and she misreads
+// about half.
 fn transcript(file: Str, seed: Int) -> Text {
   var game = Game.new(Phrasebook.parse(file), seed), whim = random.new(seed)
   var shown = town_of(game)
   for errand in 0..6 {
     shown.add(panel_of(game))
     ask_the_way(edit game)
-    if errand == 3 { game.ask() }
+    if errand == 3 {
+      game.turn(:left)
+      game.ask()
+    }
 
     reply = attempt_of(game).reply
     wrong_ways = diagnosis.misreadings(game.town, reply.steps)
@@ -54,17 +58,17 @@ pub fn digest_of(file: Str) -> Text {
 
 test "the sample plays as it did, without its pairs" {
   set_time_limit(120s)
-  expect digest_of(unpaired_sample()) == "cb2ee4de295d0bd4"
+  expect digest_of(unpaired_sample()) == "497780ba1473a2c3"
 }
 
 test "so does a file with more landmarks than a town has room for" {
   set_time_limit(120s)
   more = List.filled_by(6, at => "landmark shop {at} = s{at} | a s{at} | de s{at}\n")
-  expect digest_of(unpaired_sample() + more.join("")) == "322ab02e784cdbbe"
+  expect digest_of(unpaired_sample() + more.join("")) == "22926a9d646dd13f"
 }
 
 test "so does a file with few landmarks and few phrases" {
   set_time_limit(120s)
   expect digest_of(sample_without(["pair =", "landmark b", "take street", "turn at"]))
-    == "f0cce9c5be1f412c"
+    == "a9150fce3b598eb9"
 }

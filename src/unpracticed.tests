@@ -1,7 +1,10 @@
 // With no word to practice, a run is as it was before there were any. The digests here were taken
 // from that program. Those for files with no pair are in unpaired.tests.
-import ./phrasebook
-import ./unpaired { digest_of }
+import codec
+import sha256
+import ./game { Game }
+import ./phrasebook { Phrasebook }
+import ./unpaired { digest_of, town_of }
 
 // The sample, with eight more landmarks and this many pairs of them.
 fn larger_sample(pairs: Size) -> Text {
@@ -10,17 +13,28 @@ fn larger_sample(pairs: Size) -> Text {
   phrasebook.sample.utf8_lossy() + shops.join("") + lines.join("")
 }
 
+test "every seed keeps its town" {
+  set_time_limit(120s)
+  var hash = sha256.Sha256.new()
+  for file in [phrasebook.sample.utf8_lossy(), larger_sample(1), larger_sample(4)] {
+    book = Phrasebook.parse(file)
+    for seed in 0..100 { hash.add(town_of(Game.new(book, seed))) }
+  }
+
+  expect codec.hex(hash.digest()[..8]) == "ab6c1da9bd54afc5"
+}
+
 test "the sample plays as it did" {
   set_time_limit(120s)
-  expect digest_of(phrasebook.sample.utf8_lossy()) == "f95bb5999ad0d38b"
+  expect digest_of(phrasebook.sample.utf8_lossy()) == "65a44f5b4462d959"
 }
 
 test "so does a file whose pairs leave too few places for its other landmarks" {
   set_time_limit(120s)
-  expect digest_of(larger_sample(1)) == "35185952eccde970"
+  expect digest_of(larger_sample(1)) == "b4ae07628b66d7a1"
 }
 
 test "so does a file with more pairs than a town has room for" {
   set_time_limit(120s)
-  expect digest_of(larger_sample(4)) == "33b5f87fd8e99893"
+  expect digest_of(larger_sample(4)) == "8898ef9e97fe1eac"
 }
