@@ -23,10 +23,11 @@
 9. If directions test a word, and my only mistake is to read its partner for it throughout, I reach
    a wrong door and that word is blamed.
 10. I get credit for a paired word, in its doubt or as "told apart", only from directions that
-    tested it.
+    tested it, so only if I had to choose between two landmarks ahead of me.
 11. A phrase file with no pair plays exactly as it did before there were pairs, for every seed.
 12. A word that I ask to practice comes up more often in my errands, until I get it right.
-13. Without `--practice`, every run is exactly as it was before there was such an option.
+13. Without `--practice`, every run is exactly as it was before there was such an option, except
+    where rule 10 needs it to differ.
 
 ## Other rules
 - Counting starts at the next corner, or at the next one after a landmark. Streets are counted on
@@ -39,9 +40,11 @@
   stand, whichever landmark phrases the file has. Its two landmarks stand two blocks apart on one
   street, and again on a street that crosses it, if one has room.
 - Directions test a paired word if they name it, don't name its partner, and, with the partner read
-  for it throughout, can still be walked to their end, at another door. They can be walked if a
-  review could blame that misreading, so the partner may be at the corner where a sentence begins.
-  Another door is any corner but the right one, even a passerby's, since she can knock there.
+  for it throughout, can still be walked to their end, at another door. Both landmarks also have to
+  be at least a block straight ahead where the first sentence that names the word begins. Another
+  door is any corner but the right one, even a passerby's, since she can knock there.
+- A partner at the corner where that sentence begins makes no test, but a review can still blame
+  reading the word as that partner.
 - What counts is the directions that she holds when she knocks. A word that they test has then been
   tested, wherever she knocks. Nothing on the screen says that an errand is a test.
 - Before every errand, with any phrase file, the help says where directions start, where counting

@@ -132,12 +132,12 @@ A pair's line may come anywhere in the file, and its labels needn't match in cas
 pair plays just as it always has, with the same town for each seed. Adding a pair changes the towns.
 
 **A test.** Directions test "la librería" if they name it, don't name "la biblioteca", and can still
-be walked to their end, at another door, by someone who takes it for the library throughout. Say
+be walked to their end, at another door, by someone who takes it for the library throughout. Both
+also have to be at least a block straight ahead, where the first sentence that names it begins. Say
 that a street has a library at its next corner and a bookshop at its third. "Camine todo recto hasta
 la librería" is then a test, and if she knocks at the library, the review blames that word. If the
-library is behind her, it isn't one. A library at the very corner where the sentence begins can make
-a test, though only the bookshop is ahead. What counts is the directions that she holds when she
-knocks, and nothing on the screen says that an errand is a test.
+library is behind her, or at her own corner, it isn't one. What counts is the directions that she
+holds when she knocks, and nothing on the screen says that an errand is a test.
 
 **The town** has places for ten of your landmarks. Pairs get them first, and go in whole or not at
 all. If you give more than five pairs, the seed picks five. Each stands on a street where both of
@@ -201,8 +201,8 @@ for any seed, any phrase file that's accepted, and any moves:
   isn't proved that she's ever given them.
 - **Tests.** If her directions test a word, and she knocks after the walk that reading its partner
   for it throughout gives, she's at a wrong door and that mix-up is blamed. A paired word's doubt
-  falls, and its pair is told apart, only when she follows a test word for word. Both of a pair's
-  counts start at zero, and grow just as described above.
+  falls, and its pair is told apart, only when she follows a test word for word, and so had both
+  landmarks ahead of her. Both of a pair's counts start at zero, and grow just as described above.
 - **Never stranded.** She can walk to every corner, and every errand has passersby. Asking one
   always gets directions, without a panic or an endless search. Asking again leads to the same door.
   Laying out a town, starting an errand and judging a route never panic either.

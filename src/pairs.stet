@@ -4,11 +4,11 @@ part pairs_proofs
 import random { Rng }
 import ./diagnosis { Misreading, Verdict }
 import ./directions { Step, Way }
-import ./grid { Corner, Pose, Side, width }
+import ./grid { Corner, Pose, Side }
 import ./phrasebook { Pattern, is_pattern_of }
 import ./places
 import ./site { Site, far, near }
-import ./town { Town, is_site_of, keeps_landmarks_apart, max_pairs }
+import ./town { Town, is_site_of, keeps_landmarks_apart, lies_ahead, max_pairs }
 import ./words { Landmark, Pair }
 
 // As many of the pairs as a town has room for, in their own order. Those with a `wanted` landmark
@@ -48,13 +48,6 @@ pub spec fn is_misled(
 ) -> Bool {
   any as_read: List<Step> {
     is_read_with(steps, as_read, word, partner) and diagnosis.is_walkable(town, as_read, wrong)
-  }
-}
-
-// Whether she'd come to the landmark if she walked straight on, for a block or more.
-spec fn lies_ahead(town: Town, from: Pose, label: Landmark) -> Bool {
-  any blocks in 1..width {
-    town.ahead(from, blocks) is some(pose) and town.landmark_at(pose.corner) == label
   }
 }
 
@@ -127,8 +120,13 @@ pub fn tested_words(town: Town, pairs: [Pair], steps: [Step], way: Way) -> List<
 fn is_test(town: Town, steps: [Step], way: Way, word: Landmark, partner: Landmark) -> Bool {
   claim if keeps_landmarks_apart(town) { result == tests(town, steps, way, word, partner) }
 
-  if steps.all(step => step.landmark != word) { return false }
+  first = steps.find_where(step => step.landmark == word) else return false
   if steps.any(step => step.landmark == partner) { return false }
+
+  // The help says that a named landmark is ahead, which rules out one at her own corner.
+  from = way.legs.get(first - 1)?.to else way.start
+  ahead = town.landmarks_ahead(from)
+  if not (ahead.has(word) and ahead.has(partner)) { return false }
 
   // The review's own walk decides, so that whoever fails a test is blamed for it.
   mix_up = Misreading {

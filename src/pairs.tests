@@ -2,6 +2,7 @@ import ./game { Game }
 import ./grid { Corner, Heading, Pose, Side }
 import ./phrasebook { Pattern }
 import ./students { book_with_pairs, thinned_sample }
+import ./words { Ordinal }
 
 const shops = [Pair { first: "bookshop", second: "library" }]
 const start = Pose { corner: Corner { x: 3, y: 5 }, heading: :north }
@@ -67,11 +68,14 @@ test "it isn't if the misreading ends at the same door" {
   expect tested_by(town, steps).is_empty()
 }
 
-test "a partner at her own corner can be turned at, but not walked to" {
-  town = town_with_library(0)
-  expect tested_by(town, [Step { landmark: "bookshop", side: :left }, to_next_corner])
-    == ["bookshop"]
-  expect tested_by(town, [to_bookshop]).is_empty()
+test "it isn't if the partner is at her own corner, whichever phrase names the word" {
+  step = Step {
+    landmark: "bookshop",
+    ordinal: each<Ordinal?>(none, :first),
+    side: each<Side?>(none, :left),
+  }
+
+  expect tested_by(town_with_library(0), [step, to_next_corner]).is_empty()
 }
 
 test "the partner has to fit wherever the word is named" {
@@ -84,6 +88,19 @@ test "the partner has to fit wherever the word is named" {
   ]
   expect tested_by(town, steps).is_empty()
   town.set_landmark(Corner { x: 2, y: 1 }, "library")
+  expect tested_by(town, steps) == ["bookshop"]
+}
+
+test "only the first sentence that names the word has to begin with the partner ahead" {
+  // Whichever she takes it for, she turns left twice, and is then on the same street, going south.
+  var town = town_with_library(1)
+  town.set_landmark(Corner { x: 2, y: 4 }, "library")
+  town.set_landmark(Corner { x: 2, y: 5 }, "bookshop")
+  steps = [
+    Step { landmark: "bookshop", side: :left },
+    Step { ordinal: :first, side: :left },
+    Step { landmark: "bookshop", ordinal: :first },
+  ]
   expect tested_by(town, steps) == ["bookshop"]
 }
 

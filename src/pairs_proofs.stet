@@ -107,7 +107,9 @@ spec fn has_two_doors(
   word: Landmark,
   partner: Landmark,
 ) -> Bool {
-  way_naming(town, from, word, pattern, side) is some(way)
+  lies_ahead(town, from, word)
+    and lies_ahead(town, from, partner)
+    and way_naming(town, from, word, pattern, side) is some(way)
     and way_naming(town, from, partner, pattern, side) is some(wrong)
     and way.end().corner != wrong.end().corner
 }
@@ -164,5 +166,6 @@ proof fn two_doors_make_a_test(
   prove directions.is_way(town, steps, way)
   prove diagnosis.is_walkable(town, as_read, wrong)
   prove is_read_with(steps, as_read, word, partner)
+  prove steps[0].landmark == word and directions.pose_after(way, 0) == from
   prove tests(town, steps, way, word, partner)
 }

@@ -23,18 +23,6 @@ fn is_clear(town: Town, at: Progress, step: Step) -> Bool {
   at.has_just_turned or not town.has_street_on(at.pose, side)
 }
 
-fn landmarks_ahead(town: Town, from: Pose) -> List<Landmark> {
-  claim every landmark in result { town.has_landmark(landmark) }
-
-  var found = List<Landmark>()
-  for blocks in 1..width {
-    pose = town.ahead(from, blocks) else break
-    if town.landmark_at(pose.corner) is some(landmark) { found.push(landmark) }
-  }
-
-  found
-}
-
 // The ways to fill a blank, or just none if the pattern doesn't have that blank.
 fn fillings<T: Copy>(has_blank: Bool, choices: [T]) -> List<T?> {
   if has_blank { choices.map(choice => some(choice)) } else { [none] }
@@ -100,7 +88,7 @@ fn options(town: Town, patterns: [Pattern], at: Progress) -> List<Option> {
     if is_offered(patterns, at, step) { offers(result, town, at, step) }
   }
 
-  landmarks = landmarks_ahead(town, at.pose)
+  landmarks = town.landmarks_ahead(at.pose)
   var found = List<Option>()
   for patterns_done, pattern in patterns {
     filled = steps_of(pattern, landmarks)

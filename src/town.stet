@@ -381,6 +381,27 @@ pub fn Town.ahead(self, from: Pose, blocks: Blocks) -> Pose? {
   if is_open { from.advanced(blocks) } else { none }
 }
 
+// Whether she'd come to the landmark if she walked straight on, for a block or more.
+pub spec fn lies_ahead(town: Town, from: Pose, label: Landmark) -> Bool {
+  any blocks in 1..width {
+    town.ahead(from, blocks) is some(pose) and town.landmark_at(pose.corner) == label
+  }
+}
+
+// The nearest comes first.
+pub fn Town.landmarks_ahead(self, from: Pose) -> List<Landmark> {
+  claim every label in result { @has_landmark(label) }
+  claim every label: Landmark { result.has(label) == lies_ahead(self, from, label) }
+
+  var found = List<Landmark>()
+  for blocks in 1..width {
+    pose = @ahead(from, blocks) else break
+    if @landmark_at(pose.corner) is some(label) { found.push(label) }
+  }
+
+  found
+}
+
 // One block on is the neighboring corner that she faces, and it takes a street to get there.
 pub proof fn a_block_skips_no_corner(town: Town, from: Pose) {
   claim if town.ahead(from, 1) is some(to) {

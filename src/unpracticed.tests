@@ -1,5 +1,6 @@
-// With no word to practice, a run is as it was before there were any. The digests here were taken
-// from that program. Those for files with no pair are in unpaired.tests.
+// Records how files with pairs play, with no word to practice. The towns' digest must never change.
+// A change that needs new ones for the rest has changed some class's errands. Those for files with
+// no pair are in unpaired.tests.
 import codec
 import sha256
 import ./game { Game }
@@ -26,15 +27,15 @@ test "every seed keeps its town" {
 
 test "the sample plays as it did" {
   set_time_limit(120s)
-  expect digest_of(phrasebook.sample.utf8_lossy()) == "65a44f5b4462d959"
+  expect digest_of(phrasebook.sample.utf8_lossy()) == "4769f080bf60174e"
 }
 
 test "so does a file whose pairs leave too few places for its other landmarks" {
   set_time_limit(120s)
-  expect digest_of(larger_sample(1)) == "b4ae07628b66d7a1"
+  expect digest_of(larger_sample(1)) == "40f69625f5db0d19"
 }
 
 test "so does a file with more pairs than a town has room for" {
   set_time_limit(120s)
-  expect digest_of(larger_sample(4)) == "8898ef9e97fe1eac"
+  expect digest_of(larger_sample(4)) == "d416a18dab6f892e"
 }
