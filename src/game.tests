@@ -60,6 +60,18 @@ test "a step back takes back one block, and walking back takes back none" {
   expect attempt_of(game).route() == [next] and game.pose.corner == next
 }
 
+test "if she turns and asks again, she gets the shortest directions to the same door" {
+  var game = sample_game(1, [:ordinal(:fourth)]), rng = random.new(0)
+  game.ask()
+  door = attempt_of(game).reply.door()
+  game.turn(:left)
+  game.ask()
+  reply = attempt_of(game).reply
+  expect reply.way.start == game.pose and reply.door() == door
+  expect reply.steps.size
+    == planner.shortest(game.town, Pattern.all, game.pose, door, edit rng).size
+}
+
 type Action = walk | turn(Side) | step_back | ask | find_passerby | knock | next_errand
 
 test "whatever she does, the directions that she holds bring her to the door" (

@@ -64,6 +64,17 @@ test "each of the keys for asking asks" {
   expect press(edit game, each("a", "A", " ")).contains("says") and game.attempt is not none
 }
 
+test "asking again from the same spot repeats the reply, which then counts once" {
+  var game = sample_game(1, [:ordinal(:fourth)])
+  first = press(edit game, "a")
+  expect panel_rows(first).any(row => row.contains("cuarta"))
+  expect press(edit game, each<Text>("a", "{left}{right}a", "{up}{down}a")) == first
+
+  follow_directions(edit game)
+  game.knock()
+  expect game.verdict == :followed and game.notebook.doubt(:ordinal(:fourth)) == 2
+}
+
 test "the review draws her route to where she knocked, and the way to the door" {
   // She's told to turn right at the second corner, and turns left there.
   var game = unpaired_game(7)
