@@ -106,6 +106,13 @@ pub type Game {
   claim every method except [walk, step_back] { @pose.corner == old @pose.corner }
   claim every method except [walk, step_back, ask, next_errand] { @attempt == old @attempt }
 
+  // While she stands and faces as she did when she asked, nothing that she does changes the reply.
+  claim every method except [next_errand] {
+    if old @attempt is some(before) and old @pose == before.reply.way.start {
+      @attempt is some(held) and held.speaker == before.speaker and held.reply == before.reply
+    }
+  }
+
   // She has delivered if, and only if, she stands at the door that the directions lead to.
   claim if @verdict is some(verdict) {
     @attempt is some(held) and verdict.is_delivered() == (@pose.corner == held.reply.door())
