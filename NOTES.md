@@ -24,10 +24,11 @@
    a wrong door and that word is blamed.
 10. I get credit for a paired word, in its doubt or as "told apart", only from directions that
     tested it, so only if I had to choose between two landmarks ahead of me.
-11. A phrase file with no pair plays exactly as it did before there were pairs, for every seed.
+11. A phrase file with no pair plays exactly as it did before there were pairs, for every seed,
+    until I ask twice from the same spot.
 12. A word that I ask to practice comes up more often in my errands, until I get it right.
 13. Without `--practice`, every run is exactly as it was before there was such an option, except
-    where rule 10 needs it to differ.
+    where rule 10, or a repeated reply, needs it to differ.
 
 ## Other rules
 - Counting starts at the next corner, or at the next one after a landmark. Streets are counted on
@@ -53,7 +54,9 @@
 - A sentence that only sends her to a landmark is glossed as "straight on to the church".
 - Her route is every block since she last asked, less those that she took back. Turning round and
   walking back doesn't take a block back.
-- Asking again gives the shortest directions to the same door, and the walk before isn't judged.
+- Asking again where she last asked in this errand, facing the same way, repeats that reply word for
+  word. Anywhere else, or facing another way, it gives the shortest directions to the same door.
+  Either way her route starts afresh, and the walk before isn't judged.
 - She can't knock before she has walked a block. One knock ends the errand, right or wrong.
 - A misreading is one word taken for another of its kind, or two taken for each other, in some or
   all of the sentences. An ordinal can be taken for "fifth" or "sixth" too, though nobody says

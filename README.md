@@ -32,7 +32,7 @@ Build it with `stet build`, and run it in a terminal, ideally of 80 by 24 or mor
 | ↑ | Walk to the next corner. |
 | ← → | Turn. The map turns with you, so your left is always the screen's left. |
 | ↓ | Take back a block of your route. |
-| a or Space | Ask the passerby ☺ at your corner. |
+| a or Space | Ask the passerby ☺ at your corner. If you stand and face as when you last asked, the reply is repeated. |
 | Enter | Knock, and then go on to the next errand. |
 | PgUp, PgDn | Scroll a long reply. |
 | q | Quit, and print your score, the words to practice and how each pair went. |
@@ -204,8 +204,9 @@ for any seed, any phrase file that's accepted, and any moves:
   falls, and its pair is told apart, only when she follows a test word for word, and so had both
   landmarks ahead of her. Both of a pair's counts start at zero, and grow just as described above.
 - **Never stranded.** She can walk to every corner, and every errand has passersby. Asking one
-  always gets directions, without a panic or an endless search. Asking again leads to the same door.
-  Laying out a town, starting an errand and judging a route never panic either.
+  always gets directions, without a panic or an endless search. Asking again leads to the same door,
+  and gets the same reply if she stands and faces as when she last asked. Laying out a town,
+  starting an errand and judging a route never panic either.
 
 Only tested:
 
@@ -236,8 +237,8 @@ Only tested:
   its start, whole or with a key to scroll by, and a review's map shows the door.
 - Left, right and straight ahead, which the proofs take as given, match the map. They also take as
   given which kind of step each name in the file stands for.
-- Asking again gives the shortest directions, nobody counts streets from beside one, and directions
-  get longer as she delivers more.
+- Asking again from elsewhere, or facing another way, gives the shortest directions. Nobody counts
+  streets from beside one, and directions get longer as she delivers more.
 
 Checked as it runs: indexes and sums in the rest of the program, such as reading the file and
 drawing, which would panic if they went wrong. No proof covers running out of memory, or how long

@@ -301,9 +301,13 @@ pub fn Game.ask(edit self) {
 
   if @verdict is not none { return }
   passerby = @errand.passerby_at(@pose.corner) else return
-  patterns = @book.patterns()
+  if edit @attempt is some(held) and held.reply.way.start == @pose {
+    held.trail = []
+    return
+  }
 
   // The door isn't on the map, so it can wait to be chosen until the first directions are.
+  patterns = @book.patterns()
   steps = match @attempt {
     some(held) => planner.shortest(@town, patterns, @pose, held.reply.door(), edit @rng)
     none => {

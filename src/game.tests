@@ -60,6 +60,22 @@ test "a step back takes back one block, and walking back takes back none" {
   expect attempt_of(game).route() == [next] and game.pose.corner == next
 }
 
+test "if she walks round the block and asks as she did before, her route starts afresh" {
+  var game = game_with_shops([:ordinal(:fourth)])
+  game.errand.passersby = [Passerby { corner: crossroads.corner, description: "A nun" }]
+  game.pose = crossroads
+  game.ask()
+  first = attempt_of(game)
+  for _ in 0..4 {
+    game.walk()
+    game.turn(:left)
+  }
+
+  expect attempt_of(game).trail.size == 4
+  game.ask()
+  expect attempt_of(game) == first
+}
+
 test "if she turns and asks again, she gets the shortest directions to the same door" {
   var game = sample_game(1, [:ordinal(:fourth)]), rng = random.new(0)
   game.ask()
@@ -297,7 +313,10 @@ test "failing a test is always blamed, and only passing one earns credit" (
   var game = Game.new(thinned_sample(dropped.first_items(3), 10), seed)
   for habit in habits {
     ask_the_way(edit game)
-    if habit is :ask_again_and_follow | :ask_again_and_swap { game.ask() }
+    if habit is :ask_again_and_follow | :ask_again_and_swap {
+      game.turn(:left)
+      game.ask()
+    }
 
     (before, tested) = (copy game.notebook, words_under_test(game))
     failed = if habit is :swap | :ask_again_and_swap { tested.first() } else { none }
