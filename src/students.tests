@@ -50,6 +50,13 @@ pub fn thinned_sample(dropped: [Pattern], landmarks: Int) -> Phrasebook {
   Phrasebook.parse(file)
 }
 
+// The sample with only "turn", "go to corner" and this kind of phrase.
+pub fn short_book(kept: Pattern, has_pairs: Bool) -> Phrasebook {
+  dropped = Pattern.all.filter(pattern => pattern != kept and pattern is not :turn | :go_to_corner)
+  unpaired: List<Text> = if has_pairs { [] } else { ["pair ="] }
+  Phrasebook.parse(sample_without(dropped.map(pattern => "{pattern.key} =") + unpaired))
+}
+
 pub fn attempt_of(game: Game) -> Attempt { game.attempt else panic("she hasn't asked") }
 
 pub fn walk_route(edit game: Game, route: [Corner]) {

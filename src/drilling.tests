@@ -1,0 +1,85 @@
+// A landmark in doubt comes up soon, whichever phrases the teacher wrote. Unless a test says
+// otherwise, the student makes no mistakes, and asks the nearest passerby as she arrives.
+import ./directions
+import ./game { Game }
+import ./phrasebook { Pattern, Phrasebook }
+import ./practice
+import ./students { ask_the_way, attempt_of, follow_directions, short_book, words_under_test }
+import ./words { Word }
+
+// The file in README.md.
+const french = """
+  left = gauche
+  right = droite
+  first = premier | première
+  second = deuxième | deuxième
+  third = troisième | troisième
+  fourth = quatrième | quatrième
+  landmark bakery = la boulangerie | de la boulangerie
+  landmark museum = le musée | du musée
+
+  turn = Tournez à \{side}.
+  go to corner = Allez tout droit jusqu'au \{ordinal} carrefour.
+  take street = Prenez la \{ordinal:2} rue à \{side}.
+  take street after landmark = Allez tout droit et, à partir \{landmark:2}, prenez la \{ordinal:2} à \{side}.
+  """
+
+// Whether her directions have the word, and test it if it's paired.
+fn comes_up(game: Game, word: Word) -> Bool {
+  if word is :landmark(label) and game.book.pairs.any(pair => pair.has(label)) {
+    return words_under_test(game).has(label)
+  }
+
+  directions.words_of(attempt_of(game).reply.steps).has(word)
+}
+
+fn deliver(edit game: Game) {
+  follow_directions(edit game)
+  game.knock()
+  game.next_errand()
+}
+
+// She never goes five errands without the one word that's in doubt, and clears it within twenty.
+fn check_is_drilled(take game: Game) {
+  [word] = game.notebook.doubted() else panic("she practices one word")
+  var waited = 0
+  while game.notebook.doubt(word) > 0 {
+    ask_the_way(edit game)
+    waited = if comes_up(game, word) { 0 } else { waited + 1 }
+    deliver(edit game)
+    expect waited < 5 and game.finished <= 20
+  }
+}
+
+test "the French file's landmarks are drilled in every town where they aren't refused" {
+  set_time_limit(600s)
+  (typed, expected) = each<(Text, List<Int>)>(
+    ("le musée", [21, 28, 66, 74]),
+    ("la boulangerie", [8, 23, 33, 35, 36, 59]),
+  )
+
+  book = Phrasebook.parse(french)
+  var refused = List<Int>()
+  for seed in 1..=100 {
+    game = practice.start(book, seed, [typed]) catch refusal {
+      expect refusal.reason == :out_of_reach
+      refused.push(seed)
+      continue
+    }
+
+    check_is_drilled(game)
+  }
+
+  expect refused == expected
+}
+
+test "so are those of a file with one phrase for landmarks" {
+  (kept, has_pairs, seed, typed) = each<(Pattern, Bool, Int, Text)>(
+    (:go_to_corner_after, true, 15, "el colegio"),
+    (:go_to_corner_after, true, 23, "la carnicería"),
+    (:go_to_corner_after, false, 11, "la librería"),
+    (:go_to_landmark, false, 5, "la iglesia"),
+  )
+
+  check_is_drilled(practice.start(short_book(kept, has_pairs), seed, [typed]))
+}
