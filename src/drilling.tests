@@ -2,9 +2,10 @@
 // otherwise, the student makes no mistakes, and asks the nearest passerby as she arrives.
 import ./directions
 import ./game { Game }
+import ./grid { Side }
 import ./phrasebook { Pattern, Phrasebook }
 import ./practice
-import ./students { ask_the_way, attempt_of, follow_directions, short_book, words_under_test }
+import ./students { ask_the_way, attempt_of, follow_directions, sample_with, words_under_test }
 import ./words { Word }
 
 // The file in README.md.
@@ -81,5 +82,66 @@ test "so are those of a file with one phrase for landmarks" {
     (:go_to_landmark, false, 5, "la iglesia"),
   )
 
-  check_is_drilled(practice.start(short_book(kept, has_pairs), seed, [typed]))
+  check_is_drilled(practice.start(sample_with([kept], has_pairs), seed, [typed]))
+}
+
+type Number = Int where 0 <= it <= 15
+
+// One of the file's words, counting its landmarks first.
+fn word_at(book: Phrasebook, number: Number) -> Word {
+  all_words = book.landmarks().map(label => Word.landmark(label))
+    + words.taught_ordinals().map(ordinal => Word.ordinal(ordinal))
+    + Side.all.map(side => Word.side(side))
+  all_words[number]
+}
+
+// The sample, with this phrase for landmarks, and perhaps a few more.
+fn drawn_book(kept: Number, more: [Pattern], has_pairs: Bool) -> Phrasebook {
+  for_landmarks = Pattern.all.filter(pattern => pattern.landmark)
+  sample_with(more.first_items(2) + [for_landmarks[kept % 4]], has_pairs)
+}
+
+test "any landmark that can be practiced is drilled, whichever phrases the file has" (
+  seed: u32,
+  kept: Number,
+  more: List<Pattern>,
+  has_pairs: Bool,
+  number: Number,
+) {
+  set_time_limit(120s)
+  book = drawn_book(kept, more, has_pairs)
+  typed = book.spelling(word_at(book, number % 10))
+  check_is_drilled(practice.start(book, seed, [typed]) catch _ { return })
+}
+
+test "if she keeps missing her words, each still comes up in its turn" (
+  seed: u32,
+  kept: Number,
+  more: List<Pattern>,
+  has_pairs: Bool,
+  numbers: [Number; 5],
+) {
+  set_time_limit(120s)
+  book = drawn_book(kept, more, has_pairs)
+  practiced = [word_at(book, numbers[0] % 10)] + numbers[1..].map(number => word_at(book, number))
+  var game = practice.start(book, seed, practiced.map(word => book.spelling(word))) catch _ {
+    return
+  }
+
+  var waits = Map.of(practiced, word => (word, 0))
+  for _ in 0..12 {
+    ask_the_way(edit game)
+    for word in waits.keys() {
+      waits[word] = if comes_up(game, word) { 0 } else { waits[word] + 1 }
+      expect waits[word] < 4 + game.notebook.entries.size
+    }
+
+    // She knocks a block short, having turned back from the door, so no doubt falls.
+    follow_directions(edit game)
+    game.turn(:left)
+    game.turn(:left)
+    game.walk()
+    game.knock()
+    game.next_errand()
+  }
 }

@@ -1,6 +1,6 @@
 import ./phrasebook { Pattern }
 import ./students {
-  ask_the_way, attempt_of, book_with_pairs, follow_directions, short_book, thinned_sample,
+  ask_the_way, attempt_of, book_with_pairs, follow_directions, sample_with, thinned_sample,
 }
 import ./grid
 
@@ -152,7 +152,7 @@ test "with no seed, a town where the phrases can't reach a landmark is drawn aga
 test "with no seed, some town suits ten landmarks at once, whichever phrase names them" {
   set_time_limit(120s)
   kept = each(Pattern.all.filter(pattern => pattern.landmark))
-  book = short_book(kept, each(true, false))
+  book = sample_with([kept], each(true, false))
   typed = book.landmarks().map(label => book.spelling(:landmark(label)))
   for _ in 0..5 {
     expect start(book, none, typed).notebook.doubted().size == 10

@@ -50,9 +50,10 @@ pub fn thinned_sample(dropped: [Pattern], landmarks: Int) -> Phrasebook {
   Phrasebook.parse(file)
 }
 
-// The sample with only "turn", "go to corner" and this kind of phrase.
-pub fn short_book(kept: Pattern, has_pairs: Bool) -> Phrasebook {
-  dropped = Pattern.all.filter(pattern => pattern != kept and pattern is not :turn | :go_to_corner)
+// The sample with only "turn", "go to corner" and these kinds of phrase.
+pub fn sample_with(kept: [Pattern], has_pairs: Bool) -> Phrasebook {
+  dropped =
+    Pattern.all.filter(pattern => not kept.has(pattern) and pattern is not :turn | :go_to_corner)
   unpaired: List<Text> = if has_pairs { [] } else { ["pair ="] }
   Phrasebook.parse(sample_without(dropped.map(pattern => "{pattern.key} =") + unpaired))
 }
