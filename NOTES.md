@@ -14,7 +14,8 @@
 3. A word is blamed only if misreading it reproduces my route. Two words that I take for each other
    are one misreading, and both are blamed.
 4. If I reach the right door, I'm never told that I misunderstood.
-5. The words that I mix up come up more often, until I get them right.
+5. The words that I mix up come up more often, until I get them right, whichever phrases my teacher
+   wrote.
 6. I'm never stranded: I can walk to every corner, and every passerby can tell me the way.
 7. A phrase file means the same, and a mistake in it has the same line number, whichever line ends it
    has: line feeds, carriage returns, or the two as a pair, in any mix.
@@ -25,10 +26,10 @@
 10. I get credit for a paired word, in its doubt or as "told apart", only from directions that
     tested it, so only if I had to choose between two landmarks ahead of me.
 11. A phrase file with no pair plays exactly as it did before there were pairs, for every seed,
-    until I ask twice from the same spot.
+    until a landmark is in doubt or I ask twice from the same spot.
 12. A word that I ask to practice comes up more often in my errands, until I get it right.
 13. Without `--practice`, every run is exactly as it was before there was such an option, except
-    where rule 10, or a repeated reply, needs it to differ.
+    where an overdue word, a repeated reply or rule 10 needs it to differ.
 
 ## Other rules
 - Counting starts at the next corner, or at the next one after a landmark. Streets are counted on
@@ -75,6 +76,12 @@
   no directions can test a paired word that's in doubt, they still seek to name it. In a town with
   pairs, while left or right is in doubt, they also seek directions whose mirror image can be
   walked.
+- While a landmark is in doubt, any word in doubt is overdue once three errands in a row have gone
+  by without it, or without a test of it if it's paired. The next errand has it, or tests it. Of
+  several, the one that has waited longest goes first, and then the one in most doubt.
+- If the usual search finds no directions with the overdue word, she gets the shortest that have it,
+  from where she stands and faces. They may pass four sentences, or be fewer than usual, and their
+  route may cross itself.
 - On quitting, each pair in town gets a line, after the score and the words to practice. Like them,
   it's left out if she has finished no errand. "Told apart" counts the errands followed word for
   word that tested either word. "Mixed up" counts the knocks that blamed reading either as the

@@ -1,6 +1,6 @@
 // Chooses the directions that begin an errand, and with them its door. Of many random sets, it
 // picks the one that best tests the words that are in doubt, and after those, the paired words that
-// haven't been tested.
+// haven't been tested. A word that's overdue comes before them all.
 import random { Rng }
 import ./diagnosis { Misreading }
 import ./directions { Step, Way }
@@ -9,7 +9,7 @@ import ./grid { Corner, Heading, Pose, width }
 import ./notebook { Entry, Notebook }
 import ./pairs
 import ./phrasebook { Pattern }
-import ./planner
+import ./planner { Drill }
 import ./town { Town, has_no_dead_end, is_in_one_piece }
 import ./words { Landmark, Word }
 
@@ -55,14 +55,20 @@ pub fn choose(town: Town, request: Request, notebook: Notebook, edit rng: Rng) -
 
   // A landmark that's in doubt may be farther away than the usual directions reach.
   all_doubt = notebook.doubted().sum(word => notebook.doubt(word)) + mirror_doubt(notebook)
-  var best: List<Step>? = none, best_doubt = (-1, -1)
+  var best: List<Step>? = none, best_doubt = (false, -1, -1)
   for length in request.length..=max(request.length, max_length) {
     found = best_of_length(town, request, length, notebook, edit rng) else continue
 
     // If none of them tests a paired word, it's still better to name it.
-    doubt = (found.doubt, directions.words_of(found.steps).sum(word => notebook.doubt(word)))
+    named_doubt = directions.words_of(found.steps).sum(word => notebook.doubt(word))
+    doubt = (found.has_overdue, found.doubt, named_doubt)
     if doubt > best_doubt { (best, best_doubt) = (found.steps, doubt) }
-    if best_doubt.0 == all_doubt { break }
+    if best_doubt.1 == all_doubt { break }
+  }
+
+  // With few patterns, it may take any number of steps to get to a word that's overdue.
+  if not best_doubt.0 and overdue_drill(notebook) is some(drill) {
+    if shortest_drill(town, request, drill, edit rng) is some(steps) { return steps }
   }
 
   if best is some(steps) { return steps }
@@ -72,6 +78,27 @@ pub fn choose(town: Town, request: Request, notebook: Notebook, edit rng: Rng) -
   proof some_corner_is_free(request.occupied)
   door = rng.choice(free) else panic("most corners are free")
   planner.shortest(town, request.patterns, request.from, door, edit rng)
+}
+
+pub fn overdue_drill(notebook: Notebook) -> Drill? {
+  word = try notebook.overdue()
+  :landmark(label) = word else return Drill { word }
+  Drill { word, partner: notebook.pairs.first_where(pair => pair.has(label))?.partner_of(label) }
+}
+
+// Of the shortest, one whose route doesn't cross itself is easier to read off the review's map.
+fn shortest_drill(town: Town, request: Request, drill: Drill, edit rng: Rng) -> List<Step>? {
+  claim never panics
+  claim if result is some(steps) { answers(town, request, steps) }
+
+  from = request.from
+  var drills = planner.shortest_drills(town, request.patterns, from, request.occupied, drill)
+  rng.shuffle(edit drills)
+  drills.min_by(steps => {
+    way = directions.follow(town, from, steps) else panic("the planner's steps can be followed")
+    prove every leg in way.legs { leg.from.advanced(leg.blocks) is not none }
+    crosses_itself(way.route() + [from.corner])
+  })
 }
 
 proof fn some_corner_is_free(occupied: [Corner]) {
@@ -114,6 +141,7 @@ fn mirror_doubt(notebook: Notebook) -> Int {
 
 data Candidate {
   steps: List<Step>,
+  has_overdue: Bool,    // whether it exercises the word that's overdue
   is_first_test: Bool,  // whether it tests a paired word that hasn't been tested
   doubt: Int,           // how much of the notebook's doubt it puts to the test
   doubt_points: Int,    // the part of `points` that's for words in doubt
@@ -146,6 +174,8 @@ fn best_of_length(
   for steps in find_tests(town, request, length, notebook, edit rng) {
     candidates.push(rate(town, request, steps, featured, notebook, edit rng) else continue)
   }
+
+  if candidates.any(each => each.has_overdue) { candidates.retain(each => each.has_overdue) }
 
   // A word's first test wins, unless it does less for the words in doubt.
   best = try candidates.max_by(each => each.points)
@@ -217,6 +247,7 @@ fn rate(
   if steps.any(step => featured.fits(step)) { points += points_for_featured_pattern }
   Candidate {
     steps,
+    has_overdue: notebook.overdue() is some(word) and exercised.has(word),
     is_first_test: tested.any(label => not notebook.tested.has(label)),
     doubt: exercised.sum(word => notebook.doubt(word)) + mirrored,
     doubt_points,

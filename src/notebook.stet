@@ -9,6 +9,9 @@ const max_doubt = 6
 const doubt_if_alone = 3
 const doubt_if_shared = 2  // when a mix-up of other words would explain the same route
 
+// How many errands in a row may go by without a word in doubt, before it's overdue.
+const patience = 3
+
 pub type Doubt = Int where 0 <= it <= max_doubt
 
 // `taken_for` is none if she asked to practice the word, and no knock has blamed it.
@@ -23,11 +26,12 @@ pub type Notebook {
   pub readonly pairs: List<Pair>,      // those that the town has
   pub readonly tested: Set<Landmark>,  // every paired word that an errand has tested
   tallies: Map<Pair, Tally>,
+  waits: Map<Word, Size>,  // how many errands in a row have passed over each word in doubt
 }
 
 pub fn Notebook.new(pairs: [Pair] = [], practiced: [Word] = []) -> Notebook {
   entries = Map.of(practiced, word => (word, Entry { taken_for: none, doubt: doubt_if_alone }))
-  Notebook { entries, met: Set(), pairs, tested: Set(), tallies: Map() }
+  Notebook { entries, met: Set(), pairs, tested: Set(), tallies: Map(), waits: Map() }
 }
 
 pub fn Notebook.tally(self, pair: Pair) -> Tally { @tallies.get(pair) else Tally {} }
@@ -41,6 +45,17 @@ pub fn Notebook.doubted(self) -> List<Word> {
 
   @entries.keys().filter(word => @doubt(word) > 0).sorted_by(word => -@doubt(word))
 }
+
+// The word in doubt that has waited longest, if that's too long. Sides and ordinals can be overdue
+// only while a landmark is in doubt, so that landmarks can't take every errand from them.
+pub fn Notebook.overdue(self) -> Word? {
+  in_doubt = @doubted()
+  if in_doubt.all(word => word.kind() != :landmark) { return none }
+  longest = try in_doubt.max_by(word => @wait(word))
+  if @wait(longest) >= patience { longest } else { none }
+}
+
+fn Notebook.wait(self, word: Word) -> Size { @waits.get(word) else 0 }
 
 // The words that she'd show that she knows, if she followed the steps. `tested` has the paired
 // words that they test. She could follow any other paired word without telling it from its partner.
@@ -144,14 +159,25 @@ pub fn Notebook.record(edit self, steps: [Step], verdict: Verdict, tested: [Land
     }
   }
 
+  exercised = @exercised(steps, tested)
+  @waits = @waits_after(exercised)
   @met.extend(directions.words_of(steps))
   @tested.extend(tested)
   @tallies = Map.of(@pairs, pair => (pair, counted(@tally(pair), pair, verdict, tested)))
+  prove is_tallied(old self, self, verdict, tested)
   match verdict {
-    :followed => @credit(@exercised(steps, tested))
+    :followed => @credit(exercised)
     :misread(blamed) => @blame(blamed)
     :detoured | :unexplained => {}  // Her route says nothing about any one word.
   }
+}
+
+fn Notebook.waits_after(self, exercised: [Word]) -> Map<Word, Size> {
+  claim every word: Word {
+    result.has(word) == (@doubt(word) > 0 and not exercised.has(word))
+  }
+
+  Map.of(@doubted().filter(word => not exercised.has(word)), word => (word, @wait(word) + 1))
 }
 
 fn counted(take tally: Tally, pair: Pair, verdict: Verdict, tested: [Landmark]) -> Tally {

@@ -126,3 +126,24 @@ test "among words of equal doubt, those to practice come first, in the order giv
   notebook.record([], :misread([mix_up(second, :ordinal(:third))]))
   expect notebook.doubted() == [right, second, left]
 }
+
+test "a landmark is overdue after three errands in a row that don't exercise it" {
+  var notebook = Notebook.new([shops], [bookshop])
+  for _ in 0..3 {
+    expect notebook.overdue() is none
+    notebook.record(to_bookshop, :followed)
+  }
+
+  expect notebook.overdue() == bookshop
+  notebook.record(to_bookshop, :unexplained, ["bookshop"])
+  expect notebook.overdue() is none
+}
+
+test "a side takes its turn, but only while a landmark is in doubt" {
+  var notebook = Notebook.new([], [:landmark("bank"), :side(:left)])
+  notebook.record([Step { landmark: "bank" }], :followed)
+  for _ in 0..5 { notebook.record([], :followed) }
+  expect notebook.overdue() == :side(:left)
+  for _ in 0..2 { notebook.record([Step { landmark: "bank" }], :followed) }
+  expect notebook.overdue() is none
+}

@@ -120,13 +120,20 @@ pub fn tested_words(town: Town, pairs: [Pair], steps: [Step], way: Way) -> List<
 fn is_test(town: Town, steps: [Step], way: Way, word: Landmark, partner: Landmark) -> Bool {
   claim if keeps_landmarks_apart(town) { result == tests(town, steps, way, word, partner) }
 
-  first = steps.find_where(step => step.landmark == word) else return false
-  if steps.any(step => step.landmark == partner) { return false }
+  wrong = misled_way(town, steps, way, word, partner) else return false
+  wrong.end().corner != way.end().corner
+}
+
+// Where she'd go if she read `partner` for `word`. It's none if the steps don't give her that
+// choice, or can't be walked that way.
+pub fn misled_way(town: Town, steps: [Step], way: Way, word: Landmark, partner: Landmark) -> Way? {
+  first = steps.find_where(step => step.landmark == word) else return none
+  if steps.any(step => step.landmark == partner) { return none }
 
   // The help says that a named landmark is ahead, which rules out one at her own corner.
   from = way.legs.get(first - 1)?.to else way.start
   ahead = town.landmarks_ahead(from)
-  if not (ahead.has(word) and ahead.has(partner)) { return false }
+  if not (ahead.has(word) and ahead.has(partner)) { return none }
 
   // The review's own walk decides, so that whoever fails a test is blamed for it.
   mix_up = Misreading {
@@ -140,7 +147,7 @@ fn is_test(town: Town, steps: [Step], way: Way, word: Landmark, partner: Landmar
     }),
   }
 
-  mix_up.walk(town, way.start) is some(wrong) and wrong.end().corner != way.end().corner
+  mix_up.walk(town, way.start)
 }
 
 // Whether some directions from `from` test the word, using only this pattern and "go to corner".

@@ -4,9 +4,10 @@ part planner_proofs
 import random { Rng }
 import ./directions { Step }
 import ./grid { Corner, Heading, Pose, Side, width }
+import ./pairs
 import ./phrasebook { Pattern }
 import ./town { Town, has_no_dead_end, is_in_one_piece, walking_on_leads_everywhere }
-import ./words { Landmark, taught_ordinals }
+import ./words { Landmark, Word, taught_ordinals }
 
 // Where a listener has got to, partway through some directions.
 data Progress { pose: Pose, has_just_turned: Bool = false }
@@ -217,6 +218,72 @@ pub fn routes_naming(
   }
 
   drafts.filter(draft => draft.named is not none).map(draft => draft.steps)
+}
+
+// A word that directions have to have. If it's a landmark with a partner, they have to test it.
+pub data Drill { word: Word, partner: Landmark? = none }
+
+// All that the rest of a drill depends on. `misled` is where she'd be by now, if she had taken the
+// word for its partner.
+data Stage { at: Progress, has_word: Bool = false, misled: Pose? = none }
+
+// Returns some of the shortest directions that drill the word, and end at a corner that isn't
+// `occupied`. It's empty if there are none of any length.
+pub fn shortest_drills(
+  town: Town,
+  patterns: [Pattern],
+  from: Pose,
+  occupied: [Corner],
+  drill: Drill,
+) -> List<List<Step>> {
+  claim never panics
+  claim terminates
+  claim every steps in result {
+    any end: Pose {
+      leads_to(town, patterns, from, steps, end) and not occupied.has(end.corner)
+    }
+  }
+
+  start = Stage { at: Progress { pose: from } }
+  var seen = Set.of([start]), drafts: List<(Stage, List<Step>)> = [(start, [])]
+  for _ in 0..max_stages {
+    invariant every draft in drafts { leads_to(town, patterns, from, draft.1, draft.0.at.pose) }
+
+    var longer = List<(Stage, List<Step>)>(), found = List<List<Step>>()
+    for (before, earlier) in drafts {
+      for option in options(town, patterns, before.at) {
+        proof one_step_more(town, patterns, from, earlier, before.at, option)
+        steps = earlier + [option.step]
+        stage = stage_after(town, from, steps, option.after, drill) else continue
+        if stage.can_end(occupied) { found.push(steps) }
+        if seen.add(stage) { longer.push((stage, steps)) }
+      }
+    }
+
+    if not found.is_empty() or longer.is_empty() { return found }
+    drafts = longer
+  }
+
+  []
+}
+
+// Returns none if no more steps could make these into a drill.
+fn stage_after(town: Town, from: Pose, steps: [Step], at: Progress, drill: Drill) -> Stage? {
+  proved require directions.destination(town, from, steps) is not none
+  claim if result is some(stage) { stage.at == at }
+
+  has_word = steps.any(step => step.word(drill.word.kind()) == drill.word)
+  (:landmark(label), some(partner)) = (drill.word, drill.partner) else return Stage { at, has_word }
+  if steps.any(step => step.landmark == partner) { return none }
+  if not has_word { return Stage { at } }
+
+  way = directions.follow(town, from, steps) else panic("the planner's steps can be followed")
+  Stage { at, has_word, misled: (try pairs.misled_way(town, steps, way, label, partner)).end() }
+}
+
+fn Stage.can_end(self, occupied: [Corner]) -> Bool {
+  door = @at.pose.corner
+  @has_word and not @at.has_just_turned and not occupied.has(door) and @misled?.corner != door
 }
 
 // Returns directions to `door` in as few steps as possible. The last one walks up to it.

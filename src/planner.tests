@@ -110,3 +110,51 @@ test "each route that can name a wanted landmark is found, and can be followed" 
     if steps.any(step => step.landmark == "a") { expect doors.has(destination(town, from, steps)) }
   }
 }
+
+// Whether the steps have the word, and test it if it has a partner.
+fn is_drill(town: Town, from: Pose, steps: [Step], drill: Drill) -> Bool {
+  way = directions.follow(town, from, steps) else panic("these steps can't be followed")
+  (:landmark(label), some(partner)) =
+    (drill.word, drill.partner) else return directions.words_of(steps).has(drill.word)
+  pairs.tested_words(town, [words.Pair { first: label, second: partner }], steps, way).has(label)
+}
+
+// All directions of this many steps, with nothing left out as a repeat.
+fn every_draft(town: Town, patterns: [Pattern], from: Pose, length: Int) -> List<Draft> {
+  if length == 0 {
+    return [Draft { steps: [], at: Progress { pose: from }, named: none }]
+  }
+
+  every_draft(town, patterns, from, length - 1).flat_map(draft => {
+    options(town, patterns, draft.at)
+      .map(option => Draft { ..draft, steps: draft.steps + [option.step], at: option.after })
+  })
+}
+
+test "a word can be drilled from anywhere, and no drill is shorter" (seed: u32, from: Pose) {
+  set_time_limit(120s)
+  var rng = random.new(seed)
+  town = Town.generate(["a", "b"], edit rng, [words.Pair { first: "a", second: "b" }])
+  patterns = fewest_patterns.map(pattern => pattern)
+    + [each(Pattern.all.filter(pattern => pattern.landmark))]
+  drill = each(
+    Drill { word: :landmark("a"), partner: "b" },
+    Drill { word: :landmark("b"), partner: "a" },
+    Drill { word: :landmark("a") },
+    Drill { word: :ordinal(:fourth) },
+  )
+
+  found = shortest_drills(town, patterns, from, [], drill)
+  expect not found.is_empty()
+  for steps in found {
+    _ = destination(town, from, steps)
+    expect steps.size == found[0].size and is_drill(town, from, steps, drill)
+  }
+
+  // There are too many longer ones to try.
+  for length in 1..min(found[0].size, 7) {
+    for draft in every_draft(town, patterns, from, length) {
+      expect draft.at.has_just_turned or not is_drill(town, from, draft.steps, drill)
+    }
+  }
+}

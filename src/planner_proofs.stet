@@ -90,6 +90,9 @@ proof fn exploring_finds_the_door(town: Town, seen: Set<Progress>, from: Pose, d
 // At each corner she can face four ways, and may or may not have just turned.
 const max_places = width * width * 4 * 2
 
+// More than there are stages of a drill, so a search runs out of new ones before this many rounds.
+const max_stages = max_places * max_places
+
 proof fn places_are_few(seen: Set<Progress>) {
   claim seen.size <= max_places
 
