@@ -82,6 +82,9 @@
 - If the usual search finds no directions with the overdue word, she gets the shortest that have it,
   from where she stands and faces. They may pass four sentences, or be fewer than usual, and their
   route may cross itself.
+- For an overdue word, the five passersby stand where its directions pass four sentences by the
+  least, over the four ways that she could face. That may be at the edge of town, where they never
+  stand otherwise. One who can always do it in four stays put, unless that would block its door.
 - On quitting, each pair in town gets a line, after the score and the words to practice. Like them,
   it's left out if she has finished no errand. "Told apart" counts the errands followed word for
   word that tested either word. "Mixed up" counts the knocks that blamed reading either as the

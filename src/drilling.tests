@@ -1,6 +1,7 @@
 // A landmark in doubt comes up soon, whichever phrases the teacher wrote. Unless a test says
 // otherwise, the student makes no mistakes, and asks the nearest passerby as she arrives.
 import ./directions
+import ./errand
 import ./game { Game }
 import ./grid { Side }
 import ./phrasebook { Pattern, Phrasebook }
@@ -40,7 +41,7 @@ fn deliver(edit game: Game) {
   game.next_errand()
 }
 
-// She never goes five errands without the one word that's in doubt, and clears it within twenty.
+// She never goes four errands without the one word that's in doubt, and clears it within twelve.
 fn check_is_drilled(take game: Game) {
   [word] = game.notebook.doubted() else panic("she practices one word")
   var waited = 0
@@ -48,7 +49,7 @@ fn check_is_drilled(take game: Game) {
     ask_the_way(edit game)
     waited = if comes_up(game, word) { 0 } else { waited + 1 }
     deliver(edit game)
-    expect waited < 5 and game.finished <= 20
+    expect waited < 4 and game.finished <= 12
   }
 }
 
@@ -83,6 +84,30 @@ test "so are those of a file with one phrase for landmarks" {
   )
 
   check_is_drilled(practice.start(sample_with([kept], has_pairs), seed, [typed]))
+}
+
+// This is the hardest word to reach. If nobody moved, three in four of these directions would pass
+// four sentences, and one would have fourteen.
+test "passersby move so that an overdue word's directions are short, and for nothing else" {
+  set_time_limit(120s)
+  book = sample_with([:go_to_corner_after], true)
+  var lengths = List<Int>()
+  for seed in 1..=40 {
+    var game = practice.start(book, seed, ["la carnicería"])
+    while not game.notebook.doubted().is_empty() {
+      is_overdue = game.notebook.overdue() is not none
+      corners = game.errand.corners()
+      expect Set.of(corners).size == 5 and corners.all(each => game.town.landmark_at(each) is none)
+      expect is_overdue or corners.all(each => errand.inner_corners().has(each))
+
+      ask_the_way(edit game)
+      if is_overdue { lengths.push(attempt_of(game).reply.steps.size) }
+      deliver(edit game)
+    }
+  }
+
+  expect lengths.size >= 40 and lengths.all(length => length <= 8)
+  expect 2 * lengths.count(length => length > 4) <= lengths.size
 }
 
 type Number = Int where 0 <= it <= 15
@@ -133,7 +158,7 @@ test "if she keeps missing her words, each still comes up in its turn" (
     ask_the_way(edit game)
     for word in waits.keys() {
       waits[word] = if comes_up(game, word) { 0 } else { waits[word] + 1 }
-      expect waits[word] < 4 + game.notebook.entries.size
+      expect waits[word] < 3 + game.notebook.entries.size
     }
 
     // She knocks a block short, having turned back from the door, so no doubt falls.

@@ -58,6 +58,15 @@ pub fn Errand.generate(town: Town, edit rng: Rng) -> Errand {
   }
 }
 
+pub fn Errand.corners(self) -> List<Corner> { @passersby.map(person => person.corner) }
+
+// Puts the passersby at the first of the corners, one at each.
+pub fn Errand.move_passersby(edit self, corners: [Corner]) {
+  claim @passersby.size == old @passersby.size
+
+  for at, corner in corners.first_items(@passersby.size) { @passersby[at].corner = corner }
+}
+
 pub fn Errand.passerby_at(self, corner: Corner) -> read Passerby? {
   @passersby.first_where(person => person.corner == corner)
 }
@@ -66,6 +75,6 @@ test "there's room for every passerby, even if the landmarks fill the middle of 
   var rng = random.new(0), town = Town.full()
   inner = grid.all_corners().filter(corner => 1 <= corner.x <= 5 and 1 <= corner.y <= 5)
   for corner in inner[..2 * max_landmarks] { town.set_landmark(corner, "inn") }
-  corners = Errand.generate(town, edit rng).passersby.map(person => person.corner)
+  corners = Errand.generate(town, edit rng).corners()
   expect Set.of(corners) == Set.of(inner.last_items(passerby_count))
 }

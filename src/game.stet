@@ -9,6 +9,7 @@ import ./notebook { Entry, Notebook, Tally, is_recorded, is_tallied }
 import ./pairs
 import ./phrasebook { Phrasebook }
 import ./planner
+import ./reach
 import ./reply { Reply }
 import ./town { Town }
 import ./words { Landmark, Word }
@@ -315,7 +316,7 @@ pub fn Game.ask(edit self) {
         from: @pose,
         length: lesson.length_after(@delivered),
         patterns,
-        occupied: @errand.passersby.map(person => person.corner),
+        occupied: @errand.corners(),
       }
 
       lesson.choose(@town, request, @notebook, edit @rng)
@@ -364,5 +365,9 @@ pub fn Game.next_errand(edit self) {
 
   if @verdict is none { return }
   @errand = Errand.generate(@town, edit @rng)
+  if lesson.overdue_drill(@notebook) is some(drill) {
+    @errand.move_passersby(reach.best_corners(@town, @book.patterns(), drill, @errand.corners()))
+  }
+
   (@attempt, @verdict) = (none, none)
 }

@@ -14,7 +14,7 @@ import ./town { Town, has_no_dead_end, is_in_one_piece }
 import ./words { Landmark, Word }
 
 const tries = 200
-const max_length = 4
+pub const max_length = 4
 
 // What a set of directions scores. A word in doubt counts for far more than the rest.
 const points_for_doubted_word = 60  // for each degree of doubt

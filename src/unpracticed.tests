@@ -32,7 +32,7 @@ test "the sample plays as it did" {
 
 test "so does a file whose pairs leave too few places for its other landmarks" {
   set_time_limit(120s)
-  expect digest_of(larger_sample(1)) == "3555701de7193f3a"
+  expect digest_of(larger_sample(1)) == "a43e70ad7f1c7ff5"
 }
 
 test "so does a file with more pairs than a town has room for" {

@@ -1,0 +1,54 @@
+// Finds corners where passersby can drill an overdue word in few sentences. With few patterns, it
+// could take over a dozen from the far side of town.
+import ./directions { Way }
+import ./errand
+import ./grid { Corner, Heading, Pose }
+import ./lesson { max_length }
+import ./phrasebook { Pattern }
+import ./planner { Drill }
+import ./town { Town }
+
+// `excess` is how many sentences past the usual limit a drill takes from here, added up over the
+// ways that she could face. `door` is where the shortest of them leads.
+data Stand { corner: Corner, excess: Int, door: Corner }
+
+// The corners where a passerby could stand, the best first. Among equals, the `usual` ones lead, so
+// that nobody moves for nothing, and those at the edge of town come last.
+pub fn best_corners(
+  town: Town,
+  patterns: [Pattern],
+  drill: Drill,
+  usual: [Corner],
+) -> List<Corner> {
+  claim never panics
+
+  stands = Set.of(usual + errand.inner_corners() + grid.all_corners())
+    .keys()
+    .filter(corner => town.landmark_at(corner) is none)
+    .filter_map(corner => stand_at(town, patterns, drill, corner))
+    .sorted_by(stand => stand.excess)
+
+  // No door is at a passerby's corner, so they mustn't crowd out the drill's last one.
+  door = stands.first()?.door
+  stands.map(stand => stand.corner).filter(corner => corner != door)
+}
+
+fn stand_at(town: Town, patterns: [Pattern], drill: Drill, corner: Corner) -> Stand? {
+  claim never panics
+
+  var ways = List<Way>()
+  for heading in Heading.all {
+    from = Pose { corner, heading }
+    drills = planner.shortest_drills(town, patterns, from, [corner], drill)
+    ways.push(
+      directions.follow(town, from, try drills.first())
+        else panic("the planner's steps can be followed")
+    )
+  }
+
+  Stand {
+    corner,
+    excess: ways.sum(way => max(way.legs.size - max_length, 0)),
+    door: (try ways.min_by(way => way.legs.size)).end().corner,
+  }
+}

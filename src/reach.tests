@@ -1,0 +1,32 @@
+import ./game { Game }
+import ./students { sample_with }
+
+// The only bank is at the top of the middle street, and every street is there.
+fn town_with_bank() -> Town {
+  var town = Town.full()
+  town.set_landmark(Corner { x: 3, y: 0 }, "bank")
+  town
+}
+
+test "a passerby stays where four sentences will do, and otherwise moves" {
+  // Facing south on the middle street, it takes a walk round the block.
+  (near, far) = (Corner { x: 4, y: 4 }, Corner { x: 3, y: 5 })
+  patterns: List<Pattern> = [:turn, :go_to_corner, :go_to_landmark]
+  corners = best_corners(town_with_bank(), patterns, Drill { word: :landmark("bank") }, [far, near])
+  expect corners[0] == near and not corners[..5].has(far)
+  expect corners[..5].all(corner => errand.inner_corners().has(corner))
+}
+
+test "wherever they go, each passerby can drill the word, whichever way she faces" (seed: u32) {
+  set_time_limit(120s)
+  game = Game.new(sample_with([each(Pattern.all.filter(pattern => pattern.landmark))], true), seed)
+  (town, patterns) = (game.town, game.book.patterns())
+  drill = Drill { word: :landmark("butcher"), partner: "bakery" }
+  corners = best_corners(town, patterns, drill, game.errand.corners())[..5]
+  for corner in corners {
+    for heading in Heading.all {
+      from = Pose { corner, heading }
+      expect not planner.shortest_drills(town, patterns, from, corners, drill).is_empty()
+    }
+  }
+}
