@@ -1,10 +1,13 @@
 // A landmark in doubt comes up soon, whichever phrases the teacher wrote. Unless a test says
 // otherwise, the student makes no mistakes, and asks the nearest passerby as she arrives.
+import random
 import ./directions
 import ./errand
 import ./game { Game }
 import ./grid { Side }
+import ./lesson
 import ./phrasebook { Pattern, Phrasebook }
+import ./planner
 import ./practice
 import ./students { ask_the_way, attempt_of, follow_directions, sample_with, words_under_test }
 import ./words { Word }
@@ -108,6 +111,35 @@ test "passersby move so that an overdue word's directions are short, and for not
 
   expect lengths.size >= 40 and lengths.all(length => length <= 8)
   expect 2 * lengths.count(length => length > 4) <= lengths.size
+}
+
+// Whether no directions of the usual length lead to a door, so that they're longer for any word.
+fn is_cramped(game: Game) -> Bool {
+  var rng = random.new(0)
+  length = lesson.length_after(game.delivered)
+  for _ in 0..1000 {
+    steps =
+      planner.wander(game.town, game.book.patterns(), game.pose, length, edit rng) else continue
+    way = directions.follow(game.town, game.pose, steps) else panic("these can be followed")
+    corners = way.route() + [game.pose.corner]
+    is_free = game.errand.passerby_at(way.end().corner) is none
+    if is_free and Set.of(corners).size == corners.size { return false }
+  }
+
+  true
+}
+
+// In these towns she asks at a corner where all the usual directions that name it run into a wall.
+test "until a word is overdue, directions are no longer than they'd be without it" {
+  set_time_limit(120s)
+  seed = each(16, 27, 34, 51, 97)
+  var game = practice.start(sample_with([:go_to_corner_after], true), seed, ["la carnicería"])
+  while not game.notebook.doubted().is_empty() {
+    ask_the_way(edit game)
+    is_long = attempt_of(game).reply.steps.size > 4
+    expect not is_long or game.notebook.overdue() is not none or is_cramped(game)
+    deliver(edit game)
+  }
 }
 
 type Number = Int where 0 <= it <= 15
