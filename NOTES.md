@@ -5,6 +5,9 @@
   a file may have more landmarks than a town, and rule 8 says that the seed and the file decide the
   town. Rule 8 is kept, so that a class still shares one town. With `--seed`, a landmark that
   directions can't name in that town is refused.
+- Should a side or an ordinal get its turn when no landmark is in doubt? Rule 5 says that it comes
+  up until she gets it right, but with only "turn" and "go to corner", two ordinals that she keeps
+  missing can crowd out a third. Rule 11 is kept, so those errands stay as they were.
 
 ## Rules that must always hold
 1. Every set of directions leads to exactly one place from where I stand and face, and that's the
@@ -29,7 +32,7 @@
     until a landmark is in doubt or I ask twice from the same spot.
 12. A word that I ask to practice comes up more often in my errands, until I get it right.
 13. Without `--practice`, every run is exactly as it was before there was such an option, except
-    where an overdue word, a repeated reply or rule 10 needs it to differ.
+    where a landmark in doubt, a repeated reply or rule 10 needs it to differ.
 
 ## Other rules
 - Counting starts at the next corner, or at the next one after a landmark. Streets are counted on

@@ -67,8 +67,16 @@ The first word that can't be practiced is refused before the game starts, with e
 | `this seed's town doesn't have it` | Try another seed, or none. |
 | `the file's phrases can't reach it in this seed's town` | The same, or add more kinds of phrase. |
 
-With few kinds of phrase, a landmark may be in reach of only a few corners, and so be slow to come
-up.
+## When a landmark is slow to come up
+
+With few kinds of phrase, the usual two to four sentences may reach a landmark from only a few
+corners. So once three errands in a row have gone by without a landmark that's in doubt, or without
+a test of it if it's paired, the next one has it, or tests it. For that errand, passersby move to
+where they can give it in the fewest sentences. If four aren't enough from where you stand and face,
+you get the shortest directions that will do. More kinds of phrase make those rarer.
+
+If several words are waiting, they take turns, the longest wait first. While a landmark is in doubt,
+sides and ordinals get their turns too.
 
 ## What a review can explain
 
@@ -128,8 +136,8 @@ pair = bookshop | library
 pair = bakery | butcher
 ```
 
-A pair's line may come anywhere in the file, and its labels needn't match in case. A file with no
-pair plays just as it always has, with the same town for each seed. Adding a pair changes the towns.
+A pair's line may come anywhere in the file, and its labels needn't match in case. Adding a pair
+changes the town that each seed gives.
 
 **A test.** Directions test "la librería" if they name it, don't name "la biblioteca", and can still
 be walked to their end, at another door, by someone who takes it for the library throughout. Both
@@ -147,7 +155,7 @@ its words can be tested, whichever landmark phrases you wrote.
 and only those make directions longer early. A paired word is blamed like any other. But it stays in
 doubt until she has followed, word for word, enough directions that test it. With the sample, ten
 errands test both pairs in nearly every town. A file with few kinds of phrase has fewer ways to
-reach a pair, so its tests come more slowly.
+reach a pair, so its first tests come more slowly.
 
 **On quitting,** after the score and the words to practice, each pair in town gets a line:
 
@@ -215,18 +223,21 @@ Only tested:
   that she reads them that way.
 - With the sample, words in doubt come up more often, and so do words to practice. Over seeds 1 to
   100, with three errands each, a student who practices "la iglesia", or "cuarta", and makes no
-  mistakes meets it in at least nine errands in ten. But with few kinds of phrase, a landmark in
-  doubt can go unnamed, or untested, for a hundred errands.
+  mistakes meets it in at least nine errands in ten.
+- With any kinds of phrase, a landmark that's the only word in doubt comes up within four errands,
+  in a test if it's paired. Each other word in doubt can add one errand to that. Directions that
+  pass four sentences for it are the shortest that will do, and passersby move only for such a word.
 - Words to practice are listed in the right order, and refused only if they can't be practiced, with
   the right reason. With a seed, they don't change the town. With none, towns are drawn until one
-  suits them. Without `--practice`, a run is as it was before that option was added.
+  suits them.
 - Errands seek tests. Over seeds 1 to 100 of the sample, with ten errands each, a student who makes
   no mistakes is tested on both pairs in at least 90 towns. One who swaps "librería" and
   "biblioteca" is blamed in at least 90, and while only paired words are in doubt, two of her
   errands in three test one that is. One who swaps left and right is blamed in seven errands in ten.
 - The pairs are those that the file's lines name, in their order. Other landmarks fill a town's
   remaining places, and it has two of each. Someone who fails a test has walked far enough to knock.
-- A file with no pair plays as it did before there were pairs.
+- Every seed keeps its town. A file with no pair plays as it did before there were pairs, until a
+  landmark is in doubt or she has a reply repeated.
 - A good phrase file is accepted, and a bad one is refused with the right message. That includes a
   word that's given twice, words that look alike and characters that can't be shown. Line ends make
   no difference to whether it's accepted, or to a mistake's line number.

@@ -53,11 +53,14 @@ pub fn choose(town: Town, request: Request, notebook: Notebook, edit rng: Rng) -
   claim terminates
   claim answers(town, request, result)
 
+  wanted: List<Text> =
+    notebook.doubted().filter_map(word => if word is :landmark(label) { label } else { none })
+
   // A landmark that's in doubt may be farther away than the usual directions reach.
   all_doubt = notebook.doubted().sum(word => notebook.doubt(word)) + mirror_doubt(notebook)
   var best: List<Step>? = none, best_doubt = (false, -1, -1)
   for length in request.length..=max(request.length, max_length) {
-    found = best_of_length(town, request, length, notebook, edit rng) else continue
+    found = best_of_length(town, request, length, wanted, notebook, edit rng) else continue
 
     // If none of them tests a paired word, it's still better to name it.
     named_doubt = directions.words_of(found.steps).sum(word => notebook.doubt(word))
@@ -72,6 +75,13 @@ pub fn choose(town: Town, request: Request, notebook: Notebook, edit rng: Rng) -
   }
 
   if best is some(steps) { return steps }
+
+  // If naming a wanted landmark always runs into a wall, other directions may not.
+  if not wanted.is_empty() {
+    for length in request.length..=max(request.length, max_length) {
+      return (best_of_length(town, request, length, [], notebook, edit rng) else continue).steps
+    }
+  }
 
   // In a cramped spot, with few patterns, there may be nothing of the right length.
   free = grid.all_corners().filter(corner => not request.occupied.has(corner))
@@ -148,10 +158,12 @@ data Candidate {
   points: Int,
 }
 
+// Its random directions name any `wanted` landmark that comes in sight.
 fn best_of_length(
   town: Town,
   request: Request,
   length: u8,
+  wanted: [Landmark],
   notebook: Notebook,
   edit rng: Rng,
 ) -> Candidate? {
@@ -160,22 +172,25 @@ fn best_of_length(
   claim if result is some(best) { answers(town, request, best.steps) }
 
   (from, patterns) = (request.from, request.patterns)
-  wanted: List<Text> =
-    notebook.doubted().filter_map(word => if word is :landmark(label) { label } else { none })
 
   // Each errand favors one pattern, or the same few would always score best.
   featured = patterns[rng.below(patterns.size)]
   var candidates = List<Candidate>()
   for _ in 0..tries {
+    invariant every each in candidates { answers(town, request, each.steps) }
+
     steps = planner.wander(town, patterns, from, length, edit rng, wanted) else continue
     candidates.push(rate(town, request, steps, featured, notebook, edit rng) else continue)
   }
 
   for steps in find_tests(town, request, length, notebook, edit rng) {
+    invariant every each in candidates { answers(town, request, each.steps) }
+
     candidates.push(rate(town, request, steps, featured, notebook, edit rng) else continue)
   }
 
   if candidates.any(each => each.has_overdue) { candidates.retain(each => each.has_overdue) }
+  prove every each in candidates { answers(town, request, each.steps) }
 
   // A word's first test wins, unless it does less for the words in doubt.
   best = try candidates.max_by(each => each.points)
