@@ -2,6 +2,7 @@
 import sockets { FakeSignals }
 import system { FakeDisk, FakeEnv, FakeLog, FakeStdin, FakeStdout }
 import unix { FakeTerminal }
+import extra/tui
 import ./students { unpaired_sample }
 
 with Env = FakeEnv.new(),
@@ -88,6 +89,36 @@ test "a wrong turn is explained on the screen, and again at the end" {
   expect Stdout.out.ends_with(
     "You delivered 0 of 1.\nPractice “derecha” (right), which you may have read as left.\n"
   )
+}
+
+// Each ordinal's second form is its stem, and the phrase adds the ending.
+const hindi = """
+  left = बाएँ
+  right = दाएँ
+  first = पहला | पहल
+  second = दूसरा | दूसर
+  third = तीसरा | तीसर
+  fourth = चौथा | चौथ
+  turn = यहाँ \{side} मुड़िए।
+  take street = \{ordinal:2}ी गली में \{side} मुड़िए।
+  go to corner = \{ordinal:2}\u{0947} चौराहे तक सीधे जाइए।
+  """
+
+test "the review sends the terminal the vowel sign that follows the blamed word" {
+  run_as_written()
+  Fs.files["class.txt"] = concat([hindi])
+  Env.arguments = ["class.txt", "--seed", "1"]
+  (up, left) = ("\x1b[A", "\x1b[D")
+  Stdin.after(1s, "a{up.repeat(5)}{left}{up}\r")
+  Stdin.after(2s, "q")
+  expect main() == 0
+
+  var screen = tui.Pane.new(80, 24, 0)
+  (drawn, _) = Stdout.out.cut_bytes("\x1b[?1049l")
+  _ = screen.push(drawn)
+  shown = screen.frame(0).text()
+  expect shown.contains("reading “दूसरा” as first") and shown.contains("│ दूसरे चौराहे तक सीधे जाइए। ")
+  expect drawn.contains("दूसर\u{947}")
 }
 
 // All that a run draws if she asks the way and quits: the town, and the first reply.
