@@ -143,3 +143,11 @@ pub fn words_under_test(game: Game) -> List<Landmark> {
     if named.has(pair.first) { pair.first } else { pair.second }
   })
 }
+
+// The panel's rows that aren't empty, without its border.
+pub fn panel_rows(screen: Str) -> List<Text> {
+  rows = screen.lines()
+  top = rows.find_last_where(row => row.starts_with("╭")) else panic("the panel isn't drawn")
+  inside = rows[top..].filter(row => row.starts_with("│"))
+  inside.map(row => Text(row.replace("│", "").trim())).filter(row => not row.is_empty())
+}

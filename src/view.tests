@@ -2,7 +2,8 @@
 import ./grid { Side }
 import ./phrasebook { Phrasebook }
 import ./students {
-  ask_the_way, attempt_of, follow_directions, sample_game, unpaired_game, unpaired_sample,
+  ask_the_way, attempt_of, follow_directions, panel_rows, sample_game, unpaired_game,
+  unpaired_sample,
 }
 
 const up = "\x1b[A"
@@ -83,14 +84,6 @@ test "the review draws her route to where she knocked, and the way to the door" 
   (hers, some(rest)) = row.cut_text("bookshop") else panic("that corner isn't on this row")
   expect hers.trim_start().starts_with("✗market━") and not hers.contains("═")
   expect rest.starts_with("═") and rest.contains("═⌂school") and not rest.contains("━")
-}
-
-// The panel's rows that aren't empty, without its border.
-fn panel_rows(screen: Str) -> List<Text> {
-  rows = screen.lines()
-  top = rows.find_last_where(row => row.starts_with("╭")) else panic("the panel isn't drawn")
-  inside = rows[top..].filter(row => row.starts_with("│"))
-  inside.map(row => Text(row.replace("│", "").trim())).filter(row => not row.is_empty())
 }
 
 // The help's lines after the first, which is about the errand.
