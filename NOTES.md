@@ -13,7 +13,8 @@
 1. Every set of directions leads to exactly one place from where I stand and face, and that's the
    door that I'm looking for. If I do what the help and the directions say, there's nowhere else
    that I can end up.
-2. Phrases appear exactly as my teacher wrote them, with only their blanks filled.
+2. Phrases appear exactly as my teacher wrote them, with only their blanks filled, in a reply and in
+   a review.
 3. A word is blamed only if misreading it reproduces my route. Two words that I take for each other
    are one misreading, and both are blamed.
 4. If I reach the right door, I'm never told that I misunderstood.

@@ -245,7 +245,8 @@ Only tested:
   the words to practice, and each pair's line.
 - Each run draws a new town, unless `--seed` is given.
 - Which key makes which move, and drawing the map and the panel on the screen. A reply is shown from
-  its start, whole or with a key to scroll by, and a review's map shows the door.
+  its start, whole or with a key to scroll by. A review shows each sentence as the reply did, and
+  its map shows the door.
 - Left, right and straight ahead, which the proofs take as given, match the map. They also take as
   given which kind of step each name in the file stands for.
 - Asking again from elsewhere, or facing another way, gives the shortest directions. Nobody counts

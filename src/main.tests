@@ -118,7 +118,7 @@ test "the review sends the terminal the vowel sign that follows the blamed word"
   _ = screen.push(drawn)
   shown = screen.frame(0).text()
   expect shown.contains("reading “दूसरा” as first") and shown.contains("│ दूसरे चौराहे तक सीधे जाइए। ")
-  expect drawn.contains("दूसर\u{947}")
+  expect drawn.contains("सर\u{947}")  // The cursor is placed again after "दू", as in the reply.
 }
 
 // All that a run draws if she asks the way and quits: the town, and the first reply.

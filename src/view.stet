@@ -54,20 +54,38 @@ fn show_header(game: Game) {
 // Returns true if the text needs more than `max_rows`, and so has to be scrolled.
 fn show_panel(game: Game, columns: Size, max_rows: Size) -> Bool {
   content = panel.describe(game)
+  paragraphs = content.paragraphs.map(paragraph => with_whole_letters(paragraph))
 
   // The border and the padding take two on each side, and one is always kept for the scroll bar.
   text_columns = max(columns - 5, 1)
-  needed = content.paragraphs.sum(paragraph => tui.wrap(paragraph, text_columns).size)
+  needed = paragraphs.sum(paragraph => tui.wrap(paragraph, text_columns).size)
   height = min(max(needed, min_panel_rows), max_rows) + 2
   ui.panel(content.title, height: :fixed(height), padding: (1, 0), () => {
     // It's named by what it holds, since a new name starts the scrolling again from the top.
-    text = content.paragraphs.flat_map(paragraph => paragraph.map(run => run.text)).join("")
+    text = paragraphs.flat_map(paragraph => paragraph.map(run => run.text)).join("")
     ui.scroll("{content.title} {text}", () => {
-      for paragraph in content.paragraphs { ui.styled_text(paragraph) }
+      for paragraph in paragraphs { ui.styled_text(paragraph) }
     })
   })
 
   needed > max_rows
+}
+
+// The screen drops a vowel sign or an accent whose style differs from its letter's. So this moves
+// each change of style to the end of the letter that it falls in.
+fn with_whole_letters(paragraph: [Run]) -> List<Run> {
+  var text = "", ranges = List<tui.StyledRange>()
+  for run in paragraph {
+    ranges.push(tui.StyledRange {
+      start: text.size,
+      end: text.size + run.text.size,
+      style: run.style,
+    })
+
+    text.add(run.text)
+  }
+
+  tui.styled_runs(text, ranges)
 }
 
 fn show_keys(game: Game, is_cut_off: Bool) {

@@ -199,6 +199,17 @@ test "other scripts and odd spacing reach the screen unchanged" {
   expect press(edit game, "a").contains(phrase)
 }
 
+test "a blamed word is still marked, along with the sign on its last letter" {
+  marked = Style { underline: true }
+  paragraph: List<Run> = [
+    Run { text: "la " },
+    Run { text: "cafe", style: marked },
+    Run { text: "\u{301} noir" },
+  ]
+  expect with_whole_letters(paragraph)
+    == [Run { text: "la " }, Run { text: "cafe\u{301}", style: marked }, Run { text: " noir" }]
+}
+
 test "a phrase that's too long for the screen can be scrolled to its end" {
   var game = game_with("{" und weiter".repeat(200)} Ende")
   screen = press(edit game, "a")
