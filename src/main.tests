@@ -166,6 +166,28 @@ test "a bad pair is refused like any mistake" {
   expect Log.lines == [`bakery: in the phrase file, line 1: there's no landmark "museum"`]
 }
 
+fn practice_market_with(char: Char) {
+  word = "\u{1835}\u{1820}\u{182c}{char}\u{1820}"
+  Fs.files["class.txt"] = concat([phrasebook.sample.replace("mercado", word)])
+  Env.arguments = ["class.txt", "--seed", "1", "--practice", "el {word}"]
+  Stdin.after(1s, "q")
+}
+
+test "a word that the screen would drop a character from is refused" {
+  run_as_written()
+  (char, code) =
+    each(('\u{180e}', "180E"), ('\u{70f}', "070F"), ('\u{600}', "0600"), ('\u{6dd}', "06DD"))
+  practice_market_with(char)
+  expect main() == 1 and Stdout.out.is_empty()
+  expect Log.lines == ["bakery: in the phrase file, line 20: the character U+{code} can't be shown"]
+}
+
+test "but not if that character wouldn't show anyway" {
+  run_as_written()
+  practice_market_with(each('\u{200b}', '\u{2060}', '\u{feff}'))
+  expect main() == 0 and Stdout.out.contains("Watch for: el ")
+}
+
 test "a pair's line on quitting has its words in the order of its labels" {
   run_as_written()
   Env.arguments = ["class.txt", "--seed", "3"]
