@@ -4,7 +4,7 @@ import arrays
 import extra/term_ui as ui
 import ./diagnosis
 import ./game { Game }
-import ./phrasebook { Phrasebook }
+import ./phrasebook { Mistake, Phrasebook }
 import ./students { attempt_of, panel_rows, walk_route }
 import ./view
 
@@ -62,4 +62,73 @@ test "whichever word is blamed, the review shows each sentence as the reply did"
       expect rows_shown(misled).last_items(said.size) == said
     }
   }
+}
+
+// Characters that the screen leaves out, always or in some places.
+const awkward: List<Text> = [
+  "\u{180e}",
+  "\u{70f}",
+  "\u{600}",
+  "\u{6dd}",
+  "\u{200b}",
+  "\u{2060}",
+  "\u{feff}",
+  "\u{ad}",
+  "\u{2062}",
+  "\u{1100}",
+  "\u{1161}",
+  "\u{11a8}",
+  "\u{13430}",
+  "\u{301}".repeat(8),
+]
+
+// The text as it has to appear: these three wouldn't show anyway.
+fn visible(text: Str) -> Text {
+  text.replace("\u{200b}", "").replace("\u{2060}", "").replace("\u{feff}", "")
+}
+
+// The file has to be shown as it's written, or else refused at a line that has the character.
+fn check_is_shown_or_refused(file: Str, seed: Int) {
+  book = Phrasebook.parse(file) catch mistake {
+    expect mistake is Mistake { line: some(number), problem: :unprintable(char) }
+      and file.lines()[number - 1].contains("{char}")
+    return
+  }
+
+  var game = Game.new(book, seed, [:landmark("x")])
+  expect rows_shown(game).last() == visible("Watch for: {book.spelling(:landmark("x"))}")
+  game.ask()
+  sentences = attempt_of(game).reply.sentences
+  expect rows_shown(game)
+    == sentences.map(sentence => visible(sentence.spans.map(span => span.text).join("")))
+}
+
+test "a file is shown as it's written, or else refused" (seed: u8, picks: [u8?; 4]) {
+  choices = marks + awkward
+  check_is_shown_or_refused(
+    file_with(arrays.map(picks, pick => if pick is some(at) {
+      choices[at % choices.size]
+    } else {
+      ""
+    })),
+    seed,
+  )
+}
+
+test "so is one with any two odd characters that meet at a blank" {
+  set_time_limit(120s)
+  choices: List<Text> = [
+    "",
+    "\u{947}",
+    "\u{200b}",
+    "\u{600}",
+    "\u{1100}",
+    "\u{1161}",
+    "\u{301}".repeat(8),
+  ]
+  (one, other) = (each(choices), each(choices))
+  check_is_shown_or_refused(
+    file_with(each<[Text; 4]>([one, other, "", ""], ["", "", one, other], ["", other, one, ""])),
+    1,
+  )
 }
