@@ -112,10 +112,13 @@
   be longer sooner, to reach a word that's in doubt, or at a rare corner where none so short lead
   to a door.
 - A phrase file is refused if two words are spelled alike, or two labels are, or one is empty. That
-  ignores case, invisible characters, and which spaces make a gap. So is a file with a control
-  character that doesn't end a line, or a text-direction mark, which the screen couldn't show as
-  written. A phrase can't contain a brace that isn't part of a blank. Spaces around a phrase are
-  dropped.
+  ignores case, invisible characters, and which spaces make a gap. A phrase can't contain a brace
+  that isn't part of a blank. Spaces around a phrase are dropped.
+- A word, label or phrase with a character that the screen can't show is refused, at that
+  character's line. README.md lists them. One that the screen would only leave out, such as U+180E,
+  is reported once the file has no other mistake.
+- A comment may hold any character that doesn't end a line, even one that some editors show as a
+  line break, such as U+2028 or a form feed.
 - A pair's labels are matched in that same way, and its line may come anywhere. It's refused unless
   it has two labels, each of a landmark that's in no other pair, and some phrase names a landmark.
   So a landmark whose label has a | can't be paired.

@@ -121,6 +121,22 @@ A word can have several forms, and `{ordinal:2}` is filled with its second. The 
 nothing else, not even a capital letter. A mistake is reported with its line before the game starts.
 It can't tell whether a phrase means what its name says, so that's up to the teacher.
 
+**Characters that can't be shown.** A comment may hold any character that doesn't end a line. A word,
+label or phrase is refused if the screen couldn't show it as you wrote it:
+
+    bakery: in the phrase file, line 20: the character U+180E can't be shown
+
+- Control characters, and marks that set the direction of text.
+- Format characters that the screen leaves out. Among them are the Mongolian vowel separator U+180E,
+  the Syriac abbreviation mark U+070F, and the Arabic signs U+0600 to U+0605 and U+06DD. So a
+  Mongolian word that needs its separator can't be drilled.
+- An accent, vowel sign or joiner that takes no room and has no letter to go on, as at the start of
+  a sentence or after U+200B, and any past the fifteenth on one letter. The letter may be on the
+  other side of a blank.
+
+U+200B, U+2060 and U+FEFF wouldn't show anyway, and are accepted. So is a sign that follows a space,
+but it's lost if a row of the screen ends at that space.
+
 A town has two of each landmark, and the one that's meant is always straight ahead, even if the
 other is nearer. The help says so before every errand, but your own wording should say to go
 straight on too, as in "Allez tout droit jusqu'à la boulangerie". Your phrases are shown just as you
@@ -239,8 +255,8 @@ Only tested:
 - Every seed keeps its town. A file with no pair plays as it did before there were pairs, until a
   landmark is in doubt or she has a reply repeated.
 - A good phrase file is accepted, and a bad one is refused with the right message. That includes a
-  word that's given twice, words that look alike and characters that can't be shown. Line ends make
-  no difference to whether it's accepted, or to a mistake's line number.
+  word that's given twice, words that look alike and characters that the screen would leave out.
+  Line ends make no difference to whether it's accepted, or to a mistake's line number.
 - Putting the verdict and her doubts into words: the review's first lines, its marks and glosses,
   the words to practice, and each pair's line.
 - Each run draws a new town, unless `--seed` is given.

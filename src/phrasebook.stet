@@ -1,8 +1,9 @@
 // The teacher's words and phrases, and how they put a step of directions into a sentence.
-part phrasebook_file, phrasebook_meaning, phrasebook_proofs
+part phrasebook_file, phrasebook_meaning, phrasebook_proofs, phrasebook_shown
 
 import random { Rng }
 import unicode
+import extra/tui
 import ./directions { Step }
 import ./grid { Side }
 import ./phrase { Blank, Phrase, Piece }

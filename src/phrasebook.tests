@@ -111,6 +111,36 @@ test "no other control character ends a line or a comment" {
   }
 }
 
+test "a character that the screen would leave out is refused at its own line" {
+  (lines, number, code) = each(
+    ("turn = a\u{600}1 \{side}", 9, "0600"),
+    ("turn = \{side}\u{180e}a", 9, "180E"),
+    ("turn = \u{301}\{side}", 9, "0301"),
+    ("landmark i\u{2062}nn = a", 9, "2062"),
+    ("landmark \u{301}inn = a", 9, "0301"),
+    ("landmark inn = a | b\u{70f}c", 9, "070F"),
+    ("landmark inn = a{"\u{301}".repeat(16)}", 9, "0301"),
+    ("landmark inn = a | \u{947}\ngo to landmark = \{landmark:2}", 9, "0947"),
+    ("landmark inn = a\u{200b}\ngo to landmark = \{landmark}\u{947}", 10, "0947"),
+  )
+
+  expect complaint(least + lines) == "line {number}: the character U+{code} can't be shown"
+}
+
+test "what the screen does show is accepted, even a sign whose letter is across a blank" {
+  lines = each<Text>(
+    "landmark inn = a | \u{947}\ngo to landmark = क\{landmark:2}\u{902}",
+    "landmark inn = \u{1100}\u{1161}\ngo to landmark = \{landmark}\u{11a8}",
+    "landmark inn = a{"\u{301}".repeat(15)}",
+    "turn = \u{feff}a\u{ad}b\u{200b}\{side}\u{2060} \u{200c}c",
+    "turn = à\u{a0}\{side}\u{3000}\{side} é \{side}",
+    "go to landmark = \{landmark}\u{947}",
+    "# \u{180e}\u{600}",
+  )
+
+  expect complaint(least + lines) == "none"
+}
+
 test "a mistake is reported with its line" {
   (line, message) = each(
     ("left links", "expected a name, an = and then the words"),

@@ -73,6 +73,8 @@ type Draft {
   labels: Map<Text, Landmark> = Map(),   // by `look_of`
   spellings: Map<Text, Word> = Map(),    // by `look_of`
   first_lines: Map<Blank, Int> = Map(),  // where each blank is first used
+  word_lines: Map<Word, Int> = Map(),
+  phrase_lines: List<(Int, Phrase)> = [],
   pair_lines: List<PairLine> = [],
 }
   claim has_right_blanks(@phrases)
@@ -107,6 +109,7 @@ pub fn Phrasebook.parse(file: [u8]) -> Phrasebook {
 
   draft.check_complete()
   pairs = draft.pairs()
+  draft.check_is_shown()
   Phrasebook { forms: draft.forms, spellings: draft.spellings, phrases: draft.phrases, pairs }
 }
 
@@ -142,11 +145,13 @@ fn Draft.add_line(edit self, bytes: [u8], number: Int) {
   } else if name == "pair" {
     @pair_lines.push(pair_line(after, number))
   } else {
-    @add_word(word_named(name) else fail Problem.unknown_name(name), after)
+    word = word_named(name) else fail Problem.unknown_name(name)
+    @add_word(word, after)
+    @word_lines[word] = number
   }
 }
 
-// Trims the text, and refuses it if a terminal couldn't show it as it's written.
+// Trims the text, and refuses it if it isn't safe to send to a terminal.
 fn printable(text: Str) -> Str {
   claim if succeeds { result.bytes == trimmed(text) }
 
@@ -231,6 +236,7 @@ fn Draft.add_phrase(edit self, pattern: Pattern, written: Str, number: Int) {
   }
 
   for blank in blanks { _ = @first_lines.get_or_insert(blank, number) }
+  @phrase_lines.push((number, parsed))
   @phrases.get_or_insert(pattern, []).push(parsed)
 }
 

@@ -53,7 +53,8 @@ fn huge_file() -> Text {
   var file = "left = L\nright = R\nfirst = 1\nsecond = 2\nthird = 3\nfourth = 4\n"
   for number in 0..50_000 {
     file.add("landmark p{number} = Platz {number}\rturn = Nach \{side}, {number}.\r\n")
-    file.add("go to corner = Bitte \{ordinal}, {number}.\ngo to landmark = Bitte \{landmark}.\n")
+    file.add("go to corner = Bitte \{ordinal}, {number}.\n")
+    file.add("go to landmark = Bitte über \{landmark}\u{301}.\n")
   }
 
   file
