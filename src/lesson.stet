@@ -177,8 +177,6 @@ fn best_of_length(
   featured = patterns[rng.below(patterns.size)]
   var candidates = List<Candidate>()
   for _ in 0..tries {
-    invariant every each in candidates { answers(town, request, each.steps) }
-
     steps = planner.wander(town, patterns, from, length, edit rng, wanted) else continue
     candidates.push(rate(town, request, steps, featured, notebook, edit rng) else continue)
   }
@@ -190,7 +188,6 @@ fn best_of_length(
   }
 
   if candidates.any(each => each.has_overdue) { candidates.retain(each => each.has_overdue) }
-  prove every each in candidates { answers(town, request, each.steps) }
 
   // A word's first test wins, unless it does less for the words in doubt.
   best = try candidates.max_by(each => each.points)

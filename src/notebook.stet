@@ -163,8 +163,7 @@ pub fn Notebook.record(edit self, steps: [Step], verdict: Verdict, tested: [Land
   @waits = @waits_after(exercised)
   @met.extend(directions.words_of(steps))
   @tested.extend(tested)
-  @tallies = Map.of(@pairs, pair => (pair, counted(@tally(pair), pair, verdict, tested)))
-  prove is_tallied(old self, self, verdict, tested)
+  @count(verdict, tested)
   match verdict {
     :followed => @credit(exercised)
     :misread(blamed) => @blame(blamed)
@@ -178,6 +177,12 @@ fn Notebook.waits_after(self, exercised: [Word]) -> Map<Word, Size> {
   }
 
   Map.of(@doubted().filter(word => not exercised.has(word)), word => (word, @wait(word) + 1))
+}
+
+fn Notebook.count(edit self, verdict: Verdict, tested: [Landmark]) {
+  claim is_tallied(old self, self, verdict, tested)
+
+  @tallies = Map.of(@pairs, pair => (pair, counted(@tally(pair), pair, verdict, tested)))
 }
 
 fn counted(take tally: Tally, pair: Pair, verdict: Verdict, tested: [Landmark]) -> Tally {

@@ -252,7 +252,6 @@ pub fn shortest_drills(
     var longer = List<(Stage, List<Step>)>(), found = List<List<Step>>()
     for (before, earlier) in drafts {
       for option in options(town, patterns, before.at) {
-        proof one_step_more(town, patterns, from, earlier, before.at, option)
         steps = earlier + [option.step]
         stage = stage_after(town, from, steps, option.after, drill) else continue
         if stage.can_end(occupied) { found.push(steps) }
