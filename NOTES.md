@@ -7,7 +7,7 @@
   directions can't name in that town is refused.
 - Should a side or an ordinal get its turn when no landmark is in doubt? Rule 5 says that it comes
   up until she gets it right, but with only "turn" and "go to corner", two ordinals that she keeps
-  missing can crowd out a third. Rule 11 is kept, so those errands stay as they were.
+  missing can crowd out a third. Rules 11 and 13 are kept, so those errands stay as they were.
 
 ## Rules that must always hold
 1. Every set of directions leads to exactly one place from where I stand and face, and that's the
@@ -104,10 +104,10 @@
 - Without `--seed`, the town is drawn so that directions can name the landmarks to practice. Pairs
   still get their places first, and of more than five, those with a word to practice are picked
   first. Other landmarks to practice get the places that are left, in the order given.
-- A word to practice is refused if it could never come up: the file has no such word, no phrase
-  names a landmark, the town has no place left for it, or the town that `--seed` gives lacks it or
-  has it where no errand of up to four sentences is found to name it. The first such word is
-  reported, whatever its reason.
+- A word to practice is refused if the file has no such word, no phrase names a landmark, the town
+  has no place left for it, or the town that `--seed` gives lacks it or has it where no errand of up
+  to four sentences is found to name it. That's so even if longer directions could drill it once
+  it's overdue. The first such word is reported, whatever its reason.
 - Directions have two sentences at first, three after two deliveries and four after six. They may
   be longer sooner, to reach a word that's in doubt, or at a rare corner where none so short lead
   to a door.

@@ -226,7 +226,8 @@ for any seed, any phrase file that's accepted, and any moves:
 - **Tests.** If her directions test a word, and she knocks after the walk that reading its partner
   for it throughout gives, she's at a wrong door and that mix-up is blamed. A paired word's doubt
   falls, and its pair is told apart, only when she follows a test word for word, and so had both
-  landmarks ahead of her. Both of a pair's counts start at zero, and grow just as described above.
+  landmarks ahead of her where the word was first named. Both of a pair's counts start at zero, and
+  grow just as described above.
 - **Never stranded.** She can walk to every corner, and every errand has passersby. Asking one
   always gets directions, without a panic or an endless search. Asking again leads to the same door,
   and gets the same reply if she stands and faces as when she last asked. Laying out a town,
@@ -240,9 +241,10 @@ Only tested:
 - With the sample, words in doubt come up more often, and so do words to practice. Over seeds 1 to
   100, with three errands each, a student who practices "la iglesia", or "cuarta", and makes no
   mistakes meets it in at least nine errands in ten.
-- With any kinds of phrase, a landmark that's the only word in doubt comes up within four errands,
-  in a test if it's paired. Each other word in doubt can add one errand to that. Directions that
-  pass four sentences for it are the shortest that will do, and passersby move only for such a word.
+- Whichever phrases the file has, a landmark that's the only word in doubt comes up within four
+  errands, in a test if it's paired. Each other word in doubt can add one errand to that. Directions
+  that pass four sentences for it are the shortest that will do, and passersby move only for a word
+  that has waited so long.
 - Words to practice are listed in the right order, and refused only if they can't be practiced, with
   the right reason. With a seed, they don't change the town. With none, towns are drawn until one
   suits them.

@@ -120,7 +120,7 @@ proof fn some_corner_is_free(occupied: [Corner]) {
   }
 }
 
-// Whether there's an errand that names the landmark, from any corner where a passerby could stand.
+// Whether an errand of the usual length can name the landmark, from a passerby's usual corners.
 // With few patterns there may be none, as when they all go on past it and its streets end there.
 pub fn can_name(town: Town, patterns: [Pattern], label: Landmark) -> Bool {
   var rng = random.new(0)  // The game's own would be moved on, and with it the errands.

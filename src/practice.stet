@@ -1,4 +1,4 @@
-// Starts a game with the words that she typed to practice, unless one of them could never come up.
+// Starts a game with the words that she typed to practice, unless one is missing or out of reach.
 import ./game { Game }
 import ./lesson
 import ./phrasebook { Phrasebook }
@@ -88,7 +88,7 @@ fn first_refusal(game: Game, typed: [Text]) -> Refusal? {
   none
 }
 
-// Why no directions could have the word. Every file has phrases for the sides and the ordinals.
+// Why no usual directions could have the word. Every file has phrases for the sides and the ordinals.
 fn obstacle(game: Game, word: Word) -> Reason? {
   claim if result is none { is_in_town(game, word) }
 
