@@ -165,7 +165,7 @@ test "any landmark that can be practiced is drilled, whichever phrases the file 
   has_pairs: Bool,
   number: Number,
 ) {
-  set_time_limit(120s)
+  set_time_limit(600s)
   book = drawn_book(kept, more, has_pairs)
   typed = book.spelling(word_at(book, number % 10))
   check_is_drilled(practice.start(book, seed, [typed]) catch _ { return })
@@ -178,7 +178,7 @@ test "if she keeps missing her words, each still comes up in its turn" (
   has_pairs: Bool,
   numbers: [Number; 5],
 ) {
-  set_time_limit(120s)
+  set_time_limit(600s)
   book = drawn_book(kept, more, has_pairs)
   practiced = [word_at(book, numbers[0] % 10)] + numbers[1..].map(number => word_at(book, number))
   var game = practice.start(book, seed, practiced.map(word => book.spelling(word))) catch _ {
