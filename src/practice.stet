@@ -88,7 +88,7 @@ fn first_refusal(game: Game, typed: [Text]) -> Refusal? {
   none
 }
 
-// Why no usual directions could have the word. Every file has phrases for the sides and the ordinals.
+// Why the word can't be practiced. Every file has phrases for the sides and the ordinals.
 fn obstacle(game: Game, word: Word) -> Reason? {
   claim if result is none { is_in_town(game, word) }
 

@@ -1,6 +1,5 @@
 // Plays phrase files that have odd characters wherever two pieces of text meet, and reads the
 // sentences back off the screen.
-import arrays
 import extra/term_ui as ui
 import ./diagnosis
 import ./game { Game }
@@ -28,8 +27,8 @@ const marks: List<Text> = [
 ]
 
 // `odd` has what goes before and after each blank, and at the start and end of each word.
-fn file_with(odd: [Text; 4]) -> Text {
-  [before, start, end, after] = odd
+fn file_with(odd: [Text]) -> Text {
+  [before, start, end, after] = odd else panic("there are four places")
   var file = ""
   for name in ["left", "right", "first", "second", "third", "fourth", "landmark x", "landmark y"] {
     file.add("{name} = {start}{name.replace(" ", "")}{end}\n")
@@ -50,7 +49,7 @@ test "whichever word is blamed, the review shows each sentence as the reply did"
   picks: [u8; 4],
 ) {
   set_time_limit(120s)
-  odd = arrays.map(picks, pick => marks[pick % marks.size])
+  odd = picks.map(pick => marks[pick % marks.size])
   var game = Game.new(Phrasebook.parse(file_with(["a" + odd[0], odd[1], odd[2], odd[3]])), seed)
   game.ask()
   said = rows_shown(game)
@@ -106,11 +105,7 @@ fn check_is_shown_or_refused(file: Str, seed: Int) {
 test "a file is shown as it's written, or else refused" (seed: u8, picks: [u8?; 4]) {
   choices = marks + awkward
   check_is_shown_or_refused(
-    file_with(arrays.map(picks, pick => if pick is some(at) {
-      choices[at % choices.size]
-    } else {
-      ""
-    })),
+    file_with(picks.map(pick => if pick is some(at) { choices[at % choices.size] } else { "" })),
     seed,
   )
 }
