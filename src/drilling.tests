@@ -9,34 +9,8 @@ import ./lesson
 import ./phrasebook { Pattern, Phrasebook }
 import ./planner
 import ./practice
-import ./students { ask_the_way, attempt_of, follow_directions, sample_with, words_under_test }
+import ./students { ask_the_way, attempt_of, comes_up, follow_directions, french, sample_with }
 import ./words { Word }
-
-// The file in README.md.
-const french = """
-  left = gauche
-  right = droite
-  first = premier | première
-  second = deuxième | deuxième
-  third = troisième | troisième
-  fourth = quatrième | quatrième
-  landmark bakery = la boulangerie | de la boulangerie
-  landmark museum = le musée | du musée
-
-  turn = Tournez à \{side}.
-  go to corner = Allez tout droit jusqu'au \{ordinal} carrefour.
-  take street = Prenez la \{ordinal:2} rue à \{side}.
-  take street after landmark = Allez tout droit et, à partir \{landmark:2}, prenez la \{ordinal:2} à \{side}.
-  """
-
-// Whether her directions have the word, and test it if it's paired.
-fn comes_up(game: Game, word: Word) -> Bool {
-  if word is :landmark(label) and game.book.pairs.any(pair => pair.has(label)) {
-    return words_under_test(game).has(label)
-  }
-
-  directions.words_of(attempt_of(game).reply.steps).has(word)
-}
 
 fn deliver(edit game: Game) {
   follow_directions(edit game)

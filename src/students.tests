@@ -6,6 +6,23 @@ import ./phrasebook { Pattern, Phrasebook }
 import ./town { Town }
 import ./words { Landmark, Pair, Word }
 
+// The file in README.md.
+pub const french = """
+  left = gauche
+  right = droite
+  first = premier | première
+  second = deuxième | deuxième
+  third = troisième | troisième
+  fourth = quatrième | quatrième
+  landmark bakery = la boulangerie | de la boulangerie
+  landmark museum = le musée | du musée
+
+  turn = Tournez à \{side}.
+  go to corner = Allez tout droit jusqu'au \{ordinal} carrefour.
+  take street = Prenez la \{ordinal:2} rue à \{side}.
+  take street after landmark = Allez tout droit et, à partir \{landmark:2}, prenez la \{ordinal:2} à \{side}.
+  """
+
 pub fn sample_game(seed: Int, practiced: [Word] = []) -> Game {
   Game.new(Phrasebook.parse(phrasebook.sample), seed, practiced)
 }
@@ -142,6 +159,15 @@ pub fn words_under_test(game: Game) -> List<Landmark> {
     if wrong.end().corner == reply.door() { return none }
     if named.has(pair.first) { pair.first } else { pair.second }
   })
+}
+
+// Whether her directions have the word, and test it if it's paired.
+pub fn comes_up(game: Game, word: Word) -> Bool {
+  if word is :landmark(label) and game.book.pairs.any(pair => pair.has(label)) {
+    return words_under_test(game).has(label)
+  }
+
+  directions.words_of(attempt_of(game).reply.steps).has(word)
 }
 
 // The panel's rows that aren't empty, without its border.

@@ -19,7 +19,7 @@ pub fn town_of(game: Game) -> Text {
     .join("")
 }
 
-fn panel_of(game: Game) -> Text {
+pub fn panel_of(game: Game) -> Text {
   shown = panel.describe(game)
   shown.title + shown.paragraphs.flat_map(runs => runs.map(run => run.text)).join("")
 }

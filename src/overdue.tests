@@ -1,0 +1,122 @@
+// Errands are chosen as usual until a word is overdue. The digests here were taken before sides and
+// ordinals could be, so a change that needs new ones has changed some class's errands.
+import codec
+import sha256
+import ./directions { Step }
+import ./game { Game }
+import ./phrasebook { Phrasebook }
+import ./practice
+import ./students {
+  ask_the_way, attempt_of, comes_up, follow_directions, french, sample_with, walk_route,
+  way_as_read,
+}
+import ./unpaired { panel_of }
+import ./words { Ordinal, Word }
+
+// The least is the sample without its pairs, and with only the two phrases that every file needs.
+type File = sample | french | least
+
+fn File.book(self) -> Phrasebook {
+  match self {
+    :sample => Phrasebook.parse(phrasebook.sample)
+    :french => Phrasebook.parse(french)
+    :least => sample_with([], has_pairs: false)
+  }
+}
+
+fn practicing_all_four(book: Phrasebook, seed: Int) -> Game {
+  practice.start(book, seed, words.taught_ordinals().map(each => book.spelling(:ordinal(each))))
+}
+
+// Two ordinals that she takes for each other.
+type Swap = (Ordinal, Ordinal)
+
+const neighbors: List<Swap> = [(:first, :second), (:second, :third), (:third, :fourth)]
+
+fn swapped(step: Step, swap: Swap) -> Step {
+  if step.ordinal == swap.0 { return Step { ..step, ordinal: swap.1 } }
+  if step.ordinal == swap.1 { return Step { ..step, ordinal: swap.0 } }
+  step
+}
+
+// She swaps the two words throughout if that can be walked, and otherwise follows the directions.
+fn finish_swapping(edit game: Game, swap: Swap) {
+  way = way_as_read(game, step => swapped(step, swap)) else attempt_of(game).reply.way
+  walk_route(edit game, way.route())
+  game.knock()
+  game.next_errand()
+}
+
+// How many errands in a row have gone by without each word in doubt. This goes by what she's told,
+// and not by the notebook's own count.
+type Waits { errands: Map<Word, Int> = Map() }
+
+// Counts the errand whose directions she holds.
+fn Waits.count(edit self, game: Game) {
+  passed_over = game.notebook.doubted().filter(word => not comes_up(game, word))
+  @errands = Map.of(passed_over, word => (word, (@errands.get(word) else 0) + 1))
+}
+
+fn Waits.has_overdue(self) -> Bool { @errands.any((_, count) => count >= 3) }
+
+// Asks the way, and returns all that the errand has shown her by then.
+fn begin_errand(edit game: Game) -> Text {
+  help = panel_of(game)
+  ask_the_way(edit game)
+  corners = game.errand.corners().map(corner => (corner.x, corner.y))
+  "{corners} {help} {panel_of(game)}\n"
+}
+
+test "with no word to practice and no mistake, she gets the errands that she always has" {
+  set_time_limit(600s)
+  (file, expected) = each<(File, Text)>(
+    (:sample, "34636268c5c27165"),
+    (:french, "971f4e5ef8f3f4b0"),
+    (:least, "f59f1a4e2d546c42"),
+  )
+  var hash = sha256.Sha256.new()
+  for seed in 1..=12 {
+    var game = Game.new(file.book(), seed)
+    for _ in 0..20 {
+      hash.add(begin_errand(edit game))
+      follow_directions(edit game)
+      game.knock()
+      game.next_errand()
+    }
+  }
+
+  expect codec.hex(hash.digest()[..8]) == expected
+}
+
+test "so does one who swaps two ordinals, until a word is overdue" {
+  set_time_limit(600s)
+  (file, expected) = each<(File, Text)>(
+    (:sample, "acb5ede49b7c90c0"),
+    (:french, "501ff94dcfdb6d0e"),
+    (:least, "78a234d721bc7245"),
+  )
+  var hash = sha256.Sha256.new()
+  for seed in 1..=12 {
+    for swap in neighbors {
+      var game = practicing_all_four(file.book(), seed), waits = Waits {}
+      while game.finished < 20 and not waits.has_overdue() {
+        hash.add(begin_errand(edit game))
+        waits.count(game)
+        finish_swapping(edit game, swap)
+      }
+    }
+  }
+
+  expect codec.hex(hash.digest()[..8]) == expected
+}
+
+test "with the least file and seed 64, one who practices cuarta keeps her first three errands" {
+  var game = practice.start(File.least.book(), 64, ["cuarta"]), hash = sha256.Sha256.new()
+  for _ in 0..3 {
+    hash.add(begin_errand(edit game))
+    expect comes_up(game, :ordinal(:fourth))
+    finish_swapping(edit game, (:second, :third))
+  }
+
+  expect codec.hex(hash.digest()[..8]) == "65c36f8b4a7ec3c3"
+}
