@@ -1,5 +1,5 @@
-// Errands are chosen as usual until a word is overdue. The digests here were taken before sides and
-// ordinals could be, so a change that needs new ones has changed some class's errands.
+// Every word in doubt gets its turn, and until one is overdue, errands are chosen as usual. A
+// change that needs new digests here has changed some class's errands.
 import codec
 import sha256
 import ./directions { Step }
@@ -47,17 +47,29 @@ fn finish_swapping(edit game: Game, swap: Swap) {
   game.next_errand()
 }
 
-// How many errands in a row have gone by without each word in doubt. This goes by what she's told,
-// and not by the notebook's own count.
-type Waits { errands: Map<Word, Int> = Map() }
+// How many errands in a row have gone by without a word, and which words were in doubt in them.
+data Wait { errands: Int = 0, in_doubt: Set<Word> = Set() }
+
+// These go by what she's told, and not by the notebook's own count.
+type Waits { by_word: Map<Word, Wait> = Map() }
 
 // Counts the errand whose directions she holds.
 fn Waits.count(edit self, game: Game) {
-  passed_over = game.notebook.doubted().filter(word => not comes_up(game, word))
-  @errands = Map.of(passed_over, word => (word, (@errands.get(word) else 0) + 1))
+  in_doubt = game.notebook.doubted()
+  @by_word = Map.of(in_doubt.filter(word => not comes_up(game, word)), word => {
+    wait = @by_word.get(word) else Wait {}
+    (word, Wait { errands: wait.errands + 1, in_doubt: wait.in_doubt.union(Set.of(in_doubt)) })
+  })
 }
 
-fn Waits.has_overdue(self) -> Bool { @errands.any((_, count) => count >= 3) }
+fn Waits.has_overdue(self) -> Bool { @by_word.any((_, wait) => wait.errands >= 3) }
+
+// The words that have waited more than three errands, plus one for each other word in doubt.
+fn Waits.crowded_out(self) -> List<Word> {
+  @by_word.filter_map((word, wait) => {
+    if wait.errands > 3 + (wait.in_doubt.size - 1) { some(word) } else { none }
+  })
+}
 
 // Asks the way, and returns all that the errand has shown her by then.
 fn begin_errand(edit game: Game) -> Text {
@@ -119,4 +131,31 @@ test "with the least file and seed 64, one who practices cuarta keeps her first 
   }
 
   expect codec.hex(hash.digest()[..8]) == "65c36f8b4a7ec3c3"
+}
+
+fn check_turns_are_kept(take game: Game, swap: Swap) {
+  var waits = Waits {}
+  for _ in 0..20 {
+    ask_the_way(edit game)
+    waits.count(game)
+    expect waits.crowded_out() == []
+    finish_swapping(edit game, swap)
+  }
+}
+
+test "cuarta isn't crowded out by segunda and tercera" {
+  check_turns_are_kept(practicing_all_four(File.sample.book(), 1), (:second, :third))
+}
+
+test "nor is it when she swaps it with tercera" {
+  check_turns_are_kept(practicing_all_four(File.sample.book(), 10), (:third, :fourth))
+}
+
+test "nor with the least file, when it's the only word that she practices" {
+  check_turns_are_kept(practice.start(File.least.book(), 64, ["cuarta"]), (:second, :third))
+}
+
+test "no ordinal is crowded out in twelve towns of each file, whichever neighbors she swaps" {
+  set_time_limit(600s)
+  check_turns_are_kept(practicing_all_four(each(File.all).book(), each(1..=12)), each(neighbors))
 }
