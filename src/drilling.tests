@@ -88,7 +88,7 @@ test "passersby move so that an overdue word's directions are short, and for not
 }
 
 // Whether no directions of the usual length lead to a door, so that they're longer for any word.
-fn is_cramped(game: Game) -> Bool {
+pub fn is_cramped(game: Game) -> Bool {
   var rng = random.new(0)
   length = lesson.length_after(game.delivered)
   for _ in 0..1000 {

@@ -49,6 +49,13 @@ pub fn Notebook.doubted(self) -> List<Word> {
 // The word in doubt that has waited longest, if that's too long. Sides and ordinals can be overdue
 // only while a landmark is in doubt, so that landmarks can't take every errand from them.
 pub fn Notebook.overdue(self) -> Word? {
+  // No word in doubt has waited three errands, unless the turn goes to one that has waited as long.
+  claim every word: Word {
+    if @doubt(word) > 0 and @wait(word) >= 3 { result is some(next) and @wait(next) >= @wait(word) }
+  }
+
+  claim if result is some(next) { @doubt(next) > 0 and @wait(next) >= 3 }
+
   in_doubt = @doubted()
   if in_doubt.all(word => word.kind() != :landmark) { return none }
   longest = try in_doubt.max_by(word => @wait(word))

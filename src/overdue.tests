@@ -2,13 +2,17 @@
 // change that needs new digests here has changed some class's errands.
 import codec
 import sha256
+import ./diagnosis
 import ./directions { Step }
+import ./drilling { is_cramped }
+import ./errand
 import ./game { Game }
-import ./phrasebook { Phrasebook }
+import ./grid { Side }
+import ./phrasebook { Pattern, Phrasebook }
 import ./practice
 import ./students {
-  ask_the_way, attempt_of, comes_up, follow_directions, french, sample_with, walk_route,
-  way_as_read,
+  ask_the_way, attempt_of, comes_up, follow_directions, french, sample_with, thinned_sample,
+  walk_route, way_as_read,
 }
 import ./unpaired { panel_of }
 import ./words { Ordinal, Word }
@@ -63,6 +67,13 @@ fn Waits.count(edit self, game: Game) {
 }
 
 fn Waits.has_overdue(self) -> Bool { @by_word.any((_, wait) => wait.errands >= 3) }
+
+// The overdue word that has waited longest, and of those, the first that the help lists.
+fn Waits.next_turn(self, game: Game) -> Word? {
+  longest = try @by_word.map((_, wait) => wait.errands).max()
+  if longest < 3 { return none }
+  game.notebook.doubted().first_where(word => @by_word.get(word)?.errands == longest)
+}
 
 // The words that have waited more than three errands, plus one for each other word in doubt.
 fn Waits.crowded_out(self) -> List<Word> {
@@ -158,4 +169,61 @@ test "nor with the least file, when it's the only word that she practices" {
 test "no ordinal is crowded out in twelve towns of each file, whichever neighbors she swaps" {
   set_time_limit(600s)
   check_turns_are_kept(practicing_all_four(each(File.all).book(), each(1..=12)), each(neighbors))
+}
+
+// Which of a file's words: one of the two sides, one of the four ordinals, or else a landmark.
+type Pick = Int where 0 <= it <= 6
+
+data Student {
+  seed: u32,
+  lacks_pattern: [Bool; 7],
+  landmarks: u8,  // how many of the sample's her file has
+  practiced: [Pick; 5],
+  weak: [Pick; 2],  // the words that she misreads whenever that can be walked
+}
+
+fn picked(book: Phrasebook, picks: [Pick]) -> List<Word> {
+  all_words = Side.all.map(side => Word.side(side))
+    + words.taught_ordinals().map(ordinal => Word.ordinal(ordinal))
+    + book.landmarks().last_items(1).map(label => Word.landmark(label))
+  picks.filter_map(pick => all_words.get(pick))
+}
+
+// Returns none if her landmark can't be practiced.
+fn Student.start(self) -> Game? {
+  book = thinned_sample(Pattern.all.filter(each => @lacks_pattern[Int(each)]), @landmarks % 11)
+  practice.start(book, @seed, picked(book, @practiced).map(word => book.spelling(word))) catch _ {
+    none
+  }
+}
+
+fn Student.finish(self, edit game: Game) {
+  reply = attempt_of(game).reply
+  weak = picked(game.book, @weak)
+  wrong_ways = diagnosis.misreadings(game.town, reply.steps)
+    .filter(each => weak.has(each.word))
+    .filter_map(each => each.walk(game.town, game.pose))
+  walk_route(edit game, (wrong_ways.first() else reply.way).route())
+  game.knock()
+  game.next_errand()
+}
+
+test "with any file and any mistakes, overdue words take turns, and only they move passersby" (
+  student: Student,
+) {
+  set_time_limit(600s)
+  var game = student.start() else return, waits = Waits {}
+  for _ in 0..12 {
+    ask_the_way(edit game)
+    if waits.next_turn(game) is some(word) {
+      expect comes_up(game, word)
+    } else {
+      expect game.errand.corners().all(corner => errand.inner_corners().has(corner))
+      expect attempt_of(game).reply.steps.size <= 4 or is_cramped(game)
+    }
+
+    waits.count(game)
+    expect waits.crowded_out() == []
+    student.finish(edit game)
+  }
 }
