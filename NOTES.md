@@ -5,9 +5,6 @@
   a file may have more landmarks than a town, and rule 8 says that the seed and the file decide the
   town. Rule 8 is kept, so that a class still shares one town. With `--seed`, a landmark that
   directions can't name in that town is refused.
-- Should a side or an ordinal get its turn when no landmark is in doubt? Rule 5 says that it comes
-  up until she gets it right, but with only "turn" and "go to corner", two ordinals that she keeps
-  missing can crowd out a third. Rules 11 and 13 are kept, so those errands stay as they were.
 
 ## Rules that must always hold
 1. Every set of directions leads to exactly one place from where I stand and face, and that's the
@@ -19,7 +16,7 @@
    are one misreading, and both are blamed.
 4. If I reach the right door, I'm never told that I misunderstood.
 5. The words that I mix up come up more often, until I get them right, whichever phrases my teacher
-   wrote.
+   wrote. Every word in doubt keeps coming up, however badly I do with my other words.
 6. I'm never stranded: I can walk to every corner, and every passerby can tell me the way.
 7. A phrase file means the same, and a mistake in it has the same line number, whichever line ends it
    has: line feeds, carriage returns, or the two as a pair, in any mix.
@@ -30,10 +27,12 @@
 10. I get credit for a paired word, in its doubt or as "told apart", only from directions that
     tested it, so only if I had to choose between two landmarks ahead of me.
 11. A phrase file with no pair plays exactly as it did before there were pairs, for every seed,
-    until a landmark is in doubt or I ask twice from the same spot.
+    until a landmark is in doubt, a word is overdue or I ask twice from the same spot.
 12. A word that I ask to practice comes up more often in my errands, until I get it right.
 13. Without `--practice`, every run is exactly as it was before there was such an option, except
-    where a landmark in doubt, a repeated reply or rule 10 needs it to differ.
+    where a landmark in doubt, a repeated reply or rule 10 needs it to differ, and only until a word
+    is overdue.
+14. Until a word is overdue, I get the errands that I'd get if words didn't take turns.
 
 ## Other rules
 - Counting starts at the next corner, or at the next one after a landmark. Streets are counted on
@@ -80,9 +79,9 @@
   no directions can test a paired word that's in doubt, they still seek to name it. In a town with
   pairs, while left or right is in doubt, they also seek directions whose mirror image can be
   walked.
-- While a landmark is in doubt, any word in doubt is overdue once three errands in a row have gone
-  by without it, or without a test of it if it's paired. The next errand has it, or tests it. Of
-  several, the one that has waited longest goes first, and then the one in most doubt.
+- Any word in doubt is overdue once three errands in a row have gone by without it, or without a
+  test of it if it's paired. The first reply of the next errand has it, or tests it. Of several, the
+  one that has waited longest goes first, and then the one in most doubt.
 - If the usual search finds no directions with the overdue word, she gets the shortest that have it,
   from where she stands and faces. They may pass four sentences, or be fewer than usual, and their
   route may cross itself.

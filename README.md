@@ -67,16 +67,16 @@ The first word that can't be practiced is refused before the game starts, with e
 | `this seed's town doesn't have it` | Try another seed, or none. |
 | `the file's phrases can't reach it in this seed's town` | The same, or add more kinds of phrase. |
 
-## When a landmark is slow to come up
+## When a word is slow to come up
 
-With few kinds of phrase, the usual two to four sentences may reach a landmark from only a few
-corners. So once three errands in a row have gone by without a landmark that's in doubt, or without
-a test of it if it's paired, the next one has it, or tests it. For that errand, passersby move to
-where they can give it in the fewest sentences. If four aren't enough from where you stand and face,
-you get the shortest directions that will do. More kinds of phrase make those rarer.
+Words that you keep missing could crowd out another. And with few kinds of phrase, the usual two to
+four sentences may reach a landmark from only a few corners. So once three errands in a row have
+gone by without a side, ordinal or landmark that's in doubt, or without a test of it if it's paired,
+it's overdue. The first reply of the next errand has it, or tests it. For that errand, passersby may
+move to where they can give it in fewer sentences. If four aren't enough from where you stand and
+face, you get the shortest directions that will do. More kinds of phrase make those rarer.
 
-If several words are waiting, they take turns, the longest wait first. While a landmark is in doubt,
-sides and ordinals get their turns too.
+If several words are overdue, they take turns, the longest wait first.
 
 ## What a review can explain
 
@@ -241,10 +241,10 @@ Only tested:
 - With the sample, words in doubt come up more often, and so do words to practice. Over seeds 1 to
   100, with three errands each, a student who practices "la iglesia", or "cuarta", and makes no
   mistakes meets it in at least nine errands in ten.
-- Whichever phrases the file has, a landmark that's the only word in doubt comes up within four
-  errands, in a test if it's paired. Each other word in doubt can add one errand to that. Directions
-  that pass four sentences for it are the shortest that will do, and passersby move only for a word
-  that has waited so long.
+- Whichever phrases the file has, and however badly she does with other words, a word in doubt comes
+  up within four errands, in a test if it's paired. Each other word in doubt can add one errand to
+  that. Directions that pass four sentences for it are the shortest that will do, and passersby move
+  only for a word that has waited so long.
 - Words to practice are listed in the right order, and refused only if they can't be practiced, with
   the right reason. With a seed, they don't change the town. With none, towns are drawn until one
   suits them.
@@ -254,8 +254,9 @@ Only tested:
   errands in three test one that is. One who swaps left and right is blamed in seven errands in ten.
 - The pairs are those that the file's lines name, in their order. Other landmarks fill a town's
   remaining places, and it has two of each. Someone who fails a test has walked far enough to knock.
-- Every seed keeps its town. A file with no pair plays as it did before there were pairs, until a
-  landmark is in doubt or she has a reply repeated.
+- Every seed keeps its town, and taking turns changes no errand until a word is overdue. A file with
+  no pair plays as it did before there were pairs, until a landmark is in doubt, a word is overdue
+  or she has a reply repeated.
 - A good phrase file is accepted, and a bad one is refused with the right message. That includes a
   word that's given twice, words that look alike and characters that the screen would leave out.
   Line ends make no difference to whether it's accepted, or to a mistake's line number.

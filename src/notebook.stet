@@ -46,8 +46,7 @@ pub fn Notebook.doubted(self) -> List<Word> {
   @entries.keys().filter(word => @doubt(word) > 0).sorted_by(word => -@doubt(word))
 }
 
-// The word in doubt that has waited longest, if that's too long. Sides and ordinals can be overdue
-// only while a landmark is in doubt, so that landmarks can't take every errand from them.
+// The word in doubt that has waited longest, if that's too long.
 pub fn Notebook.overdue(self) -> Word? {
   // No word in doubt has waited three errands, unless the turn goes to one that has waited as long.
   claim every word: Word {
@@ -56,9 +55,7 @@ pub fn Notebook.overdue(self) -> Word? {
 
   claim if result is some(next) { @doubt(next) > 0 and @wait(next) >= 3 }
 
-  in_doubt = @doubted()
-  if in_doubt.all(word => word.kind() != :landmark) { return none }
-  longest = try in_doubt.max_by(word => @wait(word))
+  longest = try @doubted().max_by(word => @wait(word))
   if @wait(longest) >= patience { longest } else { none }
 }
 

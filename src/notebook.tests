@@ -139,11 +139,11 @@ test "a landmark is overdue after three errands in a row that don't exercise it"
   expect notebook.overdue() is none
 }
 
-test "a side takes its turn, but only while a landmark is in doubt" {
+test "a side takes its turn, whether or not a landmark is in doubt" {
   var notebook = Notebook.new([], [:landmark("bank"), :side(:left)])
   notebook.record([Step { landmark: "bank" }], :followed)
   for _ in 0..5 { notebook.record([], :followed) }
   expect notebook.overdue() == :side(:left)
   for _ in 0..2 { notebook.record([Step { landmark: "bank" }], :followed) }
-  expect notebook.overdue() is none
+  expect notebook.doubted() == [left] and notebook.overdue() == left
 }
