@@ -57,10 +57,11 @@ data Wait { errands: Int = 0, in_doubt: Set<Word> = Set() }
 // These go by what she's told, and not by the notebook's own count.
 type Waits { by_word: Map<Word, Wait> = Map() }
 
-// Counts the errand whose directions she holds.
-fn Waits.count(edit self, game: Game) {
+// Counts the errand whose directions she holds. `heard` has words that came up in an earlier reply.
+fn Waits.count(edit self, game: Game, heard: [Word] = []) {
   in_doubt = game.notebook.doubted()
-  @by_word = Map.of(in_doubt.filter(word => not comes_up(game, word)), word => {
+  passed_over = in_doubt.filter(word => not (heard.has(word) or comes_up(game, word)))
+  @by_word = Map.of(passed_over, word => {
     wait = @by_word.get(word) else Wait {}
     (word, Wait { errands: wait.errands + 1, in_doubt: wait.in_doubt.union(Set.of(in_doubt)) })
   })
@@ -169,6 +170,31 @@ test "nor with the least file, when it's the only word that she practices" {
 test "no ordinal is crowded out in twelve towns of each file, whichever neighbors she swaps" {
   set_time_limit(600s)
   check_turns_are_kept(practicing_all_four(each(File.all).book(), each(1..=12)), each(neighbors))
+}
+
+// If the reply has one of the `hard` words, she turns and asks again, which may take it out of her
+// directions. Returns the words in doubt that came up in the first reply.
+fn ask_again_at(edit game: Game, hard: [Word]) -> List<Word> {
+  ask_the_way(edit game)
+  heard = game.notebook.doubted().filter(word => comes_up(game, word))
+  if hard.any(word => comes_up(game, word)) {
+    game.turn(:left)
+    game.ask()
+  }
+
+  heard
+}
+
+test "no ordinal is crowded out by a word that always makes her ask again" {
+  (hard, seed) = each<(Word, Int)>((:landmark("butcher"), 11), (:ordinal(:fourth), 2))
+  practiced = words.taught_ordinals().map(ordinal => Word.ordinal(ordinal)) + [hard]
+  var game = Game.new(File.sample.book(), seed, practiced), waits = Waits {}
+  for _ in 0..20 {
+    heard = ask_again_at(edit game, [hard])
+    waits.count(game, heard)
+    expect waits.crowded_out() == []
+    finish_swapping(edit game, (:second, :third))
+  }
 }
 
 // Which of a file's words: one of the two sides, one of the four ordinals, or else a landmark.
