@@ -163,6 +163,17 @@ pub fn Notebook.record(edit self, steps: [Step], verdict: Verdict, tested: [Land
     }
   }
 
+  // Whatever came of a word's turn, it's now behind every other word that's still waiting for one.
+  claim every word: Word {
+    if (old self).overdue() is some(last)
+        and word != last
+        and (old self).doubt(word) > 0
+        and (old self).wait(word) >= 3
+        and not is_exercised(@pairs, steps, tested, word) {
+      @wait(word) > @wait(last)
+    }
+  }
+
   exercised = @exercised(steps, tested)
   @waits = @waits_after(exercised)
   @met.extend(directions.words_of(steps))

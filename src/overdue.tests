@@ -253,3 +253,14 @@ test "with any file and any mistakes, overdue words take turns, and only they mo
     student.finish(edit game)
   }
 }
+
+test "with any file, every word keeps its turn though some make her ask again" (student: Student) {
+  set_time_limit(600s)
+  var game = student.start() else return, waits = Waits {}
+  for _ in 0..12 {
+    heard = ask_again_at(edit game, picked(game.book, student.weak))
+    waits.count(game, heard)
+    expect waits.crowded_out() == []
+    student.finish(edit game)
+  }
+}
