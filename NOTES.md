@@ -5,6 +5,9 @@
   a file may have more landmarks than a town, and rule 8 says that the seed and the file decide the
   town. Rule 8 is kept, so that a class still shares one town. With `--seed`, a landmark that
   directions can't name in that town is refused.
+- Should a word keep first place when asking again takes it out of its own turn? It has still waited
+  longest, but it could then take every errand from the other overdue words. Rule 5 is kept, so it
+  goes behind them.
 
 ## Rules that must always hold
 1. Every set of directions leads to exactly one place from where I stand and face, and that's the
@@ -82,6 +85,8 @@
 - Any word in doubt is overdue once three errands in a row have gone by without it, or without a
   test of it if it's paired. The first reply of the next errand has it, or tests it. Of several, the
   one that has waited longest goes first, and then the one in most doubt.
+- Waits go by the directions that she holds when she knocks. If asking again takes a word out of its
+  own turn, it stays overdue, but counts as having waited just three errands.
 - If the usual search finds no directions with the overdue word, she gets the shortest that have it,
   from where she stands and faces. They may pass four sentences, or be fewer than usual, and their
   route may cross itself.

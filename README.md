@@ -76,7 +76,8 @@ it's overdue. The first reply of the next errand has it, or tests it. For that e
 move to where they can give it in fewer sentences. If four aren't enough from where you stand and
 face, you get the shortest directions that will do. More kinds of phrase make those rarer.
 
-If several words are overdue, they take turns, the longest wait first.
+If several words are overdue, they take turns, the longest wait first. If you ask again and the new
+reply leaves the word out, it's still overdue, but goes behind the others that were waiting.
 
 ## What a review can explain
 
@@ -242,9 +243,9 @@ Only tested:
   100, with three errands each, a student who practices "la iglesia", or "cuarta", and makes no
   mistakes meets it in at least nine errands in ten.
 - Whichever phrases the file has, and however badly she does with other words, a word in doubt comes
-  up within four errands, in a test if it's paired. Each other word in doubt can add one errand to
-  that. Directions that pass four sentences for it are the shortest that will do, and passersby move
-  only for a word that has waited so long.
+  up in a reply within four errands, in a test if it's paired. Each other word in doubt can add one
+  errand to that. Directions that pass four sentences for it are the shortest that will do, and
+  passersby move only for a word that has waited so long.
 - Words to practice are listed in the right order, and refused only if they can't be practiced, with
   the right reason. With a seed, they don't change the town. With none, towns are drawn until one
   suits them.

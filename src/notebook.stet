@@ -191,7 +191,16 @@ fn Notebook.waits_after(self, exercised: [Word]) -> Map<Word, Size> {
     result.has(word) == (@doubt(word) > 0 and not exercised.has(word))
   }
 
-  Map.of(@doubted().filter(word => not exercised.has(word)), word => (word, @wait(word) + 1))
+  claim every word, wait in result {
+    wait == if word == @overdue() { 3 } else { @wait(word) + 1 }
+  }
+
+  // Asking again can take a word out of its own turn. It's still overdue, but if it kept the
+  // longest wait, it could take every errand.
+  had_turn = @overdue()
+  Map.of(@doubted().filter(word => not exercised.has(word)), word => {
+    (word, if word == had_turn { patience } else { @wait(word) + 1 })
+  })
 }
 
 fn Notebook.count(edit self, verdict: Verdict, tested: [Landmark]) {

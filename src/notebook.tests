@@ -147,3 +147,24 @@ test "a side takes its turn, whether or not a landmark is in doubt" {
   for _ in 0..2 { notebook.record([Step { landmark: "bank" }], :followed) }
   expect notebook.doubted() == [left] and notebook.overdue() == left
 }
+
+test "overdue words go by the longest wait, and then the most doubt" {
+  var notebook = Notebook.new([], [left, right, second])
+  notebook.record([Step { ordinal: :second }], :misread([mix_up(second, :ordinal(:third))]))
+  notebook.record([], :misread([mix_up(right, left)]))
+  notebook.record([], :unexplained)
+  expect notebook.overdue() == right
+  notebook.record([Step { side: :right }], :unexplained)
+  expect notebook.overdue() == left
+  notebook.record([Step { side: :left }], :unexplained)
+  expect notebook.overdue() == second
+}
+
+test "a word that misses its own turn stays overdue, behind those that are waiting" {
+  var notebook = Notebook.new([], [left, second])
+  for _ in 0..3 { notebook.record([], :followed) }
+  for word in [left, second, left, second] {
+    expect notebook.overdue() == word
+    notebook.record([], :followed)
+  }
+}
