@@ -32,9 +32,9 @@
 11. A phrase file with no pair plays exactly as it did before there were pairs, for every seed,
     until a landmark is in doubt, a word is overdue or I ask twice from the same spot.
 12. A word that I ask to practice comes up more often in my errands, until I get it right.
-13. Without `--practice`, every run is exactly as it was before there was such an option, except
-    where a landmark in doubt, a repeated reply or rule 10 needs it to differ, and only until a word
-    is overdue.
+13. Without `--practice`, and until a word is overdue, every run is exactly as it was before there
+    was such an option, except where a landmark in doubt, a repeated reply or rule 10 needs it to
+    differ.
 14. Until a word is overdue, I get the errands that I'd get if words didn't take turns.
 
 ## Other rules

@@ -234,10 +234,7 @@ fn Student.finish(self, edit game: Game) {
   game.next_errand()
 }
 
-test "with any file and any mistakes, overdue words take turns, and only they move passersby" (
-  student: Student,
-) {
-  set_time_limit(600s)
+fn check_order_of_turns(student: Student) {
   var game = student.start() else return, waits = Waits {}
   for _ in 0..12 {
     ask_the_way(edit game)
@@ -254,8 +251,14 @@ test "with any file and any mistakes, overdue words take turns, and only they mo
   }
 }
 
-test "with any file, every word keeps its turn though some make her ask again" (student: Student) {
+test "with any file and any mistakes, overdue words take turns, and only they move passersby" (
+  student: Student,
+) {
   set_time_limit(600s)
+  check_order_of_turns(student)
+}
+
+fn check_turns_when_asking_again(student: Student) {
   var game = student.start() else return, waits = Waits {}
   for _ in 0..12 {
     heard = ask_again_at(edit game, picked(game.book, student.weak))
@@ -263,4 +266,28 @@ test "with any file, every word keeps its turn though some make her ask again" (
     expect waits.crowded_out() == []
     student.finish(edit game)
   }
+}
+
+test "with any file, every word keeps its turn though some make her ask again" (student: Student) {
+  set_time_limit(600s)
+  check_turns_when_asking_again(student)
+}
+
+test "a side that she keeps missing crowds out no ordinal, and no landmark if she asks again" {
+  set_time_limit(120s)
+  student = Student {
+    seed: 0,
+    lacks_pattern: [false; 7],
+    landmarks: 1,
+    practiced: [0, 0, 0, 4, 5],
+    weak: [1, 0],
+  }
+
+  check_order_of_turns(student)
+  check_turns_when_asking_again(Student {
+    ..student,
+    landmarks: 7,
+    practiced: [4, 0, 0, 6, 0],
+    weak: [0, 0],
+  })
 }
