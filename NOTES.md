@@ -1,14 +1,5 @@
 # Notes
 
-## Open questions
-- Should `--practice` be allowed to change a seeded town? It takes any word in the phrase file, but
-  a file may have more landmarks than a town, and rule 8 says that the seed and the file decide the
-  town. Rule 8 is kept, so that a class still shares one town. With `--seed`, a landmark that
-  directions can't name in that town is refused.
-- Should a word keep first place when asking again takes it out of its own turn? It has still waited
-  longest, but it could then take every errand from the other overdue words. Rule 5 is kept, so it
-  goes behind them.
-
 ## Rules that must always hold
 1. Every set of directions leads to exactly one place from where I stand and face, and that's the
    door that I'm looking for. If I do what the help and the directions say, there's nowhere else
@@ -18,24 +9,17 @@
 3. A word is blamed only if misreading it reproduces my route. Two words that I take for each other
    are one misreading, and both are blamed.
 4. If I reach the right door, I'm never told that I misunderstood.
-5. The words that I mix up come up more often, until I get them right, whichever phrases my teacher
-   wrote. Every word in doubt keeps coming up, however badly I do with my other words.
+5. The words that I mix up, or ask to practice, come up more often until I get them right, whichever
+   phrases my teacher wrote. Every word in doubt keeps coming up, however badly I do with the others.
 6. I'm never stranded: I can walk to every corner, and every passerby can tell me the way.
 7. A phrase file means the same, and a mistake in it has the same line number, whichever line ends it
    has: line feeds, carriage returns, or the two as a pair, in any mix.
 8. Without `--seed`, each run draws a new town, so that I can't learn the errands by heart. With it,
-   the same seed and phrase file give the same town.
+   the same seed and phrase file give the same town, whatever I practice.
 9. If directions test a word, and my only mistake is to read its partner for it throughout, I reach
    a wrong door and that word is blamed.
 10. I get credit for a paired word, in its doubt or as "told apart", only from directions that
     tested it, so only if I had to choose between two landmarks ahead of me.
-11. A phrase file with no pair plays exactly as it did before there were pairs, for every seed,
-    until a landmark is in doubt, a word is overdue or I ask twice from the same spot.
-12. A word that I ask to practice comes up more often in my errands, until I get it right.
-13. Without `--practice`, and until a word is overdue, every run is exactly as it was before there
-    was such an option, except where a landmark in doubt, a repeated reply or rule 10 needs it to
-    differ.
-14. Until a word is overdue, I get the errands that I'd get if words didn't take turns.
 
 ## Other rules
 - Counting starts at the next corner, or at the next one after a landmark. Streets are counted on
@@ -98,8 +82,7 @@
   word that tested either word. "Mixed up" counts the knocks that blamed reading either as the
   other, alone or shared, in a test or not. An errand counts once at most for a pair.
 - Nothing is saved between runs, so each starts with no score, and with no word in doubt but those
-  given by `--practice`. That works with a file that has no pair too, since rule 11 is about runs
-  that could be started before there were pairs.
+  given by `--practice`.
 - A word to practice is given in its first form, and matched as the file's words are compared. It
   starts with the doubt of one knock that blamed it alone, however often it's given. Until a knock
   blames it, errands seek any way to misread it, and its line on quitting names no mix-up.
