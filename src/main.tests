@@ -3,6 +3,7 @@ import sockets { FakeSignals }
 import system { FakeDisk, FakeEnv, FakeLog, FakeStdin, FakeStdout }
 import unix { FakeTerminal }
 import extra/tui
+import ./keys { ctrl_c, down, left, right, up }
 import ./students { unpaired_sample }
 
 with Env = FakeEnv.new(),
@@ -16,7 +17,7 @@ with Env = FakeEnv.new(),
 test "q quits, and the terminal is put back" {
   // If the q were lost, the program would rightly keep running.
   run_as_written()
-  Stdin.after(1s, "\x1b[A")
+  Stdin.after(1s, up)
   Stdin.after(2s, "q")
   expect main() == 0 and Terminal.mode is :normal
   expect Stdout.out.contains("▲")
@@ -24,8 +25,70 @@ test "q quits, and the terminal is put back" {
 
 test "Ctrl-C isn't a success" {
   run_as_written()
-  Stdin.after(1s, "\x03")
+  Stdin.after(1s, ctrl_c)
   expect main() == 130
+}
+
+const untested_pairs = """
+  “la librería” and “la biblioteca”: told apart 0, mixed up 0.
+  “la panadería” and “la carnicería”: told apart 0, mixed up 0.
+
+  """
+
+// What the terminal is sent to leave the full screen.
+const leave_screen = "\x1b[?1049l"
+
+// The last that was drawn on the full screen.
+fn last_screen() -> Text {
+  var screen = tui.Pane.new(80, 24, 0)
+  _ = screen.push(Stdout.out.cut_bytes(leave_screen).0)
+  screen.frame(0).text()
+}
+
+// What's left on the terminal once the program has ended.
+fn printed() -> Text {
+  var screen = tui.Pane.new(80, 24, 0)
+  _ = screen.push(Stdout.out.replace("\n", "\r\n"))
+  screen.frame(0).text().lines().filter(row => not row.is_empty()).map(row => "{row}\n").join("")
+}
+
+test "Ctrl-C still prints the score, the words to practice and the pairs" {
+  run_as_written()
+  Env.arguments = ["--seed", "7"]
+  Stdin.after(1s, "a{up}{left}{up}\r")
+  Stdin.after(2s, ctrl_c)
+  expect main() == 130
+  expect printed()
+    == "You delivered 0 of 1.\n"
+      + "Practice “derecha” (right), which you may have read as left.\n"
+      + untested_pairs
+}
+
+test "a delivery counts in the top row, and a capital Q quits with no word to practice" {
+  run_as_written()
+  Env.arguments = ["--seed", "7"]
+  Stdin.after(1s, "a{up}{right}{up}\r")
+  Stdin.after(2s, "Q")
+  expect main() == 0 and last_screen().lines()[0].ends_with("Delivered 1 of 1")
+  expect printed() == "You delivered 1 of 1.\n" + untested_pairs
+}
+
+test "quitting prints nothing if she has walked and knocked without asking" {
+  run_as_written()
+  Env.arguments = ["--seed", "7"]
+  Stdin.after(1s, "{up}a\r{down}")
+  Stdin.after(2s, "q")
+  expect main() == 0 and printed() == ""
+}
+
+test "a bad command line is refused" {
+  (arguments, message) = each<(List<Text>, Text)>(
+    (["--seed", "abc"], "bakery: --seed has to be an integer (see --help)"),
+    (["a.txt", "b.txt"], "bakery: too many arguments for [FILE]: expected at most 1 (see --help)"),
+  )
+
+  Env.arguments = arguments
+  expect main() == 2 and Log.lines == [message] and Stdout.out.is_empty()
 }
 
 test "the terminal is put back after SIGTERM" {
@@ -60,6 +123,19 @@ test "a mistake in the file is reported before the screen is taken" {
     == ["bakery: in the phrase file, line 2: expected a name, an = and then the words"]
 }
 
+test "an empty file is refused for the first line that it lacks" {
+  run_as_written()
+  Env.arguments = ["class.txt"]
+  Fs.files["class.txt"] = []
+  expect main() == 1 and Log.lines == [`bakery: in the phrase file, there's no line for "left"`]
+}
+
+test "--sample ignores a file's name, even if there's no such file" {
+  run_as_written()
+  Env.arguments = ["--sample", "class.txt"]
+  expect main() == 0 and Stdout.out == phrasebook.sample
+}
+
 test "a missing file isn't replaced by the sample" {
   run_as_written()
   Env.arguments = ["class.txt"]
@@ -70,7 +146,7 @@ test "the score is printed once the screen is put back" {
   run_as_written()
   Fs.files["class.txt"] = unpaired_sample().into_bytes()
   Env.arguments = ["class.txt", "--seed", "3"]
-  Stdin.after(1s, "a\x1b[A\rq")
+  Stdin.after(1s, "a{up}\rq")
   expect main() == 0 and Stdout.out.ends_with("You delivered 0 of 1.\n")
 }
 
@@ -78,7 +154,6 @@ test "a wrong turn is explained on the screen, and again at the end" {
   run_as_written()
   Fs.files["class.txt"] = unpaired_sample().into_bytes()
   Env.arguments = ["class.txt", "--seed", "7"]
-  (up, left) = ("\x1b[A", "\x1b[D")
   Stdin.after(1s, "a")
   Stdin.after(2s, "{up}{up}{left}{up}{up}{up}\r")
   Stdin.after(3s, "q")
@@ -108,17 +183,15 @@ test "the review sends the terminal the vowel sign that follows the blamed word"
   run_as_written()
   Fs.files["class.txt"] = concat([hindi])
   Env.arguments = ["class.txt", "--seed", "1"]
-  (up, left) = ("\x1b[A", "\x1b[D")
   Stdin.after(1s, "a{up.repeat(5)}{left}{up}\r")
   Stdin.after(2s, "q")
   expect main() == 0
 
-  var screen = tui.Pane.new(80, 24, 0)
-  (drawn, _) = Stdout.out.cut_bytes("\x1b[?1049l")
-  _ = screen.push(drawn)
-  shown = screen.frame(0).text()
+  shown = last_screen()
   expect shown.contains("reading “दूसरा” as first") and shown.contains("│ दूसरे चौराहे तक सीधे जाइए। ")
-  expect drawn.contains("सर\u{947}")  // The cursor is placed again after "दू", as in the reply.
+
+  // The cursor is placed again after "दू", as in the reply.
+  expect Stdout.out.cut_bytes(leave_screen).0.contains("सर\u{947}")
 }
 
 // All that a run draws if she asks the way and quits: the town, and the first reply.
@@ -192,7 +265,7 @@ test "a pair's line on quitting has its words in the order of its labels" {
   run_as_written()
   Env.arguments = ["class.txt", "--seed", "3"]
   Fs.files["class.txt"] = concat(["pair = Library | bookshop\n", unpaired_sample()])
-  Stdin.after(1s, "a\x1b[A\x1b[D\x1b[D\x1b[A\rq")
+  Stdin.after(1s, "a{up}{left}{left}{up}\rq")
   expect main() == 0
   expect Stdout.out.ends_with(
     "You delivered 0 of 1.\n“la biblioteca” and “la librería”: told apart 0, mixed up 0.\n"
@@ -202,7 +275,6 @@ test "a pair's line on quitting has its words in the order of its labels" {
 test "turning at the bakery and walking past the butcher doesn't tell them apart" {
   run_as_written()
   Env.arguments = ["--seed", "34"]
-  (up, left) = ("\x1b[A", "\x1b[D")
   Stdin.after(1s, "a{up.repeat(3)}{left}{up.repeat(4)}\rq")
   expect main() == 0
   expect Stdout.out.contains("“la panadería” and “la carnicería”: told apart 0,")
@@ -229,7 +301,7 @@ fn practicing(typed: [Text]) -> List<Text> { typed.flat_map(each => ["--practice
 test "words to practice that no knock has blamed are listed on quitting, in the order given" {
   run_as_written()
   Env.arguments = ["--seed", "3"] + practicing(["La Iglesia", "derecha", "la iglesia"])
-  Stdin.after(1s, "a\x1b[A\x1b[D\x1b[D\x1b[A\r")
+  Stdin.after(1s, "a{up}{left}{left}{up}\r")
   Stdin.after(2s, "q")
   expect main() == 0 and Stdout.out.contains("Watch for: la iglesia, derecha")
   expect Stdout.out.ends_with("""

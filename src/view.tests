@@ -1,16 +1,11 @@
 // A Session runs the view with no terminal.
 import ./grid { Side }
+import ./keys { down, left, page_down, page_up, right, up }
 import ./phrasebook { Phrasebook }
 import ./students {
   ask_the_way, attempt_of, follow_directions, panel_rows, sample_game, unpaired_game,
   unpaired_sample,
 }
-
-const up = "\x1b[A"
-const down = "\x1b[B"
-const right = "\x1b[C"
-const left = "\x1b[D"
-const page_down = "\x1b[6~"
 
 // Types the keys, and returns the text on the screen.
 fn press(edit game: Game, keys: Str, size: (Int, Int) = (80, 24)) -> Text {
@@ -28,6 +23,28 @@ test "the screen shows the student and the keys" {
   var game = sample_game(1)
   screen = press(edit game, "")
   expect screen.contains("▲") and screen.contains("quit")
+}
+
+test "the last row offers just the keys that work" {
+  (pressed, offered) = each<(Text, Text)>(
+    ("", " ↑ walk  ← → turn  a ask  q quit"),
+    ("a", " ↑ walk  ← → turn  ↓ step back  a ask again  q quit"),
+    ("a{up}", " ↑ walk  ← → turn  ↓ step back  Enter knock  q quit"),
+    ("a{up}{left}{up}\r", " Enter next errand  q quit  ━━ your route  ══ the way"),
+    ("a{up}{right}{up}\r", " Enter next errand  q quit  ━━ your route"),
+  )
+
+  var game = sample_game(7)
+  expect press(edit game, pressed).lines().last() == offered
+}
+
+test "if she walks off without asking, she can't ask, knock or step back there" {
+  var game = sample_game(7)
+  screen = press(edit game, up)
+  expect panel_rows(screen)[0]
+    == "Mei's door isn't on the map. Walk to a passerby ☺ and ask the way."
+  expect screen.lines().last() == " ↑ walk  ← → turn  q quit"
+  for key in ["a", "\r", down] { expect press(edit game, key) == screen }
 }
 
 test "the arrows turn, walk and step back" {
@@ -215,6 +232,14 @@ test "a phrase that's too long for the screen can be scrolled to its end" {
   screen = press(edit game, "a")
   expect screen.contains("PgDn") and not screen.contains("Ende")
   expect press(edit game, page_down.repeat(5)).contains("Ende")
+}
+
+test "on a small screen, PgDn shows the end of the help, and PgUp its start again" {
+  var game = sample_game(7), session = ui.Session.new((40, 12))
+  first = press_in(edit session, edit game, "")
+  expect not first.contains("the one straight ahead.")
+  expect press_in(edit session, edit game, page_down).contains("the one straight ahead.")
+  expect press_in(edit session, edit game, page_up) == first
 }
 
 test "a reply whose rows reach the panel's edge isn't cut short" {
