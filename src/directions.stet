@@ -212,6 +212,12 @@ pub fn Way.route(self) -> List<Corner> {
   corners
 }
 
+// Whether it comes to any corner twice, counting the one where it starts.
+pub fn Way.crosses_itself(self) -> Bool {
+  corners = @route() + [@start.corner]
+  Set.of(corners).size < corners.size
+}
+
 pub spec fn is_way(town: Town, steps: [Step], way: Way) -> Bool {
   way.legs.size == steps.size and every at, leg in way.legs {
     leg.from == pose_after(way, at) and obeys(town, steps[at], leg)

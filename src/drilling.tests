@@ -5,7 +5,6 @@ import ./directions
 import ./errand
 import ./game { Game }
 import ./grid { Side }
-import ./lesson
 import ./phrasebook { Pattern, Phrasebook }
 import ./planner
 import ./practice
@@ -90,7 +89,7 @@ test "passersby move so that an overdue word's directions are short, and for not
 // Whether no directions of the usual length lead to a door, so that they're longer for any word.
 pub fn is_cramped(game: Game) -> Bool {
   var rng = random.new(0)
-  length = lesson.length_after(game.delivered)
+  length = errand.length_after(game.delivered)
   for _ in 0..1000 {
     steps =
       planner.wander(game.town, game.book.patterns(), game.pose, length, edit rng) else continue

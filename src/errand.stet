@@ -1,9 +1,19 @@
-// The people of the town, and what they need carried.
+// The people of the town, what they need carried, and how long their directions are.
 import random { Rng }
 import ./grid { Corner, width }
 import ./town { Town, landmarks_leave_room, max_landmarks }
 
 const passerby_count = 5
+
+// The most sentences that directions usually have.
+pub const max_length = 4
+
+// Directions get longer as the student delivers more.
+pub table length_after(delivered: Size) -> u8 {
+  0..=1 => 2
+  2..=5 => 3
+  else  => max_length
+}
 
 const parcels: List<Text> = [
   "a birthday cake", "a mended violin", "a jar of honey", "a lost kitten", "a love letter",

@@ -314,7 +314,7 @@ pub fn Game.ask(edit self) {
     none => {
       request = lesson.Request {
         from: @pose,
-        length: lesson.length_after(@delivered),
+        length: errand.length_after(@delivered),
         patterns,
         occupied: @errand.corners(),
       }
@@ -365,7 +365,7 @@ pub fn Game.next_errand(edit self) {
 
   if @verdict is none { return }
   @errand = Errand.generate(@town, edit @rng)
-  if lesson.overdue_drill(@notebook) is some(drill) {
+  if @notebook.overdue_drill() is some(drill) {
     @errand.move_passersby(reach.best_corners(@town, @book.patterns(), drill, @errand.corners()))
   }
 

@@ -4,17 +4,16 @@
 import random { Rng }
 import ./diagnosis { Misreading }
 import ./directions { Step, Way }
-import ./errand
+import ./errand { max_length }
 import ./grid { Corner, Heading, Pose, width }
 import ./notebook { Entry, Notebook }
 import ./pairs
 import ./phrasebook { Pattern }
-import ./planner { Drill }
+import ./planner
 import ./town { Town, has_no_dead_end, is_in_one_piece }
-import ./words { Landmark, Word }
+import ./words { Drill, Landmark, Word }
 
 const tries = 200
-pub const max_length = 4
 
 // What a set of directions scores. A word in doubt counts for far more than the rest.
 const points_for_doubted_word = 60  // for each degree of doubt
@@ -26,13 +25,6 @@ const points_for_new_word = 1   // for each word that she has met, so that the l
 const points_for_open_word = 2  // if it could be misread without her noticing
 const points_for_block = 1
 const points_by_chance = 6  // at most
-
-// Directions get longer as the student delivers more.
-pub table length_after(delivered: Size) -> u8 {
-  0..=1 => 2
-  2..=5 => 3
-  else  => max_length
-}
 
 // `occupied` has the corners where there can't be a door.
 pub data Request { from: Pose, length: u8, patterns: List<Pattern>, occupied: List<Corner> }
@@ -70,7 +62,7 @@ pub fn choose(town: Town, request: Request, notebook: Notebook, edit rng: Rng) -
   }
 
   // With few patterns, it may take any number of steps to get to a word that's overdue.
-  if not best_doubt.0 and overdue_drill(notebook) is some(drill) {
+  if not best_doubt.0 and notebook.overdue_drill() is some(drill) {
     if shortest_drill(town, request, drill, edit rng) is some(steps) { return steps }
   }
 
@@ -90,12 +82,6 @@ pub fn choose(town: Town, request: Request, notebook: Notebook, edit rng: Rng) -
   planner.shortest(town, request.patterns, request.from, door, edit rng)
 }
 
-pub fn overdue_drill(notebook: Notebook) -> Drill? {
-  word = try notebook.overdue()
-  :landmark(label) = word else return Drill { word }
-  Drill { word, partner: notebook.pairs.first_where(pair => pair.has(label))?.partner_of(label) }
-}
-
 // Of the shortest, one whose route doesn't cross itself is easier to read off the review's map.
 fn shortest_drill(town: Town, request: Request, drill: Drill, edit rng: Rng) -> List<Step>? {
   claim never panics
@@ -107,7 +93,7 @@ fn shortest_drill(town: Town, request: Request, drill: Drill, edit rng: Rng) -> 
   drills.min_by(steps => {
     way = directions.follow(town, from, steps) else panic("the planner's steps can be followed")
     prove every leg in way.legs { leg.from.advanced(leg.blocks) is not none }
-    crosses_itself(way.route() + [from.corner])
+    way.crosses_itself()
   })
 }
 
@@ -118,27 +104,6 @@ proof fn some_corner_is_free(occupied: [Corner]) {
   if every corner in grid.all_corners() { occupied.has(corner) } {
     pigeonhole(grid.all_corners(), corner => corner, occupied)
   }
-}
-
-// Whether an errand of the usual length can name the landmark, from a passerby's usual corners.
-// With few patterns there may be none, as when they all go on past it and its streets end there.
-pub fn can_name(town: Town, patterns: [Pattern], label: Landmark) -> Bool {
-  var rng = random.new(0)  // The game's own would be moved on, and with it the errands.
-  corners = errand.inner_corners().filter(corner => town.landmark_at(corner) is none)
-  for length in length_after(0)..=max_length {
-    for corner in corners {
-      for heading in Heading.all {
-        from = Pose { corner, heading }
-        for steps in planner.routes_naming(town, patterns, from, length, [label], edit rng) {
-          way = directions.follow(town, from, steps)
-            else panic("the planner's steps can be followed")
-          if not crosses_itself(way.route() + [corner]) { return true }
-        }
-      }
-    }
-  }
-
-  false
 }
 
 // Tests of pairs take errands that would have caught a student who swaps left and right. To make up
@@ -244,7 +209,7 @@ fn rate(
   from = request.from
   way = directions.follow(town, from, steps) else panic("the planner's steps can be followed")
   prove every leg in way.legs { leg.from.advanced(leg.blocks) is not none }
-  if crosses_itself(way.route() + [from.corner]) { return none }
+  if way.crosses_itself() { return none }
   if request.occupied.has(way.end().corner) { return none }
 
   open_traps = traps(town, steps, way)
@@ -266,8 +231,6 @@ fn rate(
     points,
   }
 }
-
-fn crosses_itself(corners: [Corner]) -> Bool { Set.of(corners).size < corners.size }
 
 // The misreadings that would take her to a wrong door. Any other runs into a wall, where she'd
 // guess again, and her route would then say nothing about the word.

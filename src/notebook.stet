@@ -1,7 +1,7 @@
 // The words that the student seems to mix up.
 import ./diagnosis { Misreading, Verdict }
 import ./directions { Step }
-import ./words { Landmark, Pair, Word }
+import ./words { Drill, Landmark, Pair, Word }
 
 // Doubt is how many more times she has to get a word right before it stops being drilled. It has a
 // ceiling, so that a word that she has finally learned doesn't crowd out the others for long.
@@ -57,6 +57,13 @@ pub fn Notebook.overdue(self) -> Word? {
 
   longest = try @doubted().max_by(word => @wait(word))
   if @wait(longest) >= patience { longest } else { none }
+}
+
+// What the next errand's directions have to have, if a word is overdue.
+pub fn Notebook.overdue_drill(self) -> Drill? {
+  word = try @overdue()
+  :landmark(label) = word else return Drill { word }
+  Drill { word, partner: @pairs.first_where(pair => pair.has(label))?.partner_of(label) }
 }
 
 fn Notebook.wait(self, word: Word) -> Size { @waits.get(word) else 0 }

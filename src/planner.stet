@@ -7,7 +7,7 @@ import ./grid { Corner, Heading, Pose, Side, width }
 import ./pairs
 import ./phrasebook { Pattern }
 import ./town { Town, has_no_dead_end, is_in_one_piece, walking_on_leads_everywhere }
-import ./words { Landmark, Word, taught_ordinals }
+import ./words { Drill, Landmark, taught_ordinals }
 
 // Where a listener has got to, partway through some directions.
 data Progress { pose: Pose, has_just_turned: Bool = false }
@@ -219,9 +219,6 @@ pub fn routes_naming(
 
   drafts.filter(draft => draft.named is not none).map(draft => draft.steps)
 }
-
-// A word that directions have to have. If it's a landmark with a partner, they have to test it.
-pub data Drill { word: Word, partner: Landmark? = none }
 
 // All that the rest of a drill depends on. `misled` is where she'd be by now, if she had taken the
 // word for its partner.

@@ -1,7 +1,7 @@
 // Starts a game with the words that she typed to practice, unless one is missing or out of reach.
 import ./game { Game }
-import ./lesson
 import ./phrasebook { Phrasebook }
+import ./reach
 import ./town
 import ./words { Landmark, Word }
 
@@ -96,6 +96,6 @@ fn obstacle(game: Game, word: Word) -> Reason? {
   patterns = game.book.patterns()
   if not patterns.any(pattern => pattern.landmark) { return :no_landmark_phrase }
   if not game.town.landmark_labels().has(label) { return :not_in_town }
-  if not lesson.can_name(game.town, patterns, label) { return :out_of_reach }
+  if not reach.can_name(game.town, patterns, label) { return :out_of_reach }
   none
 }

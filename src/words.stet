@@ -48,6 +48,9 @@ pub spec fn are_separate(pairs: [Pair]) -> Bool {
 
 pub type Word = side(Side) | ordinal(Ordinal) | landmark(Landmark)
 
+// A word that directions have to have. If it's a landmark with a partner, they have to test it.
+pub data Drill { word: Word, partner: Landmark? = none }
+
 pub type Kind = side | ordinal | landmark
 
 pub fn Word.kind(self) -> Kind {
