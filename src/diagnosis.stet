@@ -186,6 +186,14 @@ pub fn Misreading.walk(self, town: Town, start: Pose) -> Way? {
   if way.legs.any(leg => leg.to == leg.from) { none } else { way }
 }
 
+// The misreadings that would take her to a wrong door. Any other runs into a wall, where she'd
+// guess again, and her route would then say nothing about the word.
+pub fn traps(town: Town, steps: [Step], way: Way) -> List<Misreading> {
+  misreadings(town, steps).filter(misreading => {
+    misreading.walk(town, way.start) is some(wrong) and wrong.end().corner != way.end().corner
+  })
+}
+
 pub type Verdict =
   | followed                   // She walked just the route that she was told.
   | detoured                   // She reached the door some other way.

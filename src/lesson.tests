@@ -1,11 +1,12 @@
 // These play whole games, since what matters is what a student meets over several errands.
+import ./diagnosis { Misreading }
 import ./game { Game }
 import ./grid { Side }
 import ./students {
   ask_the_way, attempt_of, follow_directions, sample_game, unpaired_game, walk_as_read, walk_route,
   swapped, way_as_read, words_under_test,
 }
-import ./words { Kind, Pair }
+import ./words { Kind, Pair, Word }
 
 const towns = 20
 
@@ -47,7 +48,7 @@ fn find_trap(edit game: Game, kind: Kind) -> Misreading {
   for _ in 0..50 {
     ask_the_way(edit game)
     reply = attempt_of(game).reply
-    open_traps = traps(game.town, reply.steps, reply.way)
+    open_traps = diagnosis.traps(game.town, reply.steps, reply.way)
     if open_traps.first_where(trap => trap.word.kind() == kind) is some(trap) { return trap }
     follow_directions(edit game)
     finish(edit game)
@@ -271,7 +272,7 @@ fn towns_with_trap(notebook: Notebook, word: Word) -> Int {
     request = Request { from, length: 2, patterns: Pattern.all, occupied: [from.corner] }
     steps = choose(town, request, notebook, edit rng)
     way = directions.follow(town, from, steps) else panic("these can be followed")
-    count += Int(traps(town, steps, way).any(trap => trap.word == word))
+    count += Int(diagnosis.traps(town, steps, way).any(trap => trap.word == word))
   }
 
   count
