@@ -120,8 +120,8 @@ test "nothing is blamed at the right door, even if a misreading gives her route"
 test "any single slip that can be walked is found" (seed: u32, from: Pose, is_long: Bool) {
   var rng = random.new(seed)
   town = Town.generate(["a", "b", "c", "d", "e", "f", "g", "h"], edit rng)
-  steps = planner.wander(town, Pattern.all, from, if is_long { 4 } else { 2 }, edit rng) else return
-  way = directions.follow(town, from, steps) else panic("these can be followed")
+  plan = planner.wander(town, Pattern.all, from, if is_long { 4 } else { 2 }, edit rng) else return
+  (steps, way) = (plan.steps, plan.way)
   for at, step in steps {
     var slips = List<Step>()
     if step.side is not none { slips += Side.all.map(side => Step { ..step, side }) }

@@ -212,8 +212,15 @@ pub fn Way.route(self) -> List<Corner> {
   corners
 }
 
+pub spec fn stays_in_town(way: Way) -> Bool {
+  every leg in way.legs { leg.from.advanced(leg.blocks) is not none }
+}
+
 // Whether it comes to any corner twice, counting the one where it starts.
 pub fn Way.crosses_itself(self) -> Bool {
+  proved require stays_in_town(self)
+  claim never panics
+
   corners = @route() + [@start.corner]
   Set.of(corners).size < corners.size
 }
@@ -274,3 +281,45 @@ pub fn follow(town: Town, start: Pose, steps: [Step]) -> Way? {
 
   way
 }
+
+// Some steps, and the way that they lead.
+pub data Plan { steps: List<Step>, way: Way }
+
+// Whether the plan's way is where its steps lead, and none of them leaves a choice.
+pub spec fn is_true_to(town: Town, plan: Plan) -> Bool {
+  Plan { steps, way } = plan
+  destination(town, way.start, steps) == way.end()
+    and way.legs.size == steps.size
+    and every at, leg in way.legs {
+      leg.from == pose_after(way, at) and is_only_leg(town, steps[at], leg)
+    }
+    and stays_in_town(way)
+}
+
+pub fn Plan.empty(start: Pose) -> Plan { Plan { steps: [], way: Way { start, legs: [] } } }
+
+pub fn Plan.add(edit self, step: Step, leg: Leg) {
+  @steps.push(step)
+  @way.legs.push(leg)
+}
+
+// Returns a copy that's a step longer.
+pub fn Plan.then(self, step: Step, leg: Leg) -> Plan {
+  Plan {
+    steps: with_last(@steps, step),
+    way: Way { start: @way.start, legs: with_last(@way.legs, leg) },
+  }
+}
+
+// This allocates once, where `+` would copy the list and then grow it. Searches make thousands.
+fn with_last<T: Copy>(items: [T], take last: T) -> List<T> {
+  claim result == items + [last]
+
+  var longer = List<T>()
+  longer.reserve(items.size + 1)
+  longer.extend(items)
+  longer.push(last)
+  longer
+}
+
+pub fn Plan.door(self) -> Corner { @way.end().corner }

@@ -14,6 +14,18 @@ proof fn ways_agree(town: Town, steps: [Step], way: Way, other: Way, count: Int)
   if count > 0 { ways_agree(town, steps, way, other, count - 1) }
 }
 
+// A plan leaves no choice at any step, so there's no other way to follow it.
+pub proof fn a_plan_has_one_way(town: Town, plan: Plan) {
+  require is_true_to(town, plan)
+  claim is_only_way(town, plan.steps, plan.way)
+
+  prove every other: Way {
+    if other.start == plan.way.start and is_way(town, plan.steps, other) { other == plan.way }
+  } by {
+    ways_agree(town, plan.steps, plan.way, other, plan.steps.size)
+  }
+}
+
 // A route that passes the way's corners ends where the way does.
 pub proof fn ends_at_the_door(town: Town, steps: [Step], way: Way, route: [Corner]) {
   require is_way(town, steps, way)

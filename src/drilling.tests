@@ -1,7 +1,6 @@
 // A landmark in doubt comes up soon, whichever phrases the teacher wrote. Unless a test says
 // otherwise, the student makes no mistakes, and asks the nearest passerby as she arrives.
 import random
-import ./directions
 import ./errand
 import ./game { Game }
 import ./grid { Side }
@@ -91,9 +90,8 @@ pub fn is_cramped(game: Game) -> Bool {
   var rng = random.new(0)
   length = errand.length_after(game.delivered)
   for _ in 0..1000 {
-    steps =
-      planner.wander(game.town, game.book.patterns(), game.pose, length, edit rng) else continue
-    way = directions.follow(game.town, game.pose, steps) else panic("these can be followed")
+    way = (planner.wander(game.town, game.book.patterns(), game.pose, length, edit rng)
+      else continue).way
     corners = way.route() + [game.pose.corner]
     is_free = game.errand.passerby_at(way.end().corner) is none
     if is_free and Set.of(corners).size == corners.size { return false }

@@ -309,7 +309,7 @@ pub fn Game.ask(edit self) {
 
   // The door isn't on the map, so it can wait to be chosen until the first directions are.
   patterns = @book.patterns()
-  steps = match @attempt {
+  plan = match @attempt {
     some(held) => planner.shortest(@town, patterns, @pose, held.reply.door(), edit @rng)
     none => {
       request = lesson.Request {
@@ -323,7 +323,7 @@ pub fn Game.ask(edit self) {
     }
   }
 
-  answer = Reply.new(@town, @book, @pose, steps, edit @rng)
+  answer = Reply.new(@town, @book, plan, edit @rng)
   @attempt = Attempt { speaker: passerby.description, reply: answer }
 }
 

@@ -3,8 +3,8 @@ import ./errand { Passerby }
 import ./panel
 import ./phrasebook { Pattern }
 import ./students {
-  ask_the_way, attempt_of, follow_directions, sample_game, thinned_sample, unpaired_game, swapped,
-  walk_route, way_as_read, words_under_test,
+  ask_the_way, attempt_of, follow_directions, reply_with, sample_game, thinned_sample,
+  unpaired_game, swapped, walk_route, way_as_read, words_under_test,
 }
 
 test "a student who follows the directions delivers, and they get longer" {
@@ -85,7 +85,7 @@ test "if she turns and asks again, she gets the shortest directions to the same 
   reply = attempt_of(game).reply
   expect reply.way.start == game.pose and reply.door() == door
   expect reply.steps.size
-    == planner.shortest(game.town, Pattern.all, game.pose, door, edit rng).size
+    == planner.shortest(game.town, Pattern.all, game.pose, door, edit rng).steps.size
 }
 
 type Action = walk | turn(Side) | step_back | ask | find_passerby | knock | next_errand
@@ -157,7 +157,7 @@ fn Game.tell(edit self, steps: [Step]) {
   @next_errand()
   @pose = crossroads
   @errand.passersby = [Passerby { corner: Corner { x: 4, y: 2 }, description: "A postman" }]
-  @attempt = Attempt { speaker: "A nun", reply: Reply.new(@town, @book, @pose, steps, edit @rng) }
+  @attempt = Attempt { speaker: "A nun", reply: reply_with(@town, @book, @pose, steps) }
 }
 
 fn Game.deliver(edit self, steps: [Step]) {
@@ -223,12 +223,12 @@ test "a test counts for nothing if she asks again, and is given other directions
 
 // In town 34, these turn her at a bakery, into a street where only a butcher is ahead.
 fn game_at_the_bakery() -> Game {
-  var game = sample_game(34, [:landmark("butcher")]), rng = random.new(0)
+  var game = sample_game(34, [:landmark("butcher")])
   steps: List<Step> = [
     Step { landmark: "school", ordinal: :first, side: :left },
     Step { landmark: "butcher", ordinal: :second },
   ]
-  reply = Reply.new(game.town, game.book, game.pose, steps, edit rng)
+  reply = reply_with(game.town, game.book, game.pose, steps)
   expect game.town.landmark_at(reply.way.legs[1].from.corner) == "bakery"
   game.attempt = Attempt { speaker: "A nun", reply }
   game

@@ -1,7 +1,7 @@
 // Searches for the directions that begin an errand, and with them its door. ranking.stet says which
 // of those that are found is the best.
 import random { Rng }
-import ./directions { Step }
+import ./directions { Plan }
 import ./errand { max_length }
 import ./grid { Corner, Pose, width }
 import ./notebook { Notebook }
@@ -18,15 +18,13 @@ const tries = 200
 // `occupied` has the corners where there can't be a door.
 pub data Request { from: Pose, length: u8, patterns: List<Pattern>, occupied: List<Corner> }
 
-// Whether the steps have only the request's patterns, and lead to a corner that's free.
-pub spec fn answers(town: Town, request: Request, steps: [Step]) -> Bool {
-  any end: Pose {
-    planner.leads_to(town, request.patterns, request.from, steps, end)
-      and not request.occupied.has(end.corner)
-  }
+// Whether the plan has only the request's patterns, and leads to a corner that's free.
+pub spec fn answers(town: Town, request: Request, plan: Plan) -> Bool {
+  planner.is_plan(town, request.patterns, request.from, plan)
+    and not request.occupied.has(plan.door())
 }
 
-pub fn choose(town: Town, request: Request, notebook: Notebook, edit rng: Rng) -> List<Step> {
+pub fn choose(town: Town, request: Request, notebook: Notebook, edit rng: Rng) -> Plan {
   proved require is_in_one_piece(town), has_no_dead_end(town)
   proved require request.patterns.has(:turn), request.patterns.has(:go_to_corner)
   proved require request.occupied.has(request.from.corner), request.occupied.size < width * width
@@ -37,11 +35,11 @@ pub fn choose(town: Town, request: Request, notebook: Notebook, edit rng: Rng) -
   wanted: List<Landmark> =
     notebook.doubted().filter_map(word => if word is :landmark(label) { label } else { none })
   best = best_of_any_length(town, request, wanted, notebook, edit rng)
-  if best is some(found) and found.coverage.has_overdue { return found.steps }
+  if best is some(found) and found.coverage.has_overdue { return found.plan }
 
   // Each of these is tried only if those before it have nothing.
   shortest_overdue_drill(town, request, notebook, edit rng)
-    else best?.steps
+    else best?.plan
     else without_wanted(town, request, wanted, notebook, edit rng)
     else to_random_door(town, request, edit rng)
 }
@@ -56,7 +54,7 @@ fn best_of_any_length(
 ) -> Candidate? {
   proved require request.patterns.size > 0
   claim never panics
-  claim if result is some(best) { answers(town, request, best.steps) }
+  claim if result is some(best) { answers(town, request, best.plan) }
 
   var best: Candidate? = none
   for length in request.length..=max(request.length, max_length) {
@@ -80,7 +78,7 @@ fn best_of_length(
 ) -> Candidate? {
   proved require request.patterns.size > 0
   claim never panics
-  claim if result is some(best) { answers(town, request, best.steps) }
+  claim if result is some(best) { answers(town, request, best.plan) }
 
   (from, patterns) = (request.from, request.patterns)
 
@@ -88,14 +86,14 @@ fn best_of_length(
   featured = patterns[rng.below(patterns.size)]
   var candidates = List<Candidate>()
   for _ in 0..tries {
-    steps = planner.wander(town, patterns, from, length, edit rng, wanted) else continue
-    candidates.push(candidate(town, request, steps, featured, notebook, edit rng) else continue)
+    plan = planner.wander(town, patterns, from, length, edit rng, wanted) else continue
+    candidates.push(candidate(town, request, plan, featured, notebook, edit rng) else continue)
   }
 
-  for steps in find_tests(town, request, length, notebook, edit rng) {
-    invariant every each in candidates { answers(town, request, each.steps) }
+  for plan in take find_tests(town, request, length, notebook, edit rng) {
+    invariant every each in candidates { answers(town, request, each.plan) }
 
-    candidates.push(candidate(town, request, steps, featured, notebook, edit rng) else continue)
+    candidates.push(candidate(town, request, plan, featured, notebook, edit rng) else continue)
   }
 
   ranking.best_of_one_length(candidates)
@@ -109,12 +107,10 @@ fn find_tests(
   length: u8,
   notebook: Notebook,
   edit rng: Rng,
-) -> List<List<Step>> {
+) -> List<Plan> {
   claim never panics
-  claim every steps in result {
-    steps.size == length and any end: Pose {
-      planner.leads_to(town, request.patterns, request.from, steps, end)
-    }
+  claim every plan in result {
+    plan.steps.size == length and planner.is_plan(town, request.patterns, request.from, plan)
   }
 
   sought = notebook.pairs
@@ -123,34 +119,26 @@ fn find_tests(
   if sought.is_empty() { return [] }
 
   (from, patterns) = (request.from, request.patterns)
-  planner.routes_naming(town, patterns, from, length, sought, edit rng).filter(steps => {
-    way = directions.follow(town, from, steps) else panic("the planner's steps can be followed")
-    pairs.tested_words(town, notebook.pairs, steps, way).any(label => sought.has(label))
+  planner.routes_naming(town, patterns, from, length, sought, edit rng).filter(plan => {
+    pairs.tested_words(town, notebook.pairs, plan.steps, plan.way).any(label => sought.has(label))
   })
 }
 
-// Returns none if the steps won't do for an errand.
+// Returns none if the plan won't do for an errand.
 fn candidate(
   town: Town,
   request: Request,
-  steps: [Step],
+  take plan: Plan,
   featured: Pattern,
   notebook: Notebook,
   edit rng: Rng,
 ) -> Candidate? {
-  proved require steps.size <= 255
-  proved require any end: Pose {
-    planner.leads_to(town, request.patterns, request.from, steps, end)
-  }
-
+  proved require plan.steps.size <= 255, planner.is_plan(town, request.patterns, request.from, plan)
   claim never panics
-  claim if result is some(rated) { answers(town, request, rated.steps) }
+  claim if result is some(rated) { answers(town, request, rated.plan) }
 
-  way = directions.follow(town, request.from, steps)
-    else panic("the planner's steps can be followed")
-  prove every leg in way.legs { leg.from.advanced(leg.blocks) is not none }
-  if way.crosses_itself() or request.occupied.has(way.end().corner) { return none }
-  ranking.rate(town, steps, way, featured, notebook, edit rng)
+  if plan.way.crosses_itself() or request.occupied.has(plan.door()) { return none }
+  ranking.rate(town, plan, featured, notebook, edit rng)
 }
 
 // With few patterns, it may take any number of steps to get to a word that's overdue. Of the
@@ -160,18 +148,14 @@ fn shortest_overdue_drill(
   request: Request,
   notebook: Notebook,
   edit rng: Rng,
-) -> List<Step>? {
+) -> Plan? {
   claim never panics
-  claim if result is some(steps) { answers(town, request, steps) }
+  claim if result is some(plan) { answers(town, request, plan) }
 
   (from, drill) = (request.from, try notebook.overdue_drill())
   var drills = planner.shortest_drills(town, request.patterns, from, request.occupied, drill)
   rng.shuffle(edit drills)
-  drills.min_by(steps => {
-    way = directions.follow(town, from, steps) else panic("the planner's steps can be followed")
-    prove every leg in way.legs { leg.from.advanced(leg.blocks) is not none }
-    way.crosses_itself()
-  })
+  drills.min_by(plan => plan.way.crosses_itself())
 }
 
 // If naming a wanted landmark always runs into a wall, other directions may not.
@@ -181,15 +165,15 @@ fn without_wanted(
   wanted: [Landmark],
   notebook: Notebook,
   edit rng: Rng,
-) -> List<Step>? {
+) -> Plan? {
   proved require request.patterns.size > 0
   claim never panics
-  claim if result is some(steps) { answers(town, request, steps) }
+  claim if result is some(plan) { answers(town, request, plan) }
 
   if wanted.is_empty() { return none }  // That search has already been made.
   for length in request.length..=max(request.length, max_length) {
     if best_of_length(town, request, length, [], notebook, edit rng) is some(found) {
-      return found.steps
+      return found.plan
     }
   }
 
@@ -197,7 +181,7 @@ fn without_wanted(
 }
 
 // In a cramped spot, with few patterns, there may be nothing of the right length.
-fn to_random_door(town: Town, request: Request, edit rng: Rng) -> List<Step> {
+fn to_random_door(town: Town, request: Request, edit rng: Rng) -> Plan {
   proved require is_in_one_piece(town), has_no_dead_end(town)
   proved require request.patterns.has(:turn), request.patterns.has(:go_to_corner)
   proved require request.occupied.has(request.from.corner), request.occupied.size < width * width

@@ -1,5 +1,6 @@
 // These play whole games, since what matters is what a student meets over several errands.
 import ./diagnosis { Misreading }
+import ./directions { Step }
 import ./game { Game }
 import ./grid { Side }
 import ./students {
@@ -16,7 +17,7 @@ fn finish(edit game: Game) {
 }
 
 // Runs an errand, and returns the words that it used. If her reading hits a wall, she corrects it.
-fn run_errand(edit game: Game, understand: fn(Step) -> Step) -> List<Word> {
+fn run_errand(edit game: Game, understand: fn(directions.Step) -> directions.Step) -> List<Word> {
   ask_the_way(edit game)
   used = directions.words_of(attempt_of(game).reply.steps)
   if not walk_as_read(edit game, understand) or not game.can_knock() {
@@ -32,7 +33,11 @@ test "a student who swaps left and right is found out" {
   for seed in 0..towns {
     var game = unpaired_game(seed)
     for errand in 0..4 {
-      _ = run_errand(edit game, step => Step { ..step, side: step.side.map(side => side.opposite) })
+      _ = run_errand(edit game, step => directions.Step {
+        ..step,
+        side: step.side.map(side => side.opposite),
+      })
+
       if errand == 0 and not game.notebook.doubted().is_empty() { caught_at_once += 1 }
     }
 
@@ -105,7 +110,7 @@ test "there are directions even when none has the right length" {
   var rng = random.new(each(0..5))
   from = Pose { corner: Corner { x: 3, y: 3 }, heading: :north }
   request = Request { from, length: 40, patterns: [:turn, :go_to_corner], occupied: [from.corner] }
-  steps = choose(Town.full(), request, Notebook.new(), edit rng)
+  steps = choose(Town.full(), request, Notebook.new(), edit rng).steps
   expect directions.follow(Town.full(), from, steps) is some(way)
     and way.end().corner != from.corner
 }
@@ -115,7 +120,10 @@ const foods = Pair { first: "bakery", second: "butcher" }
 
 // Walks the directions as she understands them if that can be done, or else as they're meant, and
 // knocks. Returns the misreadings that are blamed.
-fn blamed_for(edit game: Game, understand: fn(Step) -> Step) -> List<Misreading> {
+fn blamed_for(
+  edit game: Game,
+  understand: fn(directions.Step) -> directions.Step,
+) -> List<Misreading> {
   way = way_as_read(game, understand) else attempt_of(game).reply.way
   walk_route(edit game, way.route())
   game.knock()
@@ -128,9 +136,8 @@ fn blamed_for(edit game: Game, understand: fn(Step) -> Step) -> List<Misreading>
 fn is_cramped(game: Game, length: Int) -> Bool {
   var rng = random.new(0)
   for _ in 0..1000 {
-    steps = planner.wander(game.town, Pattern.all, game.pose, length, edit rng) else continue
-    way = directions.follow(game.town, game.pose, steps) else panic("these can be followed")
-    if game.errand.passerby_at(way.end().corner) is none { return false }
+    plan = planner.wander(game.town, Pattern.all, game.pose, length, edit rng) else continue
+    if game.errand.passerby_at(plan.door()) is none { return false }
   }
 
   true
@@ -190,8 +197,11 @@ test "one who swaps left and right is blamed in seven errands in ten, though the
     var game = sample_game(seed)
     for _ in 0..10 {
       ask_the_way(edit game)
-      blamed =
-        blamed_for(edit game, step => Step { ..step, side: step.side.map(side => side.opposite) })
+      blamed = blamed_for(edit game, step => directions.Step {
+        ..step,
+        side: step.side.map(side => side.opposite),
+      })
+
       if blamed.any(each => each.word.kind() == :side) { errands_with_blame += 1 }
     }
   }
@@ -208,9 +218,9 @@ test "a word's first test is chosen, unless that would pass over a word in doubt
   from = Pose { corner: Corner { x: 3, y: 3 }, heading: :north }
   patterns: List<Pattern> = [:turn, :go_to_corner, :go_to_landmark]
   request = Request { from, length: 2, patterns, occupied: [from.corner] }
-  notebook.record([Step { landmark: "library" }], :followed, ["library"])
-  expect choose(town, request, notebook, edit rng)
-    == [Step { side: :left }, Step { landmark: "bookshop" }]
+  notebook.record([directions.Step { landmark: "library" }], :followed, ["library"])
+  expect choose(town, request, notebook, edit rng).steps
+    == [directions.Step { side: :left }, directions.Step { landmark: "bookshop" }]
 
   mix_up = Misreading {
     word: :landmark("bank"),
@@ -220,8 +230,8 @@ test "a word's first test is chosen, unless that would pass over a word in doubt
   }
 
   notebook.record([], :misread([mix_up]))
-  expect choose(town, request, notebook, edit rng)
-    == [Step { side: :right }, Step { landmark: "bank" }]
+  expect choose(town, request, notebook, edit rng).steps
+    == [directions.Step { side: :right }, directions.Step { landmark: "bank" }]
 }
 
 // Of three errands in each town, how many use the word, if she makes no mistakes.
@@ -270,9 +280,8 @@ fn towns_with_trap(notebook: Notebook, word: Word) -> Int {
     game = unpaired_game(seed)
     (town, from) = (game.town, game.pose)
     request = Request { from, length: 2, patterns: Pattern.all, occupied: [from.corner] }
-    steps = choose(town, request, notebook, edit rng)
-    way = directions.follow(town, from, steps) else panic("these can be followed")
-    count += Int(diagnosis.traps(town, steps, way).any(trap => trap.word == word))
+    plan = choose(town, request, notebook, edit rng)
+    count += Int(diagnosis.traps(town, plan.steps, plan.way).any(trap => trap.word == word))
   }
 
   count

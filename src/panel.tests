@@ -1,7 +1,8 @@
-import random
 import ./grid { Corner, Pose, Side }
 import ./pairs
-import ./students { book_with_pairs, follow_directions, sample_game, walk_as_read, unpaired_game }
+import ./students {
+  book_with_pairs, follow_directions, reply_with, sample_game, walk_as_read, unpaired_game,
+}
 import ./town { Town }
 
 fn text_of(paragraph: [Run]) -> Text { paragraph.map(run => run.text).join("") }
@@ -111,14 +112,14 @@ test "the review's first line says how the errand went" {
 
 // "First left after the bakery", in a town that has every street, and then on to the next corner.
 fn bakery_reply(book: Phrasebook) -> Reply {
-  var rng = random.new(0), town = Town.full()
+  var town = Town.full()
   town.set_landmark(Corner { x: 3, y: 5 }, "bakery")
   from = Pose { corner: Corner { x: 3, y: 6 }, heading: :north }
   steps: List<Step> = [
     Step { landmark: "bakery", ordinal: :first, side: :left },
     Step { ordinal: :third },
   ]
-  Reply.new(town, book, from, steps, edit rng)
+  reply_with(town, book, from, steps)
 }
 
 test "if two mix-ups fit, the review names and marks both" {
@@ -148,12 +149,12 @@ test "if two mix-ups fit, the review names and marks both" {
 }
 
 test "if she knocks at the library on her way to the bookshop, the review says so" {
-  var rng = random.new(0), town = Town.full()
+  var town = Town.full()
   town.set_landmark(Corner { x: 3, y: 4 }, "library")
   town.set_landmark(Corner { x: 3, y: 2 }, "bookshop")
   game = sample_game(0)
   from = Pose { corner: Corner { x: 3, y: 5 }, heading: :north }
-  asked = Reply.new(town, game.book, from, [Step { landmark: "bookshop" }], edit rng)
+  asked = reply_with(town, game.book, from, [Step { landmark: "bookshop" }])
   expect pairs.tested_words(town, game.book.pairs, asked.steps, asked.way) == ["bookshop"]
 
   verdict = diagnosis.judge(town, asked.steps, asked.way, [Corner { x: 3, y: 4 }])

@@ -1,8 +1,9 @@
-// Thinks up directions, using only the patterns that the teacher gave phrases for.
+// Thinks up directions, using only the patterns that the teacher gave phrases for. Each search
+// grows its plans a step at a time, so what it returns already has the way that it leads.
 part planner_proofs
 
 import random { Rng }
-import ./directions { Step }
+import ./directions { Leg, Plan, Step }
 import ./grid { Corner, Heading, Pose, Side, width }
 import ./pairs
 import ./phrasebook { Pattern }
@@ -12,8 +13,19 @@ import ./words { Drill, Landmark, taught_ordinals }
 // Where a listener has got to, partway through some directions.
 data Progress { pose: Pose, has_just_turned: Bool = false }
 
-// A step that could come next, and where it leaves the listener.
-data Option { pattern: Pattern, step: Step, after: Progress }
+// At each corner she can face four ways, and may or may not have just turned.
+const max_places = width * width * 4 * 2
+
+fn progress_of(plan: Plan) -> Progress {
+  Progress { pose: plan.way.end(), has_just_turned: plan.steps.last()?.side is not none }
+}
+
+// A step that could come next, and the walk that it asks for.
+data Option { pattern: Pattern, step: Step, leg: Leg }
+
+fn Option.after(self) -> Progress {
+  Progress { pose: @leg.to, has_just_turned: @step.side is not none }
+}
 
 // A listener who stands beside a street on her left could take it as "the first left", or not. So
 // nobody counts from such a corner, unless she has just turned there, out of that very street.
@@ -71,16 +83,11 @@ pub spec fn is_allowed(town: Town, patterns: [Pattern], step: Step) -> Bool {
     and if step.landmark is some(landmark) { town.has_landmark(landmark) }
 }
 
-// Whether the steps are all allowed, and can be followed to `end`.
-pub spec fn leads_to(
-  town: Town,
-  patterns: [Pattern],
-  from: Pose,
-  steps: [Step],
-  end: Pose,
-) -> Bool {
-  directions.destination(town, from, steps) == end
-    and every step in steps { is_allowed(town, patterns, step) }
+// Whether the plan can be followed from `from`, and its steps are all allowed.
+pub spec fn is_plan(town: Town, patterns: [Pattern], from: Pose, plan: Plan) -> Bool {
+  plan.way.start == from
+    and directions.is_true_to(town, plan)
+    and every step in plan.steps { is_allowed(town, patterns, step) }
 }
 
 fn options(town: Town, patterns: [Pattern], at: Progress) -> List<Option> {
@@ -92,7 +99,9 @@ fn options(town: Town, patterns: [Pattern], at: Progress) -> List<Option> {
   landmarks = town.landmarks_ahead(at.pose)
   var found = List<Option>()
   for patterns_done, pattern in patterns {
+    if pattern.landmark and landmarks.is_empty() { continue }
     filled = steps_of(pattern, landmarks)
+    found.reserve(filled.size)
     for done, step in filled {
       // The earlier patterns' steps stay on offer, as this one's are added.
       invariant every each: Step {
@@ -104,8 +113,7 @@ fn options(town: Town, patterns: [Pattern], at: Progress) -> List<Option> {
       }
 
       if is_clear(town, at, step) and directions.follow_step(town, at.pose, step) is some(leg) {
-        after = Progress { pose: leg.to, has_just_turned: pattern.side }
-        found.push(Option { pattern, step, after })
+        found.push(Option { pattern, step, leg })
       }
     }
   }
@@ -113,23 +121,21 @@ fn options(town: Town, patterns: [Pattern], at: Progress) -> List<Option> {
   found
 }
 
-// The patterns that can come after `steps`, if `remaining` more are to follow. Each step but the
+// The steps that can come after the plan's, if `remaining` more are to follow. Each step but the
 // last turns, or leads up to a turn, and the last walks to a door.
-fn next_patterns(
-  patterns: [Pattern],
-  steps: [Step],
-  at: Progress,
-  remaining: Int,
-) -> List<Pattern> {
-  claim every pattern in result { patterns.has(pattern) }
+fn next_options(town: Town, patterns: [Pattern], plan: Plan, remaining: Int) -> List<Option> {
+  claim every option in result { is_option(town, patterns, progress_of(plan), option) }
 
-  must_turn = not steps.is_empty() and not at.has_just_turned
-  patterns.filter(pattern => match remaining {
+  at = progress_of(plan)
+  must_turn = not plan.steps.is_empty() and not at.has_just_turned
+  fitting = patterns.filter(pattern => match remaining {
     0 => not pattern.side
     _ if must_turn => pattern == :turn
     1 => pattern.side
     else => true
   })
+
+  options(town, fitting, at)
 }
 
 // Returns `length` random steps, or none if they ran into a corner. Any of the `wanted` landmarks
@@ -141,39 +147,35 @@ pub fn wander(
   length: Int,
   edit rng: Rng,
   wanted: [Landmark] = [],
-) -> List<Step>? {
-  claim if result is some(steps) { steps.size == max(length, 0) }
-  claim if result is some(steps) {
-    any end: Pose { leads_to(town, patterns, from, steps, end) }
+) -> Plan? {
+  claim if result is some(plan) {
+    plan.steps.size == max(length, 0) and is_plan(town, patterns, from, plan)
   }
 
-  var steps = List<Step>(), at = Progress { pose: from }
+  var plan = Plan.empty(from)
   for remaining in reverse 0..length {
-    invariant leads_to(town, patterns, from, steps, at.pose)
+    invariant is_plan(town, patterns, from, plan)
 
-    var possible = options(town, next_patterns(patterns, steps, at, remaining), at)
+    var possible = next_options(town, patterns, plan, remaining)
     preferred = possible.filter(option => {
       option.step.landmark is some(landmark)
         and wanted.has(landmark)
-        and steps.all(earlier => earlier.landmark != landmark)
+        and plan.steps.all(earlier => earlier.landmark != landmark)
     })
 
     if not preferred.is_empty() { possible = preferred }
 
-    prove every option in possible { is_option(town, patterns, at, option) }
+    prove every option in possible { is_option(town, patterns, progress_of(plan), option) }
 
     // Choosing the pattern first keeps those with many fillings from crowding out the rest.
     chosen = try rng.choice(Set.of(possible.map(option => option.pattern)).keys())
     option = try rng.choice(possible.filter(each => each.pattern == chosen))
-    steps.push(option.step)
-    at = option.after
+    proof one_step_more(town, patterns, from, plan, option)
+    plan.add(option.step, option.leg)
   }
 
-  steps
+  plan
 }
-
-// Some directions so far, and the first of the wanted landmarks that they name.
-data Draft { steps: List<Step>, at: Progress, named: Landmark? }
 
 // Returns directions of `length` steps for every route that lets them name a `wanted` landmark,
 // once for each landmark and each step that could name it. The rest of their wording is left to
@@ -185,44 +187,55 @@ pub fn routes_naming(
   length: Size,
   wanted: [Landmark],
   edit rng: Rng,
-) -> List<List<Step>> {
-  claim every steps in result {
-    steps.size == length and any end: Pose { leads_to(town, patterns, from, steps, end) }
+) -> List<Plan> {
+  claim every plan in result {
+    plan.steps.size == length and is_plan(town, patterns, from, plan)
   }
 
-  var drafts: List<Draft> = [Draft { steps: [], at: Progress { pose: from }, named: none }]
+  var plans: List<Plan> = [Plan.empty(from)]
   for remaining in reverse 0..length {
-    invariant every draft in drafts { is_draft(town, patterns, from, draft, length - remaining) }
+    invariant every plan in plans {
+      plan.steps.size == length - remaining and is_plan(town, patterns, from, plan)
+    }
 
-    var longer = List<Draft>()
-    for Draft { steps, at, named } in drafts {
-      var possible = options(town, next_patterns(patterns, steps, at, remaining), at)
+    var longer = List<Plan>()
+    for plan in plans {
+      var possible = next_options(town, patterns, plan, remaining)
       rng.shuffle(edit possible)
 
-      var seen = Set<(Progress, Landmark?)>()
+      named = first_named(plan.steps, wanted)
+      var seen = Set<(Progress, Size?)>()
       for option in possible {
-        proof one_step_more(town, patterns, from, steps, at, option)
-        first = if named is none and option.step.landmark is some(label) and wanted.has(label) {
-          some(label)
-        } else {
-          named
-        }
-
-        if seen.add((option.after, first)) {
-          longer.push(Draft { steps: steps + [option.step], at: option.after, named: first })
-        }
+        proof one_step_more(town, patterns, from, plan, option)
+        first = named else wanted.find_where(label => option.step.landmark == label)
+        if first is none and remaining == 0 { continue }
+        if seen.add((option.after(), first)) { longer.push(plan.then(option.step, option.leg)) }
       }
     }
 
-    drafts = longer
+    plans = longer
   }
 
-  drafts.filter(draft => draft.named is not none).map(draft => draft.steps)
+  plans.retain(plan => first_named(plan.steps, wanted) is not none)
+  plans
+}
+
+// Which of the `wanted` landmarks the steps name first.
+fn first_named(steps: [Step], wanted: [Landmark]) -> Size? {
+  for step in steps {
+    if wanted.find_where(label => step.landmark == label) is some(at) { return at }
+  }
+
+  none
 }
 
 // All that the rest of a drill depends on. `misled` is where she'd be by now, if she had taken the
 // word for its partner.
 data Stage { at: Progress, has_word: Bool = false, misled: Pose? = none }
+
+// More than there are stages of a drill, so its search runs out of new ones before this many
+// rounds.
+const max_stages = max_places * max_places
 
 // Returns some of the shortest directions that drill the word, and end at a corner that isn't
 // `occupied`. It's empty if there are none of any length.
@@ -232,49 +245,51 @@ pub fn shortest_drills(
   from: Pose,
   occupied: [Corner],
   drill: Drill,
-) -> List<List<Step>> {
+) -> List<Plan> {
   claim never panics
   claim terminates
-  claim every steps in result {
-    any end: Pose {
-      leads_to(town, patterns, from, steps, end) and not occupied.has(end.corner)
-    }
+  claim every plan in result {
+    is_plan(town, patterns, from, plan) and not occupied.has(plan.door())
   }
 
-  start = Stage { at: Progress { pose: from } }
-  var seen = Set.of([start]), drafts: List<(Stage, List<Step>)> = [(start, [])]
+  var seen = Set.of([Stage { at: Progress { pose: from } }]), plans: List<Plan> = [Plan.empty(from)]
   for _ in 0..max_stages {
-    invariant every draft in drafts { leads_to(town, patterns, from, draft.1, draft.0.at.pose) }
+    invariant every plan in plans { is_plan(town, patterns, from, plan) }
 
-    var longer = List<(Stage, List<Step>)>(), found = List<List<Step>>()
-    for (before, earlier) in drafts {
-      for option in options(town, patterns, before.at) {
-        steps = earlier + [option.step]
-        stage = stage_after(town, from, steps, option.after, drill) else continue
-        if stage.can_end(occupied) { found.push(steps) }
-        if seen.add(stage) { longer.push((stage, steps)) }
+    var longer = List<Plan>(), found = List<Plan>()
+    for earlier in plans {
+      for option in options(town, patterns, progress_of(earlier)) {
+        proof one_step_more(town, patterns, from, earlier, option)
+        plan = earlier.then(option.step, option.leg)
+        stage = stage_of(town, plan, drill) else continue
+        if stage.can_end(occupied) {
+          found.push(plan)
+        } else if found.is_empty() and seen.add(stage) {
+          longer.push(plan)
+        }
       }
     }
 
     if not found.is_empty() or longer.is_empty() { return found }
-    drafts = longer
+    plans = longer
   }
 
   []
 }
 
-// Returns none if no more steps could make these into a drill.
-fn stage_after(town: Town, from: Pose, steps: [Step], at: Progress, drill: Drill) -> Stage? {
-  proved require directions.destination(town, from, steps) is not none
-  claim if result is some(stage) { stage.at == at }
+// Returns none if no more steps could make the plan into a drill.
+fn stage_of(town: Town, plan: Plan, drill: Drill) -> Stage? {
+  claim if result is some(stage) { stage.at == progress_of(plan) }
 
+  steps = plan.steps
+  at = progress_of(plan)
   has_word = steps.any(step => step.word(drill.word.kind()) == drill.word)
   (:landmark(label), some(partner)) = (drill.word, drill.partner) else return Stage { at, has_word }
   if steps.any(step => step.landmark == partner) { return none }
   if not has_word { return Stage { at } }
 
-  way = directions.follow(town, from, steps) else panic("the planner's steps can be followed")
-  Stage { at, has_word, misled: (try pairs.misled_way(town, steps, way, label, partner)).end() }
+  misled = try pairs.misled_way(town, steps, plan.way, label, partner)
+  Stage { at, has_word, misled: misled.end() }
 }
 
 fn Stage.can_end(self, occupied: [Corner]) -> Bool {
@@ -283,31 +298,20 @@ fn Stage.can_end(self, occupied: [Corner]) -> Bool {
 }
 
 // Returns directions to `door` in as few steps as possible. The last one walks up to it.
-pub fn shortest(
-  town: Town,
-  patterns: [Pattern],
-  from: Pose,
-  door: Corner,
-  edit rng: Rng,
-) -> List<Step> {
+pub fn shortest(town: Town, patterns: [Pattern], from: Pose, door: Corner, edit rng: Rng) -> Plan {
   proved require is_in_one_piece(town), has_no_dead_end(town), door != from.corner
   proved require patterns.has(:turn), patterns.has(:go_to_corner)
   claim never panics
   claim terminates
-  claim any end: Pose {
-    end.corner == door and leads_to(town, patterns, from, result, end)
-  }
+  claim is_plan(town, patterns, from, result) and result.door() == door
 
   start = Progress { pose: from }
-  var seen = Set.of([start]), waiting = Deque<(Progress, List<Step>)>()
-  waiting.push_back((start, []))
-  while waiting.pop_front() is some((at, steps)) {
+  var seen = Set.of([start]), waiting = Deque<Plan>()
+  waiting.push_back(Plan.empty(from))
+  while waiting.pop_front() is some(plan) {
     // Every place that's been seen is explored or waiting, and none is the door. So the queue can't
     // run out, since exploring would then have found every corner.
-    invariant every entry in waiting.items() {
-      leads_to(town, patterns, from, entry.1, entry.0.pose)
-    }
-
+    invariant every each in waiting.items() { is_plan(town, patterns, from, each) }
     invariant seen.has(start) and seen.size <= max_places
     invariant every each in seen { each.pose.corner != door or each.has_just_turned }
     invariant every each in seen {
@@ -316,9 +320,10 @@ pub fn shortest(
 
     decreases max_places - seen.size + waiting.size
 
+    at = progress_of(plan)
     var possible = options(town, patterns, at)
     rng.shuffle(edit possible)
-    prove leads_to(town, patterns, from, steps, at.pose)
+    prove is_plan(town, patterns, from, plan)
     prove every option in possible { is_option(town, patterns, at, option) }
     prove every each in seen {
       each == at or is_explored(town, seen, each) or is_waiting(waiting.items(), each)
@@ -326,23 +331,21 @@ pub fn shortest(
 
     spec finished = seen.size - waiting.size
     for done, option in possible {
-      invariant every entry in waiting.items() {
-        leads_to(town, patterns, from, entry.1, entry.0.pose)
-      }
-
+      invariant every each in waiting.items() { is_plan(town, patterns, from, each) }
       invariant seen.has(start) and seen.size - waiting.size == finished
-      invariant every each in possible[..done] { seen.has(each.after) }
+      invariant every each in possible[..done] { seen.has(each.after()) }
       invariant every each in seen { each.pose.corner != door or each.has_just_turned }
       invariant every each in seen {
         each == at or is_explored(town, seen, each) or is_waiting(waiting.items(), each)
       }
 
       proof places_are_few(seen)
-      proof one_step_more(town, patterns, from, steps, at, option)
-      if not seen.add(option.after) { continue }
-      longer = steps + [option.step]
-      if option.after.pose.corner == door and not option.after.has_just_turned { return longer }
-      waiting.push_back((option.after, longer))
+      proof one_step_more(town, patterns, from, plan, option)
+      after = option.after()
+      if not seen.add(after) { continue }
+      longer = plan.then(option.step, option.leg)
+      if after.pose.corner == door and not after.has_just_turned { return longer }
+      waiting.push_back(longer)
     }
 
     proof options_explore(town, patterns, at, possible, seen)

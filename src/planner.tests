@@ -4,9 +4,10 @@ type Length = Int where 2 <= it <= 4
 
 fn generated(edit rng: Rng) -> Town { Town.generate(["a", "b", "c", "d", "e", "f"], edit rng) }
 
-// Checks what a listener would notice, and returns where the steps lead.
-fn destination(town: Town, from: Pose, steps: [Step]) -> Corner {
-  way = directions.follow(town, from, steps) else panic("these steps can't be followed")
+// Checks the plan's way and what a listener would notice, and returns where its steps lead.
+fn destination(town: Town, from: Pose, plan: Plan) -> Corner {
+  Plan { steps, way } = plan
+  expect directions.follow(town, from, steps) == way
   expect steps.last() is some(last) and last.side is none
   for at, step in steps {
     leg = way.legs[at]
@@ -34,18 +35,18 @@ test "nobody says \"the first left\" to a student who's standing beside one" {
 test "random directions can be followed, and have a turn" (seed: u32, from: Pose, length: Length) {
   var rng = random.new(seed)
   town = generated(edit rng)
-  steps = wander(town, Pattern.all, from, length, edit rng) else return
-  _ = destination(town, from, steps)
-  expect steps.size == length and steps.any(step => step.side is not none)
+  plan = wander(town, Pattern.all, from, length, edit rng) else return
+  _ = destination(town, from, plan)
+  expect plan.steps.size == length and plan.steps.any(step => step.side is not none)
 }
 
 test "there are directions to any door" (seed: u32, from: Pose, door: Corner, is_brief: Bool) {
   var rng = random.new(seed)
   town = generated(edit rng)
-  steps = shortest(town, if is_brief { fewest_patterns } else { Pattern.all }, from, door, edit rng)
-  expect destination(town, from, steps) == door
+  plan = shortest(town, if is_brief { fewest_patterns } else { Pattern.all }, from, door, edit rng)
+  expect destination(town, from, plan) == door
   if is_brief {
-    expect steps.all(step => step.words().size == 1 and step.landmark is none)
+    expect plan.steps.all(step => step.words().size == 1 and step.landmark is none)
   }
 }
 
@@ -54,7 +55,7 @@ fn fewest_steps(town: Town, patterns: [Pattern], from: Pose, door: Corner) -> In
   var reached = Set.of([Progress { pose: from }]), count = 0
   while not reached.any(at => at.pose.corner == door and not at.has_just_turned) {
     reached.extend(
-      reached.keys().flat_map(at => options(town, patterns, at)).map(each => each.after)
+      reached.keys().flat_map(at => options(town, patterns, at)).map(each => each.after())
     )
     count += 1
   }
@@ -69,7 +70,7 @@ test "no directions are shorter than the shortest" {
   patterns: [Pattern] = if each(true, false) { fewest_patterns } else { Pattern.all }
   from = Pose { corner: Corner { x: 1, y: 1 }, heading: :north }
   for door in grid.all_corners().filter(corner => corner != from.corner) {
-    expect shortest(town, patterns, from, door, edit rng).size
+    expect shortest(town, patterns, from, door, edit rng).steps.size
       == fewest_steps(town, patterns, from, door)
   }
 }
@@ -78,7 +79,7 @@ test "the shortest directions use a landmark to cross the town" {
   var rng = random.new(0), town = Town.full()
   town.set_landmark(Corner { x: 0, y: 0 }, "inn")
   from = Pose { corner: Corner { x: 0, y: 6 }, heading: :north }
-  expect shortest(town, Pattern.all, from, Corner { x: 2, y: 0 }, edit rng)
+  expect shortest(town, Pattern.all, from, Corner { x: 2, y: 0 }, edit rng).steps
     == [Step { landmark: "inn", side: :right }, Step { ordinal: :second }]
 }
 
@@ -103,11 +104,15 @@ test "each route that can name a wanted landmark is found, and can be followed" 
   var rng = random.new(seed)
   town = generated(edit rng)
   found = routes_naming(town, Pattern.all, from, length, ["a"], edit rng)
-  doors = found.map(steps => destination(town, from, steps))
-  expect found.all(steps => steps.size == length and steps.any(step => step.landmark == "a"))
+  doors = found.map(plan => destination(town, from, plan))
+  expect found.all(
+    plan => plan.steps.size == length and plan.steps.any(step => step.landmark == "a")
+  )
   for _ in 0..20 {
-    steps = wander(town, Pattern.all, from, length, edit rng, ["a"]) else continue
-    if steps.any(step => step.landmark == "a") { expect doors.has(destination(town, from, steps)) }
+    plan = wander(town, Pattern.all, from, length, edit rng, ["a"]) else continue
+    if plan.steps.any(step => step.landmark == "a") {
+      expect doors.has(destination(town, from, plan))
+    }
   }
 }
 
@@ -120,14 +125,10 @@ fn is_drill(town: Town, from: Pose, steps: [Step], drill: Drill) -> Bool {
 }
 
 // All directions of this many steps, with nothing left out as a repeat.
-fn every_draft(town: Town, patterns: [Pattern], from: Pose, length: Int) -> List<Draft> {
-  if length == 0 {
-    return [Draft { steps: [], at: Progress { pose: from }, named: none }]
-  }
-
-  every_draft(town, patterns, from, length - 1).flat_map(draft => {
-    options(town, patterns, draft.at)
-      .map(option => Draft { ..draft, steps: draft.steps + [option.step], at: option.after })
+fn every_plan(town: Town, patterns: [Pattern], from: Pose, length: Int) -> List<Plan> {
+  if length == 0 { return [Plan.empty(from)] }
+  every_plan(town, patterns, from, length - 1).flat_map(plan => {
+    options(town, patterns, progress_of(plan)).map(option => plan.then(option.step, option.leg))
   })
 }
 
@@ -146,15 +147,15 @@ test "a word can be drilled from anywhere, and no drill is shorter" (seed: u32, 
 
   found = shortest_drills(town, patterns, from, [], drill)
   expect not found.is_empty()
-  for steps in found {
-    _ = destination(town, from, steps)
-    expect steps.size == found[0].size and is_drill(town, from, steps, drill)
+  for plan in found {
+    _ = destination(town, from, plan)
+    expect plan.steps.size == found[0].steps.size and is_drill(town, from, plan.steps, drill)
   }
 
   // There are too many longer ones to try.
-  for length in 1..min(found[0].size, 7) {
-    for draft in every_draft(town, patterns, from, length) {
-      expect draft.at.has_just_turned or not is_drill(town, from, draft.steps, drill)
+  for length in 1..min(found[0].steps.size, 7) {
+    for plan in every_plan(town, patterns, from, length) {
+      expect progress_of(plan).has_just_turned or not is_drill(town, from, plan.steps, drill)
     }
   }
 }

@@ -10,7 +10,7 @@ spec fn is_plain_step_of(pattern: Pattern, step: Step) -> Bool {
 
 spec fn is_option(town: Town, patterns: [Pattern], at: Progress, option: Option) -> Bool {
   is_allowed(town, patterns, option.step)
-    and directions.follow_step(town, at.pose, option.step)?.to == option.after.pose
+    and directions.follow_step(town, at.pose, option.step) == option.leg
 }
 
 // Whether it's a turn on the spot or a walk to the next corner, and may come next.
@@ -27,7 +27,7 @@ spec fn is_offered(patterns: [Pattern], at: Progress, step: Step) -> Bool {
 spec fn offers(found: [Option], town: Town, at: Progress, step: Step) -> Bool {
   leg = directions.follow_step(town, at.pose, step) else return true
   any option in found {
-    option.after == Progress { pose: leg.to, has_just_turned: step.side is not none }
+    option.after() == Progress { pose: leg.to, has_just_turned: step.side is not none }
   }
 }
 
@@ -53,7 +53,7 @@ proof fn options_explore(
     if is_offered(patterns, at, step) { offers(found, town, at, step) }
   }
 
-  require every option in found { seen.has(option.after) }
+  require every option in found { seen.has(option.after()) }
   claim is_explored(town, seen, at)
 
   directions.plain_steps_can_be_followed(town, at.pose)
@@ -87,12 +87,6 @@ proof fn exploring_finds_the_door(town: Town, seen: Set<Progress>, from: Pose, d
   walking_on_leads_everywhere(town, poses, from, door)
 }
 
-// At each corner she can face four ways, and may or may not have just turned.
-const max_places = width * width * 4 * 2
-
-// More than there are stages of a drill, so a search runs out of new ones before this many rounds.
-const max_stages = max_places * max_places
-
 proof fn places_are_few(seen: Set<Progress>) {
   claim seen.size <= max_places
 
@@ -105,22 +99,12 @@ proof fn places_are_few(seen: Set<Progress>) {
   )
 }
 
-spec fn is_waiting(waiting: [(Progress, List<Step>)], at: Progress) -> Bool {
-  any entry in waiting { entry.0 == at }
+spec fn is_waiting(waiting: [Plan], at: Progress) -> Bool {
+  any plan in waiting { progress_of(plan) == at }
 }
 
-proof fn one_step_more(
-  town: Town,
-  patterns: [Pattern],
-  from: Pose,
-  steps: [Step],
-  at: Progress,
-  option: Option,
-) {
-  require leads_to(town, patterns, from, steps, at.pose), is_option(town, patterns, at, option)
-  claim leads_to(town, patterns, from, steps + [option.step], option.after.pose)
-}
-
-spec fn is_draft(town: Town, patterns: [Pattern], from: Pose, draft: Draft, length: Int) -> Bool {
-  draft.steps.size == length and leads_to(town, patterns, from, draft.steps, draft.at.pose)
+proof fn one_step_more(town: Town, patterns: [Pattern], from: Pose, plan: Plan, option: Option) {
+  require is_plan(town, patterns, from, plan), is_option(town, patterns, progress_of(plan), option)
+  claim is_plan(town, patterns, from, plan.then(option.step, option.leg))
+  claim progress_of(plan.then(option.step, option.leg)) == option.after()
 }

@@ -2,7 +2,7 @@
 // what they compare.
 import random { Rng }
 import ./diagnosis { Misreading }
-import ./directions { Step, Way }
+import ./directions { Plan, Step }
 import ./grid { Side }
 import ./notebook { Notebook }
 import ./pairs
@@ -21,7 +21,7 @@ Coverage is Ordered
 
 // Directions that would do for an errand, and how good they are.
 pub data Candidate {
-  steps: List<Step>,
+  plan: Plan,
   coverage: Coverage,
   points: Int,
   doubt_points: Int,    // the part of `points` that's for words in doubt
@@ -67,16 +67,16 @@ const points_by_chance = 6  // at most
 
 pub fn rate(
   town: Town,
-  steps: [Step],
-  way: Way,
+  take plan: Plan,
   featured: Pattern,
   notebook: Notebook,
   edit rng: Rng,
 ) -> Candidate {
-  proved require directions.is_way(town, steps, way), steps.size <= 255
+  proved require directions.is_true_to(town, plan), plan.steps.size <= 255
   claim never panics
-  claim result.steps == steps
+  claim result.plan == old plan
 
+  Plan { steps, way } = plan
   named = directions.words_of(steps)
   tested = pairs.tested_words(town, notebook.pairs, steps, way)
   exercised = notebook.exercised(steps, tested)
@@ -102,7 +102,7 @@ pub fn rate(
     + rng.below(points_by_chance)
 
   Candidate {
-    steps,
+    plan,
     coverage,
     points: doubt_points + other_points,
     doubt_points,

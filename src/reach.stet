@@ -18,11 +18,8 @@ pub fn can_name(town: Town, patterns: [Pattern], label: Landmark) -> Bool {
     for corner in corners {
       for heading in Heading.all {
         from = Pose { corner, heading }
-        for steps in planner.routes_naming(town, patterns, from, length, [label], edit rng) {
-          way = directions.follow(town, from, steps)
-            else panic("the planner's steps can be followed")
-          if not way.crosses_itself() { return true }
-        }
+        plans = planner.routes_naming(town, patterns, from, length, [label], edit rng)
+        if plans.any(plan => not plan.way.crosses_itself()) { return true }
       }
     }
   }
@@ -62,10 +59,7 @@ fn stand_at(town: Town, patterns: [Pattern], drill: Drill, corner: Corner) -> St
   for heading in Heading.all {
     from = Pose { corner, heading }
     drills = planner.shortest_drills(town, patterns, from, [corner], drill)
-    ways.push(
-      directions.follow(town, from, try drills.first())
-        else panic("the planner's steps can be followed")
-    )
+    ways.push((try drills.first()).way)
   }
 
   Stand {

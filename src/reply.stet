@@ -1,7 +1,7 @@
 // What a passerby answers when she's asked the way.
 import random { Rng }
-import ./directions { Step, Way }
-import ./grid { Corner, Pose }
+import ./directions { Plan, Step, Way }
+import ./grid { Corner }
 import ./phrasebook { Phrasebook, Sentence }
 import ./town { Town }
 
@@ -19,23 +19,19 @@ pub spec fn is_sound(town: Town, book: Phrasebook, reply: Reply) -> Bool {
     and every at, sentence in reply.sentences { phrasebook.says(book, reply.steps[at], sentence) }
 }
 
-pub fn Reply.new(
-  town: Town,
-  book: Phrasebook,
-  from: Pose,
-  take steps: List<Step>,
-  edit rng: Rng,
-) -> Reply {
-  proved require directions.destination(town, from, steps) is not none
-  proved require every step in steps { phrasebook.can_say(book, step) }
+// Puts the plan into the teacher's words.
+pub fn Reply.new(town: Town, book: Phrasebook, take plan: Plan, edit rng: Rng) -> Reply {
+  proved require directions.is_true_to(town, plan)
+  proved require every step in plan.steps { phrasebook.can_say(book, step) }
   claim never panics
-  claim result.way.start == from and is_sound(town, book, result)
-  claim result.steps == steps and directions.destination(town, from, steps)?.corner == result.door()
+  claim result.way == plan.way and is_sound(town, book, result)
+  claim result.steps == plan.steps
+    and directions.destination(town, plan.way.start, plan.steps)?.corner == result.door()
 
-  way = directions.follow(town, from, steps) else panic("the planner's steps can be followed")
+  proof directions.a_plan_has_one_way(town, plan)
   var sentences = List<Sentence>()
-  for step in steps { sentences.push(book.say(step, edit rng)) }
-  Reply { steps, sentences, way }
+  for step in plan.steps { sentences.push(book.say(step, edit rng)) }
+  Reply { steps: plan.steps, sentences, way: plan.way }
 }
 
 // The door is wherever the directions lead.

@@ -1,8 +1,10 @@
 // Helpers that play the game as a student would, by turning and walking.
-import ./directions { Step, Way }
+import random
+import ./directions { Plan, Step, Way }
 import ./game { Attempt, Game }
 import ./grid { Corner, Heading, Pose }
 import ./phrasebook { Pattern, Phrasebook }
+import ./reply { Reply }
 import ./town { Town }
 import ./words { Landmark, Pair, Word }
 
@@ -73,6 +75,13 @@ pub fn sample_with(kept: [Pattern], has_pairs: Bool) -> Phrasebook {
     Pattern.all.filter(pattern => not kept.has(pattern) and pattern is not :turn | :go_to_corner)
   unpaired: List<Text> = if has_pairs { [] } else { ["pair ="] }
   Phrasebook.parse(sample_without(dropped.map(pattern => "{pattern.key} =") + unpaired))
+}
+
+// A reply whose steps a test has chosen.
+pub fn reply_with(town: Town, book: Phrasebook, from: Pose, steps: [Step]) -> Reply {
+  var rng = random.new(0)
+  way = directions.follow(town, from, steps) else panic("these can be followed")
+  Reply.new(town, book, Plan { steps, way }, edit rng)
 }
 
 pub fn attempt_of(game: Game) -> Attempt { game.attempt else panic("she hasn't asked") }
