@@ -10,6 +10,15 @@ import ./words { Kind, Ordinal, Word }
 // mutual, `taken_for` was also read as `word`. `as_read` is the directions as they were understood.
 pub data Misreading { word: Word, taken_for: Word, is_mutual: Bool, as_read: List<Step> }
 
+pub spec fn blames(misreading: Misreading, word: Word) -> Bool {
+  misreading.word == word or (misreading.is_mutual and misreading.taken_for == word)
+}
+
+pub spec fn mixes_up(misreading: Misreading, word: Word, other: Word) -> Bool {
+  (misreading.word == word and misreading.taken_for == other)
+    or (misreading.is_mutual and misreading.taken_for == word and misreading.word == other)
+}
+
 // Whether the two sets of directions differ in just the words that `misreading` names.
 pub spec fn is_misreading(steps: [Step], misreading: Misreading) -> Bool {
   Misreading { word, taken_for, is_mutual, as_read } = misreading

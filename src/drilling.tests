@@ -161,7 +161,7 @@ test "if she keeps missing her words, each still comes up in its turn" (
     ask_the_way(edit game)
     for word in waits.keys() {
       waits[word] = if comes_up(game, word) { 0 } else { waits[word] + 1 }
-      expect waits[word] < 3 + game.notebook.entries.size
+      expect waits[word] < 3 + game.notebook.doubts.entries.size
     }
 
     // She knocks a block short, having turned back from the door, so no doubt falls.

@@ -2,15 +2,17 @@
 import random { Rng }
 import ./diagnosis { Verdict }
 import ./directions
+import ./doubts { Entry }
 import ./errand { Errand }
 import ./grid { Corner, Pose, Side }
 import ./lesson
-import ./notebook { Entry, Notebook, Tally, is_recorded, is_tallied }
+import ./notebook { Notebook, is_recorded }
 import ./pairs
 import ./phrasebook { Phrasebook }
 import ./planner
 import ./reach
 import ./reply { Reply }
+import ./tallies { Tally }
 import ./town { Town }
 import ./words { Landmark, Word }
 
@@ -187,7 +189,6 @@ pub type Game {
     if old @verdict is none and @verdict is some(verdict) and @attempt is some(held) {
       tested = pairs.tested_words(@town, @notebook.pairs, held.reply.steps, held.reply.way)
       is_recorded(old @notebook, @notebook, held.reply.steps, verdict, tested)
-        and is_tallied(old @notebook, @notebook, verdict, tested)
         and @finished == old @finished + 1
         and @delivered == old @delivered + Int(verdict.is_delivered())
     } else {
@@ -223,7 +224,7 @@ pub fn Game.new(
 
   // Just the words to practice are noted, each as if one knock had blamed it, but with no mix-up.
   claim every word: Word {
-    result.notebook.entries.get(word)
+    result.notebook.doubts.entries.get(word)
       == if practiced.has(word) { some(Entry { taken_for: none, doubt: 3 }) } else { none }
   }
 

@@ -217,7 +217,7 @@ test "a test counts for nothing if she asks again, and is given other directions
   expect attempt_of(game).reply.steps == [Step { ordinal: :first }]
   follow_directions(edit game)
   game.knock()
-  expect game.verdict == :followed and game.notebook.entries == before.entries
+  expect game.verdict == :followed and game.notebook.doubts.entries == before.doubts.entries
   expect game.notebook.pairs.all(pair => game.notebook.tally(pair) == before.tally(pair))
 }
 

@@ -115,7 +115,7 @@ fn find_tests(
 
   sought = notebook.pairs
     .flat_map(pair => [pair.first, pair.second])
-    .filter(label => notebook.doubt(:landmark(label)) > 0 or not notebook.tested.has(label))
+    .filter(label => notebook.doubt(:landmark(label)) > 0 or not notebook.ever_tested.has(label))
   if sought.is_empty() { return [] }
 
   (from, patterns) = (request.from, request.patterns)

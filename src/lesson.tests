@@ -103,7 +103,9 @@ test "a student who makes no mistakes meets every pattern and every word" {
     }))
   }
 
-  expect met.size == 16 and shapes.size == Pattern.all.size and game.notebook.entries.is_empty()
+  expect met.size == 16
+    and shapes.size == Pattern.all.size
+    and game.notebook.doubts.entries.is_empty()
 }
 
 test "there are directions even when none has the right length" {

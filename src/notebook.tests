@@ -1,3 +1,5 @@
+import ./diagnosis { Misreading }
+
 const left = Word.side(:left)
 const right = Word.side(:right)
 const second = Word.ordinal(:second)
@@ -53,10 +55,10 @@ const to_bookshop = [Step { landmark: "bookshop" }]
 test "a pair is told apart only when she follows a test of it, word for word" {
   var notebook = Notebook.new([shops, foods])
   notebook.record(to_bookshop, :followed)
-  expect notebook.tested.is_empty()
+  expect notebook.ever_tested.is_empty()
 
   notebook.record(to_bookshop, each(Verdict.detoured, Verdict.unexplained), ["bookshop"])
-  expect notebook.tally(shops) == Tally {} and notebook.tested == Set.of(["bookshop"])
+  expect notebook.tally(shops) == Tally {} and notebook.ever_tested == Set.of(["bookshop"])
 
   notebook.record(to_bookshop, :followed, ["bookshop"])
   notebook.record([Step { landmark: "library" }], :followed, ["library"])

@@ -80,7 +80,7 @@ pub fn summary(game: Game) -> List<Text> {
   var lines: List<Text> = ["You delivered {game.delivered} of {game.finished}."]
   for word in game.notebook.doubted() {
     advice = "Practice {defined(game.book, word)}"
-    lines.push(match game.notebook.entries[word].taken_for {
+    lines.push(match game.notebook.doubts.entries[word].taken_for {
       some(other) => "{advice}, which you may have read as {other.meaning()}."
       none => "{advice}."
     })

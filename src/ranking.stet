@@ -106,7 +106,7 @@ pub fn rate(
     coverage,
     points: doubt_points + other_points,
     doubt_points,
-    is_first_test: tested.any(label => not notebook.tested.has(label)),
+    is_first_test: tested.any(label => not notebook.ever_tested.has(label)),
   }
 }
 
@@ -137,7 +137,7 @@ fn is_mirror_among(traps: [Misreading], steps: [Step]) -> Bool {
 // Whether she could make her last mistake with the word again. Until a knock has blamed it, any
 // misreading of it could be the one that she makes.
 fn has_same_trap(traps: [Misreading], word: Word, notebook: Notebook) -> Bool {
-  entry = notebook.entries.get(word) else return false
+  entry = notebook.doubts.entries.get(word) else return false
   traps.any(trap => {
     trap.word == word and (entry.taken_for is none or entry.taken_for == trap.taken_for)
   })
