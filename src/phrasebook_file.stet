@@ -139,9 +139,9 @@ fn Draft.add_line(edit self, bytes: [u8], number: Int) {
   line = unicode.trim(bytes.utf8() else fail Problem.not_utf8)
   if line.is_empty() or line.starts_with("#") { return }
   (before, some(after)) = line.cut('=') else fail Problem.no_equals_sign
-  name = printable(before)
+  name = safe_text(before)
   if Pattern.all.first_where(pattern => pattern.key == name) is some(pattern) {
-    @add_phrase(pattern, printable(after), number)
+    @add_phrase(pattern, safe_text(after), number)
   } else if name == "pair" {
     @pair_lines.push(pair_line(after, number))
   } else {
@@ -149,18 +149,6 @@ fn Draft.add_line(edit self, bytes: [u8], number: Int) {
     @add_word(word, after)
     @word_lines[word] = number
   }
-}
-
-// Trims the text, and refuses it if it isn't safe to send to a terminal.
-fn printable(text: Str) -> Str {
-  claim if succeeds { result.bytes == trimmed(text) }
-
-  kept = unicode.trim(text)
-  for char in kept.chars {
-    if char.is_unsafe_to_print() { fail Problem.unprintable(char) }
-  }
-
-  kept
 }
 
 // What a student could tell the text by: not its case, its kind of spaces, or what doesn't show.
@@ -204,7 +192,7 @@ fn Draft.add_word(edit self, word: Word, written: Str) {
     invariant forms_in(@forms, word) + _rest.remaining().map(each => trimmed(each))
       == forms_in(old @forms, word) + written.bytes.parts('|').map(each => trimmed(each))
 
-    form = printable(part)
+    form = safe_text(part)
     look = look_of(form)
     if look.is_empty() { fail Problem.empty_word }
     owner = @spellings.get_or_insert(look, word)
@@ -242,7 +230,7 @@ fn Draft.add_phrase(edit self, pattern: Pattern, written: Str, number: Int) {
 
 fn pair_line(written: Str, number: Int) -> PairLine {
   [before, after] = written.split('|').list() else fail Problem.not_two_labels
-  (first, second) = (printable(before), printable(after))
+  (first, second) = (safe_text(before), safe_text(after))
   if look_of(first).is_empty() or look_of(second).is_empty() { fail Problem.not_two_labels }
   PairLine { number, first, second }
 }
