@@ -3,11 +3,11 @@
 import random
 import ./errand
 import ./game { Game }
-import ./grid { Side }
 import ./phrasebook { Pattern, Phrasebook }
 import ./planner
 import ./practice
-import ./students { ask_the_way, attempt_of, comes_up, follow_directions, french, sample_with }
+import ./samples { Sample, french, landmark_patterns, sample_landmarks, words_in }
+import ./students { ask_the_way, attempt_of, comes_up, follow_directions }
 import ./words { Word }
 
 fn deliver(edit game: Game) {
@@ -58,14 +58,14 @@ test "so are those of a file with one phrase for landmarks" {
     (:go_to_landmark, false, 5, "la iglesia"),
   )
 
-  check_is_drilled(practice.start(sample_with([kept], has_pairs), seed, [typed]))
+  check_is_drilled(practice.start(Sample { patterns: [kept], has_pairs }.book(), seed, [typed]))
 }
 
 // This is the hardest word to reach. If nobody moved, three in four of these directions would pass
 // four sentences, and one would have fourteen.
 test "passersby move so that an overdue word's directions are short, and for nothing else" {
   set_time_limit(120s)
-  book = sample_with([:go_to_corner_after], true)
+  book = Sample { patterns: [:go_to_corner_after] }.book()
   var lengths = List<Int>()
   for seed in 1..=40 {
     var game = practice.start(book, seed, ["la carnicería"])
@@ -104,7 +104,8 @@ pub fn is_cramped(game: Game) -> Bool {
 test "until a word is overdue, directions are no longer than they'd be without it" {
   set_time_limit(120s)
   seed = each(16, 27, 34, 51, 97)
-  var game = practice.start(sample_with([:go_to_corner_after], true), seed, ["la carnicería"])
+  var game =
+    practice.start(Sample { patterns: [:go_to_corner_after] }.book(), seed, ["la carnicería"])
   while not game.notebook.doubted().is_empty() {
     ask_the_way(edit game)
     is_long = attempt_of(game).reply.steps.size > 4
@@ -113,45 +114,40 @@ test "until a word is overdue, directions are no longer than they'd be without i
   }
 }
 
-type Number = Int where 0 <= it <= 15
+// Which of the sample's words, as `words_in` lists them, and which of its landmarks or of their
+// phrases.
+type WordNumber = Int where 0 <= it < 16
+type LandmarkNumber = Int where 0 <= it < 10
+type PhraseNumber = Int where 0 <= it < 4
 
-// One of the file's words, counting its landmarks first.
-fn word_at(book: Phrasebook, number: Number) -> Word {
-  all_words = book.landmarks().map(label => Word.landmark(label))
-    + words.taught_ordinals().map(ordinal => Word.ordinal(ordinal))
-    + Side.all.map(side => Word.side(side))
-  all_words[number]
-}
+// A file with one phrase for landmarks, and perhaps two more phrases of any kind.
+data SparseFile { for_landmarks: PhraseNumber, more: List<Pattern>, has_pairs: Bool }
 
-// The sample, with this phrase for landmarks, and perhaps a few more.
-fn drawn_book(kept: Number, more: [Pattern], has_pairs: Bool) -> Phrasebook {
-  for_landmarks = Pattern.all.filter(pattern => pattern.landmark)
-  sample_with(more.first_items(2) + [for_landmarks[kept % 4]], has_pairs)
+fn SparseFile.book(self) -> Phrasebook {
+  patterns = @more.first_items(2) + [landmark_patterns[@for_landmarks]]
+  Sample { patterns, has_pairs: @has_pairs }.book()
 }
 
 test "any landmark that can be practiced is drilled, whichever phrases the file has" (
   seed: u32,
-  kept: Number,
-  more: List<Pattern>,
-  has_pairs: Bool,
-  number: Number,
+  file: SparseFile,
+  landmark: LandmarkNumber,
 ) {
   set_time_limit(600s)
-  book = drawn_book(kept, more, has_pairs)
-  typed = book.spelling(word_at(book, number % 10))
+  book = file.book()
+  typed = book.spelling(:landmark(sample_landmarks[landmark]))
   check_is_drilled(practice.start(book, seed, [typed]) catch _ { return })
 }
 
 test "if she keeps missing her words, each still comes up in its turn" (
   seed: u32,
-  kept: Number,
-  more: List<Pattern>,
-  has_pairs: Bool,
-  numbers: [Number; 5],
+  file: SparseFile,
+  landmark: LandmarkNumber,
+  others: [WordNumber; 4],
 ) {
   set_time_limit(600s)
-  book = drawn_book(kept, more, has_pairs)
-  practiced = [word_at(book, numbers[0] % 10)] + numbers[1..].map(number => word_at(book, number))
+  book = file.book()
+  practiced = [Word.landmark(sample_landmarks[landmark])] + others.map(at => words_in(book)[at])
   var game = practice.start(book, seed, practiced.map(word => book.spelling(word))) catch _ {
     return
   }

@@ -2,9 +2,10 @@ import ./directions { Step }
 import ./errand { Passerby }
 import ./panel
 import ./phrasebook { Pattern }
+import ./samples { Sample, all_but, sample_game, sample_landmarks, to_bookshop, unpaired_game }
 import ./students {
-  ask_the_way, attempt_of, follow_directions, reply_with, sample_game, thinned_sample,
-  unpaired_game, swapped, walk_route, way_as_read, words_under_test,
+  ask_the_way, attempt_of, follow_directions, reply_with, swapped, walk_route, way_as_read,
+  words_under_test,
 }
 
 test "a student who follows the directions delivers, and they get longer" {
@@ -124,7 +125,8 @@ test "errands can be run with any part of a phrase file" (
   landmarks: u8,
 ) {
   set_time_limit(120s)
-  var game = Game.new(thinned_sample(dropped, landmarks % 11), seed)
+  file = Sample { patterns: all_but(dropped), landmarks: sample_landmarks[..landmarks % 11] }
+  var game = Game.new(file.book(), seed)
   for errand in 0..3 {
     ask_the_way(edit game)
     if errand == 1 {
@@ -166,8 +168,6 @@ fn Game.deliver(edit self, steps: [Step]) {
   @knock()
   expect @verdict == :followed
 }
-
-const to_bookshop = Step { landmark: "bookshop" }
 
 // She has been sent to the bookshop, and has knocked at the library.
 fn game_with_doubt() -> Game {
@@ -310,7 +310,7 @@ test "failing a test is always blamed, and only passing one earns credit" (
   dropped: List<Pattern>,
 ) {
   set_time_limit(120s)
-  var game = Game.new(thinned_sample(dropped.first_items(3), 10), seed)
+  var game = Game.new(Sample { patterns: all_but(dropped.first_items(3)) }.book(), seed)
   for habit in habits {
     ask_the_way(edit game)
     if habit is :ask_again_and_follow | :ask_again_and_swap {

@@ -2,12 +2,12 @@
 import ./diagnosis { Misreading }
 import ./directions { Step }
 import ./game { Game }
-import ./grid { Side }
+import ./samples { Sample, foods, sample_game, shops, to_bookshop, unpaired_game, words_in }
 import ./students {
-  ask_the_way, attempt_of, follow_directions, sample_game, unpaired_game, walk_as_read, walk_route,
-  swapped, way_as_read, words_under_test,
+  ask_the_way, attempt_of, follow_directions, swapped, walk_as_read, walk_route, way_as_read,
+  words_under_test,
 }
-import ./words { Kind, Pair, Word }
+import ./words { Kind, Word }
 
 const towns = 20
 
@@ -17,7 +17,7 @@ fn finish(edit game: Game) {
 }
 
 // Runs an errand, and returns the words that it used. If her reading hits a wall, she corrects it.
-fn run_errand(edit game: Game, understand: fn(directions.Step) -> directions.Step) -> List<Word> {
+fn run_errand(edit game: Game, understand: fn(Step) -> Step) -> List<Word> {
   ask_the_way(edit game)
   used = directions.words_of(attempt_of(game).reply.steps)
   if not walk_as_read(edit game, understand) or not game.can_knock() {
@@ -33,10 +33,7 @@ test "a student who swaps left and right is found out" {
   for seed in 0..towns {
     var game = unpaired_game(seed)
     for errand in 0..4 {
-      _ = run_errand(edit game, step => directions.Step {
-        ..step,
-        side: step.side.map(side => side.opposite),
-      })
+      _ = run_errand(edit game, step => Step { ..step, side: step.side.map(side => side.opposite) })
 
       if errand == 0 and not game.notebook.doubted().is_empty() { caught_at_once += 1 }
     }
@@ -117,15 +114,9 @@ test "there are directions even when none has the right length" {
     and way.end().corner != from.corner
 }
 
-const shops = Pair { first: "bookshop", second: "library" }
-const foods = Pair { first: "bakery", second: "butcher" }
-
 // Walks the directions as she understands them if that can be done, or else as they're meant, and
 // knocks. Returns the misreadings that are blamed.
-fn blamed_for(
-  edit game: Game,
-  understand: fn(directions.Step) -> directions.Step,
-) -> List<Misreading> {
+fn blamed_for(edit game: Game, understand: fn(Step) -> Step) -> List<Misreading> {
   way = way_as_read(game, understand) else attempt_of(game).reply.way
   walk_route(edit game, way.route())
   game.knock()
@@ -199,10 +190,8 @@ test "one who swaps left and right is blamed in seven errands in ten, though the
     var game = sample_game(seed)
     for _ in 0..10 {
       ask_the_way(edit game)
-      blamed = blamed_for(edit game, step => directions.Step {
-        ..step,
-        side: step.side.map(side => side.opposite),
-      })
+      blamed =
+        blamed_for(edit game, step => Step { ..step, side: step.side.map(side => side.opposite) })
 
       if blamed.any(each => each.word.kind() == :side) { errands_with_blame += 1 }
     }
@@ -220,9 +209,8 @@ test "a word's first test is chosen, unless that would pass over a word in doubt
   from = Pose { corner: Corner { x: 3, y: 3 }, heading: :north }
   patterns: List<Pattern> = [:turn, :go_to_corner, :go_to_landmark]
   request = Request { from, length: 2, patterns, occupied: [from.corner] }
-  notebook.record([directions.Step { landmark: "library" }], :followed, ["library"])
-  expect choose(town, request, notebook, edit rng).steps
-    == [directions.Step { side: :left }, directions.Step { landmark: "bookshop" }]
+  notebook.record([Step { landmark: "library" }], :followed, ["library"])
+  expect choose(town, request, notebook, edit rng).steps == [Step { side: :left }, to_bookshop]
 
   mix_up = Misreading {
     word: :landmark("bank"),
@@ -233,7 +221,7 @@ test "a word's first test is chosen, unless that would pass over a word in doubt
 
   notebook.record([], :misread([mix_up]))
   expect choose(town, request, notebook, edit rng).steps
-    == [directions.Step { side: :right }, directions.Step { landmark: "bank" }]
+    == [Step { side: :right }, Step { landmark: "bank" }]
 }
 
 // Of three errands in each town, how many use the word, if she makes no mistakes.
@@ -254,22 +242,16 @@ test "over a hundred towns, a landmark or an ordinal comes up more often if it's
   expect drilled > undrilled and drilled >= 3 * 100 * 9 / 10
 }
 
-fn sample_words() -> List<Word> {
-  Side.all.map(side => Word.side(side))
-    + words.taught_ordinals().map(ordinal => Word.ordinal(ordinal))
-    + sample_game(0).book.landmarks().map(label => Word.landmark(label))
-}
-
 test "so does each of the sample's words" {
   set_time_limit(600s)
-  word = each(sample_words())
+  word = each(words_in(Sample {}.book()))
   (drilled, undrilled) = (errands_with(word, [word], 5), errands_with(word, [], 5))
   expect drilled > undrilled and drilled >= 3 * 5 * 4 / 5
 }
 
 test "if she practices every word at once, each gets its turn, until none is in doubt" {
   set_time_limit(600s)
-  var game = sample_game(each(1..=3), sample_words())
+  var game = sample_game(each(1..=3), words_in(Sample {}.book()))
   for _ in 0..25 { _ = run_errand(edit game, step => step) }
   expect game.notebook.doubted().is_empty()
 }

@@ -6,7 +6,8 @@ import ./game { Game }
 import ./grid { Corner, Heading, Pose }
 import ./panel
 import ./phrasebook { Pattern }
-import ./students { ask_the_way, attempt_of, follow_directions, thinned_sample }
+import ./samples { Sample, all_but, sample_landmarks }
+import ./students { ask_the_way, attempt_of, follow_directions }
 import ./town { Town }
 
 table Custom | help: Str {
@@ -84,7 +85,12 @@ test "if she does what the help and the directions say, she can only end up at t
   fewer_landmarks: u8,
 ) {
   set_time_limit(120s)
-  var game = Game.new(thinned_sample(dropped.first_items(3), 10 - fewer_landmarks % 11), seed)
+  file = Sample {
+    patterns: all_but(dropped.first_items(3)),
+    landmarks: sample_landmarks[..10 - fewer_landmarks % 11],
+  }
+
+  var game = Game.new(file.book(), seed)
   for _ in 0..4 {
     told = customs_told(game)
     ask_the_way(edit game)

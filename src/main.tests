@@ -4,7 +4,7 @@ import system { FakeDisk, FakeEnv, FakeLog, FakeStdin, FakeStdout }
 import unix { FakeTerminal }
 import extra/tui
 import ./keys { ctrl_c, down, left, right, up }
-import ./students { unpaired_sample }
+import ./samples { unpaired_sample }
 
 with Env = FakeEnv.new(),
   Fs, Disk = FakeDisk.new(),
@@ -144,7 +144,7 @@ test "a missing file isn't replaced by the sample" {
 
 test "the score is printed once the screen is put back" {
   run_as_written()
-  Fs.files["class.txt"] = unpaired_sample().into_bytes()
+  Fs.files["class.txt"] = unpaired_sample.text().into_bytes()
   Env.arguments = ["class.txt", "--seed", "3"]
   Stdin.after(1s, "a{up}\rq")
   expect main() == 0 and Stdout.out.ends_with("You delivered 0 of 1.\n")
@@ -152,7 +152,7 @@ test "the score is printed once the screen is put back" {
 
 test "a wrong turn is explained on the screen, and again at the end" {
   run_as_written()
-  Fs.files["class.txt"] = unpaired_sample().into_bytes()
+  Fs.files["class.txt"] = unpaired_sample.text().into_bytes()
   Env.arguments = ["class.txt", "--seed", "7"]
   Stdin.after(1s, "a")
   Stdin.after(2s, "{up}{up}{left}{up}{up}{up}\r")
@@ -234,7 +234,7 @@ test "each run draws a new town, unless it's given a seed" {
 test "a bad pair is refused like any mistake" {
   run_as_written()
   Env.arguments = ["class.txt"]
-  Fs.files["class.txt"] = concat(["pair = bookshop | museum\n", unpaired_sample()])
+  Fs.files["class.txt"] = concat(["pair = bookshop | museum\n", unpaired_sample.text()])
   expect main() == 1 and Stdout.out.is_empty()
   expect Log.lines == [`bakery: in the phrase file, line 1: there's no landmark "museum"`]
 }
@@ -264,7 +264,7 @@ test "but not if that character wouldn't show anyway" {
 test "a pair's line on quitting has its words in the order of its labels" {
   run_as_written()
   Env.arguments = ["class.txt", "--seed", "3"]
-  Fs.files["class.txt"] = concat(["pair = Library | bookshop\n", unpaired_sample()])
+  Fs.files["class.txt"] = concat(["pair = Library | bookshop\n", unpaired_sample.text()])
   Stdin.after(1s, "a{up}{left}{left}{up}\rq")
   expect main() == 0
   expect Stdout.out.ends_with(

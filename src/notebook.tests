@@ -1,4 +1,5 @@
 import ./diagnosis { Misreading }
+import ./samples { foods, shops, to_bookshop }
 
 const left = Word.side(:left)
 const right = Word.side(:right)
@@ -46,28 +47,25 @@ test "a word that two misreadings name is blamed once" {
   expect notebook.doubt(second) == 3 and shared.doubt(second) == 2 and shared.doubt(left) == 2
 }
 
-const shops = Pair { first: "bookshop", second: "library" }
-const foods = Pair { first: "bakery", second: "butcher" }
 const bookshop = Word.landmark("bookshop")
 const library = Word.landmark("library")
-const to_bookshop = [Step { landmark: "bookshop" }]
 
 test "a pair is told apart only when she follows a test of it, word for word" {
   var notebook = Notebook.new([shops, foods])
-  notebook.record(to_bookshop, :followed)
+  notebook.record([to_bookshop], :followed)
   expect notebook.ever_tested.is_empty()
 
-  notebook.record(to_bookshop, each(Verdict.detoured, Verdict.unexplained), ["bookshop"])
+  notebook.record([to_bookshop], each(Verdict.detoured, Verdict.unexplained), ["bookshop"])
   expect notebook.tally(shops) == Tally {} and notebook.ever_tested == Set.of(["bookshop"])
 
-  notebook.record(to_bookshop, :followed, ["bookshop"])
+  notebook.record([to_bookshop], :followed, ["bookshop"])
   notebook.record([Step { landmark: "library" }], :followed, ["library"])
   expect notebook.tally(shops) == Tally { told_apart: 2 } and notebook.tally(foods) == Tally {}
 }
 
 test "one errand can tell two pairs apart" {
   var notebook = Notebook.new([shops, foods])
-  steps = [Step { landmark: "butcher", side: :left }, to_bookshop[0]]
+  steps = [Step { landmark: "butcher", side: :left }, to_bookshop]
   notebook.record(steps, :followed, ["bookshop", "butcher"])
   expect notebook.pairs.all(pair => notebook.tally(pair) == Tally { told_apart: 1 })
 }
@@ -91,7 +89,7 @@ test "a knock that blames reading either word as the other counts once, alone or
 test "taking a paired word for some other landmark isn't mixing up the pair" {
   var notebook = Notebook.new([shops, foods])
   blamed = [mix_up(bookshop, :landmark("bakery")), mix_up(:landmark("bank"), library)]
-  notebook.record(to_bookshop, :misread(blamed), ["bookshop"])
+  notebook.record([to_bookshop], :misread(blamed), ["bookshop"])
   expect notebook.pairs.all(pair => notebook.tally(pair) == Tally {})
 }
 
@@ -99,9 +97,9 @@ test "a paired word needs a test, whatever she took it for, and any other landma
   var notebook = Notebook.new([shops])
   bank = Word.landmark("bank")
   notebook.record([], :misread([mix_up(bookshop, bank, is_mutual: true)]))
-  notebook.record([Step { landmark: "bank", side: :left }, to_bookshop[0]], :followed)
+  notebook.record([Step { landmark: "bank", side: :left }, to_bookshop], :followed)
   expect notebook.doubt(bookshop) == 3 and notebook.doubt(bank) == 2
-  notebook.record(to_bookshop, :followed, ["bookshop"])
+  notebook.record([to_bookshop], :followed, ["bookshop"])
   expect notebook.doubt(bookshop) == 2
 }
 
@@ -133,11 +131,11 @@ test "a landmark is overdue after three errands in a row that don't exercise it"
   var notebook = Notebook.new([shops], [bookshop])
   for _ in 0..3 {
     expect notebook.overdue() is none
-    notebook.record(to_bookshop, :followed)
+    notebook.record([to_bookshop], :followed)
   }
 
   expect notebook.overdue() == bookshop
-  notebook.record(to_bookshop, :unexplained, ["bookshop"])
+  notebook.record([to_bookshop], :unexplained, ["bookshop"])
   expect notebook.overdue() is none
 }
 

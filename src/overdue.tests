@@ -7,13 +7,10 @@ import ./directions { Step }
 import ./drilling { is_cramped }
 import ./errand
 import ./game { Game }
-import ./grid { Side }
 import ./phrasebook { Pattern, Phrasebook }
 import ./practice
-import ./students {
-  ask_the_way, attempt_of, comes_up, follow_directions, french, sample_with, thinned_sample,
-  walk_route, way_as_read,
-}
+import ./samples { Sample, french, sample_landmarks, words_in }
+import ./students { ask_the_way, attempt_of, comes_up, follow_directions, walk_route, way_as_read }
 import ./unpaired { panel_of }
 import ./words { Ordinal, Word }
 
@@ -24,7 +21,7 @@ fn File.book(self) -> Phrasebook {
   match self {
     :sample => Phrasebook.parse(phrasebook.sample)
     :french => Phrasebook.parse(french)
-    :least => sample_with([], has_pairs: false)
+    :least => Sample { patterns: [] }.book()
   }
 }
 
@@ -197,7 +194,7 @@ test "no ordinal is crowded out by a word that always makes her ask again" {
   }
 }
 
-// Which of a file's words: one of the two sides, one of the four ordinals, or else a landmark.
+// Which of a file's words: one of the two sides, one of the four ordinals, or its last landmark.
 type Pick = Int where 0 <= it <= 6
 
 data Student {
@@ -209,15 +206,17 @@ data Student {
 }
 
 fn picked(book: Phrasebook, picks: [Pick]) -> List<Word> {
-  all_words = Side.all.map(side => Word.side(side))
-    + words.taught_ordinals().map(ordinal => Word.ordinal(ordinal))
-    + book.landmarks().last_items(1).map(label => Word.landmark(label))
-  picks.filter_map(pick => all_words.get(pick))
+  all_words = words_in(book)
+  picks.filter_map(pick => if pick < 6 { some(all_words[pick]) } else { all_words[6..].last() })
 }
 
 // Returns none if her landmark can't be practiced.
 fn Student.start(self) -> Game? {
-  book = thinned_sample(Pattern.all.filter(each => @lacks_pattern[Int(each)]), @landmarks % 11)
+  book = Sample {
+    patterns: Pattern.all.filter(each => not @lacks_pattern[Int(each)]),
+    landmarks: sample_landmarks[..@landmarks % 11],
+  }.book()
+
   practice.start(book, @seed, picked(book, @practiced).map(word => book.spelling(word))) catch _ {
     none
   }

@@ -1,10 +1,9 @@
 import ./game { Game }
 import ./grid { Corner, Heading, Pose, Side }
 import ./phrasebook { Pattern }
-import ./students { book_with_pairs, thinned_sample }
+import ./samples { Sample, landmark_patterns, shops, sixteen_shops, to_bookshop }
 import ./words { Ordinal }
 
-const shops = [Pair { first: "bookshop", second: "library" }]
 const start = Pose { corner: Corner { x: 3, y: 5 }, heading: :north }
 
 // Every street is there. The bookshop is at the third corner from `start`, and the library is on
@@ -18,10 +17,9 @@ fn town_with_library(blocks: Int) -> Town {
 
 fn tested_by(town: Town, steps: [Step]) -> List<Landmark> {
   way = directions.follow(town, start, steps) else panic("these can be followed")
-  tested_words(town, shops, steps, way)
+  tested_words(town, [shops], steps, way)
 }
 
-const to_bookshop = Step { landmark: "bookshop" }
 const to_next_corner = Step { ordinal: :first }
 
 test "a word is tested if its partner is on the same street ahead, nearer or farther" {
@@ -115,14 +113,14 @@ fn labels_in(town: Town) -> Set<Landmark> {
 }
 
 test "pairs get the first places, and other landmarks fill the rest" (seed: u32) {
-  book = book_with_pairs(each(1, 3, 5))
+  book = sixteen_shops(each(1, 3, 5)).book()
   labels = labels_in(Game.new(book, seed).town)
   expect labels.size == 10
   expect book.pairs.all(pair => labels.has(pair.first) and labels.has(pair.second))
 }
 
 test "of six pairs, a town has five whole ones and no other landmark" {
-  book = book_with_pairs(6)
+  book = sixteen_shops(6).book()
   var seen = Set<Pair>()
   for seed in 1..=30 {
     labels = labels_in(Game.new(book, seed).town)
@@ -161,8 +159,8 @@ fn testable(town: Town, pair: Pair, pattern: Pattern) -> Set<Landmark> {
 }
 
 test "each of the sample's paired words can be tested, with any one kind of landmark phrase" {
-  kept = each(Pattern.all.filter(pattern => pattern.landmark))
-  book = thinned_sample(Pattern.all.filter(pattern => pattern != kept), 10)
+  kept = each(landmark_patterns)
+  book = Sample { patterns: [kept] }.book()
   expect book.patterns().size == 3 and book.pairs.size == 2
   for seed in 1..=30 {
     town = Game.new(book, seed).town
@@ -173,8 +171,8 @@ test "each of the sample's paired words can be tested, with any one kind of land
 }
 
 test "so can all ten words of a town that's full of pairs" (seed: u32) {
-  game = Game.new(book_with_pairs(5), seed)
-  for pattern in Pattern.all.filter(pattern => pattern.landmark) {
+  game = Game.new(sixteen_shops(5).book(), seed)
+  for pattern in landmark_patterns {
     for pair in game.book.pairs { expect testable(game.town, pair, pattern).size == 2 }
   }
 }

@@ -1,8 +1,7 @@
 import ./grid { Corner, Pose, Side }
 import ./pairs
-import ./students {
-  book_with_pairs, follow_directions, reply_with, sample_game, walk_as_read, unpaired_game,
-}
+import ./samples { sample_game, sixteen_shops, to_bookshop, unpaired_game }
+import ./students { follow_directions, reply_with, walk_as_read }
 import ./town { Town }
 
 fn text_of(paragraph: [Run]) -> Text { paragraph.map(run => run.text).join("") }
@@ -154,7 +153,7 @@ test "if she knocks at the library on her way to the bookshop, the review says s
   town.set_landmark(Corner { x: 3, y: 2 }, "bookshop")
   game = sample_game(0)
   from = Pose { corner: Corner { x: 3, y: 5 }, heading: :north }
-  asked = reply_with(town, game.book, from, [Step { landmark: "bookshop" }])
+  asked = reply_with(town, game.book, from, [to_bookshop])
   expect pairs.tested_words(town, game.book.pairs, asked.steps, asked.way) == ["bookshop"]
 
   verdict = diagnosis.judge(town, asked.steps, asked.way, [Corner { x: 3, y: 4 }])
@@ -171,7 +170,7 @@ test "each sentence has its own gloss" {
 }
 
 test "of six pairs, the five in town get a line each, in the file's order" {
-  var game = Game.new(book_with_pairs(6), each(1..=10))
+  var game = Game.new(sixteen_shops(6).book(), each(1..=10))
   game.ask()
   stray(edit game)
   game.knock()

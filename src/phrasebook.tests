@@ -1,4 +1,4 @@
-import ./students { sample_without, unpaired_sample }
+import ./samples { Sample, all_but, landmark_patterns, unpaired_sample }
 
 // The least that a file can have. The next line is line 9.
 const least = """
@@ -245,7 +245,7 @@ test "the sample has two pairs" {
 test "a pair may come before its landmarks, and names them as labels are compared" {
   line =
     each("pair = Library | bookshop", "pair=library|BOOKSHOP", "pair = lib\u{200b}rary | bookshop")
-  expect pairs_in("{line}\n{unpaired_sample()}") == ["library|bookshop"]
+  expect pairs_in("{line}\n{unpaired_sample.text()}") == ["library|bookshop"]
   expect pairs_in("pair = old\u{a0} inn | bank\n{sample.utf8_lossy()}landmark Old Inn = a | b | c")
     == ["Old Inn|bank", "bookshop|library", "bakery|butcher"]
 }
@@ -267,7 +267,7 @@ test "a bad pair is refused at its own line, with the label as it's written ther
     ("pair = bank | a\x1b[2J", "the character U+001B can't be shown"),
   )
 
-  expect complaint("{line}\n{unpaired_sample()}") == "line 1: {message}"
+  expect complaint("{line}\n{unpaired_sample.text()}") == "line 1: {message}"
 }
 
 test "a landmark can't be in a second pair" {
@@ -277,7 +277,7 @@ test "a landmark can't be in a second pair" {
 }
 
 test "pairs are refused, at the first, if no phrase names a landmark" {
-  file = sample_without(["turn at", "take street after", "go to landmark", "go to corner after"])
-  at = file.lines().find("pair = bookshop | library") else panic("the sample has that pair")
-  expect complaint(file) == "line {at + 1}: no phrase names a landmark, so a pair can't be tested"
+  rest = Sample { patterns: all_but(landmark_patterns) }.text()
+  expect complaint("{rest}pair = bookshop | library\npair = bakery | butcher")
+    == "line {rest.lines().size + 1}: no phrase names a landmark, so a pair can't be tested"
 }

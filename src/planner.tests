@@ -1,3 +1,5 @@
+import ./samples { landmark_patterns }
+
 const fewest_patterns = [Pattern.turn, Pattern.go_to_corner]
 
 type Length = Int where 2 <= it <= 4
@@ -136,8 +138,7 @@ test "a word can be drilled from anywhere, and no drill is shorter" (seed: u32, 
   set_time_limit(120s)
   var rng = random.new(seed)
   town = Town.generate(["a", "b"], edit rng, [words.Pair { first: "a", second: "b" }])
-  patterns = fewest_patterns.map(pattern => pattern)
-    + [each(Pattern.all.filter(pattern => pattern.landmark))]
+  patterns = fewest_patterns.map(pattern => pattern) + [each(landmark_patterns)]
   drill = each(
     Drill { word: :landmark("a"), partner: "b" },
     Drill { word: :landmark("b"), partner: "a" },

@@ -1,10 +1,6 @@
-import ./phrasebook { Pattern }
-import ./students {
-  ask_the_way, attempt_of, book_with_pairs, follow_directions, sample_with, thinned_sample,
-}
+import ./samples { Sample, all_but, landmark_patterns, sixteen_shops }
 import ./grid
-
-fn sample() -> Phrasebook { Phrasebook.parse(phrasebook.sample) }
+import ./students { ask_the_way, follow_directions }
 
 // Whether the word comes up, and she can clear its doubt, within this many errands.
 fn is_learned(take game: Game, word: Word, errands: Int) -> Bool {
@@ -21,7 +17,7 @@ fn is_learned(take game: Game, word: Word, errands: Int) -> Bool {
 
 test "a word is matched as the file's words are compared, and counts once" {
   again = each("la librería", "LA LIBRERÍA", " la\u{a0} libreri\u{301}a\u{200b} ")
-  game = start(sample(), 7, [again, "Cuarta", "derecha", "la librería"])
+  game = start(Sample {}.book(), 7, [again, "Cuarta", "derecha", "la librería"])
   expect game.notebook.doubted() == [:landmark("bookshop"), :ordinal(:fourth), :side(:right)]
   expect game.notebook.doubt(:landmark("bookshop")) == 3
 }
@@ -29,11 +25,11 @@ test "a word is matched as the file's words are compared, and counts once" {
 test "only a word's first form will do, and not its meaning" {
   typed =
     each("el museo", "right", "church", "a la iglesia", "iglesia", "la libreria", "quinta", "")
-  expect start(sample(), 7, [typed]) fails Refusal { reason: :no_such_word, .. }
+  expect start(Sample {}.book(), 7, [typed]) fails Refusal { reason: :no_such_word, .. }
 }
 
 test "a landmark is refused if no phrase names one, and the first word at fault is reported" {
-  book = thinned_sample(Pattern.all.filter(pattern => pattern.landmark), 10)
+  book = Sample { patterns: all_but(landmark_patterns) }.book()
   expect start(book, each(some(7), none), ["cuarta", "El Cine", "sur"]) fails Refusal {
     typed: "El Cine",
     reason: :no_landmark_phrase,
@@ -49,7 +45,7 @@ test "a landmark is refused if no phrase names one, and the first word at fault 
 
 test "a seed keeps its town, so just the landmarks that it has can be practiced" {
   set_time_limit(120s)
-  (book, seed) = (book_with_pairs(each(0, 2, 6)), each(1..=3))
+  (book, seed) = (sixteen_shops(each(0, 2, 6)).book(), each(1..=3))
   usual = Game.new(book, seed)
   for number in 0..16 {
     typed: List<Text> = ["derecha", "s{number}"]
@@ -64,30 +60,28 @@ test "a seed keeps its town, so just the landmarks that it has can be practiced"
 }
 
 // Its only phrase for a landmark goes on past it.
-fn passing_book() -> Phrasebook {
-  thinned_sample(Pattern.all.filter(pattern => pattern != :go_to_corner_after), 10)
-}
+const passing = Sample { patterns: [:go_to_corner_after] }
 
 // In town 1, every street ends at each church. In town 11, one runs past a church, but it would
 // take more than four sentences to get there.
 test "a landmark that the file's phrases can't reach in the seed's town is refused" {
   seed = each(1, 11)
-  expect start(passing_book(), seed, ["el cine", "la iglesia"]) fails Refusal {
+  expect start(passing.book(), seed, ["el cine", "la iglesia"]) fails Refusal {
     typed: "la iglesia",
     reason: :out_of_reach,
   }
 
-  expect is_learned(start(passing_book(), seed, ["el cine"]), :landmark("cinema"), 40)
+  expect is_learned(start(passing.book(), seed, ["el cine"]), :landmark("cinema"), 40)
 }
 
 test "every landmark of the sample can be practiced, whatever the seed" (seed: Int) {
   set_time_limit(120s)
-  book = sample()
+  book = Sample {}.book()
   typed = book.landmarks().map(label => book.spelling(:landmark(label)))
   expect start(book, seed, typed).notebook.doubted().size == 10
 }
 
-fn shops(numbers: [Int]) -> List<Text> { numbers.map(number => "s{number}") }
+fn spellings_of(numbers: [Int]) -> List<Text> { numbers.map(number => "s{number}") }
 
 test "with no seed, the town makes room for the landmarks to practice, after its pairs" {
   set_time_limit(120s)
@@ -98,7 +92,7 @@ test "with no seed, the town makes room for the landmarks to practice, after its
   )
 
   for _ in 0..5 {
-    game = start(book_with_pairs(pairs), none, shops(numbers))
+    game = start(sixteen_shops(pairs).book(), none, spellings_of(numbers))
     labels = game.town.landmark_labels()
     expect labels.size == 10 and numbers.all(number => labels.has("shop {number}"))
     expect game.notebook.pairs.size == min(pairs, 5)
@@ -116,9 +110,9 @@ test "the first landmark that there's no place left for is refused" {
     (8, [15, 12, 9, 6, 0, 14, 2, 4], 2),
   )
 
-  book = book_with_pairs(pairs)
+  book = sixteen_shops(pairs).book()
   for _ in 0..5 {
-    _ = start(book, none, shops(numbers) + ["sur"]) catch refusal {
+    _ = start(book, none, spellings_of(numbers) + ["sur"]) catch refusal {
       expect refusal == Refusal { typed: "s{refused}", reason: :no_room }
       continue
     }
@@ -130,7 +124,7 @@ test "the first landmark that there's no place left for is refused" {
 test "with no seed, each run still draws a new town" {
   var towns = Set<List<Text?>>()
   for _ in 0..5 {
-    game = start(book_with_pairs(0), none, ["s15"])
+    game = start(sixteen_shops(0).book(), none, ["s15"])
     towns.add(grid.all_corners().map(corner => game.town.landmark_at(corner)))
   }
 
@@ -138,7 +132,7 @@ test "with no seed, each run still draws a new town" {
 }
 
 test "with no seed, a town where the phrases can't reach a landmark is drawn again" {
-  book = passing_book()
+  book = passing.book()
   church = Word.landmark("church")
   unfit = List.filled_by(100, seed => seed).first_where(seed => {
     obstacle(Game.new(book, seed, [church], ["church"]), church) == :out_of_reach
@@ -151,8 +145,8 @@ test "with no seed, a town where the phrases can't reach a landmark is drawn aga
 
 test "with no seed, some town suits ten landmarks at once, whichever phrase names them" {
   set_time_limit(120s)
-  kept = each(Pattern.all.filter(pattern => pattern.landmark))
-  book = sample_with([kept], each(true, false))
+  kept = each(landmark_patterns)
+  book = Sample { patterns: [kept], has_pairs: each(true, false) }.book()
   typed = book.landmarks().map(label => book.spelling(:landmark(label)))
   for _ in 0..5 {
     expect start(book, none, typed).notebook.doubted().size == 10

@@ -1,5 +1,5 @@
 import ./game { Game }
-import ./students { sample_with }
+import ./samples { Sample, landmark_patterns }
 
 // The only bank is at the top of the middle street, and every street is there.
 fn town_with_bank() -> Town {
@@ -19,7 +19,7 @@ test "a passerby stays where four sentences will do, and otherwise moves" {
 
 test "wherever they go, each passerby can drill the word, whichever way she faces" (seed: u32) {
   set_time_limit(120s)
-  game = Game.new(sample_with([each(Pattern.all.filter(pattern => pattern.landmark))], true), seed)
+  game = Game.new(Sample { patterns: [each(landmark_patterns)] }.book(), seed)
   (town, patterns) = (game.town, game.book.patterns())
   drill = Drill { word: :landmark("butcher"), partner: "bakery" }
   corners = best_corners(town, patterns, drill, game.errand.corners())[..5]

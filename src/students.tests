@@ -3,79 +3,10 @@ import random
 import ./directions { Plan, Step, Way }
 import ./game { Attempt, Game }
 import ./grid { Corner, Heading, Pose }
-import ./phrasebook { Pattern, Phrasebook }
+import ./phrasebook { Phrasebook }
 import ./reply { Reply }
 import ./town { Town }
 import ./words { Landmark, Pair, Word }
-
-// The file in README.md.
-pub const french = """
-  left = gauche
-  right = droite
-  first = premier | première
-  second = deuxième | deuxième
-  third = troisième | troisième
-  fourth = quatrième | quatrième
-  landmark bakery = la boulangerie | de la boulangerie
-  landmark museum = le musée | du musée
-
-  turn = Tournez à \{side}.
-  go to corner = Allez tout droit jusqu'au \{ordinal} carrefour.
-  take street = Prenez la \{ordinal:2} rue à \{side}.
-  take street after landmark = Allez tout droit et, à partir \{landmark:2}, prenez la \{ordinal:2} à \{side}.
-  """
-
-pub fn sample_game(seed: Int, practiced: [Word] = []) -> Game {
-  Game.new(Phrasebook.parse(phrasebook.sample), seed, practiced)
-}
-
-// The sample, less the lines that begin in any of these ways.
-pub fn sample_without(openings: [Text]) -> Text {
-  lines = phrasebook.sample.utf8_lossy().lines().map(line => "{line}\n")
-  lines.filter(line => not openings.any(opening => line.starts_with(opening))).join("")
-}
-
-pub fn unpaired_sample() -> Text { sample_without(["pair ="]) }
-
-// Tests that know a town by heart use this, as its towns and errands never change.
-pub fn unpaired_game(seed: Int) -> Game { Game.new(Phrasebook.parse(unpaired_sample()), seed) }
-
-// The sample's words and phrases, with sixteen landmarks and this many pairs of them.
-pub fn book_with_pairs(count: Size) -> Phrasebook {
-  shops = List.filled_by(16, at => "landmark shop {at} = s{at} | a s{at} | de s{at}\n")
-  lines = List.filled_by(count, at => "pair = shop {2 * at + 1} | shop {2 * at}\n")
-  Phrasebook.parse(sample_without(["pair =", "landmark "]) + shops.join("") + lines.join(""))
-}
-
-// The sample, with only some of its optional phrases and landmarks, and the pairs that they allow.
-pub fn thinned_sample(dropped: [Pattern], landmarks: Int) -> Phrasebook {
-  optional = dropped.filter(pattern => pattern is not :turn | :go_to_corner)
-  can_name = Pattern.all.any(pattern => pattern.landmark and not optional.has(pattern))
-  var file = "", seen = 0
-  for line in phrasebook.sample.utf8_lossy().lines() {
-    if line.starts_with("landmark ") {
-      seen += 1
-      if seen > landmarks { continue }
-    }
-
-    if line.strip_prefix("pair =") is some(labels) {
-      has_both = labels.split('|').all(label => file.contains("landmark {label.trim()} ="))
-      if not (can_name and has_both) { continue }
-    }
-
-    if not optional.any(pattern => line.starts_with("{pattern.key} =")) { file.add("{line}\n") }
-  }
-
-  Phrasebook.parse(file)
-}
-
-// The sample with only "turn", "go to corner" and these kinds of phrase.
-pub fn sample_with(kept: [Pattern], has_pairs: Bool) -> Phrasebook {
-  dropped =
-    Pattern.all.filter(pattern => not kept.has(pattern) and pattern is not :turn | :go_to_corner)
-  unpaired: List<Text> = if has_pairs { [] } else { ["pair ="] }
-  Phrasebook.parse(sample_without(dropped.map(pattern => "{pattern.key} =") + unpaired))
-}
 
 // A reply whose steps a test has chosen.
 pub fn reply_with(town: Town, book: Phrasebook, from: Pose, steps: [Step]) -> Reply {

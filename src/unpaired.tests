@@ -8,7 +8,8 @@ import ./game { Game }
 import ./grid { Heading, Pose }
 import ./panel
 import ./phrasebook { Phrasebook }
-import ./students { ask_the_way, attempt_of, sample_without, unpaired_sample, walk_route }
+import ./samples { Sample, sample_landmarks, unpaired_sample }
+import ./students { ask_the_way, attempt_of, walk_route }
 
 pub fn town_of(game: Game) -> Text {
   grid.all_corners()
@@ -58,17 +59,20 @@ pub fn digest_of(file: Str) -> Text {
 
 test "the sample plays as it did, without its pairs" {
   set_time_limit(120s)
-  expect digest_of(unpaired_sample()) == "497780ba1473a2c3"
+  expect digest_of(unpaired_sample.text()) == "497780ba1473a2c3"
 }
 
 test "so does a file with more landmarks than a town has room for" {
   set_time_limit(120s)
-  more = List.filled_by(6, at => "landmark shop {at} = s{at} | a s{at} | de s{at}\n")
-  expect digest_of(unpaired_sample() + more.join("")) == "22926a9d646dd13f"
+  expect digest_of(Sample { has_pairs: false, numbered: 6 }.text()) == "22926a9d646dd13f"
 }
 
 test "so does a file with few landmarks and few phrases" {
   set_time_limit(120s)
-  expect digest_of(sample_without(["pair =", "landmark b", "take street", "turn at"]))
-    == "a9150fce3b598eb9"
+  file = Sample {
+    patterns: [:go_to_landmark, :go_to_corner_after],
+    landmarks: sample_landmarks.filter(label => not label.starts_with("b")),
+  }
+
+  expect digest_of(file.text()) == "a9150fce3b598eb9"
 }

@@ -5,19 +5,17 @@ import codec
 import sha256
 import ./game { Game }
 import ./phrasebook { Phrasebook }
+import ./samples { Sample }
 import ./unpaired { digest_of, town_of }
-
-// The sample, with eight more landmarks and this many pairs of them.
-fn larger_sample(pairs: Size) -> Text {
-  shops = List.filled_by(8, at => "landmark shop {at} = s{at} | a s{at} | de s{at}\n")
-  lines = List.filled_by(pairs, at => "pair = shop {2 * at} | shop {2 * at + 1}\n")
-  phrasebook.sample.utf8_lossy() + shops.join("") + lines.join("")
-}
 
 test "every seed keeps its town" {
   set_time_limit(120s)
   var hash = sha256.Sha256.new()
-  for file in [phrasebook.sample.utf8_lossy(), larger_sample(1), larger_sample(4)] {
+  for file in [
+    phrasebook.sample.utf8_lossy(),
+    Sample { numbered: 8, numbered_pairs: 1 }.text(),
+    Sample { numbered: 8, numbered_pairs: 4 }.text(),
+  ] {
     book = Phrasebook.parse(file)
     for seed in 0..100 { hash.add(town_of(Game.new(book, seed))) }
   }
@@ -32,10 +30,10 @@ test "the sample plays as it did" {
 
 test "so does a file whose pairs leave too few places for its other landmarks" {
   set_time_limit(120s)
-  expect digest_of(larger_sample(1)) == "a43e70ad7f1c7ff5"
+  expect digest_of(Sample { numbered: 8, numbered_pairs: 1 }.text()) == "a43e70ad7f1c7ff5"
 }
 
 test "so does a file with more pairs than a town has room for" {
   set_time_limit(120s)
-  expect digest_of(larger_sample(4)) == "d416a18dab6f892e"
+  expect digest_of(Sample { numbered: 8, numbered_pairs: 4 }.text()) == "d416a18dab6f892e"
 }

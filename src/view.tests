@@ -2,10 +2,8 @@
 import ./grid { Side }
 import ./keys { down, left, page_down, page_up, right, up }
 import ./phrasebook { Phrasebook }
-import ./students {
-  ask_the_way, attempt_of, follow_directions, panel_rows, sample_game, unpaired_game,
-  unpaired_sample,
-}
+import ./samples { sample_game, unpaired_game, unpaired_sample }
+import ./students { ask_the_way, attempt_of, follow_directions, panel_rows }
 
 // Types the keys, and returns the text on the screen.
 fn press(edit game: Game, keys: Str, size: (Int, Int) = (80, 24)) -> Text {
@@ -143,7 +141,7 @@ test "the words to watch for come after the help, with no need to scroll" {
 }
 
 test "if the teacher's phrase doesn't say to go straight on, the help does, and her phrase stays" {
-  file = unpaired_sample().replace("Camine todo recto hasta", "Camine hasta")
+  file = unpaired_sample.text().replace("Camine todo recto hasta", "Camine hasta")
   var game = Game.new(Phrasebook.parse(file), 108)
   expect panel_rows(press(edit game, ""))[1..] == conventions
   expect panel_rows(press(edit game, "a"))[1] == "Camine hasta la iglesia."
@@ -155,7 +153,7 @@ fn game_with_label(file: [u8], label: Str, seed: Int) -> Game {
 }
 
 test "the review shows the door, though a long label makes the town wider than the screen" {
-  var game = game_with_label(unpaired_sample(), "department store", 7)
+  var game = game_with_label(unpaired_sample.text(), "department store", 7)
   screen = press(edit game, "a{up}{up}{left}{up}{up}{up}\r")
   expect screen.contains("lives at ⌂") and screen.count("⌂") == 2
 }
