@@ -1,20 +1,12 @@
 // A landmark in doubt comes up soon, whichever phrases the teacher wrote. Unless a test says
 // otherwise, the student makes no mistakes, and asks the nearest passerby as she arrives.
-import random
 import ./errand
 import ./game { Game }
 import ./phrasebook { Pattern, Phrasebook }
-import ./planner
 import ./practice
 import ./samples { Sample, french, landmark_patterns, sample_landmarks, words_in }
-import ./students { ask_the_way, attempt_of, comes_up, follow_directions }
+import ./students { ask_the_way, attempt_of, comes_up, finish, follow_directions, is_cramped }
 import ./words { Word }
-
-fn deliver(edit game: Game) {
-  follow_directions(edit game)
-  game.knock()
-  game.next_errand()
-}
 
 // She never goes four errands without the one word that's in doubt, and clears it within twelve.
 fn check_is_drilled(take game: Game) {
@@ -23,7 +15,7 @@ fn check_is_drilled(take game: Game) {
   while game.notebook.doubt(word) > 0 {
     ask_the_way(edit game)
     waited = if comes_up(game, word) { 0 } else { waited + 1 }
-    deliver(edit game)
+    finish(edit game)
     expect waited < 4 and game.finished <= 12
   }
 }
@@ -77,27 +69,12 @@ test "passersby move so that an overdue word's directions are short, and for not
 
       ask_the_way(edit game)
       if is_overdue { lengths.push(attempt_of(game).reply.steps.size) }
-      deliver(edit game)
+      finish(edit game)
     }
   }
 
   expect lengths.size >= 40 and lengths.all(length => length <= 8)
   expect 2 * lengths.count(length => length > 4) <= lengths.size
-}
-
-// Whether no directions of the usual length lead to a door, so that they're longer for any word.
-pub fn is_cramped(game: Game) -> Bool {
-  var rng = random.new(0)
-  length = errand.length_after(game.delivered)
-  for _ in 0..1000 {
-    way = (planner.wander(game.town, game.book.patterns(), game.pose, length, edit rng)
-      else continue).way
-    corners = way.route() + [game.pose.corner]
-    is_free = game.errand.passerby_at(way.end().corner) is none
-    if is_free and Set.of(corners).size == corners.size { return false }
-  }
-
-  true
 }
 
 // In these towns she asks at a corner where all the usual directions that name it run into a wall.
@@ -109,8 +86,10 @@ test "until a word is overdue, directions are no longer than they'd be without i
   while not game.notebook.doubted().is_empty() {
     ask_the_way(edit game)
     is_long = attempt_of(game).reply.steps.size > 4
-    expect not is_long or game.notebook.overdue() is not none or is_cramped(game)
-    deliver(edit game)
+    expect not is_long
+      or game.notebook.overdue() is not none
+      or is_cramped(game, errand.length_after(game.delivered))
+    finish(edit game)
   }
 }
 

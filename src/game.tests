@@ -4,7 +4,7 @@ import ./panel
 import ./phrasebook { Pattern }
 import ./samples { Sample, all_but, sample_game, sample_landmarks, to_bookshop, unpaired_game }
 import ./students {
-  ask_the_way, attempt_of, follow_directions, reply_with, swapped, walk_route, way_as_read,
+  ask_the_way, attempt_of, follow_directions, knock_after, reply_with, walk_route, way_swapping,
   words_under_test,
 }
 
@@ -162,13 +162,6 @@ fn Game.tell(edit self, steps: [Step]) {
   @attempt = Attempt { speaker: "A nun", reply: reply_with(@town, @book, @pose, steps) }
 }
 
-fn Game.deliver(edit self, steps: [Step]) {
-  @tell(steps)
-  follow_directions(edit self)
-  @knock()
-  expect @verdict == :followed
-}
-
 // She has been sent to the bookshop, and has knocked at the library.
 fn game_with_doubt() -> Game {
   var game = game_with_shops()
@@ -186,10 +179,19 @@ fn is_watching(take game: Game, spelling: Str = "la librería") -> Bool {
 
 test "a paired word's doubt falls only when she follows a test of it, word for word" {
   var game = game_with_doubt()
-  game.deliver([Step { side: :left }, to_bookshop])
-  game.deliver([Step { landmark: "library" }])
-  game.deliver([to_bookshop])
-  game.deliver([to_bookshop])
+
+  // Only the last two of these test the word.
+  told: List<List<Step>> = [
+    [Step { side: :left }, to_bookshop],
+    [Step { landmark: "library" }],
+    [to_bookshop],
+    [to_bookshop],
+  ]
+  for steps in told {
+    game.tell(steps)
+    knock_after(edit game)
+  }
+
   expect is_watching(game)
 
   game.tell([to_bookshop])
@@ -197,7 +199,8 @@ test "a paired word's doubt falls only when she follows a test of it, word for w
   game.knock()
   expect game.verdict == :detoured and is_watching(game)
 
-  game.deliver([to_bookshop])
+  game.tell([to_bookshop])
+  knock_after(edit game)
   expect not is_watching(game)
   expect panel.summary(game) == [
     "You delivered 6 of 7.",
@@ -260,10 +263,12 @@ const turn_right = [Step { side: :right }, Step { ordinal: :first }]
 
 test "a word to practice is gone once she has followed it in three errands" {
   var game = game_with_shops([:side(:right)])
-  game.deliver([Step { side: :left }, Step { ordinal: :first }])
+  game.tell([Step { side: :left }, Step { ordinal: :first }])
+  knock_after(edit game)
   for _ in 0..3 {
     expect is_watching(game, "derecha") and panel.summary(game)[1] == "Practice “derecha” (right)."
-    game.deliver(turn_right)
+    game.tell(turn_right)
+    knock_after(edit game)
   }
 
   expect not is_watching(game, "derecha")
@@ -280,7 +285,8 @@ test "once a knock has blamed it, it gets the usual line, and takes six errands"
   for _ in 0..6 {
     expect is_watching(game, "derecha")
     expect panel.summary(game)[1] == "Practice “derecha” (right), which you may have read as left."
-    game.deliver(turn_right)
+    game.tell(turn_right)
+    knock_after(edit game)
   }
 
   expect not is_watching(game, "derecha")
@@ -288,10 +294,12 @@ test "once a knock has blamed it, it gets the usual line, and takes six errands"
 
 test "a paired word to practice is gone only after three tests" {
   var game = game_with_shops([:landmark("bookshop")])
-  game.deliver([Step { side: :left }, to_bookshop])
+  game.tell([Step { side: :left }, to_bookshop])
+  knock_after(edit game)
   for _ in 0..3 {
     expect is_watching(game)
-    game.deliver([to_bookshop])
+    game.tell([to_bookshop])
+    knock_after(edit game)
   }
 
   expect not is_watching(game)
@@ -321,15 +329,12 @@ test "failing a test is always blamed, and only passing one earns credit" (
     (before, tested) = (copy game.notebook, words_under_test(game))
     failed = if habit is :swap | :ask_again_and_swap { tested.first() } else { none }
     if failed is some(label) and before.pairs.first_where(pair => pair.has(label)) is some(pair) {
-      wrong = way_as_read(game, step => swapped(step, pair)) else panic("a test can be misread")
-      walk_route(edit game, wrong.route())
-      game.knock()
+      knock_after(edit game, way_swapping(game, :landmarks(pair)))
       expect game.verdict is some(:misread(blamed))
         and blamed.any(each => each.word == :landmark(label))
       expect game.notebook.tally(pair).mixed_up == before.tally(pair).mixed_up + 1
     } else {
-      follow_directions(edit game)
-      game.knock()
+      knock_after(edit game)
     }
 
     passed: List<Text> = if failed is none { tested } else { [] }

@@ -4,28 +4,22 @@ import ./directions { Step }
 import ./game { Game }
 import ./samples { Sample, foods, sample_game, shops, to_bookshop, unpaired_game, words_in }
 import ./students {
-  ask_the_way, attempt_of, follow_directions, swapped, walk_as_read, walk_route, way_as_read,
-  words_under_test,
+  ask_the_way, attempt_of, finish, is_cramped, knock_after, way_swapping, words_under_test,
 }
 import ./words { Kind, Word }
 
 const towns = 20
 
-fn finish(edit game: Game) {
-  game.knock()
-  game.next_errand()
-}
-
-// Runs an errand, and returns the words that it used. If her reading hits a wall, she corrects it.
-fn run_errand(edit game: Game, understand: fn(Step) -> Step) -> List<Word> {
-  ask_the_way(edit game)
-  used = directions.words_of(attempt_of(game).reply.steps)
-  if not walk_as_read(edit game, understand) or not game.can_knock() {
-    follow_directions(edit game)
+// Runs this many errands without a mistake, and counts those that name the word.
+fn count_naming(edit game: Game, word: Word, errands: Size) -> Int {
+  var count = 0
+  for _ in 0..errands {
+    ask_the_way(edit game)
+    count += Int(directions.words_of(attempt_of(game).reply.steps).has(word))
+    finish(edit game)
   }
 
-  finish(edit game)
-  used
+  count
 }
 
 test "a student who swaps left and right is found out" {
@@ -33,7 +27,8 @@ test "a student who swaps left and right is found out" {
   for seed in 0..towns {
     var game = unpaired_game(seed)
     for errand in 0..4 {
-      _ = run_errand(edit game, step => Step { ..step, side: step.side.map(side => side.opposite) })
+      ask_the_way(edit game)
+      finish(edit game, way_swapping(game, :sides))
 
       if errand == 0 and not game.notebook.doubted().is_empty() { caught_at_once += 1 }
     }
@@ -52,18 +47,10 @@ fn find_trap(edit game: Game, kind: Kind) -> Misreading {
     reply = attempt_of(game).reply
     open_traps = diagnosis.traps(game.town, reply.steps, reply.way)
     if open_traps.first_where(trap => trap.word.kind() == kind) is some(trap) { return trap }
-    follow_directions(edit game)
     finish(edit game)
   }
 
   panic("no errand tests that kind of word")
-}
-
-// Counts how many of the next two errands use the word.
-fn uses_of(edit game: Game, word: Word) -> Int {
-  var count = 0
-  for _ in 0..2 { count += Int(run_errand(edit game, step => step).has(word)) }
-  count
 }
 
 test "a word that she misread comes up in the next errands, until she has learned it" {
@@ -76,15 +63,17 @@ test "a word that she misread comes up in the next errands, until she has learne
 
     // Her twin gets this errand right.
     var twin = copy game
-    follow_directions(edit twin)
     finish(edit twin)
-    undrilled += uses_of(edit twin, trap.word)
+    undrilled += count_naming(edit twin, trap.word, 2)
 
-    walk_route(edit game, (trap.walk(game.town, game.pose) else panic("it's a trap")).route())
-    finish(edit game)
+    finish(edit game, trap.walk(game.town, game.pose))
     expect game.notebook.doubted().has(trap.word)
-    drilled += uses_of(edit game, trap.word)
-    for _ in 0..6 { _ = run_errand(edit game, step => step) }
+    drilled += count_naming(edit game, trap.word, 2)
+    for _ in 0..6 {
+      ask_the_way(edit game)
+      finish(edit game)
+    }
+
     expect game.notebook.doubted().is_empty()
   }
 
@@ -94,10 +83,11 @@ test "a word that she misread comes up in the next errands, until she has learne
 test "a student who makes no mistakes meets every pattern and every word" {
   var game = sample_game(each(0..5)), met = Set<Word>(), shapes = Set<List<Kind>>()
   for _ in 0..40 {
-    met.extend(run_errand(edit game, step => {
-      shapes.add(step.words().map(word => word.kind()))
-      step
-    }))
+    ask_the_way(edit game)
+    steps = attempt_of(game).reply.steps
+    met.extend(directions.words_of(steps))
+    shapes.extend(steps.map(step => step.words().map(word => word.kind())))
+    finish(edit game)
   }
 
   expect met.size == 16
@@ -114,26 +104,8 @@ test "there are directions even when none has the right length" {
     and way.end().corner != from.corner
 }
 
-// Walks the directions as she understands them if that can be done, or else as they're meant, and
-// knocks. Returns the misreadings that are blamed.
-fn blamed_for(edit game: Game, understand: fn(Step) -> Step) -> List<Misreading> {
-  way = way_as_read(game, understand) else attempt_of(game).reply.way
-  walk_route(edit game, way.route())
-  game.knock()
-  verdict = copy game.verdict
-  game.next_errand()
-  if verdict is some(:misread(blamed)) { blamed } else { [] }
-}
-
-// Whether directions of this length could only take her to a passerby, where there's no door.
-fn is_cramped(game: Game, length: Int) -> Bool {
-  var rng = random.new(0)
-  for _ in 0..1000 {
-    plan = planner.wander(game.town, Pattern.all, game.pose, length, edit rng) else continue
-    if game.errand.passerby_at(plan.door()) is none { return false }
-  }
-
-  true
+fn blamed_in(game: Game) -> List<Misreading> {
+  if game.verdict is some(:misread(blamed)) { blamed } else { [] }
 }
 
 test "a student who makes no mistakes is tested on both pairs, with no longer directions" {
@@ -144,8 +116,11 @@ test "a student who makes no mistakes is tested on both pairs, with no longer di
     for length in [2, 2, 3, 3, 3, 3, 4, 4, 4, 4] {
       ask_the_way(edit game)
       tested.extend(words_under_test(game))
-      expect attempt_of(game).reply.steps.size == length or is_cramped(game, length)
-      expect blamed_for(edit game, step => step).is_empty()
+
+      // A route of fewer than four sentences can't cross itself, so only passersby cramp it.
+      expect attempt_of(game).reply.steps.size == length
+        or (length < 4 and is_cramped(game, length))
+      finish(edit game)
     }
 
     if [shops, foods].all(pair => tested.any(label => pair.has(label))) { towns_with_both += 1 }
@@ -171,9 +146,12 @@ test "one who swaps librería and biblioteca is blamed for it, and then tested a
         if words_under_test(game).any(label => doubted.has(:landmark(label))) { retests += 1 }
       }
 
-      for each in blamed_for(edit game, step => swapped(step, shops)) {
+      knock_after(edit game, way_swapping(game, :landmarks(shops)))
+      for each in blamed_in(game) {
         if [each.word, each.taken_for].all(word => shops.has(word.meaning())) { is_blamed = true }
       }
+
+      game.next_errand()
     }
 
     if is_blamed { towns_with_blame += 1 }
@@ -190,10 +168,9 @@ test "one who swaps left and right is blamed in seven errands in ten, though the
     var game = sample_game(seed)
     for _ in 0..10 {
       ask_the_way(edit game)
-      blamed =
-        blamed_for(edit game, step => Step { ..step, side: step.side.map(side => side.opposite) })
-
-      if blamed.any(each => each.word.kind() == :side) { errands_with_blame += 1 }
+      knock_after(edit game, way_swapping(game, :sides))
+      if blamed_in(game).any(each => each.word.kind() == :side) { errands_with_blame += 1 }
+      game.next_errand()
     }
   }
 
@@ -229,7 +206,7 @@ fn errands_with(word: Word, practiced: [Word], last_seed: Int) -> Int {
   var count = 0
   for seed in 1..=last_seed {
     var game = sample_game(seed, practiced)
-    for _ in 0..3 { count += Int(run_errand(edit game, step => step).has(word)) }
+    count += count_naming(edit game, word, 3)
   }
 
   count
@@ -252,7 +229,11 @@ test "so does each of the sample's words" {
 test "if she practices every word at once, each gets its turn, until none is in doubt" {
   set_time_limit(600s)
   var game = sample_game(each(1..=3), words_in(Sample {}.book()))
-  for _ in 0..25 { _ = run_errand(edit game, step => step) }
+  for _ in 0..25 {
+    ask_the_way(edit game)
+    finish(edit game)
+  }
+
   expect game.notebook.doubted().is_empty()
 }
 

@@ -7,7 +7,7 @@ import ./grid { Corner, Heading, Pose }
 import ./panel
 import ./phrasebook { Pattern }
 import ./samples { Sample, all_but, sample_landmarks }
-import ./students { ask_the_way, attempt_of, follow_directions }
+import ./students { ask_the_way, attempt_of, finish }
 import ./town { Town }
 
 table Custom | help: Str {
@@ -101,8 +101,6 @@ test "if she does what the help and the directions say, she can only end up at t
     game.ask()
     expect endings(game, told) == [attempt_of(game).reply.door()]
 
-    follow_directions(edit game)
-    game.knock()
-    game.next_errand()
+    finish(edit game)
   }
 }

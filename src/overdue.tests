@@ -3,16 +3,15 @@
 import codec
 import sha256
 import ./diagnosis
-import ./directions { Step }
-import ./drilling { is_cramped }
+import ./directions { Way }
 import ./errand
 import ./game { Game }
 import ./phrasebook { Pattern, Phrasebook }
 import ./practice
 import ./samples { Sample, french, sample_landmarks, words_in }
-import ./students { ask_the_way, attempt_of, comes_up, follow_directions, walk_route, way_as_read }
+import ./students { Swap, ask_the_way, attempt_of, comes_up, finish, is_cramped, way_swapping }
 import ./unpaired { panel_of }
-import ./words { Ordinal, Word }
+import ./words { Word }
 
 // The least is the sample without its pairs, and with only the two phrases that every file needs.
 type File = sample | french | least
@@ -29,24 +28,11 @@ fn practicing_all_four(book: Phrasebook, seed: Int) -> Game {
   practice.start(book, seed, words.taught_ordinals().map(each => book.spelling(:ordinal(each))))
 }
 
-// Two ordinals that she takes for each other.
-type Swap = (Ordinal, Ordinal)
-
-const neighbors: List<Swap> = [(:first, :second), (:second, :third), (:third, :fourth)]
-
-fn swapped(step: Step, swap: Swap) -> Step {
-  if step.ordinal == swap.0 { return Step { ..step, ordinal: swap.1 } }
-  if step.ordinal == swap.1 { return Step { ..step, ordinal: swap.0 } }
-  step
-}
-
-// She swaps the two words throughout if that can be walked, and otherwise follows the directions.
-fn finish_swapping(edit game: Game, swap: Swap) {
-  way = way_as_read(game, step => swapped(step, swap)) else attempt_of(game).reply.way
-  walk_route(edit game, way.route())
-  game.knock()
-  game.next_errand()
-}
+const neighbors: List<Swap> = [
+  :ordinals(:first, :second),
+  :ordinals(:second, :third),
+  :ordinals(:third, :fourth),
+]
 
 // How many errands in a row have gone by without a word, and which words were in doubt in them.
 data Wait { errands: Int = 0, in_doubt: Set<Word> = Set() }
@@ -100,9 +86,7 @@ test "with no word to practice and no mistake, she gets the errands that she alw
     var game = Game.new(file.book(), seed)
     for _ in 0..20 {
       hash.add(begin_errand(edit game))
-      follow_directions(edit game)
-      game.knock()
-      game.next_errand()
+      finish(edit game)
     }
   }
 
@@ -123,7 +107,7 @@ test "so does one who swaps two ordinals, until a word is overdue" {
       while game.finished < 20 and not waits.has_overdue() {
         hash.add(begin_errand(edit game))
         waits.count(game)
-        finish_swapping(edit game, swap)
+        finish(edit game, way_swapping(game, swap))
       }
     }
   }
@@ -136,7 +120,7 @@ test "with the least file and seed 64, one who practices cuarta keeps her first 
   for _ in 0..3 {
     hash.add(begin_errand(edit game))
     expect comes_up(game, :ordinal(:fourth))
-    finish_swapping(edit game, (:second, :third))
+    finish(edit game, way_swapping(game, :ordinals(:second, :third)))
   }
 
   expect codec.hex(hash.digest()[..8]) == "65c36f8b4a7ec3c3"
@@ -148,20 +132,23 @@ fn check_turns_are_kept(take game: Game, swap: Swap) {
     ask_the_way(edit game)
     waits.count(game)
     expect waits.crowded_out() == []
-    finish_swapping(edit game, swap)
+    finish(edit game, way_swapping(game, swap))
   }
 }
 
 test "cuarta isn't crowded out by segunda and tercera" {
-  check_turns_are_kept(practicing_all_four(File.sample.book(), 1), (:second, :third))
+  check_turns_are_kept(practicing_all_four(File.sample.book(), 1), :ordinals(:second, :third))
 }
 
 test "nor is it when she swaps it with tercera" {
-  check_turns_are_kept(practicing_all_four(File.sample.book(), 10), (:third, :fourth))
+  check_turns_are_kept(practicing_all_four(File.sample.book(), 10), :ordinals(:third, :fourth))
 }
 
 test "nor with the least file, when it's the only word that she practices" {
-  check_turns_are_kept(practice.start(File.least.book(), 64, ["cuarta"]), (:second, :third))
+  check_turns_are_kept(
+    practice.start(File.least.book(), 64, ["cuarta"]),
+    :ordinals(:second, :third),
+  )
 }
 
 test "no ordinal is crowded out in twelve towns of each file, whichever neighbors she swaps" {
@@ -190,7 +177,7 @@ test "no ordinal is crowded out by a word that always makes her ask again" {
     heard = ask_again_at(edit game, [hard])
     waits.count(game, heard)
     expect waits.crowded_out() == []
-    finish_swapping(edit game, (:second, :third))
+    finish(edit game, way_swapping(game, :ordinals(:second, :third)))
   }
 }
 
@@ -222,15 +209,13 @@ fn Student.start(self) -> Game? {
   }
 }
 
-fn Student.finish(self, edit game: Game) {
-  reply = attempt_of(game).reply
+// Where she goes if she can misread one of her weak words.
+fn Student.own_way(self, game: Game) -> Way? {
   weak = picked(game.book, @weak)
-  wrong_ways = diagnosis.misreadings(game.town, reply.steps)
+  diagnosis.misreadings(game.town, attempt_of(game).reply.steps)
     .filter(each => weak.has(each.word))
     .filter_map(each => each.walk(game.town, game.pose))
-  walk_route(edit game, (wrong_ways.first() else reply.way).route())
-  game.knock()
-  game.next_errand()
+    .first()
 }
 
 fn check_order_of_turns(student: Student) {
@@ -241,12 +226,13 @@ fn check_order_of_turns(student: Student) {
       expect comes_up(game, word)
     } else {
       expect game.errand.corners().all(corner => errand.inner_corners().has(corner))
-      expect attempt_of(game).reply.steps.size <= 4 or is_cramped(game)
+      expect attempt_of(game).reply.steps.size <= 4
+        or is_cramped(game, errand.length_after(game.delivered))
     }
 
     waits.count(game)
     expect waits.crowded_out() == []
-    student.finish(edit game)
+    finish(edit game, student.own_way(game))
   }
 }
 
@@ -263,7 +249,7 @@ fn check_turns_when_asking_again(student: Student) {
     heard = ask_again_at(edit game, picked(game.book, student.weak))
     waits.count(game, heard)
     expect waits.crowded_out() == []
-    student.finish(edit game)
+    finish(edit game, student.own_way(game))
   }
 }
 

@@ -1,7 +1,7 @@
 import ./grid { Corner, Pose, Side }
 import ./pairs
 import ./samples { sample_game, sixteen_shops, to_bookshop, unpaired_game }
-import ./students { follow_directions, reply_with, walk_as_read }
+import ./students { follow_directions, knock_after, reply_with, way_as_read }
 import ./town { Town }
 
 fn text_of(paragraph: [Run]) -> Text { paragraph.map(run => run.text).join("") }
@@ -59,11 +59,8 @@ test "the review names and marks the word that she misread, and no other" {
   for seed in 0..20 {
     var game = sample_game(seed)
     game.ask()
-    if not walk_as_read(edit game, step => Step { ..step, side: step.side.map(_ => Side.right) }) {
-      continue
-    }
-
-    game.knock()
+    all_right = way_as_read(game, step => Step { ..step, side: step.side.map(_ => Side.right) })
+    knock_after(edit game, all_right)
     if game.delivered == 1 { continue }
 
     paragraphs = describe(game).paragraphs

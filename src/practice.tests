@@ -1,13 +1,12 @@
-import ./samples { Sample, all_but, landmark_patterns, sixteen_shops }
 import ./grid
-import ./students { ask_the_way, follow_directions }
+import ./samples { Sample, all_but, landmark_patterns, sixteen_shops }
+import ./students { ask_the_way, knock_after }
 
 // Whether the word comes up, and she can clear its doubt, within this many errands.
 fn is_learned(take game: Game, word: Word, errands: Int) -> Bool {
   for _ in 0..errands {
     ask_the_way(edit game)
-    follow_directions(edit game)
-    game.knock()
+    knock_after(edit game)
     if game.notebook.doubt(word) == 0 { return true }
     game.next_errand()
   }

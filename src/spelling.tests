@@ -4,7 +4,7 @@ import extra/term_ui as ui
 import ./diagnosis
 import ./game { Game }
 import ./phrasebook { Mistake, Phrasebook }
-import ./students { attempt_of, panel_rows, walk_route }
+import ./students { attempt_of, knock_after, panel_rows }
 import ./view
 
 // Vowel signs, accents and joiners, which go with the letter before them, and letters that take
@@ -55,8 +55,7 @@ test "whichever word is blamed, the review shows each sentence as the reply did"
   said = rows_shown(game)
   for misreading in diagnosis.misreadings(game.town, attempt_of(game).reply.steps) {
     var misled = copy game
-    walk_route(edit misled, (misreading.walk(game.town, game.pose) else continue).route())
-    misled.knock()
+    knock_after(edit misled, misreading.walk(game.town, game.pose) else continue)
     if misled.verdict is some(:misread(_)) {
       expect rows_shown(misled).last_items(said.size) == said
     }

@@ -4,9 +4,10 @@ import ./directions { Plan, Step, Way }
 import ./game { Attempt, Game }
 import ./grid { Corner, Heading, Pose }
 import ./phrasebook { Phrasebook }
+import ./planner
 import ./reply { Reply }
 import ./town { Town }
-import ./words { Landmark, Pair, Word }
+import ./words { Landmark, Ordinal, Pair, Word }
 
 // A reply whose steps a test has chosen.
 pub fn reply_with(town: Town, book: Phrasebook, from: Pose, steps: [Step]) -> Reply {
@@ -55,12 +56,17 @@ pub fn follow_directions(edit game: Game) {
   walk_route(edit game, attempt_of(game).reply.way.route())
 }
 
-// Follows the directions as she understands them. Returns false, without moving, if she can't.
-pub fn walk_as_read(edit game: Game, understand: fn(Step) -> Step) -> Bool {
-  as_read = attempt_of(game).reply.steps.map(step => understand(step))
-  way = directions.follow(game.town, game.pose, as_read) else return false
-  walk_route(edit game, way.route())
-  true
+// Walks a way of her own, or with none, just the way that she was told, and knocks.
+pub fn knock_after(edit game: Game, own_way: Way? = none) {
+  walk_route(edit game, (own_way else attempt_of(game).reply.way).route())
+  game.knock()
+  expect own_way is not none or game.verdict == :followed
+}
+
+// The same, and then she goes on to the next errand.
+pub fn finish(edit game: Game, own_way: Way? = none) {
+  knock_after(edit game, own_way)
+  game.next_errand()
 }
 
 // Where she'd go, from where she asked, if she understood the directions this way. It's none if she
@@ -72,11 +78,20 @@ pub fn way_as_read(game: Game, understand: fn(Step) -> Step) -> Way? {
   if way.legs.all(leg => leg.to != leg.from) { way } else { none }
 }
 
-// The step, as it's understood by someone who swaps the pair's two words.
-pub fn swapped(step: Step, pair: Pair) -> Step {
-  if step.landmark == pair.first { return Step { ..step, landmark: pair.second } }
-  if step.landmark == pair.second { return Step { ..step, landmark: pair.first } }
-  step
+// Two words that she takes for each other.
+pub type Swap = sides | ordinals(Ordinal, Ordinal) | landmarks(Pair)
+
+// Where she'd go if she swapped them throughout, or none if that can't be walked.
+pub fn way_swapping(game: Game, swap: Swap) -> Way? {
+  way_as_read(game, step => match swap {
+    :sides => Step { ..step, side: step.side.map(side => side.opposite) }
+    :ordinals(one, other) => Step { ..step, ordinal: exchanged(step.ordinal, one, other) }
+    :landmarks(pair) => Step { ..step, landmark: exchanged(step.landmark, pair.first, pair.second) }
+  })
+}
+
+fn exchanged<T: Equal + Copy>(word: T?, one: T, other: T) -> T? {
+  if word == one { other } else if word == other { one } else { word }
 }
 
 // The landmarks that she'd come to if she walked straight on.
@@ -95,7 +110,7 @@ pub fn words_under_test(game: Game) -> List<Landmark> {
     at = try reply.steps.find_where(step => step.landmark is some(label) and pair.has(label))
     seen = in_sight(game.town, reply.way.legs[at].from)
     if not (seen.has(pair.first) and seen.has(pair.second)) { return none }
-    wrong = try way_as_read(game, step => swapped(step, pair))
+    wrong = try way_swapping(game, :landmarks(pair))
     if wrong.end().corner == reply.door() { return none }
     if named.has(pair.first) { pair.first } else { pair.second }
   })
@@ -108,6 +123,21 @@ pub fn comes_up(game: Game, word: Word) -> Bool {
   }
 
   directions.words_of(attempt_of(game).reply.steps).has(word)
+}
+
+// Whether no directions of this length would do for an errand from where she stands, as each ends
+// at a passerby or crosses itself.
+pub fn is_cramped(game: Game, length: Int) -> Bool {
+  var rng = random.new(0)
+  for _ in 0..1000 {
+    plan =
+      planner.wander(game.town, game.book.patterns(), game.pose, length, edit rng) else continue
+    corners = plan.way.route() + [game.pose.corner]
+    is_free = game.errand.passerby_at(plan.door()) is none
+    if is_free and Set.of(corners).size == corners.size { return false }
+  }
+
+  true
 }
 
 // The panel's rows that aren't empty, without its border.

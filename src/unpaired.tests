@@ -9,7 +9,7 @@ import ./grid { Heading, Pose }
 import ./panel
 import ./phrasebook { Phrasebook }
 import ./samples { Sample, sample_landmarks, unpaired_sample }
-import ./students { ask_the_way, attempt_of, walk_route }
+import ./students { ask_the_way, attempt_of, knock_after }
 
 pub fn town_of(game: Game) -> Text {
   grid.all_corners()
@@ -42,8 +42,7 @@ fn transcript(file: Str, seed: Int) -> Text {
     wrong_ways = diagnosis.misreadings(game.town, reply.steps)
       .filter_map(each => each.walk(game.town, game.pose))
     way = if whim.below(2) == 0 { reply.way } else { whim.choice(wrong_ways) else reply.way }
-    walk_route(edit game, way.route())
-    game.knock()
+    knock_after(edit game, way)
     shown.add("{game.pose.corner.x} {game.pose.corner.y} {panel_of(game)}\n")
     game.next_errand()
   }
