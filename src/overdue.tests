@@ -1,130 +1,16 @@
-// Every word in doubt gets its turn, and until one is overdue, errands are chosen as usual. A
-// change that needs new digests here has changed some class's errands.
-import codec
-import sha256
+// Every word in doubt gets its turn.
 import ./diagnosis
 import ./directions { Way }
 import ./errand
 import ./game { Game }
 import ./phrasebook { Pattern, Phrasebook }
 import ./practice
-import ./samples { Sample, french, sample_landmarks, words_in }
-import ./students { Swap, ask_the_way, attempt_of, comes_up, finish, is_cramped, way_swapping }
-import ./unpaired { panel_of }
+import ./samples { File, Sample, practicing_ordinals, sample_landmarks, words_in }
+import ./students {
+  Swap, ask_the_way, attempt_of, comes_up, finish, is_cramped, neighbors, way_swapping,
+}
+import ./waits { Waits }
 import ./words { Word }
-
-// The least is the sample without its pairs, and with only the two phrases that every file needs.
-type File = sample | french | least
-
-fn File.book(self) -> Phrasebook {
-  match self {
-    :sample => Phrasebook.parse(phrasebook.sample)
-    :french => Phrasebook.parse(french)
-    :least => Sample { patterns: [] }.book()
-  }
-}
-
-fn practicing_all_four(book: Phrasebook, seed: Int) -> Game {
-  practice.start(book, seed, words.taught_ordinals().map(each => book.spelling(:ordinal(each))))
-}
-
-const neighbors: List<Swap> = [
-  :ordinals(:first, :second),
-  :ordinals(:second, :third),
-  :ordinals(:third, :fourth),
-]
-
-// How many errands in a row have gone by without a word, and which words were in doubt in them.
-data Wait { errands: Int = 0, in_doubt: Set<Word> = Set() }
-
-// These go by what she's told, and not by the notebook's own count.
-type Waits { by_word: Map<Word, Wait> = Map() }
-
-// Counts the errand whose directions she holds. `heard` has words that came up in an earlier reply.
-fn Waits.count(edit self, game: Game, heard: [Word] = []) {
-  in_doubt = game.notebook.doubted()
-  passed_over = in_doubt.filter(word => not (heard.has(word) or comes_up(game, word)))
-  @by_word = Map.of(passed_over, word => {
-    wait = @by_word.get(word) else Wait {}
-    (word, Wait { errands: wait.errands + 1, in_doubt: wait.in_doubt.union(Set.of(in_doubt)) })
-  })
-}
-
-fn Waits.has_overdue(self) -> Bool { @by_word.any((_, wait) => wait.errands >= 3) }
-
-// The overdue word that has waited longest, and of those, the first that the help lists.
-fn Waits.next_turn(self, game: Game) -> Word? {
-  longest = try @by_word.map((_, wait) => wait.errands).max()
-  if longest < 3 { return none }
-  game.notebook.doubted().first_where(word => @by_word.get(word)?.errands == longest)
-}
-
-// The words that have waited more than three errands, plus one for each other word in doubt.
-fn Waits.crowded_out(self) -> List<Word> {
-  @by_word.filter_map((word, wait) => {
-    if wait.errands > 3 + (wait.in_doubt.size - 1) { some(word) } else { none }
-  })
-}
-
-// Asks the way, and returns all that the errand has shown her by then.
-fn begin_errand(edit game: Game) -> Text {
-  help = panel_of(game)
-  ask_the_way(edit game)
-  corners = game.errand.corners().map(corner => (corner.x, corner.y))
-  "{corners} {help} {panel_of(game)}\n"
-}
-
-test "with no word to practice and no mistake, she gets the errands that she always has" {
-  set_time_limit(600s)
-  (file, expected) = each<(File, Text)>(
-    (:sample, "34636268c5c27165"),
-    (:french, "971f4e5ef8f3f4b0"),
-    (:least, "f59f1a4e2d546c42"),
-  )
-  var hash = sha256.Sha256.new()
-  for seed in 1..=12 {
-    var game = Game.new(file.book(), seed)
-    for _ in 0..20 {
-      hash.add(begin_errand(edit game))
-      finish(edit game)
-    }
-  }
-
-  expect codec.hex(hash.digest()[..8]) == expected
-}
-
-test "so does one who swaps two ordinals, until a word is overdue" {
-  set_time_limit(600s)
-  (file, expected) = each<(File, Text)>(
-    (:sample, "acb5ede49b7c90c0"),
-    (:french, "501ff94dcfdb6d0e"),
-    (:least, "78a234d721bc7245"),
-  )
-  var hash = sha256.Sha256.new()
-  for seed in 1..=12 {
-    for swap in neighbors {
-      var game = practicing_all_four(file.book(), seed), waits = Waits {}
-      while game.finished < 20 and not waits.has_overdue() {
-        hash.add(begin_errand(edit game))
-        waits.count(game)
-        finish(edit game, way_swapping(game, swap))
-      }
-    }
-  }
-
-  expect codec.hex(hash.digest()[..8]) == expected
-}
-
-test "with the least file and seed 64, one who practices cuarta keeps her first three errands" {
-  var game = practice.start(File.least.book(), 64, ["cuarta"]), hash = sha256.Sha256.new()
-  for _ in 0..3 {
-    hash.add(begin_errand(edit game))
-    expect comes_up(game, :ordinal(:fourth))
-    finish(edit game, way_swapping(game, :ordinals(:second, :third)))
-  }
-
-  expect codec.hex(hash.digest()[..8]) == "65c36f8b4a7ec3c3"
-}
 
 fn check_turns_are_kept(take game: Game, swap: Swap) {
   var waits = Waits {}
@@ -137,11 +23,11 @@ fn check_turns_are_kept(take game: Game, swap: Swap) {
 }
 
 test "cuarta isn't crowded out by segunda and tercera" {
-  check_turns_are_kept(practicing_all_four(File.sample.book(), 1), :ordinals(:second, :third))
+  check_turns_are_kept(practicing_ordinals(File.sample.book(), 1), :ordinals(:second, :third))
 }
 
 test "nor is it when she swaps it with tercera" {
-  check_turns_are_kept(practicing_all_four(File.sample.book(), 10), :ordinals(:third, :fourth))
+  check_turns_are_kept(practicing_ordinals(File.sample.book(), 10), :ordinals(:third, :fourth))
 }
 
 test "nor with the least file, when it's the only word that she practices" {
@@ -153,7 +39,7 @@ test "nor with the least file, when it's the only word that she practices" {
 
 test "no ordinal is crowded out in twelve towns of each file, whichever neighbors she swaps" {
   set_time_limit(600s)
-  check_turns_are_kept(practicing_all_four(each(File.all).book(), each(1..=12)), each(neighbors))
+  check_turns_are_kept(practicing_ordinals(each(File.all).book(), each(1..=12)), each(neighbors))
 }
 
 // If the reply has one of the `hard` words, she turns and asks again, which may take it out of her

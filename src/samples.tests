@@ -3,6 +3,7 @@ import ./directions { Step }
 import ./game { Game }
 import ./grid { Side }
 import ./phrasebook { Pattern, Phrasebook }
+import ./practice
 import ./words { Landmark, Pair, Word }
 
 // The file in README.md.
@@ -100,4 +101,21 @@ pub fn words_in(book: Phrasebook) -> List<Word> {
   Side.all.map(side => Word.side(side))
     + words.taught_ordinals().map(ordinal => Word.ordinal(ordinal))
     + book.landmarks().map(label => Word.landmark(label))
+}
+
+// Three files that differ in how many kinds of phrase they have. The least is the sample without
+// its pairs, and with only the two phrases that every file needs.
+pub type File = sample | french | least
+
+pub fn File.book(self) -> Phrasebook {
+  match self {
+    :sample => Phrasebook.parse(phrasebook.sample)
+    :french => Phrasebook.parse(french)
+    :least => Sample { patterns: [] }.book()
+  }
+}
+
+// A game in which she practices every ordinal.
+pub fn practicing_ordinals(book: Phrasebook, seed: Int) -> Game {
+  practice.start(book, seed, words.taught_ordinals().map(each => book.spelling(:ordinal(each))))
 }

@@ -81,6 +81,12 @@ pub fn way_as_read(game: Game, understand: fn(Step) -> Step) -> Way? {
 // Two words that she takes for each other.
 pub type Swap = sides | ordinals(Ordinal, Ordinal) | landmarks(Pair)
 
+pub const neighbors: List<Swap> = [
+  :ordinals(:first, :second),
+  :ordinals(:second, :third),
+  :ordinals(:third, :fourth),
+]
+
 // Where she'd go if she swapped them throughout, or none if that can't be walked.
 pub fn way_swapping(game: Game, swap: Swap) -> Way? {
   way_as_read(game, step => match swap {
