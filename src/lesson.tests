@@ -1,26 +1,16 @@
-// These play whole games, since what matters is what a student meets over several errands.
+// How long errands are, and which mistakes they set out to catch. Most of these play whole games.
+// That a word in doubt comes up is tested in drilling.tests.
 import ./diagnosis { Misreading }
 import ./directions { Step }
 import ./game { Game }
-import ./samples { Sample, foods, sample_game, shops, to_bookshop, unpaired_game, words_in }
+import ./practice
+import ./samples { foods, passing_sample, sample_game, shops, to_bookshop, unpaired_game }
 import ./students {
   ask_the_way, attempt_of, finish, is_cramped, knock_after, way_swapping, words_under_test,
 }
 import ./words { Kind, Word }
 
 const towns = 20
-
-// Runs this many errands without a mistake, and counts those that name the word.
-fn count_naming(edit game: Game, word: Word, errands: Size) -> Int {
-  var count = 0
-  for _ in 0..errands {
-    ask_the_way(edit game)
-    count += Int(directions.words_of(attempt_of(game).reply.steps).has(word))
-    finish(edit game)
-  }
-
-  count
-}
 
 test "a student who swaps left and right is found out" {
   var caught_at_once = 0
@@ -29,7 +19,6 @@ test "a student who swaps left and right is found out" {
     for errand in 0..4 {
       ask_the_way(edit game)
       finish(edit game, way_swapping(game, :sides))
-
       if errand == 0 and not game.notebook.doubted().is_empty() { caught_at_once += 1 }
     }
 
@@ -38,46 +27,6 @@ test "a student who swaps left and right is found out" {
   }
 
   expect caught_at_once >= towns * 3 / 4
-}
-
-// Runs errands without a mistake, until she's given one with a trap for this kind of word.
-fn find_trap(edit game: Game, kind: Kind) -> Misreading {
-  for _ in 0..50 {
-    ask_the_way(edit game)
-    reply = attempt_of(game).reply
-    open_traps = diagnosis.traps(game.town, reply.steps, reply.way)
-    if open_traps.first_where(trap => trap.word.kind() == kind) is some(trap) { return trap }
-    finish(edit game)
-  }
-
-  panic("no errand tests that kind of word")
-}
-
-test "a word that she misread comes up in the next errands, until she has learned it" {
-  set_time_limit(120s)
-  kind = each(Kind.all)
-  var drilled = 0, undrilled = 0
-  for seed in 0..towns {
-    var game = sample_game(seed)
-    trap = find_trap(edit game, kind)
-
-    // Her twin gets this errand right.
-    var twin = copy game
-    finish(edit twin)
-    undrilled += count_naming(edit twin, trap.word, 2)
-
-    finish(edit game, trap.walk(game.town, game.pose))
-    expect game.notebook.doubted().has(trap.word)
-    drilled += count_naming(edit game, trap.word, 2)
-    for _ in 0..6 {
-      ask_the_way(edit game)
-      finish(edit game)
-    }
-
-    expect game.notebook.doubted().is_empty()
-  }
-
-  expect drilled >= 2 * towns * 9 / 10 and undrilled <= drilled * 3 / 4
 }
 
 test "a student who makes no mistakes meets every pattern and every word" {
@@ -93,6 +42,21 @@ test "a student who makes no mistakes meets every pattern and every word" {
   expect met.size == 16
     and shapes.size == Pattern.all.size
     and game.notebook.doubts.entries.is_empty()
+}
+
+// In these towns she asks at a corner where all the usual directions that name it run into a wall.
+test "until a word is overdue, directions are no longer than they'd be without it" {
+  set_time_limit(120s)
+  seed = each(16, 27, 34, 51, 97)
+  var game = practice.start(passing_sample.book(), seed, ["la carnicería"])
+  while not game.notebook.doubted().is_empty() {
+    ask_the_way(edit game)
+    is_long = attempt_of(game).reply.steps.size > 4
+    expect not is_long
+      or game.notebook.overdue() is not none
+      or is_cramped(game, errand.length_after(game.delivered))
+    finish(edit game)
+  }
 }
 
 test "there are directions even when none has the right length" {
@@ -133,7 +97,7 @@ fn is_paired(word: Word) -> Bool {
   word is :landmark(label) and (shops.has(label) or foods.has(label))
 }
 
-test "one who swaps librería and biblioteca is blamed for it, and then tested again" {
+test "a student who swaps librería and biblioteca is blamed for it, and then tested again" {
   set_time_limit(600s)
   var towns_with_blame = 0, errands_in_doubt = 0, retests = 0
   for seed in 1..=100 {
@@ -161,7 +125,7 @@ test "one who swaps librería and biblioteca is blamed for it, and then tested a
   expect errands_in_doubt >= 100 and 3 * retests >= 2 * errands_in_doubt
 }
 
-test "one who swaps left and right is blamed in seven errands in ten, though there are pairs" {
+test "a student who swaps left and right is blamed in seven errands in ten, though there are pairs" {
   set_time_limit(600s)
   var errands_with_blame = 0
   for seed in 1..=100 {
@@ -199,42 +163,6 @@ test "a word's first test is chosen, unless that would pass over a word in doubt
   notebook.record([], :misread([mix_up]))
   expect choose(town, request, notebook, edit rng).steps
     == [Step { side: :right }, Step { landmark: "bank" }]
-}
-
-// Of three errands in each town, how many use the word, if she makes no mistakes.
-fn errands_with(word: Word, practiced: [Word], last_seed: Int) -> Int {
-  var count = 0
-  for seed in 1..=last_seed {
-    var game = sample_game(seed, practiced)
-    count += count_naming(edit game, word, 3)
-  }
-
-  count
-}
-
-test "over a hundred towns, a landmark or an ordinal comes up more often if it's practiced" {
-  set_time_limit(600s)
-  word = each(Word.landmark("church"), Word.ordinal(:fourth))
-  (drilled, undrilled) = (errands_with(word, [word], 100), errands_with(word, [], 100))
-  expect drilled > undrilled and drilled >= 3 * 100 * 9 / 10
-}
-
-test "so does each of the sample's words" {
-  set_time_limit(600s)
-  word = each(words_in(Sample {}.book()))
-  (drilled, undrilled) = (errands_with(word, [word], 5), errands_with(word, [], 5))
-  expect drilled > undrilled and drilled >= 3 * 5 * 4 / 5
-}
-
-test "if she practices every word at once, each gets its turn, until none is in doubt" {
-  set_time_limit(600s)
-  var game = sample_game(each(1..=3), words_in(Sample {}.book()))
-  for _ in 0..25 {
-    ask_the_way(edit game)
-    finish(edit game)
-  }
-
-  expect game.notebook.doubted().is_empty()
 }
 
 // In how many towns the first directions chosen with this notebook could be misread at the word.

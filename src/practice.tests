@@ -1,18 +1,7 @@
+// Which words can be practiced, and how a town makes room for them. That they then come up is
+// tested in drilling.tests.
 import ./grid
-import ./samples { Sample, all_but, landmark_patterns, sixteen_shops }
-import ./students { ask_the_way, knock_after }
-
-// Whether the word comes up, and she can clear its doubt, within this many errands.
-fn is_learned(take game: Game, word: Word, errands: Int) -> Bool {
-  for _ in 0..errands {
-    ask_the_way(edit game)
-    knock_after(edit game)
-    if game.notebook.doubt(word) == 0 { return true }
-    game.next_errand()
-  }
-
-  false
-}
+import ./samples { Sample, all_but, landmark_patterns, passing_sample, sixteen_shops }
 
 test "a word is matched as the file's words are compared, and counts once" {
   again = each("la librería", "LA LIBRERÍA", " la\u{a0} libreri\u{301}a\u{200b} ")
@@ -39,7 +28,7 @@ test "a landmark is refused if no phrase names one, and the first word at fault 
     reason: :no_such_word,
   }
 
-  expect is_learned(start(book, 7, ["cuarta"]), :ordinal(:fourth), 10)
+  expect start(book, 7, ["cuarta"]).notebook.doubted() == [:ordinal(:fourth)]
 }
 
 test "a seed keeps its town, so just the landmarks that it has can be practiced" {
@@ -58,19 +47,16 @@ test "a seed keeps its town, so just the landmarks that it has can be practiced"
   }
 }
 
-// Its only phrase for a landmark goes on past it.
-const passing = Sample { patterns: [:go_to_corner_after] }
-
 // In town 1, every street ends at each church. In town 11, one runs past a church, but it would
 // take more than four sentences to get there.
 test "a landmark that the file's phrases can't reach in the seed's town is refused" {
   seed = each(1, 11)
-  expect start(passing.book(), seed, ["el cine", "la iglesia"]) fails Refusal {
+  expect start(passing_sample.book(), seed, ["el cine", "la iglesia"]) fails Refusal {
     typed: "la iglesia",
     reason: :out_of_reach,
   }
 
-  expect is_learned(start(passing.book(), seed, ["el cine"]), :landmark("cinema"), 40)
+  expect start(passing_sample.book(), seed, ["el cine"]).notebook.doubted() == [:landmark("cinema")]
 }
 
 test "every landmark of the sample can be practiced, whatever the seed" (seed: Int) {
@@ -96,7 +82,6 @@ test "with no seed, the town makes room for the landmarks to practice, after its
     expect labels.size == 10 and numbers.all(number => labels.has("shop {number}"))
     expect game.notebook.pairs.size == min(pairs, 5)
     expect game.notebook.pairs == game.book.pairs.filter(pair => labels.has(pair.first))
-    expect is_learned(game, :landmark("shop 15"), 40)
   }
 }
 
@@ -131,7 +116,7 @@ test "with no seed, each run still draws a new town" {
 }
 
 test "with no seed, a town where the phrases can't reach a landmark is drawn again" {
-  book = passing.book()
+  book = passing_sample.book()
   church = Word.landmark("church")
   unfit = List.filled_by(100, seed => seed).first_where(seed => {
     obstacle(Game.new(book, seed, [church], ["church"]), church) == :out_of_reach

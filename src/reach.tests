@@ -1,5 +1,7 @@
 import ./game { Game }
-import ./samples { Sample, landmark_patterns }
+import ./practice
+import ./samples { Sample, landmark_patterns, passing_sample }
+import ./students { ask_the_way, attempt_of, finish }
 
 // The only bank is at the top of the middle street, and every street is there.
 fn town_with_bank() -> Town {
@@ -29,4 +31,28 @@ test "wherever they go, each passerby can drill the word, whichever way she face
       expect not planner.shortest_drills(town, patterns, from, corners, drill).is_empty()
     }
   }
+}
+
+// This is the hardest word to reach. If nobody moved, three in four of these directions would pass
+// four sentences, and one would have fourteen.
+test "passersby move so that an overdue word's directions are short, and for nothing else" {
+  set_time_limit(120s)
+  book = passing_sample.book()
+  var lengths = List<Int>()
+  for seed in 1..=40 {
+    var game = practice.start(book, seed, ["la carnicería"])
+    while not game.notebook.doubted().is_empty() {
+      is_overdue = game.notebook.overdue() is not none
+      corners = game.errand.corners()
+      expect Set.of(corners).size == 5 and corners.all(each => game.town.landmark_at(each) is none)
+      expect is_overdue or corners.all(each => errand.inner_corners().has(each))
+
+      ask_the_way(edit game)
+      if is_overdue { lengths.push(attempt_of(game).reply.steps.size) }
+      finish(edit game)
+    }
+  }
+
+  expect lengths.size >= 40 and lengths.all(length => length <= 8)
+  expect 2 * lengths.count(length => length > 4) <= lengths.size
 }

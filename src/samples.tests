@@ -79,6 +79,9 @@ pub fn Sample.book(self) -> Phrasebook { Phrasebook.parse(@text()) }
 
 pub const unpaired_sample = Sample { has_pairs: false }
 
+// Its only phrase for a landmark goes on past it.
+pub const passing_sample = Sample { patterns: [:go_to_corner_after] }
+
 // Sixteen numbered landmarks in place of the sample's, which is more than a town has room for.
 pub fn sixteen_shops(pairs: Size) -> Sample {
   Sample { landmarks: [], numbered: 16, numbered_pairs: pairs, pairs_odd_first: true }
