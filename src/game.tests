@@ -246,7 +246,7 @@ test "she earns no credit for a word whose partner she was standing at" {
     == "“la panadería” and “la carnicería”: told apart 0, mixed up 0."
 }
 
-test "but she's still blamed if she counts from that partner" {
+test "she's blamed if she counts from the partner that she was standing at" {
   var game = game_at_the_bakery()
   way = attempt_of(game).reply.way
   walk_route(edit game, way.route()[..way.legs[0].blocks + 2])
@@ -275,7 +275,7 @@ test "a word to practice is gone once she has followed it in three errands" {
   expect not panel.summary(game).any(line => line.contains("Practice"))
 }
 
-test "once a knock has blamed it, it gets the usual line, and takes six errands" {
+test "a word to practice that a knock has blamed gets the usual line, and takes six errands" {
   var game = game_with_shops([:side(:right)])
   game.tell(turn_right)
   game.turn(:left)

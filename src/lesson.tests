@@ -4,7 +4,7 @@ import ./diagnosis { Misreading }
 import ./directions { Step }
 import ./game { Game }
 import ./practice
-import ./samples { foods, passing_sample, sample_game, shops, to_bookshop, unpaired_game }
+import ./samples { foods, mix_up, passing_sample, sample_game, shops, to_bookshop, unpaired_game }
 import ./students {
   ask_the_way, attempt_of, finish, is_cramped, knock_after, way_swapping, words_under_test,
 }
@@ -45,7 +45,7 @@ test "a student who makes no mistakes meets every pattern and every word" {
 }
 
 // In these towns she asks at a corner where all the usual directions that name it run into a wall.
-test "until a word is overdue, directions are no longer than they'd be without it" {
+test "until a word is overdue, directions pass four sentences only from a cramped corner" {
   set_time_limit(120s)
   seed = each(16, 27, 34, 51, 97)
   var game = practice.start(passing_sample.book(), seed, ["la carnicería"])
@@ -153,14 +153,7 @@ test "a word's first test is chosen, unless that would pass over a word in doubt
   notebook.record([Step { landmark: "library" }], :followed, ["library"])
   expect choose(town, request, notebook, edit rng).steps == [Step { side: :left }, to_bookshop]
 
-  mix_up = Misreading {
-    word: :landmark("bank"),
-    taken_for: :landmark("library"),
-    is_mutual: false,
-    as_read: [],
-  }
-
-  notebook.record([], :misread([mix_up]))
+  notebook.record([], :misread([mix_up(:landmark("bank"), :landmark("library"))]))
   expect choose(town, request, notebook, edit rng).steps
     == [Step { side: :right }, Step { landmark: "bank" }]
 }
@@ -185,6 +178,6 @@ test "a word to practice can be misread in at least as many errands as one that 
   (word, taken_for) =
     each<(Word, Word)>((:landmark("church"), :landmark("bank")), (:side(:right), :side(:left)))
   var blamed = Notebook.new()
-  blamed.record([], :misread([Misreading { word, taken_for, is_mutual: false, as_read: [] }]))
+  blamed.record([], :misread([mix_up(word, taken_for)]))
   expect towns_with_trap(Notebook.new([], [word]), word) >= towns_with_trap(blamed, word) > 0
 }

@@ -5,6 +5,7 @@ import unix { FakeTerminal }
 import extra/tui
 import ./keys { ctrl_c, down, left, right, up }
 import ./samples { unpaired_sample }
+import ./students { panel_rows }
 
 with Env = FakeEnv.new(),
   Fs, Disk = FakeDisk.new(),
@@ -255,7 +256,7 @@ test "a word that the screen would drop a character from is refused" {
   expect Log.lines == ["bakery: in the phrase file, line 20: the character U+{code} can't be shown"]
 }
 
-test "but not if that character wouldn't show anyway" {
+test "a word is accepted if the character that's dropped wouldn't show anyway" {
   run_as_written()
   practice_market_with(each('\u{200b}', '\u{2060}', '\u{feff}'))
   expect main() == 0 and Stdout.out.contains("Watch for: el ")
@@ -274,10 +275,20 @@ test "a pair's line on quitting has its words in the order of its labels" {
 
 test "turning at the bakery and walking past the butcher doesn't tell them apart" {
   run_as_written()
-  Env.arguments = ["--seed", "34"]
-  Stdin.after(1s, "a{up.repeat(3)}{left}{up.repeat(4)}\rq")
+  Env.arguments = ["--seed", "69", "--practice", "la carnicería"]
+  Stdin.after(1s, "a{right}{up}{right}{up.repeat(2)}{left}{up.repeat(4)}\r")
+  Stdin.after(2s, "q")
   expect main() == 0
-  expect Stdout.out.contains("“la panadería” and “la carnicería”: told apart 0,")
+  expect panel_rows(last_screen()) == [
+    "“Thank you!” You followed every word.",
+    "Gire aquí a la derecha.",
+    "Métase por la primera a la derecha.",
+    "Al llegar a la panadería, gire a la izquierda.",
+    "Vaya hasta la segunda esquina después de la carnicería.",
+  ]
+
+  expect printed()
+    == "You delivered 1 of 1.\nPractice “la carnicería” (butcher).\n" + untested_pairs
 }
 
 test "a word to practice is watched for from the start, and quitting then prints nothing" {
@@ -288,7 +299,7 @@ test "a word to practice is watched for from the start, and quitting then prints
   expect not Stdout.out.contains("You delivered") and not Stdout.out.contains("Practice")
 }
 
-test "with no word to practice, there's none to watch for, and the first reply is as it was" {
+test "with no word to practice, there's none to watch for, and seed 7 sends her to the school" {
   run_as_written()
   drawn = drawn_with(["--seed", "7"])
   expect not drawn.contains("Watch for")

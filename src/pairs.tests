@@ -29,13 +29,13 @@ test "a word is tested if its partner is on the same street ahead, nearer or far
   expect tested_by(town, [Step { ordinal: :third }]).is_empty()
 }
 
-test "it isn't if the partner is behind her, or out of reach" {
+test "a word isn't tested if the partner is behind her, or out of reach" {
   var cut_off = town_with_library(4)
   cut_off.set_street(Pose { corner: Corner { x: 3, y: 2 }, heading: :north }, false)
   expect tested_by(each(town_with_library(-1), cut_off), [to_bookshop]).is_empty()
 }
 
-test "it isn't if another sentence names the partner" {
+test "a word isn't tested if another sentence names the partner" {
   // She turns at a library, into a street that has the other library and then a bookshop.
   var town = Town.full()
   town.set_landmark(Corner { x: 3, y: 4 }, "library")
@@ -47,7 +47,7 @@ test "it isn't if another sentence names the partner" {
   expect tested_by(town, [Step { ordinal: :first, side: :right }] + rest) == ["bookshop"]
 }
 
-test "it isn't if the misreading runs into a wall later on" {
+test "a word isn't tested if the misreading runs into a wall later on" {
   var town = town_with_library(1)
   steps = [Step { landmark: "bookshop", side: :left }, Step { ordinal: :second }]
   expect tested_by(town, steps) == ["bookshop"]
@@ -55,7 +55,7 @@ test "it isn't if the misreading runs into a wall later on" {
   expect tested_by(town, steps).is_empty()
 }
 
-test "it isn't if the misreading ends at the same door" {
+test "a word isn't tested if the misreading ends at the same door" {
   var town = town_with_library(1)
   town.set_landmark(Corner { x: 2, y: 0 }, "bank")
   steps = [
@@ -66,7 +66,7 @@ test "it isn't if the misreading ends at the same door" {
   expect tested_by(town, steps).is_empty()
 }
 
-test "it isn't if the partner is at her own corner, whichever phrase names the word" {
+test "a word isn't tested if the partner is at her own corner, whichever phrase names the word" {
   step = Step {
     landmark: "bookshop",
     ordinal: each<Ordinal?>(none, :first),
@@ -170,7 +170,7 @@ test "each of the sample's paired words can be tested, with any one kind of land
   }
 }
 
-test "so can all ten words of a town that's full of pairs" (seed: u32) {
+test "all ten words of a town that's full of pairs can be tested" (seed: u32) {
   game = Game.new(sixteen_shops(5).book(), seed)
   for pattern in landmark_patterns {
     for pair in game.book.pairs { expect testable(game.town, pair, pattern).size == 2 }

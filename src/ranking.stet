@@ -47,7 +47,7 @@ pub fn best_of_one_length(take candidates: List<Candidate>) -> Candidate? {
 // Longer directions have to do more for the words in doubt, whatever their points.
 pub fn Candidate.beats_shorter(self, shorter: Candidate) -> Bool { @coverage > shorter.coverage }
 
-// Once directions put all of her doubt to the test, no longer ones are tried.
+// Once directions put all of her doubt to the test, longer ones aren't tried.
 pub fn Candidate.is_long_enough(self, notebook: Notebook) -> Bool {
   @coverage.exercised_doubt == exercised_doubt(notebook, notebook.doubted(), has_mirror: true)
 }

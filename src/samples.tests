@@ -1,4 +1,5 @@
-// The phrase files that tests play with, and the words that they have.
+// The phrase files, words and mix-ups that tests play with.
+import ./diagnosis { Misreading }
 import ./directions { Step }
 import ./game { Game }
 import ./grid { Side }
@@ -32,7 +33,18 @@ pub const sample_landmarks: List<Landmark> = [
 pub const shops = Pair { first: "bookshop", second: "library" }
 pub const foods = Pair { first: "bakery", second: "butcher" }
 
+pub const left_word = Word.side(:left)
+pub const right_word = Word.side(:right)
+pub const second_word = Word.ordinal(:second)
+pub const bookshop_word = Word.landmark("bookshop")
+pub const library_word = Word.landmark("library")
+
 pub const to_bookshop = Step { landmark: "bookshop" }
+
+// A misreading for the notebook, which doesn't look at the steps as they were read.
+pub fn mix_up(word: Word, taken_for: Word, is_mutual: Bool = false) -> Misreading {
+  Misreading { word, taken_for, is_mutual, as_read: [] }
+}
 
 // The built-in sample, with whatever differences a test names.
 pub data Sample {

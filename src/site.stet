@@ -53,7 +53,7 @@ pub fn choose(count: Size, edit rng: Rng) -> List<Site> {
   claim never panics
   claim result.size == count, never_meet(result)
 
-  // A town with no pair must draw no number here, or it would no longer be the town that it was.
+  // Drawing a number here would change the town that each seed gives for a file with no pair.
   if count == 0 { return [] }
 
   axis = if rng.below(2) == 0 {

@@ -109,7 +109,7 @@ test "a file is shown as it's written, or else refused" (seed: u8, picks: [u8?; 
   )
 }
 
-test "so is one with any two odd characters that meet at a blank" {
+test "any two odd characters that meet at a blank are shown as they're written, or refused" {
   set_time_limit(120s)
   choices: List<Text> = [
     "",
