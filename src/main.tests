@@ -4,7 +4,7 @@ import system { FakeDisk, FakeEnv, FakeLog, FakeStdin, FakeStdout }
 import unix { FakeTerminal }
 import extra/tui
 import ./keys { ctrl_c, down, left, right, up }
-import ./samples { unpaired_sample }
+import ./samples { french, unpaired_sample }
 import ./students { panel_rows }
 
 with Env = FakeEnv.new(),
@@ -63,6 +63,19 @@ test "Ctrl-C still prints the score, the words to practice and the pairs" {
     == "You delivered 0 of 1.\n"
       + "Practice “derecha” (right), which you may have read as left.\n"
       + untested_pairs
+}
+
+const readme: [u8] = embed "../README.md"
+
+test "README.md's example runs as it's shown, and its French file is the one that's tested" {
+  run_as_written()
+  Env.arguments = ["--seed", "7"]
+  Stdin.after(1s, "a{up}{left}{up}\r")
+  Stdin.after(2s, "q")
+  expect main() == 0
+  for shown in [last_screen(), printed(), Text(french)] {
+    expect readme.contains("```text\n{shown.trim_end()}\n```")
+  }
 }
 
 test "a delivery counts in the top row, and a capital Q quits with no word to practice" {
