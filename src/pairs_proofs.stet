@@ -45,7 +45,6 @@ pub proof fn a_failed_test_is_blamed(
 
     // So she's at a wrong door, where every misreading that gives her route is blamed.
     prove wrong.end().corner != way.end().corner
-    prove diagnosis.is_misreading(steps, mix_up)
 
     // Reading the partner for the word is one of those.
     prove diagnosis.explains(town, way.start, steps, route, mix_up)

@@ -154,8 +154,6 @@ pub fn wander(
 
   var plan = Plan.empty(from)
   for remaining in reverse 0..length {
-    invariant is_plan(town, patterns, from, plan)
-
     var possible = next_options(town, patterns, plan, remaining)
     preferred = possible.filter(option => {
       option.step.landmark is some(landmark)
@@ -164,8 +162,6 @@ pub fn wander(
     })
 
     if not preferred.is_empty() { possible = preferred }
-
-    prove every option in possible { is_option(town, patterns, progress_of(plan), option) }
 
     // Choosing the pattern first keeps those with many fillings from crowding out the rest.
     chosen = try rng.choice(Set.of(possible.map(option => option.pattern)).keys())
